@@ -1,0 +1,20 @@
+// Percentages as watchers see them, with two decimal places.
+import ./fraction { Fraction }
+
+pub const whole = 10_000
+
+// In hundredths of a percent.
+pub type Percent = Int where 0 <= it <= whole
+
+// This rounds down, so that nothing is shown at 100% before it's finished.
+pub fn of(progress: Fraction) -> Percent {
+  progress.floor_times(whole) else panic("progress is between 0 and 1")
+}
+
+pub fn text(percent: Percent) -> Text { "{percent / 100}.{(percent % 100).zero_pad(2)}%" }
+
+expect text(of(Fraction.of(0, 1))) == "0.00%"
+expect text(of(Fraction.of(2, 3))) == "66.66%"
+expect text(of(Fraction.of(101, 2000))) == "5.05%"
+expect text(of(Fraction.of(999_999_999, 1_000_000_000))) == "99.99%"
+expect text(of(Fraction.of(1, 1))) == "100.00%"

@@ -1,0 +1,112 @@
+// A job's tree of tasks, and what workers can do to it.
+//
+// A tree never changes. An action builds a new one, which shares every branch that the action
+// didn't touch. So a refused action leaves nothing half done, and a picture of a job costs nothing
+// to keep.
+import ./fraction { Fraction }
+import ./path { Name }
+import ./percent { Percent }
+
+pub const max_children = 1_000
+const max_amount = 1_000_000_000_000_000  // Enough to count or weigh a petabyte in bytes.
+
+pub type Worker = Int
+pub type Amount = Int where 1 <= it <= max_amount
+pub data Units { done: Int, total: Amount } where 0 <= done <= total
+pub data Child { name: Name, weight: Amount }
+pub type Children = List<Child> where 1 <= it.size <= max_children
+
+// A waiting task is held by the worker that declared it, until some worker takes it.
+pub type Status = waiting(Worker) | running(Worker) | done
+
+pub type Action = take_on | split(Children) | report(Units)
+pub type Refusal = no_such_task | taken | not_yours | already_done | already_split | duplicate_name
+
+pub type Task {
+  pub readonly name: Name,
+  pub readonly status: Status,
+  pub readonly percent: Percent = 0,
+  pub readonly children: List<Frozen<Task>> = [],
+  weight: Amount,
+  progress: Fraction,
+}
+
+pub fn Task.new_job(name: Name, worker: Worker) -> Task {
+  Task { name, status: :running(worker), weight: 1, progress: Fraction.of(0, 1) }
+}
+
+// Returns the task that `names` lead to from `task`.
+pub fn find(task: Frozen<Task>, names: [Name]) -> Frozen<Task>? {
+  [name, ..] = names else return task
+  find(try task.children.first_where(child => child.name == name), names[1..])
+}
+
+// A task's next version, and how much progress it gained. The gain may be negative.
+pub data Outcome { task: Task, gain: Fraction }
+
+// Applies `action` to the task that `names` lead to, and rolls the change up to this one.
+pub fn Task.apply(self, names: [Name], worker: Worker, action: Action) -> Outcome fails Refusal {
+  [name, ..] = names else return @apply_here(worker, action)
+  at = @children.find_where(child => child.name == name) else fail Refusal.no_such_task
+  @with_child(at, @children[at].apply(names[1..], worker, action))
+}
+
+// Adding the child's gain is much cheaper than summing all the children again, and since fractions
+// are exact, it gives the same answer.
+fn Task.with_child(self, at: Int, take outcome: Outcome) -> Outcome {
+  gain = outcome.gain.scaled(@children[at].weight, @children.sum(child => child.weight))
+  var children = copy @children
+  children[at] = Frozen.of(take outcome.task)
+  status = if children.all(child => child.status is :done) { Status.done } else { @status }
+  Outcome { task: @next(status, @progress.add(gain), children), gain }
+}
+
+fn Task.apply_here(self, worker: Worker, action: Action) -> Outcome fails Refusal {
+  if @refusal(worker, action) is some(reason) { fail reason }
+  task = match action {
+    :take_on => @next(:running(worker), @progress, @children)
+    :split(children) => {
+      @next(@status, Fraction.of(0, 1), children.map(child => declared(child, worker)))
+    }
+    :report(units) => {
+      status = if units.done == units.total { Status.done } else { @status }
+      @next(status, Fraction.of(units.done, units.total), [])
+    }
+  }
+
+  gain = task.progress.add(@progress.negated())
+  Outcome { task, gain }
+}
+
+fn Task.refusal(self, worker: Worker, action: Action) -> Refusal? {
+  if @status is :done { return :already_done }
+  is_mine = @status == :running(worker)
+  if action is :take_on {
+    return if @status is :running(_) and not is_mine { :taken } else { none }
+  }
+
+  if not is_mine { return :not_yours }
+
+  // All of a split task's work is in its children.
+  if not @children.is_empty() { return :already_split }
+  if action is :split(children) and has_duplicate_name(children) { return :duplicate_name }
+  none
+}
+
+fn has_duplicate_name(children: [Child]) -> Bool {
+  Set.of(children.map(child => child.name)).size < children.size
+}
+
+fn declared(child: Child, worker: Worker) -> Frozen<Task> {
+  Child { name, weight } = child
+  Frozen.of(Task { name, status: :waiting(worker), weight, progress: Fraction.of(0, 1) })
+}
+
+fn Task.next(
+  self,
+  take status: Status,
+  take progress: Fraction,
+  take children: List<Frozen<Task>>,
+) -> Task {
+  Task { name: @name, weight: @weight, percent: percent.of(progress), status, progress, children }
+}

@@ -1,0 +1,85 @@
+const ann = 1
+const bo = 2
+
+fn Task.act(edit self, names: [Name], worker: Worker, action: Action) {
+  self = @apply(names, worker, action).task
+}
+
+// Has `ann` take the task and split it into children named 0, 1 and so on.
+fn Task.split(edit self, names: [Name], weights: [Amount]) {
+  @act(names, ann, :take_on)
+  children = List.filled_by(weights.size, i => Child { name: "{i}", weight: weights[i] })
+  @act(names, ann, :split(children))
+}
+
+fn Task.report(edit self, names: [Name], done: Int, total: Amount) {
+  @act(names, ann, :take_on)
+  @act(names, ann, :report(Units { done, total }))
+}
+
+fn job_with(weights: [Amount]) -> Task {
+  var job = Task.new_job("job", ann)
+  job.split([], weights)
+  job
+}
+
+test "progress is weighted at every level" {
+  var job = job_with([1, 3])
+  job.split(["1"], [2, 5])
+  job.report(["0"], 1, 2)
+  job.report(["1", "0"], 1, 3)
+  expect job.progress == Fraction.of(11, 56)
+  expect find(Frozen.of(job), ["1"])?.percent == 952
+}
+
+test "children aren't rounded before they're added" {
+  var job = job_with([1, 1])
+  job.report(["0"], 1, 3)
+  job.report(["1"], 2, 3)
+  expect job.percent == 5000
+}
+
+test "a parent isn't complete while its lightest child has one unit left" {
+  var job = job_with([max_amount, 1])
+  job.report(["0"], 7, 7)
+  job.report(["1"], max_amount - 1, max_amount)
+  expect job.status == :running(ann) and job.percent == 9999
+
+  job.report(["1"], max_amount, max_amount)
+  expect job.status == :done and job.percent == 10_000
+}
+
+test "a report replaces the last one, and a split starts again from nothing" {
+  var job = job_with([1, 1])
+  job.report(["0"], 9, 10)
+  job.report(["0"], 9, 100)
+  expect job.percent == 450
+
+  job.split(["0"], [1])
+  expect job.progress == Fraction.of(0, 1)
+}
+
+test "only the worker that took a task can change it" {
+  var job = job_with([1, 1])
+  half = Action.report(Units { done: 1, total: 2 })
+  expect job.apply(["0"], each(ann, bo), half) fails :not_yours
+
+  job.act(["0"], bo, :take_on)
+  expect job.apply(["0"], ann, :take_on) fails :taken
+  expect job.apply(["0"], ann, half) fails :not_yours
+  expect job.apply(["0"], bo, half).task.percent == 2500
+}
+
+test "a finished, split or unknown task refuses a report" {
+  var job = job_with([1, 1])
+  job.report(["0"], 1, 1)
+  expect job.report(["0"], 0, 1) fails :already_done
+  expect job.report([], 1, 1) fails :already_split
+  expect job.split([], [1]) fails :already_split
+  expect job.report(["1", "0"], 1, 1) fails :no_such_task
+}
+
+test "two children can't share a name" {
+  twin = Child { name: "twin", weight: 1 }
+  expect Task.new_job("job", ann).apply([], ann, :split([twin, twin])) fails :duplicate_name
+}
