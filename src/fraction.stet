@@ -19,7 +19,7 @@ pub fn Fraction.negated(self) -> Fraction {
   claim result.numerator.value() == -@numerator.value()
   claim result.denominator.value() == @denominator.value()
 
-  Fraction { numerator: @numerator.neg(), denominator: @denominator }
+  Fraction { numerator: @numerator.neg(), denominator: copy @denominator }
 }
 
 // This is Knuth's method, which never takes the gcd of two long numbers unless both denominators

@@ -23,6 +23,25 @@ test "of the workers that start a job at once, only one gets it" {
   })
 }
 
+test "of the workers that take a task at once, only one gets it" {
+  with_server(() => {
+    expect send("lead", "start job\nsplit job a:1\n") == "ok\nok\n"
+    replies = simulate(only: [], () => {
+      tasks.map_index(3, i => send("worker-{i}", "take job/a\nreport job/a 1 2\n"))
+    })
+
+    refused = "error taken\nerror not_yours\n"
+    expect replies.sorted() == [refused, refused, "ok\nok\n"]
+  })
+}
+
+test "a mistake in a command is refused, and the connection stays open" {
+  with_server(() => {
+    expect send("worker", "take job\nstart job\nreport job 3 2\nreport job 2 2\r\n")
+      == "error no_such_task\nok\nerror bad_units\nok\n"
+  })
+}
+
 test "a line that isn't a command closes the connection" {
   with_server(() => {
     reply = write_bytes("worker", "hello\nstart job\n", 1s)

@@ -2,33 +2,36 @@
 import net
 import shared_state
 import server/listener
-import ./broker { Shared }
-import ./path { Name }
-
-const max_line_size = 256
+import ./broker { ClientId, Shared }
+import ./command { max_line_size }
+import ./task
 
 pub const options: listener.Options = listener.Options { shutdown_timeout: 4s }
-
-fn parse_start(line: [u8]) -> Name? {
-  ["start", job] = (try line.utf8()).words().list() else return none
-  Name.of(job)
-}
 
 pub fn handle_connection(edit connection: listener.Connection) {
   client = shared_state.change(Shared, (state, _) => state.connect())
   loop {
     connection.mark_idle()  // A shutdown doesn't wait for a connection that is between requests.
     line = connection.read_line(max_line_size)
+    run_line(client, line) catch e {
+      match e {
+        // The client may be speaking some other protocol.
+        command.Mistake(:bad_command) => return connection.send("bye bad_command\n")
+        command.Mistake(mistake) => connection.send("error {mistake.name}\n")
+        broker.Refusal(refusal) => connection.send("error {refusal.name}\n")
+        task.Refusal(refusal) => connection.send("error {refusal.name}\n")
+      }
 
-    // A bad line closes the connection, since the client may be speaking some other protocol.
-    job = parse_start(line) else return connection.send("bye bad_command\n")
-    shared_state.change(Shared, (state, _) => state.start(client, job)) catch refusal {
-      connection.send("error {refusal.name}\n")
       continue
     }
 
     connection.send("ok\n")
   }
+}
+
+fn run_line(client: ClientId, line: [u8]) {
+  parsed = command.parse(line)
+  shared_state.change(Shared, (state, _) => state.run(client, parsed))
 }
 
 // The listener calls this whenever a connection ends, unless handle_connection returned normally.

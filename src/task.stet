@@ -64,7 +64,7 @@ fn Task.with_child(self, at: Int, take outcome: Outcome) -> Outcome {
 fn Task.apply_here(self, worker: Worker, action: Action) -> Outcome fails Refusal {
   if @refusal(worker, action) is some(reason) { fail reason }
   task = match action {
-    :take_on => @next(:running(worker), @progress, @children)
+    :take_on => @with_status(:running(worker))
     :split(children) => {
       @next(@status, Fraction.of(0, 1), children.map(child => declared(child, worker)))
     }
@@ -100,6 +100,10 @@ fn has_duplicate_name(children: [Child]) -> Bool {
 fn declared(child: Child, worker: Worker) -> Frozen<Task> {
   Child { name, weight } = child
   Frozen.of(Task { name, status: :waiting(worker), weight, progress: Fraction.of(0, 1) })
+}
+
+fn Task.with_status(self, take status: Status) -> Task {
+  @next(status, copy @progress, copy @children)
 }
 
 fn Task.next(

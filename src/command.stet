@@ -1,0 +1,52 @@
+// Reads the lines that clients send. Every number's range is checked here.
+import ./path { Name, TaskPath }
+import ./task { Action, Amount, Child, Children, Units }
+
+// The longest line is a split, with 82 bytes for each child.
+pub const max_line_size = 128 << 10
+
+pub type Command = start(Name) | act(TaskPath, Action)
+
+pub type Mistake = bad_command | bad_arguments | bad_path | bad_children | bad_units | too_deep
+
+pub fn parse(line: [u8]) -> Command fails Mistake {
+  text = line.utf8() else fail Mistake.bad_command
+  words = text.words().list()
+  match words {
+    ["start", job] => :start(Name.of(job) else fail Mistake.bad_path)
+    ["take", target] => :act(parse_path(target), :take_on)
+    ["report", target, done, total] => {
+      :act(parse_path(target), :report(parse_units(done, total) else fail Mistake.bad_units))
+    }
+    ["split", target, ..] => {
+      parent = parse_path(target)
+      if parent.size == path.max_levels { fail Mistake.too_deep }
+      :act(parent, :split(parse_children(words[2..]) else fail Mistake.bad_children))
+    }
+    ["start" | "take" | "report" | "split", ..] => fail Mistake.bad_arguments
+    else => fail Mistake.bad_command
+  }
+}
+
+fn parse_path(word: Str) -> TaskPath fails Mistake { path.parse(word) else fail Mistake.bad_path }
+
+fn parse_count(word: Str) -> Int? { Int.of(try word.to_u64()) }
+
+fn parse_amount(word: Str) -> Amount? { Amount.of(try parse_count(word)) }
+
+fn parse_units(done_word: Str, total_word: Str) -> Units? {
+  done = try parse_count(done_word)
+  total = try parse_amount(total_word)
+  if 0 <= done <= total { Units { done, total } } else { none }
+}
+
+// Each word is NAME:WEIGHT.
+fn parse_children(words: [Str]) -> Children? {
+  var children = List<Child>()
+  for word in words {
+    (name, weight) = word.cut(':')
+    children.push(Child { name: try Name.of(name), weight: try parse_amount(try weight) })
+  }
+
+  Children.of(children)
+}

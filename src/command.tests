@@ -1,0 +1,35 @@
+test "a worker's commands are read" {
+  expect parse("start job") == :start("job")
+  expect parse(" take  job/a ") == :act(["job", "a"], :take_on)
+  expect parse("report job 0 1000000000000000")
+    == :act(["job"], :report(Units { done: 0, total: 1_000_000_000_000_000 }))
+  expect parse("split job a:1 b:30")
+    == :act(["job"], :split([Child { name: "a", weight: 1 }, Child { name: "b", weight: 30 }]))
+}
+
+test "units have to be in range" {
+  units =
+    each("0 0", "3 2", "-1 2", "+1 2", "1.5 2", "1 1000000000000001", "1 18446744073709551615")
+  expect parse("report job {units}") fails :bad_units
+}
+
+test "a split needs from 1 to 1,000 children, each with a weight" {
+  children = each("", "a", "a:", ":1", "a:0", "a:-1", "a/b:1", "a:1:1", "a:1 ".repeat(1001))
+  expect parse("split job {children}") fails :bad_children
+}
+
+test "a task on the lowest level can't be split" {
+  expect parse("split job{"/a".repeat(14)} a:1") is :act(_, _)
+  expect parse("split job{"/a".repeat(15)} a:1") fails :too_deep
+}
+
+test "other mistakes are told apart" {
+  expect parse(each("start a/b", "take a//b")) fails :bad_path
+  expect parse(each("start", "take a b", "report a 1", "split")) fails :bad_arguments
+  expect parse(each("", "START a", "GET / HTTP/1.1")) fails :bad_command
+}
+
+test "no line causes a panic" (verb: Int, rest: List<u8>) {
+  verbs = ["", "start ", "take ", "report a ", "split a "]
+  _ = parse(concat([verbs[verb.floor_mod(verbs.size)].bytes, rest])) catch _ { return }
+}
