@@ -4,10 +4,18 @@ import ./task { Action, Amount, Child, Children, Units }
 
 // The longest line is a split, with 82 bytes for each child.
 pub const max_line_size = 128 << 10
+const max_reason_size = 256
 
 pub type Command = start(Name) | act(TaskPath, Action)
 
-pub type Mistake = bad_command | bad_arguments | bad_path | bad_children | bad_units | too_deep
+pub type Mistake =
+  | bad_command
+  | bad_arguments
+  | bad_path
+  | bad_children
+  | bad_units
+  | bad_reason
+  | too_deep
 
 pub fn parse(line: [u8]) -> Command fails Mistake {
   text = line.utf8() else fail Mistake.bad_command
@@ -23,7 +31,10 @@ pub fn parse(line: [u8]) -> Command fails Mistake {
       if parent.size == path.max_levels { fail Mistake.too_deep }
       :act(parent, :split(parse_children(words[2..]) else fail Mistake.bad_children))
     }
-    ["start" | "take" | "report" | "split", ..] => fail Mistake.bad_arguments
+    ["fail", target, ..] => {
+      :act(parse_path(target), :give_up(parse_reason(words[2..]) else fail Mistake.bad_reason))
+    }
+    ["start" | "take" | "report" | "split" | "fail", ..] => fail Mistake.bad_arguments
     else => fail Mistake.bad_command
   }
 }
@@ -49,4 +60,11 @@ fn parse_children(words: [Str]) -> Children? {
   }
 
   Children.of(children)
+}
+
+// Watchers are sent the reason, so it mustn't be able to pass for a line of its own.
+fn parse_reason(words: [Str]) -> Text? {
+  reason = words.join(" ")
+  if reason.size > max_reason_size or reason.chars.any(c => c.is_unsafe_to_print()) { return none }
+  reason
 }

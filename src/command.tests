@@ -23,6 +23,15 @@ test "a task on the lowest level can't be split" {
   expect parse("split job{"/a".repeat(15)} a:1") fails :too_deep
 }
 
+test "a reason is optional, short and printable" {
+  expect parse("fail job") == :act(["job"], :give_up(""))
+  expect parse("fail job  café\rclosed ") == :act(["job"], :give_up("café closed"))
+  expect parse("fail job {"x".repeat(256)}") is :act(_, _)
+  expect parse(
+    "fail job {each("x".repeat(257), "a\0b", "\x1b[2J", "a\u{2028}b")}"
+  ) fails :bad_reason
+}
+
 test "other mistakes are told apart" {
   expect parse(each("start a/b", "take a//b")) fails :bad_path
   expect parse(each("start", "take a b", "report a 1", "split")) fails :bad_arguments
@@ -30,6 +39,6 @@ test "other mistakes are told apart" {
 }
 
 test "no line causes a panic" (verb: Int, rest: List<u8>) {
-  verbs = ["", "start ", "take ", "report a ", "split a "]
+  verbs = ["", "start ", "take ", "report a ", "split a ", "fail a "]
   _ = parse(concat([verbs[verb.floor_mod(verbs.size)].bytes, rest])) catch _ { return }
 }

@@ -17,16 +17,20 @@ pub data Child { name: Name, weight: Amount }
 pub type Children = List<Child> where 1 <= it.size <= max_children
 
 // A waiting task is held by the worker that declared it, until some worker takes it.
-pub type Status = waiting(Worker) | running(Worker) | done
+pub type Status = waiting(Worker) | running(Worker) | done | failed(reason: Text) | lost
 
-pub type Action = take_on | split(Children) | report(Units)
+pub type Action = take_on | split(Children) | report(Units) | give_up(reason: Text)
 pub type Refusal = no_such_task | taken | not_yours | already_done | already_split | duplicate_name
+
+// How many tasks there are in part of a tree, and how many are in each condition.
+pub data Tally { tasks: Int = 0, held: Int = 0, failed: Int = 0, lost: Int = 0 }
 
 pub type Task {
   pub readonly name: Name,
   pub readonly status: Status,
   pub readonly percent: Percent = 0,
   pub readonly children: List<Frozen<Task>> = [],
+  pub readonly below: Tally = Tally {},  // This doesn't count the task itself.
   weight: Amount,
   progress: Fraction,
 }
@@ -34,6 +38,16 @@ pub type Task {
 pub fn Task.new_job(name: Name, worker: Worker) -> Task {
   Task { name, status: :running(worker), weight: 1, progress: Fraction.of(0, 1) }
 }
+
+fn Status.holder(self) -> Worker? {
+  match self {
+    :waiting(worker) | :running(worker) => worker
+    :done | :failed(_) | :lost => none
+  }
+}
+
+// Returns whether any worker holds this task or one below it.
+pub fn Task.is_held(self) -> Bool { @status.holder() is not none or @below.held > 0 }
 
 // Returns the task that `names` lead to from `task`.
 pub fn find(task: Frozen<Task>, names: [Name]) -> Frozen<Task>? {
@@ -68,6 +82,7 @@ fn Task.apply_here(self, worker: Worker, action: Action) -> Outcome fails Refusa
     :split(children) => {
       @next(@status, Fraction.of(0, 1), children.map(child => declared(child, worker)))
     }
+    :give_up(reason) => @with_status(:failed(reason))
     :report(units) => {
       status = if units.done == units.total { Status.done } else { @status }
       @next(status, Fraction.of(units.done, units.total), [])
@@ -102,6 +117,21 @@ fn declared(child: Child, worker: Worker) -> Frozen<Task> {
   Frozen.of(Task { name, status: :waiting(worker), weight, progress: Fraction.of(0, 1) })
 }
 
+// Returns the tree with every task that `worker` holds marked as lost, or none if it holds nothing
+// there. Progress stays as it was.
+pub fn Task.without(self, worker: Worker) -> Task? {
+  if not @is_held() { return none }
+  is_lost = @status.holder() == worker
+  var children = copy @children, has_changed = is_lost
+  for at, child in @children {
+    children[at] = Frozen.of(child.without(worker) else continue)
+    has_changed = true
+  }
+
+  if not has_changed { return none }
+  @next(if is_lost { Status.lost } else { @status }, copy @progress, children)
+}
+
 fn Task.with_status(self, take status: Status) -> Task {
   @next(status, copy @progress, copy @children)
 }
@@ -112,5 +142,31 @@ fn Task.next(
   take progress: Fraction,
   take children: List<Frozen<Task>>,
 ) -> Task {
-  Task { name: @name, weight: @weight, percent: percent.of(progress), status, progress, children }
+  Task {
+    name: @name,
+    weight: @weight,
+    percent: percent.of(progress),
+    below: tally(children),
+    status,
+    progress,
+    children,
+  }
+}
+
+fn tally(children: [Frozen<Task>]) -> Tally {
+  var total = Tally {}
+  for child in children {
+    total.tasks += child.below.tasks + 1
+    total.held += child.below.held
+    total.failed += child.below.failed
+    total.lost += child.below.lost
+    match child.status {
+      :waiting(_) | :running(_) => total.held += 1
+      :failed(_) => total.failed += 1
+      :lost => total.lost += 1
+      :done => {}
+    }
+  }
+
+  total
 }

@@ -83,3 +83,41 @@ test "two children can't share a name" {
   twin = Child { name: "twin", weight: 1 }
   expect Task.new_job("job", ann).apply([], ann, :split([twin, twin])) fails :duplicate_name
 }
+
+fn Task.lose(edit self, worker: Worker) { self = @without(worker) else panic("nothing was lost") }
+
+test "a failure is counted above it until the task is taken again" {
+  var job = job_with([1, 1])
+  job.split(["0"], [1])
+  job.report(["0", "0"], 1, 2)
+  job.act(["0", "0"], ann, :give_up("disk full"))
+  expect job.below.failed == 1 and job.percent == 2500
+  expect job.apply(["0", "0"], ann, :give_up("")) fails :not_yours
+  expect job.apply(["0"], ann, :give_up("")) fails :already_split
+
+  job.act(["0", "0"], bo, :take_on)
+  expect job.below.failed == 0 and job.percent == 2500
+}
+
+test "a worker loses only the unfinished tasks that it holds" {
+  var job = job_with([1, 1, 1, 1, 1])
+  job.report(["0"], 1, 1)
+  job.report(["1"], 1, 2)
+  job.report(["2"], 0, 2)
+  job.act(["2"], ann, :give_up("no"))
+  job.act(["3"], bo, :take_on)
+  job.lose(ann)
+  expect job.children.map(child => child.status)
+    == [:done, :lost, :failed("no"), :running(bo), :lost]
+  expect job.status == :lost and job.percent == 3000
+  expect job.below == Tally { tasks: 5, held: 1, failed: 1, lost: 2 }
+  expect job.without(ann) is none
+}
+
+test "a lost parent is complete once its children are" {
+  var job = job_with([1])
+  job.act(["0"], bo, :take_on)
+  job.lose(ann)
+  job.act(["0"], bo, :report(Units { done: 1, total: 1 }))
+  expect job.status == :done and not job.is_held()
+}
