@@ -31,6 +31,7 @@ pub type Task {
   pub readonly percent: Percent = 0,
   pub readonly children: List<Frozen<Task>> = [],
   pub readonly below: Tally = Tally {},  // This doesn't count the task itself.
+  pub readonly revision: Int = 0,        // This rises whenever the task or one below it changes.
   weight: Amount,
   progress: Fraction,
 }
@@ -147,6 +148,7 @@ fn Task.next(
     weight: @weight,
     percent: percent.of(progress),
     below: tally(children),
+    revision: @revision + 1,
     status,
     progress,
     children,

@@ -1,0 +1,60 @@
+// What watchers can see of a task, and how that differs between two versions of a tree.
+import ./path { Name }
+import ./percent { Percent }
+import ./task { Status, Task }
+
+// `failed` and `lost` count the tasks below this one, at any depth.
+pub data View { status: Status, percent: Percent, failed: Int, lost: Int }
+
+// `before` is none for a new task, and `after` is none for one that's gone. Only the children that
+// changed are listed.
+pub data Change { name: Name, before: View?, after: View?, children: List<Change> }
+
+pub fn view(task: Task) -> View {
+  View {
+    status: task.status,
+    percent: task.percent,
+    failed: task.below.failed,
+    lost: task.below.lost,
+  }
+}
+
+pub fn added(task: Task) -> Change {
+  children = task.children.map(child => added(child.value))
+  Change { name: task.name, before: none, after: view(task), children }
+}
+
+// `after` has to be a later version of `before`, so that their children are in the same places.
+pub fn between(before: Task, after: Task) -> Change {
+  var children = List<Change>()
+  for at, child in after.children {
+    match before.children.get(at) {
+      none => children.push(added(child.value))
+      some(earlier) if earlier.revision == child.revision => {}
+      some(earlier) => children.push(between(earlier.value, child.value))
+    }
+  }
+
+  Change { name: after.name, before: view(before), after: view(after), children }
+}
+
+// The line that tells a watcher about the task at `names`.
+pub fn line(names: [Name], shown: View?) -> Text {
+  target = names.join("/")
+  View { status, percent: progress, failed, lost } = shown else return "gone {target}\n"
+  (word, reason) = match status {
+    :waiting(_) => ("waiting", "")
+    :running(_) => ("running", "")
+    :done => ("done", "")
+    :failed(why) => ("failed", if why.is_empty() { "" } else { " {why}" })
+    :lost => ("lost", "")
+  }
+
+  "task {target} {word} {percent.text(progress)} failed={failed} lost={lost}{reason}\n"
+}
+
+expect line(["a", "b"], View { status: :failed("disk full"), percent: 50, failed: 0, lost: 0 })
+  == "task a/b failed 0.50% failed=0 lost=0 disk full\n"
+
+expect line(["a"], View { status: :running(7), percent: 1250, failed: 1, lost: 2 })
+  == "task a running 12.50% failed=1 lost=2\n"
