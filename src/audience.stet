@@ -1,0 +1,111 @@
+// Who watches what, and what each of them has yet to be sent. Only a watcher's own task writes to
+// its socket, so a slow one holds nobody else up.
+import shared_state { KeyQueue, Queue, Table, Tx, Visitor }
+import tasks
+import ./change { Change }
+import ./path { Name, TaskPath }
+import ./task { Task }
+import ./watch { Watch }
+
+const max_watches = 256
+const message_added = tasks.Notify.new()
+
+pub type ClientId = Int
+pub type Refusal = too_many_watches | not_watching
+
+// Messages share their trees with the broker and with other watchers, and become text only as
+// they're sent.
+pub type Message = picture(Watch, Frozen<Task>) | news(Frozen<List<Watch>>, Frozen<Change>)
+
+type Watcher { watches: Frozen<List<Watch>> = Frozen.of([]), outbox: Queue<Message> = Queue() }
+
+pub type Audience {
+  watchers: Table<ClientId, Watcher> = Table(),
+  by_job: Table<Text, KeyQueue<ClientId>> = Table(),  // A job may be watched before it exists.
+}
+
+pub fn Audience.new() -> Audience { Audience {} }
+
+pub fn Audience.visit_tables(edit self, edit visitor: Visitor) {
+  @watchers.visit_with_rows(edit visitor, Watcher.visit_tables)
+  @by_job.visit_with_rows(edit visitor, KeyQueue.visit)
+}
+
+fn Watcher.visit_tables(edit self, edit visitor: Visitor) { @outbox.visit(edit visitor) }
+
+// This is woken whenever a message is added to the client's outbox.
+pub fn signal(client: ClientId) -> tasks.Notify { message_added.derive(client) }
+
+// Adds a watch, in place of any other on the same branch. `current` is that branch as it is now.
+pub fn Audience.watch(edit self, client: ClientId, watch: Watch, current: Frozen<Task>?)
+    fails Refusal {
+  edit watcher = @watchers.get_or_insert(client, Watcher {})
+  others = watcher.watches.value.filter(other => other.branch != watch.branch)
+  if others.size >= max_watches { fail Refusal.too_many_watches }
+  watcher.watches = Frozen.of(others + [watch])
+  if current is some(branch) { watcher.outbox.push_back(:picture(watch, branch)) }
+
+  edit clients = @by_job.get_or_insert(watch.branch[0], KeyQueue())
+  if not clients.has(client) { clients.push_back(client) }
+}
+
+pub fn Audience.unwatch(edit self, client: ClientId, branch: TaskPath) fails Refusal {
+  edit watcher = @watchers.get_to_edit(client) else fail Refusal.not_watching
+  others = watcher.watches.value.filter(other => other.branch != branch)
+  if others.size == watcher.watches.value.size { fail Refusal.not_watching }
+  watcher.watches = Frozen.of(others)
+  if not others.any(other => other.branch[0] == branch[0]) { @unlink(client, branch[0]) }
+}
+
+pub fn Audience.remove(edit self, client: ClientId) {
+  watches = @watchers.get(client)?.watches else return
+  for watch in watches.value { @unlink(client, watch.branch[0]) }
+
+  @watchers.remove(client)
+}
+
+fn Audience.unlink(edit self, client: ClientId, job: Name) {
+  edit clients = @by_job.get_to_edit(job) else return
+  clients.remove(client)
+  if clients.is_empty() { @by_job.remove(job) }
+}
+
+// Passes a change of a whole job to each watcher that wants some of it.
+pub fn Audience.publish(edit self, edit tx: Tx, take job_change: Change) {
+  clients = @by_job.get(job_change.name)?.keys() else return
+  news = Frozen.of(job_change)
+  for client in clients {
+    if not watch.any_wanted(news.value, @watchers.at(client).watches.value) { continue }
+    edit watcher = @watchers.at_to_edit(client)
+    watcher.outbox.push_back(:news(watcher.watches, news))
+    tx.wake_all(signal(client))
+  }
+}
+
+pub fn Audience.has_messages(self, client: ClientId) -> Bool {
+  @watchers.get(client) is some(watcher) and not watcher.outbox.is_empty()
+}
+
+pub fn Audience.take_messages(edit self, client: ClientId) -> List<Message> {
+  edit watcher = @watchers.get_to_edit(client) else return []
+  var messages = List<Message>()
+  while watcher.outbox.pop_front() is some(message) { messages.push(message) }
+
+  messages
+}
+
+// Calls `write` with each line of the message.
+pub fn Message.each_line<E>(self, write: fn(Str) fails E) fails E {
+  match self {
+    :picture(watch, branch) => draw(watch.branch, branch.value, watch.depth, write)
+    :news(watches, news) => {
+      watch.each_wanted(news.value, watches.value, (names, view) => write(change.line(names, view)))
+    }
+  }
+}
+
+fn draw<E>(names: [Name], branch: Task, depth: Int, write: fn(Str) fails E) fails E {
+  write(change.line(names, change.view(branch)))
+  if depth == 0 { return }
+  for child in branch.children { draw(names + [child.name], child.value, depth - 1, write) }
+}

@@ -1,0 +1,32 @@
+fn watch_on(branch: TaskPath) -> Watch { Watch { branch, depth: 1, step: 1 } }
+
+test "a client has at most 256 watches, and can still replace one" {
+  var audience = Audience.new()
+  for i in 0..256 { audience.watch(1, watch_on(["job-{i}"]), none) }
+
+  audience.watch(1, watch_on(["job-0"]), none)
+  expect audience.watch(1, watch_on(["another"]), none) fails :too_many_watches
+}
+
+test "a job is watched until a client's last watch on it ends" {
+  var audience = Audience.new(), tx = Tx.for_test()
+  started = change.added(Task.new_job("job", 9))
+  audience.watch(1, watch_on(["job"]), none)
+  audience.watch(1, watch_on(["job", "a"]), none)
+  audience.unwatch(1, ["job", "a"])
+  audience.publish(edit tx, started)
+  expect audience.take_messages(1).size == 1
+
+  audience.unwatch(1, ["job"])
+  audience.publish(edit tx, started)
+  expect not audience.has_messages(1) and audience.by_job.is_empty()
+  expect audience.unwatch(1, ["job"]) fails :not_watching
+}
+
+test "a client that leaves leaves nothing behind" {
+  var audience = Audience.new()
+  audience.watch(1, watch_on(["job"]), Frozen.of(Task.new_job("job", 9)))
+  audience.watch(1, watch_on(["job", "a"]), none)
+  audience.remove(1)
+  expect audience.watchers.is_empty() and audience.by_job.is_empty()
+}
