@@ -1,19 +1,28 @@
 // The state that all connections share. A change runs on a draft, so if it fails or panics, the
 // state stays as it was and the other connections carry on.
-import shared_state { SharedState, Table, Visitor }
+import shared_state { SharedState, Table, Tx, Visitor }
+import ./audience { Audience, ClientId, Message }
+import ./change
 import ./command { Command }
-import ./task { Task }
+import ./path { Name, TaskPath }
+import ./task { Action, Task }
 
 pub shared port Shared = SharedState<Broker>
 
-pub type ClientId = Int
 pub type Refusal = job_exists
 
 data Job { root: Frozen<Task> }
 
-pub type Broker { jobs: Table<Text, Job> = Table(), last_client: ClientId = 0 }
+pub type Broker {
+  jobs: Table<Text, Job> = Table(),
+  audience: Audience = Audience.new(),
+  last_client: ClientId = 0,
+}
 
-fn Broker.visit_tables(edit self, edit visitor: Visitor) { @jobs.visit(edit visitor) }
+fn Broker.visit_tables(edit self, edit visitor: Visitor) {
+  @jobs.visit(edit visitor)
+  @audience.visit_tables(edit visitor)
+}
 
 pub fn new() -> SharedState<Broker> { shared_state.new(Broker {}, Broker.visit_tables) }
 
@@ -22,15 +31,44 @@ pub fn Broker.connect(edit self) -> ClientId {
   @last_client
 }
 
-pub fn Broker.run(edit self, client: ClientId, command: Command) fails Refusal | task.Refusal {
+pub fn Broker.disconnect(edit self, client: ClientId) { @audience.remove(client) }
+
+pub fn Broker.run(edit self, edit tx: Tx, client: ClientId, command: Command) {
   match command {
-    :start(name) => {
-      if @jobs.has(name) { fail Refusal.job_exists }
-      @jobs.put(name, Job { root: Frozen.of(Task.new_job(name, client)) })
-    }
-    :act(target, action) => {
-      edit job = @jobs.get_to_edit(target[0]) else fail task.Refusal.no_such_task
-      job.root = Frozen.of(job.root.apply(target[1..], client, action).task)
-    }
+    :start(name) => @start(edit tx, client, name)
+    :act(target, action) => @act(edit tx, client, target, action)
+    // The picture is taken in the same change that adds the watch, so nothing falls between them.
+    :watch(watch) => @audience.watch(client, watch, @find(watch.branch))
+    :unwatch(branch) => @audience.unwatch(client, branch)
   }
+}
+
+pub fn Broker.has_messages(self, client: ClientId) -> Bool { @audience.has_messages(client) }
+
+pub fn Broker.take_messages(edit self, client: ClientId) -> List<Message> {
+  @audience.take_messages(client)
+}
+
+fn Broker.find(self, target: TaskPath) -> Frozen<Task>? {
+  task.find((try @jobs.get(target[0])).root, target[1..])
+}
+
+fn Broker.start(edit self, edit tx: Tx, client: ClientId, name: Name) {
+  if @jobs.has(name) { fail Refusal.job_exists }
+  root = Task.new_job(name, client)
+  @audience.publish(edit tx, change.added(root))
+  @jobs.put(name, Job { root: Frozen.of(root) })
+}
+
+fn Broker.act(edit self, edit tx: Tx, client: ClientId, target: TaskPath, action: Action) {
+  job = @jobs.get(target[0]) else fail task.Refusal.no_such_task
+  outcome = job.root.apply(target[1..], client, action)
+  @replace_tree(edit tx, take outcome.task)
+}
+
+// Every change to a job's tree goes through here, so that its watchers hear of it.
+fn Broker.replace_tree(edit self, edit tx: Tx, take root: Task) {
+  edit job = @jobs.at_to_edit(root.name)
+  @audience.publish(edit tx, change.between(job.root.value, root))
+  job.root = Frozen.of(root)
 }

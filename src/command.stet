@@ -1,12 +1,14 @@
 // Reads the lines that clients send. Every number's range is checked here.
 import ./path { Name, TaskPath }
+import ./percent
 import ./task { Action, Amount, Child, Children, Units }
+import ./watch { Step, Watch }
 
 // The longest line is a split, with 82 bytes for each child.
 pub const max_line_size = 128 << 10
 const max_reason_size = 256
 
-pub type Command = start(Name) | act(TaskPath, Action)
+pub type Command = start(Name) | act(TaskPath, Action) | watch(Watch) | unwatch(TaskPath)
 
 pub type Mistake =
   | bad_command
@@ -15,6 +17,8 @@ pub type Mistake =
   | bad_children
   | bad_units
   | bad_reason
+  | bad_depth
+  | bad_step
   | too_deep
 
 pub fn parse(line: [u8]) -> Command fails Mistake {
@@ -34,7 +38,17 @@ pub fn parse(line: [u8]) -> Command fails Mistake {
     ["fail", target, ..] => {
       :act(parse_path(target), :give_up(parse_reason(words[2..]) else fail Mistake.bad_reason))
     }
-    ["start" | "take" | "report" | "split" | "fail", ..] => fail Mistake.bad_arguments
+    ["watch", target, depth, step] => {
+      :watch(Watch {
+        branch: parse_path(target),
+        depth: parse_count(depth) else fail Mistake.bad_depth,
+        step: parse_step(step) else fail Mistake.bad_step,
+      })
+    }
+    ["unwatch", target] => :unwatch(parse_path(target))
+    ["start" | "take" | "report" | "split" | "fail" | "watch" | "unwatch", ..] => {
+      fail Mistake.bad_arguments
+    }
     else => fail Mistake.bad_command
   }
 }
@@ -44,6 +58,8 @@ fn parse_path(word: Str) -> TaskPath fails Mistake { path.parse(word) else fail 
 fn parse_count(word: Str) -> Int? { Int.of(try word.to_u64()) }
 
 fn parse_amount(word: Str) -> Amount? { Amount.of(try parse_count(word)) }
+
+fn parse_step(word: Str) -> Step? { Step.of(try percent.parse(word)) }
 
 fn parse_units(done_word: Str, total_word: Str) -> Units? {
   done = try parse_count(done_word)

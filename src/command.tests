@@ -32,6 +32,14 @@ test "a reason is optional, short and printable" {
   ) fails :bad_reason
 }
 
+test "a step is from 0.01 to 100 percent" {
+  expect parse("watch job/a 2 0.01") == :watch(Watch { branch: ["job", "a"], depth: 2, step: 1 })
+  expect parse("watch job 0 2.5") == :watch(Watch { branch: ["job"], depth: 0, step: 250 })
+  expect parse("watch job 0 100") == :watch(Watch { branch: ["job"], depth: 0, step: 10_000 })
+  expect parse("watch job 0 {each("0", "0.015", "100.01", "-1", "5%", "nan")}") fails :bad_step
+  expect parse("watch job {each("-1", "all", "9".repeat(30))} 1") fails :bad_depth
+}
+
 test "other mistakes are told apart" {
   expect parse(each("start a/b", "take a//b")) fails :bad_path
   expect parse(each("start", "take a b", "report a 1", "split")) fails :bad_arguments
@@ -39,6 +47,6 @@ test "other mistakes are told apart" {
 }
 
 test "no line causes a panic" (verb: Int, rest: List<u8>) {
-  verbs = ["", "start ", "take ", "report a ", "split a ", "fail a "]
+  verbs = ["", "start ", "take ", "report a ", "split a ", "fail a ", "watch a 1 "]
   _ = parse(concat([verbs[verb.floor_mod(verbs.size)].bytes, rest])) catch _ { return }
 }

@@ -16,6 +16,86 @@ fn send(connection: Str, text: Str) -> Text {
 
 fn receive(connection: Str) -> Text { send(connection, "") }
 
+fn lines(texts: [Str]) -> Text { texts.map(text => "{text}\n").join("") }
+
+// Sends commands, and expects each to be accepted.
+fn work(connection: Str, commands: [Str]) {
+  expect send(connection, lines(commands)) == "ok\n".repeat(commands.size)
+}
+
+test "each watcher gets its own depth and step, and every finish" {
+  with_server(() => {
+    work("coarse", ["watch job 0 70"])
+    work("fine", ["watch job/b 5 0.01"])
+    work("lead", ["start job", "split job a:1 b:3", "take job/a", "report job/a 1 1"])
+    work("helper", ["take job/b", "report job/b 1 3", "report job/b 2 3", "report job/b 3 3"])
+    expect receive("coarse") == lines([
+      "task job running 0.00% failed=0 lost=0",
+      "task job running 75.00% failed=0 lost=0",
+      "task job done 100.00% failed=0 lost=0",
+    ])
+    expect receive("fine") == lines([
+      "task job/b waiting 0.00% failed=0 lost=0",
+      "task job/b running 0.00% failed=0 lost=0",
+      "task job/b running 33.33% failed=0 lost=0",
+      "task job/b running 66.66% failed=0 lost=0",
+      "task job/b done 100.00% failed=0 lost=0",
+    ])
+  })
+}
+
+test "a failure below a watcher's depth shows in its counts, even if it's retried at once" {
+  with_server(() => {
+    work("lead", ["start job", "split job a:1", "take job/a"])
+    _ = send("watcher", "watch job 0 100\n")
+    work("lead", ["fail job/a disk full", "take job/a"])
+    expect receive("watcher")
+      == lines(["task job running 0.00% failed=1 lost=0", "task job running 0.00% failed=0 lost=0"])
+  })
+}
+
+test "a late watcher starts with the current picture, and can stop watching" {
+  with_server(() => {
+    work("lead", ["start job", "split job a:1 b:1", "take job/a", "split job/a x:1", "take job/b"])
+    work("lead", ["report job/b 1 4", "fail job/b disk full"])
+    expect send("watcher", "watch job 1 50\nunwatch job\n") == lines([
+      "task job running 12.50% failed=1 lost=0",
+      "task job/a running 0.00% failed=0 lost=0",
+      "task job/b failed 25.00% failed=0 lost=0 disk full",
+      "ok",
+      "ok",
+    ])
+
+    work("lead", ["take job/b"])
+    expect receive("watcher") == ""
+  })
+}
+
+test "a watcher that joins among several workers' reports misses none, and gets none twice" {
+  with_server(() => {
+    work("lead", ["start job", "split job 0:1 1:1"])
+    seen = simulate(only: [], () => {
+      replies = tasks.map_index(3, i => {
+        if i == 2 { return send("watcher", "watch job 0 1\n") }
+        send("worker-{i}", "take job/{i}\nreport job/{i} 1 2\nreport job/{i} 2 2\n")
+      })
+
+      replies[2] + receive("watcher")
+    })
+
+    history = [
+      "task job running 0.00% failed=0 lost=0",
+      "task job running 25.00% failed=0 lost=0",
+      "task job running 50.00% failed=0 lost=0",
+      "task job running 75.00% failed=0 lost=0",
+      "task job done 100.00% failed=0 lost=0",
+    ]
+    expect any at in 0..5 {
+      seen == lines([history[at], "ok"]) + lines(history[at + 1..])
+    }
+  })
+}
+
 test "of the workers that start a job at once, only one gets it" {
   with_server(() => {
     replies = simulate(only: [], () => tasks.map_index(3, i => send("worker-{i}", "start job\n")))

@@ -11,6 +11,11 @@ pub fn of(progress: Fraction) -> Percent {
   progress.floor_times(whole) else panic("progress is between 0 and 1")
 }
 
+type Written = Decimal(2)
+
+// Reads a number such as 5 or 0.25.
+pub fn parse(word: Str) -> Percent? { Percent.of((try Written.read(word)).units) }
+
 pub fn text(percent: Percent) -> Text { "{percent / 100}.{(percent % 100).zero_pad(2)}%" }
 
 expect text(of(Fraction.of(0, 1))) == "0.00%"

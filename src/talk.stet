@@ -1,37 +1,86 @@
-// Handles one connection: it reads each line, runs it, and sends the reply.
+// Handles one connection: it runs each line that arrives, and sends replies and updates in order.
 import net
 import shared_state
 import server/listener
-import ./broker { ClientId, Shared }
+import ./audience { ClientId }
+import ./broker { Shared }
 import ./command { max_line_size }
 import ./task
 
-pub const options: listener.Options = listener.Options { shutdown_timeout: 4s }
+const chunk_size = 32 << 10
+
+// A watcher may only listen, so it has no idle timeout. TCP keepalive drops a dead one.
+pub const options: listener.Options = listener.Options {
+  shutdown_timeout: 4s,
+  idle_timeout: forever,
+  read_timeout: 60s,
+}
+
+// However the connection ends, even in a panic, its Session is dropped, and that runs the cleanup.
+unique type Session { client: ClientId } cleanup disconnect(client)
+
+fn disconnect(client: ClientId) {
+  shared_state.change(Shared, (state, _) => state.disconnect(client))
+}
 
 pub fn handle_connection(edit connection: listener.Connection) {
-  client = shared_state.change(Shared, (state, _) => state.connect())
+  session = Session { client: shared_state.change(Shared, (state, _) => state.connect()) }
   loop {
+    send_messages(edit connection, session.client)
     connection.mark_idle()  // A shutdown doesn't wait for a connection that is between requests.
-    line = connection.read_line(max_line_size)
-    run_line(client, line) catch e {
-      match e {
-        // The client may be speaking some other protocol.
-        command.Mistake(:bad_command) => return connection.send("bye bad_command\n")
-        command.Mistake(mistake) => connection.send("error {mistake.name}\n")
-        broker.Refusal(refusal) => connection.send("error {refusal.name}\n")
-        task.Refusal(refusal) => connection.send("error {refusal.name}\n")
-      }
+    line = connection.read_line_or(
+      max_line_size,
+      audience.signal(session.client),
+      () => has_messages(session.client),
+    ) else continue
 
-      continue
+    // A line that isn't a command closes the connection, since it may be in some other protocol.
+    reply = answer(session.client, line) else return connection.send("bye bad_command\n")
+
+    // The reply comes after the updates that its command caused, so it marks the end of a picture.
+    send_messages(edit connection, session.client)
+    connection.send(reply)
+  }
+}
+
+// Runs a line and returns its reply, or none if it isn't a command.
+fn answer(client: ClientId, line: [u8]) -> Text? {
+  run_line(client, line) catch e {
+    word = match e {
+      command.Mistake(:bad_command) => return none
+      command.Mistake(mistake) => mistake.name
+      audience.Refusal(refusal) => refusal.name
+      broker.Refusal(refusal) => refusal.name
+      task.Refusal(refusal) => refusal.name
     }
 
-    connection.send("ok\n")
+    return "error {word}\n"
   }
+
+  "ok\n"
 }
 
 fn run_line(client: ClientId, line: [u8]) {
   parsed = command.parse(line)
-  shared_state.change(Shared, (state, _) => state.run(client, parsed))
+  shared_state.change(Shared, (state, tx) => state.run(edit tx, client, parsed))
+}
+
+fn has_messages(client: ClientId) -> Bool {
+  shared_state.read(Shared, state => state.has_messages(client))
+}
+
+fn send_messages(edit connection: listener.Connection, client: ClientId) {
+  if not has_messages(client) { return }
+  messages = shared_state.change(Shared, (state, _) => state.take_messages(client))
+  var chunk = ""
+  for message in take messages {
+    message.each_line(line => {
+      if chunk.size >= chunk_size { connection.send(replace(edit chunk, "")) }
+      chunk.add(line)
+    })
+  }
+
+  connection.send(chunk)
 }
 
 // The listener calls this whenever a connection ends, unless handle_connection returned normally.
