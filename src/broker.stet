@@ -1,6 +1,6 @@
 // The state that all connections share. A change runs on a draft, so if it fails or panics, the
 // state stays as it was and the other connections carry on.
-import shared_state { SharedState, Table, Tx, Visitor }
+import shared_state { KeyQueue, SharedState, Table, Tx, Visitor }
 import ./audience { Audience, ClientId, Message }
 import ./change
 import ./command { Command }
@@ -11,16 +11,21 @@ pub shared port Shared = SharedState<Broker>
 
 pub type Refusal = job_exists
 
-data Job { root: Frozen<Task> }
+// `workers` has everyone who may hold one of the job's tasks.
+type Job { root: Frozen<Task>, workers: KeyQueue<ClientId> = KeyQueue() }
+
+fn Job.visit_tables(edit self, edit visitor: Visitor) { @workers.visit(edit visitor) }
 
 pub type Broker {
   jobs: Table<Text, Job> = Table(),
+  jobs_by_worker: Table<ClientId, KeyQueue<Text>> = Table(),  // The inverse of Job.workers.
   audience: Audience = Audience.new(),
   last_client: ClientId = 0,
 }
 
 fn Broker.visit_tables(edit self, edit visitor: Visitor) {
-  @jobs.visit(edit visitor)
+  @jobs.visit_with_rows(edit visitor, Job.visit_tables)
+  @jobs_by_worker.visit_with_rows(edit visitor, KeyQueue.visit)
   @audience.visit_tables(edit visitor)
 }
 
@@ -31,7 +36,18 @@ pub fn Broker.connect(edit self) -> ClientId {
   @last_client
 }
 
-pub fn Broker.disconnect(edit self, client: ClientId) { @audience.remove(client) }
+// Marks the client's unfinished tasks as lost. It's safe to repeat.
+pub fn Broker.disconnect(edit self, edit tx: Tx, client: ClientId) {
+  @audience.remove(client)
+  names = @jobs_by_worker.get(client)?.keys() else return
+  for name in names {
+    edit job = @jobs.at_to_edit(name)
+    job.workers.remove(client)
+    if job.root.without(client) is some(root) { @replace_tree(edit tx, root) }
+  }
+
+  @jobs_by_worker.remove(client)
+}
 
 pub fn Broker.run(edit self, edit tx: Tx, client: ClientId, command: Command) {
   match command {
@@ -58,12 +74,20 @@ fn Broker.start(edit self, edit tx: Tx, client: ClientId, name: Name) {
   root = Task.new_job(name, client)
   @audience.publish(edit tx, change.added(root))
   @jobs.put(name, Job { root: Frozen.of(root) })
+  @add_worker(client, name)
 }
 
 fn Broker.act(edit self, edit tx: Tx, client: ClientId, target: TaskPath, action: Action) {
   job = @jobs.get(target[0]) else fail task.Refusal.no_such_task
   outcome = job.root.apply(target[1..], client, action)
   @replace_tree(edit tx, take outcome.task)
+  if action is :take_on { @add_worker(client, target[0]) }
+}
+
+fn Broker.add_worker(edit self, client: ClientId, name: Name) {
+  if @jobs.at(name).workers.has(client) { return }
+  @jobs.at_to_edit(name).workers.push_back(client)
+  @jobs_by_worker.get_or_insert(client, KeyQueue()).push_back(name)
 }
 
 // Every change to a job's tree goes through here, so that its watchers hear of it.
@@ -71,4 +95,10 @@ fn Broker.replace_tree(edit self, edit tx: Tx, take root: Task) {
   edit job = @jobs.at_to_edit(root.name)
   @audience.publish(edit tx, change.between(job.root.value, root))
   job.root = Frozen.of(root)
+  if job.root.is_held() { return }
+
+  // Otherwise a long-lived worker would be linked to every job that it ever worked on.
+  while job.workers.pop_front() is some(client) {
+    @jobs_by_worker.at_to_edit(client).remove(job.root.name)
+  }
 }

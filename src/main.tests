@@ -1,7 +1,7 @@
 // These tests run the real main on a simulated network and clock, so a wait takes no time and a
 // race can be repeated.
 import tasks
-import server/scenarios { checkpoint, send_sigterm, write_bytes }
+import server/scenarios { checkpoint, close, send_sigterm, write_bytes }
 
 with scenarios
 
@@ -93,6 +93,36 @@ test "a watcher that joins among several workers' reports misses none, and gets 
     expect any at in 0..5 {
       seen == lines([history[at], "ok"]) + lines(history[at + 1..])
     }
+  })
+}
+
+test "a worker's unfinished tasks are lost when it leaves, and others can take them over" {
+  with_server(() => {
+    work("lead", ["start job", "split job a:1 b:1 c:1 d:1", "take job/a", "report job/a 1 1"])
+    work("lead", ["take job/b", "report job/b 1 2"])
+    work("helper", ["take job/c"])
+    _ = send("watcher", "watch job 1 100\n")
+    close("lead")
+    expect receive("watcher") == lines([
+      "task job/b lost 50.00% failed=0 lost=0",
+      "task job/d lost 0.00% failed=0 lost=0",
+      "task job lost 37.50% failed=0 lost=2",
+    ])
+
+    work("helper", ["take job/b", "take job/d"])
+    work("helper", ["report job/b 2 2", "report job/c 1 1", "report job/d 1 1"])
+    expect receive("watcher").ends_with("task job done 100.00% failed=0 lost=0\n")
+  })
+}
+
+test "a worker that's disconnected for a bad line loses its tasks in every job" {
+  with_server(() => {
+    work("worker", ["start one", "start two"])
+    _ = send("watcher", "watch one 0 100\nwatch two 0 100\n")
+    (line, goodbye) = each(("hello", "bad_command"), ("x".repeat(200_000), "line_too_long"))
+    expect send("worker", "{line}\n") == "bye {goodbye}\n"
+    expect receive("watcher")
+      == lines(["task one lost 0.00% failed=0 lost=0", "task two lost 0.00% failed=0 lost=0"])
   })
 }
 
