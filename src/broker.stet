@@ -56,8 +56,12 @@ pub fn Broker.run(edit self, edit tx: Tx, client: ClientId, command: Command) {
     // The picture is taken in the same change that adds the watch, so nothing falls between them.
     :watch(watch) => @audience.watch(client, watch, @find(watch.branch))
     :unwatch(branch) => @audience.unwatch(client, branch)
+    :ping => {}
   }
 }
+
+// Returns whether the client has ever started or taken a task.
+pub fn Broker.is_worker(self, client: ClientId) -> Bool { @jobs_by_worker.has(client) }
 
 pub fn Broker.has_messages(self, client: ClientId) -> Bool { @audience.has_messages(client) }
 

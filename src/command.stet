@@ -8,7 +8,7 @@ import ./watch { Step, Watch }
 pub const max_line_size = 128 << 10
 const max_reason_size = 256
 
-pub type Command = start(Name) | act(TaskPath, Action) | watch(Watch) | unwatch(TaskPath)
+pub type Command = start(Name) | act(TaskPath, Action) | watch(Watch) | unwatch(TaskPath) | ping
 
 pub type Mistake =
   | bad_command
@@ -46,7 +46,8 @@ pub fn parse(line: [u8]) -> Command fails Mistake {
       })
     }
     ["unwatch", target] => :unwatch(parse_path(target))
-    ["start" | "take" | "report" | "split" | "fail" | "watch" | "unwatch", ..] => {
+    ["ping"] => :ping
+    ["start" | "take" | "report" | "split" | "fail" | "watch" | "unwatch" | "ping", ..] => {
       fail Mistake.bad_arguments
     }
     else => fail Mistake.bad_command

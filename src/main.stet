@@ -1,4 +1,4 @@
-// broker --listen HOST:PORT
+// broker --listen HOST:PORT [--worker-timeout 60s]
 //
 // Rolls workers' progress up a tree of tasks, and tells watchers about it. README.md has the
 // protocol.
@@ -10,20 +10,23 @@ import server/listener
 import ./broker { Shared }
 import ./talk
 
+type Timeout = Duration where it > 0s
+
 data Options is cli.Cli {
-  listen: net.Address,  // where workers and watchers connect
+  listen: net.Address,            // where workers and watchers connect
+  worker_timeout: Timeout = 60s,  // how long a worker may be silent before its tasks are lost
 }
 
 // The exit code is 2 for a bad option, and 1 for any other failure.
 fn main() {
-  Options { listen: address } = cli.read<Options>("broker")
+  Options { listen: address, worker_timeout } = cli.read<Options>("broker")
   with Shared = broker.new() {
     has_listened = listener.serve(
       address.host,
       address.port,
       talk.options,
       port => Console.line("listening on {address.line_with_port(port)}"),
-      connection => talk.handle_connection(edit connection),
+      connection => talk.handle_connection(edit connection, worker_timeout),
       talk.send_goodbye,
     )
     if not has_listened { tasks.quit(1) }

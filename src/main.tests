@@ -1,7 +1,7 @@
 // These tests run the real main on a simulated network and clock, so a wait takes no time and a
 // race can be repeated.
 import tasks
-import server/scenarios { checkpoint, close, send_sigterm, write_bytes }
+import server/scenarios { checkpoint, close, send_sigterm, wait, write_bytes }
 
 with scenarios
 
@@ -123,6 +123,34 @@ test "a worker that's disconnected for a bad line loses its tasks in every job" 
     expect send("worker", "{line}\n") == "bye {goodbye}\n"
     expect receive("watcher")
       == lines(["task one lost 0.00% failed=0 lost=0", "task two lost 0.00% failed=0 lost=0"])
+  })
+}
+
+test "a worker is lost after a minute of silence, but a watcher may stay silent" {
+  with_server(() => {
+    work("worker", ["start job"])
+    _ = send("watcher", "watch job 0 100\n")
+    wait(50s)
+    work("worker", ["ping"])
+    _ = send("worker", each("", "report job 1"))
+    wait(55s)
+    expect receive("watcher") == ""
+    wait(5s)
+    expect receive("watcher") == "task job lost 0.00% failed=0 lost=0\n"
+    expect receive("worker") == "bye timed_out\n"
+  })
+}
+
+test "being sent updates doesn't keep a silent worker alive" {
+  with_server(() => {
+    work("busy", ["start other"])
+    _ = send("silent", "start job\nwatch other 0 1\n")
+    for done in 1..=7 {
+      wait(10s)
+      work("busy", ["report other {done} 10"])
+    }
+
+    expect send("watcher", "watch job 0 1\n") == "task job lost 0.00% failed=0 lost=0\nok\n"
   })
 }
 

@@ -23,7 +23,7 @@ fn disconnect(client: ClientId) {
   shared_state.change(Shared, (state, tx) => state.disconnect(edit tx, client))
 }
 
-pub fn handle_connection(edit connection: listener.Connection) {
+pub fn handle_connection(edit connection: listener.Connection, worker_timeout: Duration) {
   session = Session { client: shared_state.change(Shared, (state, _) => state.connect()) }
   loop {
     send_messages(edit connection, session.client)
@@ -36,6 +36,13 @@ pub fn handle_connection(edit connection: listener.Connection) {
 
     // A line that isn't a command closes the connection, since it may be in some other protocol.
     reply = answer(session.client, line) else return connection.send("bye bad_command\n")
+
+    // A machine that hangs or loses power doesn't close its connection, so silence has to count.
+    if shared_state.read(Shared, state => state.is_worker(session.client)) {
+      connection.idle_timeout = worker_timeout
+      connection.read_timeout = worker_timeout
+      connection.write_timeout = worker_timeout
+    }
 
     // The reply comes after the updates that its command caused, so it marks the end of a picture.
     send_messages(edit connection, session.client)
