@@ -9,16 +9,20 @@ import ./task { Action, Task }
 
 pub shared port Shared = SharedState<Broker>
 
-pub type Refusal = job_exists
+pub type Refusal = job_exists | job_in_use
 
-// `workers` has everyone who may hold one of the job's tasks.
-type Job { root: Frozen<Task>, workers: KeyQueue<ClientId> = KeyQueue() }
+type Job {
+  root: Frozen<Task>,
+  workers: KeyQueue<ClientId> = KeyQueue(),  // Everyone who may hold one of its tasks.
+  idle_since: MonotonicTime? = none,         // This is set while nobody holds any.
+}
 
 fn Job.visit_tables(edit self, edit visitor: Visitor) { @workers.visit(edit visitor) }
 
 pub type Broker {
   jobs: Table<Text, Job> = Table(),
   jobs_by_worker: Table<ClientId, KeyQueue<Text>> = Table(),  // The inverse of Job.workers.
+  idle_jobs: KeyQueue<Text> = KeyQueue(),  // The one that has been idle longest is first.
   audience: Audience = Audience.new(),
   last_client: ClientId = 0,
 }
@@ -26,6 +30,7 @@ pub type Broker {
 fn Broker.visit_tables(edit self, edit visitor: Visitor) {
   @jobs.visit_with_rows(edit visitor, Job.visit_tables)
   @jobs_by_worker.visit_with_rows(edit visitor, KeyQueue.visit)
+  @idle_jobs.visit(edit visitor)
   @audience.visit_tables(edit visitor)
 }
 
@@ -52,12 +57,22 @@ pub fn Broker.disconnect(edit self, edit tx: Tx, client: ClientId) {
 pub fn Broker.run(edit self, edit tx: Tx, client: ClientId, command: Command) {
   match command {
     :start(name) => @start(edit tx, client, name)
+    :forget(name) => @forget(edit tx, name)
     :act(target, action) => @act(edit tx, client, target, action)
     // The picture is taken in the same change that adds the watch, so nothing falls between them.
     :watch(watch) => @audience.watch(client, watch, @find(watch.branch))
     :unwatch(branch) => @audience.unwatch(client, branch)
     :ping => {}
   }
+}
+
+// Forgets one job that has been idle for `keep`, and returns false if there's none.
+pub fn Broker.expire_one(edit self, edit tx: Tx, keep: Duration) -> Bool {
+  name = @idle_jobs.first() else return false
+  since = @jobs.at(name).idle_since else panic("an idle job has its time")
+  if Clock.monotonic() - since < keep { return false }
+  @remove_job(edit tx, name)
+  true
 }
 
 // Returns whether the client has ever started or taken a task.
@@ -81,6 +96,18 @@ fn Broker.start(edit self, edit tx: Tx, client: ClientId, name: Name) {
   @add_worker(client, name)
 }
 
+fn Broker.forget(edit self, edit tx: Tx, name: Name) {
+  job = @jobs.get(name) else fail task.Refusal.no_such_task
+  if job.root.is_held() { fail Refusal.job_in_use }
+  @remove_job(edit tx, name)
+}
+
+fn Broker.remove_job(edit self, edit tx: Tx, name: Str) {
+  @audience.publish(edit tx, change.removed(@jobs.at(name).root.value))
+  @jobs.remove(name)
+  @idle_jobs.remove(name)
+}
+
 fn Broker.act(edit self, edit tx: Tx, client: ClientId, target: TaskPath, action: Action) {
   job = @jobs.get(target[0]) else fail task.Refusal.no_such_task
   outcome = job.root.apply(target[1..], client, action)
@@ -99,7 +126,11 @@ fn Broker.replace_tree(edit self, edit tx: Tx, take root: Task) {
   edit job = @jobs.at_to_edit(root.name)
   @audience.publish(edit tx, change.between(job.root.value, root))
   job.root = Frozen.of(root)
+  job.idle_since = none
+  @idle_jobs.remove(job.root.name)
   if job.root.is_held() { return }
+  job.idle_since = Clock.monotonic()
+  @idle_jobs.push_back(job.root.name)
 
   // Otherwise a long-lived worker would be linked to every job that it ever worked on.
   while job.workers.pop_front() is some(client) {

@@ -24,6 +24,11 @@ pub fn added(task: Task) -> Change {
   Change { name: task.name, before: none, after: view(task), children }
 }
 
+pub fn removed(task: Task) -> Change {
+  children = task.children.map(child => removed(child.value))
+  Change { name: task.name, before: view(task), after: none, children }
+}
+
 // `after` has to be a later version of `before`, so that their children are in the same places.
 pub fn between(before: Task, after: Task) -> Change {
   var children = List<Change>()

@@ -8,7 +8,13 @@ import ./watch { Step, Watch }
 pub const max_line_size = 128 << 10
 const max_reason_size = 256
 
-pub type Command = start(Name) | act(TaskPath, Action) | watch(Watch) | unwatch(TaskPath) | ping
+pub type Command =
+  | start(Name)
+  | forget(Name)
+  | act(TaskPath, Action)
+  | watch(Watch)
+  | unwatch(TaskPath)
+  | ping
 
 pub type Mistake =
   | bad_command
@@ -26,6 +32,7 @@ pub fn parse(line: [u8]) -> Command fails Mistake {
   words = text.words().list()
   match words {
     ["start", job] => :start(Name.of(job) else fail Mistake.bad_path)
+    ["forget", job] => :forget(Name.of(job) else fail Mistake.bad_path)
     ["take", target] => :act(parse_path(target), :take_on)
     ["report", target, done, total] => {
       :act(parse_path(target), :report(parse_units(done, total) else fail Mistake.bad_units))
@@ -47,7 +54,10 @@ pub fn parse(line: [u8]) -> Command fails Mistake {
     }
     ["unwatch", target] => :unwatch(parse_path(target))
     ["ping"] => :ping
-    ["start" | "take" | "report" | "split" | "fail" | "watch" | "unwatch" | "ping", ..] => {
+    [
+      "start" | "forget" | "take" | "report" | "split" | "fail" | "watch" | "unwatch" | "ping",
+      ..,
+    ] => {
       fail Mistake.bad_arguments
     }
     else => fail Mistake.bad_command

@@ -1,10 +1,11 @@
-// broker --listen HOST:PORT [--worker-timeout 60s]
+// broker --listen HOST:PORT [--worker-timeout 60s] [--keep 24h]
 //
 // Rolls workers' progress up a tree of tasks, and tells watchers about it. README.md has the
 // protocol.
 
 import cli
 import net
+import shared_state
 import tasks
 import server/listener
 import ./broker { Shared }
@@ -15,11 +16,12 @@ type Timeout = Duration where it > 0s
 data Options is cli.Cli {
   listen: net.Address,            // where workers and watchers connect
   worker_timeout: Timeout = 60s,  // how long a worker may be silent before its tasks are lost
+  keep: Timeout = 24h,            // how long to keep a job once no worker holds any of its tasks
 }
 
 // The exit code is 2 for a bad option, and 1 for any other failure.
 fn main() {
-  Options { listen: address, worker_timeout } = cli.read<Options>("broker")
+  Options { listen: address, worker_timeout, keep } = cli.read<Options>("broker")
   with Shared = broker.new() {
     has_listened = listener.serve(
       address.host,
@@ -28,7 +30,20 @@ fn main() {
       port => Console.line("listening on {address.line_with_port(port)}"),
       connection => talk.handle_connection(edit connection, worker_timeout),
       talk.send_goodbye,
+      background: () => expire_jobs(keep),
     )
     if not has_listened { tasks.quit(1) }
+  }
+}
+
+fn expire_jobs(keep: Duration) {
+  while tasks.sleep(1s) is :woke {
+    tasks.isolated(() => {
+      while shared_state.change(Shared, (state, tx) => state.expire_one(edit tx, keep)) {
+        if not tasks.yield_now() { break }
+      }
+    }) catch why {
+      Log.line("couldn't expire old jobs: {why}")
+    }
   }
 }

@@ -6,7 +6,7 @@ import server/scenarios { checkpoint, close, send_sigterm, wait, write_bytes }
 with scenarios
 
 fn with_server(scenario: fn()) {
-  scenarios.run(main, settings: ["--listen", "127.0.0.1:8090"], scenario)
+  scenarios.run(main, settings: ["--listen", "127.0.0.1:8090", "--keep", "2m"], scenario)
 }
 
 // Sends text on the named connection, which stays open, and returns what arrives within a second.
@@ -151,6 +151,32 @@ test "being sent updates doesn't keep a silent worker alive" {
     }
 
     expect send("watcher", "watch job 0 1\n") == "task job lost 0.00% failed=0 lost=0\nok\n"
+  })
+}
+
+test "a job can be forgotten once nobody holds any of it, and its name used again" {
+  with_server(() => {
+    work("lead", ["start job", "split job a:1", "take job/a"])
+    expect send("other", "forget job\nforget none\n") == "error job_in_use\nerror no_such_task\n"
+    work("lead", ["report job/a 1 1"])
+    _ = send("watcher", "watch job 1 100\n")
+    work("other", ["forget job", "start job"])
+    close("lead")
+    expect receive("watcher")
+      == lines(["gone job/a", "gone job", "task job running 0.00% failed=0 lost=0"])
+  })
+}
+
+test "a job expires after it has been idle for --keep, unless it's taken up again" {
+  with_server(() => {
+    work("lead", ["start resumed", "start left"])
+    close("lead")
+    _ = send("watcher", "watch resumed 0 100\nwatch left 0 100\n")
+    wait(110s)
+    work("helper", ["take resumed"])
+    expect receive("watcher") == "task resumed running 0.00% failed=0 lost=0\n"
+    wait(15s)
+    expect receive("watcher") == "gone left\n"
   })
 }
 
