@@ -8,6 +8,11 @@ import ./task { Task }
 import ./watch { Watch }
 
 const max_watches = 256
+
+// A watcher that has this many tasks' changes waiting is cut off. Skipping or merging changes would
+// keep it connected, but could hide a failure that was retried.
+const default_max_backlog = 250_000
+
 const message_added = tasks.Notify.new()
 
 pub type ClientId = Int
@@ -15,13 +20,21 @@ pub type Refusal = too_many_watches | not_watching
 
 // Messages share their trees with the broker and with other watchers, and become text only as
 // they're sent.
-pub type Message = picture(Watch, Frozen<Task>) | news(Frozen<List<Watch>>, Frozen<Change>)
+pub type Message =
+  | picture(Watch, Frozen<Task>)
+  | news(Frozen<List<Watch>>, Frozen<Change>)
+  | cut_off
 
-type Watcher { watches: Frozen<List<Watch>> = Frozen.of([]), outbox: Queue<Message> = Queue() }
+type Watcher {
+  watches: Frozen<List<Watch>> = Frozen.of([]),
+  outbox: Queue<Message> = Queue(),
+  backlog: Int = 0,  // The total size of the changes in the outbox.
+}
 
 pub type Audience {
   watchers: Table<ClientId, Watcher> = Table(),
   by_job: Table<Text, KeyQueue<ClientId>> = Table(),  // A job may be watched before it exists.
+  max_backlog: Int = default_max_backlog,
 }
 
 pub fn Audience.new() -> Audience { Audience {} }
@@ -73,13 +86,25 @@ fn Audience.unlink(edit self, client: ClientId, job: Name) {
 // Passes a change of a whole job to each watcher that wants some of it.
 pub fn Audience.publish(edit self, edit tx: Tx, take job_change: Change) {
   clients = @by_job.get(job_change.name)?.keys() else return
+  size = job_change.size()
   news = Frozen.of(job_change)
   for client in clients {
     if not watch.any_wanted(news.value, @watchers.at(client).watches.value) { continue }
     edit watcher = @watchers.at_to_edit(client)
-    watcher.outbox.push_back(:news(watcher.watches, news))
     tx.wake_all(signal(client))
+    if watcher.backlog >= @max_backlog {
+      @cut_off(client)
+    } else {
+      watcher.outbox.push_back(:news(watcher.watches, news))
+      watcher.backlog += size
+    }
   }
+}
+
+// Ends the client's watches, and replaces all that it has yet to be sent with a goodbye.
+fn Audience.cut_off(edit self, client: ClientId) {
+  @remove(client)
+  @watchers.get_or_insert(client, Watcher {}).outbox.push_back(:cut_off)
 }
 
 pub fn Audience.has_messages(self, client: ClientId) -> Bool {
@@ -88,6 +113,7 @@ pub fn Audience.has_messages(self, client: ClientId) -> Bool {
 
 pub fn Audience.take_messages(edit self, client: ClientId) -> List<Message> {
   edit watcher = @watchers.get_to_edit(client) else return []
+  watcher.backlog = 0
   var messages = List<Message>()
   while watcher.outbox.pop_front() is some(message) { messages.push(message) }
 
@@ -97,6 +123,7 @@ pub fn Audience.take_messages(edit self, client: ClientId) -> List<Message> {
 // Calls `write` with each line of the message.
 pub fn Message.each_line<E>(self, write: fn(Str) fails E) fails E {
   match self {
+    :cut_off => write("bye too_slow\n")
     :picture(watch, branch) => draw(watch.branch, branch.value, watch.depth, write)
     :news(watches, news) => {
       watch.each_wanted(news.value, watches.value, (names, view) => write(change.line(names, view)))

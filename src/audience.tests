@@ -30,3 +30,15 @@ test "a client that leaves leaves nothing behind" {
   audience.remove(1)
   expect audience.watchers.is_empty() and audience.by_job.is_empty()
 }
+
+test "a watcher that falls behind is cut off, and one that keeps up isn't" {
+  var audience = Audience { max_backlog: 3 }, tx = Tx.for_test()
+  for client in [1, 2] { audience.watch(client, watch_on(["job"]), none) }
+
+  for _ in 0..each(4, 9) {
+    audience.publish(edit tx, change.added(Task.new_job("job", 9)))
+    expect audience.take_messages(1) is [:news(_, _)]
+  }
+
+  expect audience.take_messages(2) is [:cut_off]
+}

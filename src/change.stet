@@ -43,6 +43,9 @@ pub fn between(before: Task, after: Task) -> Change {
   Change { name: after.name, before: view(before), after: view(after), children }
 }
 
+// Returns how many tasks the change covers.
+pub fn Change.size(self) -> Int { 1 + @children.sum(child => child.size()) }
+
 // The line that tells a watcher about the task at `names`.
 pub fn line(names: [Name], shown: View?) -> Text {
   target = names.join("/")

@@ -26,7 +26,7 @@ fn disconnect(client: ClientId) {
 pub fn handle_connection(edit connection: listener.Connection, worker_timeout: Duration) {
   session = Session { client: shared_state.change(Shared, (state, _) => state.connect()) }
   loop {
-    send_messages(edit connection, session.client)
+    if not send_messages(edit connection, session.client) { return }
     connection.mark_idle()  // A shutdown doesn't wait for a connection that is between requests.
     line = connection.read_line_or(
       max_line_size,
@@ -45,7 +45,7 @@ pub fn handle_connection(edit connection: listener.Connection, worker_timeout: D
     }
 
     // The reply comes after the updates that its command caused, so it marks the end of a picture.
-    send_messages(edit connection, session.client)
+    if not send_messages(edit connection, session.client) { return }
     connection.send(reply)
   }
 }
@@ -76,9 +76,11 @@ fn has_messages(client: ClientId) -> Bool {
   shared_state.read(Shared, state => state.has_messages(client))
 }
 
-fn send_messages(edit connection: listener.Connection, client: ClientId) {
-  if not has_messages(client) { return }
+// Returns false if the client has been cut off.
+fn send_messages(edit connection: listener.Connection, client: ClientId) -> Bool {
+  if not has_messages(client) { return true }
   messages = shared_state.change(Shared, (state, _) => state.take_messages(client))
+  is_cut_off = messages.any(message => message is :cut_off)
   var chunk = ""
   for message in take messages {
     message.each_line(line => {
@@ -88,6 +90,7 @@ fn send_messages(edit connection: listener.Connection, client: ClientId) {
   }
 
   connection.send(chunk)
+  not is_cut_off
 }
 
 // The listener calls this whenever a connection ends, unless handle_connection returned normally.
