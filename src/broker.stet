@@ -9,7 +9,9 @@ import ./task { Action, Task }
 
 pub shared port Shared = SharedState<Broker>
 
-pub type Refusal = job_exists | job_in_use
+pub type Refusal = job_exists | job_in_use | job_too_large | full
+
+data Quotas { tasks_per_job: Int = 100_000, tasks: Int = 2_000_000 }
 
 type Job {
   root: Frozen<Task>,
@@ -25,6 +27,8 @@ pub type Broker {
   idle_jobs: KeyQueue<Text> = KeyQueue(),  // The one that has been idle longest is first.
   audience: Audience = Audience.new(),
   last_client: ClientId = 0,
+  task_count: Int = 0,
+  quotas: Quotas = Quotas {},
 }
 
 fn Broker.visit_tables(edit self, edit visitor: Visitor) {
@@ -90,6 +94,7 @@ fn Broker.find(self, target: TaskPath) -> Frozen<Task>? {
 
 fn Broker.start(edit self, edit tx: Tx, client: ClientId, name: Name) {
   if @jobs.has(name) { fail Refusal.job_exists }
+  @make_room(1)
   root = Task.new_job(name, client)
   @audience.publish(edit tx, change.added(root))
   @jobs.put(name, Job { root: Frozen.of(root) })
@@ -103,7 +108,9 @@ fn Broker.forget(edit self, edit tx: Tx, name: Name) {
 }
 
 fn Broker.remove_job(edit self, edit tx: Tx, name: Str) {
-  @audience.publish(edit tx, change.removed(@jobs.at(name).root.value))
+  root = @jobs.at(name).root
+  @task_count -= root.below.tasks + 1
+  @audience.publish(edit tx, change.removed(root.value))
   @jobs.remove(name)
   @idle_jobs.remove(name)
 }
@@ -111,8 +118,15 @@ fn Broker.remove_job(edit self, edit tx: Tx, name: Str) {
 fn Broker.act(edit self, edit tx: Tx, client: ClientId, target: TaskPath, action: Action) {
   job = @jobs.get(target[0]) else fail task.Refusal.no_such_task
   outcome = job.root.apply(target[1..], client, action)
+  if outcome.task.below.tasks + 1 > @quotas.tasks_per_job { fail Refusal.job_too_large }
+  @make_room(outcome.task.below.tasks - job.root.below.tasks)
   @replace_tree(edit tx, take outcome.task)
   if action is :take_on { @add_worker(client, target[0]) }
+}
+
+fn Broker.make_room(edit self, new_tasks: Int) {
+  if @task_count + new_tasks > @quotas.tasks { fail Refusal.full }
+  @task_count += new_tasks
 }
 
 fn Broker.add_worker(edit self, client: ClientId, name: Name) {

@@ -27,6 +27,8 @@ pub type Mistake =
   | bad_step
   | too_deep
 
+pub fn Command.adds_data(self) -> Bool { self is :start(_) | :act(_, :split(_)) | :watch(_) }
+
 pub fn parse(line: [u8]) -> Command fails Mistake {
   text = line.utf8() else fail Mistake.bad_command
   words = text.words().list()

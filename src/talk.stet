@@ -1,6 +1,7 @@
 // Handles one connection: it runs each line that arrives, and sends replies and updates in order.
 import net
 import shared_state
+import server/config
 import server/listener
 import ./audience { ClientId }
 import ./broker { Shared }
@@ -69,6 +70,7 @@ fn answer(client: ClientId, line: [u8]) -> Text? {
 
 fn run_line(client: ClientId, line: [u8]) {
   parsed = command.parse(line)
+  if parsed.adds_data() and not config.has_memory_for_growth() { fail broker.Refusal.full }
   shared_state.change(Shared, (state, tx) => state.run(edit tx, client, parsed))
 }
 

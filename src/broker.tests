@@ -1,0 +1,36 @@
+fn Broker.obey(edit self, client: ClientId, lines: [Str]) {
+  var tx = Tx.for_test()
+  for line in lines { @run(edit tx, client, command.parse(line)) }
+}
+
+test "a job and the broker each hold only so many tasks" {
+  var broker = Broker { quotas: Quotas { tasks_per_job: 3, tasks: 5 } }
+  broker.obey(1, ["start one", "start two"])
+  expect broker.obey(1, ["split one a:1 b:1 c:1"]) fails :job_too_large
+
+  broker.obey(1, ["split one a:1 b:1"])
+  expect broker.obey(1, ["split two a:1 b:1"]) fails :full
+
+  broker.obey(1, ["start three"])
+  expect broker.obey(1, ["start four"]) fails :full
+
+  // Work carries on in a full broker, and a forgotten job gives its room back.
+  broker.obey(1, ["take one/a", "take one/b", "report one/a 1 1", "report one/b 1 1", "forget one"])
+  broker.obey(1, ["split two a:1 b:1", "start four"])
+}
+
+test "nothing is left of a job and its workers once it expires" {
+  var broker = Broker {}, tx = Tx.for_test()
+  broker.obey(1, ["start job", "split job a:1 b:1"])
+  broker.obey(2, ["take job/a", "report job/a 1 1"])
+  expect not broker.expire_one(edit tx, 0s)
+
+  broker.disconnect(edit tx, 1)
+  broker.disconnect(edit tx, 1)
+  expect broker.jobs_by_worker.at(2).is_empty()
+  expect broker.expire_one(edit tx, 0s)
+
+  broker.disconnect(edit tx, 2)
+  expect broker.jobs.is_empty() and broker.jobs_by_worker.is_empty() and broker.idle_jobs.is_empty()
+  expect broker.task_count == 0
+}
