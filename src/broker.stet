@@ -61,7 +61,7 @@ pub fn Broker.disconnect(edit self, edit tx: Tx, client: ClientId) {
 pub fn Broker.run(edit self, edit tx: Tx, client: ClientId, command: Command) {
   match command {
     :start(name) => @start(edit tx, client, name)
-    :forget(name) => @forget(edit tx, name)
+    :forget(name) => @forget(edit tx, client, name)
     :act(target, action) => @act(edit tx, client, target, action)
     // The picture is taken in the same change that adds the watch, so nothing falls between them.
     :watch(watch) => @audience.watch(client, watch, @find(watch.branch))
@@ -101,9 +101,10 @@ fn Broker.start(edit self, edit tx: Tx, client: ClientId, name: Name) {
   @add_worker(client, name)
 }
 
-fn Broker.forget(edit self, edit tx: Tx, name: Name) {
+fn Broker.forget(edit self, edit tx: Tx, client: ClientId, name: Name) {
   job = @jobs.get(name) else fail task.Refusal.no_such_task
-  if job.root.is_held() { fail Refusal.job_in_use }
+  is_held_by_others = job.root.without(client)?.is_held() else job.root.is_held()
+  if is_held_by_others { fail Refusal.job_in_use }
   @remove_job(edit tx, name)
 }
 
@@ -111,6 +112,7 @@ fn Broker.remove_job(edit self, edit tx: Tx, name: Str) {
   root = @jobs.at(name).root
   @task_count -= root.below.tasks + 1
   @audience.publish(edit tx, change.removed(root.value))
+  @remove_workers(name)
   @jobs.remove(name)
   @idle_jobs.remove(name)
 }
@@ -135,19 +137,23 @@ fn Broker.add_worker(edit self, client: ClientId, name: Name) {
   @jobs_by_worker.get_or_insert(client, KeyQueue()).push_back(name)
 }
 
+fn Broker.remove_workers(edit self, name: Str) {
+  edit job = @jobs.at_to_edit(name)
+  while job.workers.pop_front() is some(client) { @jobs_by_worker.at_to_edit(client).remove(name) }
+}
+
 // Every change to a job's tree goes through here, so that its watchers hear of it.
 fn Broker.replace_tree(edit self, edit tx: Tx, take root: Task) {
-  edit job = @jobs.at_to_edit(root.name)
+  name = copy root.name
+  edit job = @jobs.at_to_edit(name)
   @audience.publish(edit tx, change.between(job.root.value, root))
   job.root = Frozen.of(root)
-  job.idle_since = none
-  @idle_jobs.remove(job.root.name)
-  if job.root.is_held() { return }
-  job.idle_since = Clock.monotonic()
-  @idle_jobs.push_back(job.root.name)
-
-  // Otherwise a long-lived worker would be linked to every job that it ever worked on.
-  while job.workers.pop_front() is some(client) {
-    @jobs_by_worker.at_to_edit(client).remove(job.root.name)
+  @idle_jobs.remove(name)
+  if job.root.is_held() {
+    job.idle_since = none
+  } else {
+    job.idle_since = Clock.monotonic()
+    @idle_jobs.push_back(name)
+    @remove_workers(name)  // Or a long-lived worker would stay linked to every job it worked on.
   }
 }

@@ -34,3 +34,16 @@ test "nothing is left of a job and its workers once it expires" {
   expect broker.jobs.is_empty() and broker.jobs_by_worker.is_empty() and broker.idle_jobs.is_empty()
   expect broker.task_count == 0
 }
+
+test "a worker can forget its own unfinished job, unless another holds part of it" {
+  var broker = Broker {}, tx = Tx.for_test()
+  broker.obey(1, ["start job", "split job a:1 b:1"])
+  broker.obey(2, ["take job/a"])
+  expect broker.obey(each(1, 2, 3), ["forget job"]) fails :job_in_use
+
+  broker.obey(2, ["fail job/a"])
+  broker.obey(1, ["forget job"])
+  broker.disconnect(edit tx, 1)
+  broker.disconnect(edit tx, 2)
+  expect broker.jobs.is_empty()
+}
