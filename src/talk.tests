@@ -12,15 +12,18 @@ fn random_command(edit rng: random.Rng, target: Str) -> Text {
   job = pick(edit rng, ["a", "ab"])
   match rng.below(20) {
     0 => "start {job}"
-    1 => "forget {job}"
-    2 => "fail {target}"
+    1 if rng.below(4) == 0 => "forget {job}"
+    1 | 2 => "fail {target}"
     3 => "unwatch {target}"
-    4 | 5 => "watch {target} {rng.below(4)} {pick(edit rng, ["1", "7", "25", "100"])}"
-    6..=8 if target.count("/") < 3 => {
+    4 | 5 => {
+      branch = pick(edit rng, [job, target])
+      "watch {branch} {rng.below(4)} {pick(edit rng, ["1", "7", "25", "100"])}"
+    }
+    6..=9 if target.count("/") < 3 => {
       children = List.filled_by(1 + rng.below(3), i => "{"x".repeat(i + 1)}:{1 + rng.below(3)}")
       "split {target} {children.join(" ")}"
     }
-    6..=13 => "take {target}"
+    6..=15 => "take {target}"
     else => {
       total = 1 + rng.below(7)
       "report {target} {rng.below(total + 1)} {total}"
@@ -38,10 +41,12 @@ fn collect(client: ClientId) -> List<Text> {
 }
 
 test "the broker agrees with the model" (seed: u64) with Shared = broker.new() {
-  var rng = random.new(seed), model = Model.new()
-  for _ in 0..200 {
+  var rng = random.new(seed), model = Model.new(), target = "a"
+  for _ in 0..300 {
     before = copy model
-    target = pick(edit rng, model.paths() + ["a/x"])
+
+    // A task has to be taken before much else can happen to it, so stay with each for a while.
+    if rng.below(3) == 0 { target = pick(edit rng, model.paths() + ["a/x"]) }
 
     // Most commands are refused unless they come from the task's holder.
     anyone = rng.below(client_count)
