@@ -1,0 +1,143 @@
+#!/usr/bin/env python3
+"""Runs the built broker at its largest sizes, and checks its numbers against Python's fractions.
+
+PROGRAM is the broker's path, and PORT is a free port.
+"""
+import os
+import random
+import socket
+import subprocess
+import time
+from fractions import Fraction
+
+PORT = int(os.environ["PORT"])
+MAX_AMOUNT = 10**15
+
+
+class Client:
+    def __init__(self):
+        self.socket = socket.create_connection(("127.0.0.1", PORT), timeout=120)
+        self.input = self.socket.makefile("r")
+
+    def read(self):
+        return self.input.readline().rstrip("\n")
+
+    def reply(self):
+        """Returns the lines up to and including the next reply."""
+        lines = [self.read()]
+        while lines[-1].startswith(("task ", "gone ")):
+            lines.append(self.read())
+        return lines
+
+    def ask(self, line):
+        self.socket.sendall(f"{line}\n".encode())
+        return self.reply()
+
+    def work(self, lines):
+        for at in range(0, len(lines), 500):
+            batch = lines[at : at + 500]
+            self.socket.sendall("".join(f"{line}\n" for line in batch).encode())
+            for line in batch:
+                reply = self.read()
+                assert reply == "ok", (line[:80], reply)
+
+    def close(self):
+        self.input.close()
+        self.socket.close()
+
+
+def split(path, weights):
+    children = " ".join(f"{name}:{weight}" for name, weight in weights.items())
+    return [f"take {path}", f"split {path} {children}"]
+
+
+def equal(count):
+    return {name: 1 for name in range(count)}
+
+
+def largest_job():
+    """A job of 100,000 tasks is pictured, lost and forgotten."""
+    worker, watcher = Client(), Client()
+    worker.work(["start big"] + split("big", equal(100)))
+    for part in range(100):
+        worker.work(split(f"big/{part}", equal(998 if part == 0 else 999)))
+    worker.work(["take big/0/0"])
+    assert worker.ask("split big/0/0 one-more:1") == ["error job_too_large"]
+    assert len(watcher.ask("watch big 15 100")) == 100_001
+
+    worker.close()
+    lost = [watcher.read() for _ in range(100_000)]
+    assert all(line.split()[2] == "lost" for line in lost)
+    assert lost[-1] == "task big lost 0.00% failed=0 lost=99999"
+    assert len(watcher.ask("forget big")) == 100_001
+
+
+def long_fractions():
+    """2,000 tasks are under way at once, and have unrelated totals and weights of 15 digits."""
+    rng, worker = random.Random(1), Client()
+    worker.work(["start exact"] + split("exact", {0: 3, 1: 4}))
+    expected = Fraction(0)
+    for part, share in enumerate([Fraction(3, 7), Fraction(4, 7)]):
+        weights = {name: rng.randint(1, MAX_AMOUNT) for name in range(1000)}
+        lines, weight_sum = split(f"exact/{part}", weights), sum(weights.values())
+        for name, weight in weights.items():
+            total = rng.randint(1, MAX_AMOUNT)
+            done = rng.randrange(total)
+            lines += [f"take exact/{part}/{name}", f"report exact/{part}/{name} {done} {total}"]
+            expected += share * Fraction(weight * done, weight_sum * total)
+        worker.work(lines)
+
+    shown = int(expected * 10_000)
+    line = f"task exact running {shown // 100}.{shown % 100:02}% failed=0 lost=0"
+    assert Client().ask("watch exact 0 1") == [line, "ok"]
+    worker.work([f"report exact/{part}/{name} 1 1" for part in range(2) for name in range(1000)])
+    assert Client().ask("watch exact 0 1") == ["task exact done 100.00% failed=0 lost=0", "ok"]
+
+
+def longest_lines():
+    """The last of 16 levels has 1,000 children, with the longest names and the largest weights."""
+    worker, path = Client(), "d" * 64
+    worker.work([f"start {path}"])
+    for _ in range(14):
+        worker.work(split(path, {"d" * 64: MAX_AMOUNT}))
+        path += "/" + "d" * 64
+    worker.work(split(path, {f"{name:064}": MAX_AMOUNT for name in range(1000)}))
+    worker.work([f"take {path}/{0:064}", f"report {path}/{0:064} {MAX_AMOUNT} {MAX_AMOUNT}"])
+    picture = worker.ask(f"watch {'d' * 64} 15 1")
+    assert len(picture) == 1016 and picture[0].split()[3] == "0.10%"
+
+
+def many_watchers():
+    """500 watchers follow 20,000 reports, each at its own step."""
+    worker, watchers = Client(), [Client() for _ in range(500)]
+    for at, watcher in enumerate(watchers):
+        watcher.work([f"watch crowd 0 {at % 100 + 1}"])
+    worker.work(["start crowd"] + [f"report crowd {done} 20000" for done in range(1, 20_001)])
+    for at, watcher in enumerate(watchers):
+        steps = range(0, 100, at % 100 + 1)
+        expected = [f"task crowd running {percent}.00% failed=0 lost=0" for percent in steps]
+        assert watcher.ask("ping") == expected + ["task crowd done 100.00% failed=0 lost=0", "ok"]
+        watcher.close()
+
+
+def stalled_watcher():
+    """A watcher that stops reading holds nobody up, and is told that it was cut off."""
+    worker, watcher = Client(), Client()
+    watcher.work(["watch churn 1 1"])
+    churn = ["start churn"] + split("churn", {f"{name:064}": 1 for name in range(1000)})
+    worker.work((churn + ["forget churn"]) * 500)
+    assert watcher.reply()[-1] == "bye too_slow"
+    assert watcher.read() == ""
+
+
+command = [os.environ["PROGRAM"], "--listen", f"127.0.0.1:{PORT}"]
+with subprocess.Popen(command, stdout=subprocess.PIPE) as broker:
+    try:
+        assert broker.stdout.readline().startswith(b"listening on ")
+        for check in [many_watchers, largest_job, long_fractions, longest_lines, stalled_watcher]:
+            began = time.monotonic()
+            check()
+            print(f"{check.__name__}: {time.monotonic() - began:.1f} s", flush=True)
+    finally:
+        broker.terminate()
+assert broker.returncode == 0
