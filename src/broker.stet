@@ -7,6 +7,8 @@ import ./command { Command }
 import ./path { Name, TaskPath }
 import ./task { Action, Task }
 
+const bytes_to_lose_task = 640  // Its next version and its Change, with a long name.
+
 pub shared port Shared = SharedState<Broker>
 
 pub type Refusal = job_exists | job_in_use | job_too_large | full
@@ -45,17 +47,26 @@ pub fn Broker.connect(edit self) -> ClientId {
   @last_client
 }
 
-// Marks the client's unfinished tasks as lost. It's safe to repeat.
-pub fn Broker.disconnect(edit self, edit tx: Tx, client: ClientId) {
+// Does the next part of a disconnect, and returns true once nothing is left. Each call marks the
+// client's unfinished tasks in one job as lost, since a draft of all its jobs might not fit in
+// memory.
+pub fn Broker.disconnect_part(edit self, edit tx: Tx, client: ClientId) -> Bool {
   @audience.remove(client)
-  names = @jobs_by_worker.get(client)?.keys() else return
-  for name in names {
-    edit job = @jobs.at_to_edit(name)
-    job.workers.remove(client)
-    if job.root.without(client) is some(root) { @replace_tree(edit tx, root) }
+  edit names = @jobs_by_worker.get_to_edit(client) else return true
+  name = names.pop_front() else {
+    @jobs_by_worker.remove(client)
+    return true
   }
 
-  @jobs_by_worker.remove(client)
+  edit job = @jobs.at_to_edit(name)
+  job.workers.remove(client)
+  if job.root.without(client) is some(root) { @replace_tree(edit tx, root) }
+  false
+}
+
+// How much memory has to stay free for the largest job's tasks to be announced as lost.
+pub fn Broker.spare_bytes(self) -> Int {
+  min(@task_count, @quotas.tasks_per_job) * bytes_to_lose_task
 }
 
 pub fn Broker.run(edit self, edit tx: Tx, client: ClientId, command: Command) {

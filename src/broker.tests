@@ -3,6 +3,11 @@ fn Broker.obey(edit self, client: ClientId, lines: [Str]) {
   for line in lines { @run(edit tx, client, command.parse(line)) }
 }
 
+fn Broker.disconnect(edit self, client: ClientId) {
+  var tx = Tx.for_test()
+  while not @disconnect_part(edit tx, client) {}
+}
+
 test "a job and the broker each hold only so many tasks" {
   var broker = Broker { quotas: Quotas { tasks_per_job: 3, tasks: 5 } }
   broker.obey(1, ["start one", "start two"])
@@ -25,25 +30,25 @@ test "nothing is left of a job and its workers once it expires" {
   broker.obey(2, ["take job/a", "report job/a 1 1"])
   expect not broker.expire_one(edit tx, 0s)
 
-  broker.disconnect(edit tx, 1)
-  broker.disconnect(edit tx, 1)
+  broker.disconnect(1)
+  broker.disconnect(1)
   expect broker.jobs_by_worker.at(2).is_empty()
   expect broker.expire_one(edit tx, 0s)
 
-  broker.disconnect(edit tx, 2)
+  broker.disconnect(2)
   expect broker.jobs.is_empty() and broker.jobs_by_worker.is_empty() and broker.idle_jobs.is_empty()
   expect broker.task_count == 0
 }
 
 test "a worker can forget its own unfinished job, unless another holds part of it" {
-  var broker = Broker {}, tx = Tx.for_test()
+  var broker = Broker {}
   broker.obey(1, ["start job", "split job a:1 b:1"])
   broker.obey(2, ["take job/a"])
   expect broker.obey(each(1, 2, 3), ["forget job"]) fails :job_in_use
 
   broker.obey(2, ["fail job/a"])
   broker.obey(1, ["forget job"])
-  broker.disconnect(edit tx, 1)
-  broker.disconnect(edit tx, 2)
+  broker.disconnect(1)
+  broker.disconnect(2)
   expect broker.jobs.is_empty()
 }

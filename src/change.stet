@@ -7,8 +7,9 @@ import ./task { Status, Task }
 pub data View { status: Status, percent: Percent, failed: Int, lost: Int }
 
 // `before` is none for a new task, and `after` is none for one that's gone. Only the children that
-// changed are listed.
-pub data Change { name: Name, before: View?, after: View?, children: List<Change> }
+// changed are listed. Each is frozen as it's built, since freezing a whole job's change at once
+// would need the memory for a second copy of it.
+pub data Change { name: Name, before: View?, after: View?, children: List<Frozen<Change>> }
 
 pub fn view(task: Task) -> View {
   View {
@@ -20,23 +21,23 @@ pub fn view(task: Task) -> View {
 }
 
 pub fn added(task: Task) -> Change {
-  children = task.children.map(child => added(child.value))
+  children = task.children.map(child => Frozen.of(added(child.value)))
   Change { name: task.name, before: none, after: view(task), children }
 }
 
 pub fn removed(task: Task) -> Change {
-  children = task.children.map(child => removed(child.value))
+  children = task.children.map(child => Frozen.of(removed(child.value)))
   Change { name: task.name, before: view(task), after: none, children }
 }
 
 // `after` has to be a later version of `before`, so that their children are in the same places.
 pub fn between(before: Task, after: Task) -> Change {
-  var children = List<Change>()
+  var children = List<Frozen<Change>>()
   for at, child in after.children {
     match before.children.get(at) {
-      none => children.push(added(child.value))
+      none => children.push(Frozen.of(added(child.value)))
       some(earlier) if earlier.revision == child.revision => {}
-      some(earlier) => children.push(between(earlier.value, child.value))
+      some(earlier) => children.push(Frozen.of(between(earlier.value, child.value)))
     }
   }
 

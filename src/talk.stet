@@ -1,6 +1,7 @@
 // Handles one connection: it runs each line that arrives, and sends replies and updates in order.
 import net
 import shared_state
+import tasks
 import server/config
 import server/listener
 import ./audience { ClientId }
@@ -21,7 +22,10 @@ pub const options: listener.Options = listener.Options {
 unique type Session { client: ClientId } cleanup disconnect(client)
 
 fn disconnect(client: ClientId) {
-  shared_state.change(Shared, (state, tx) => state.disconnect(edit tx, client))
+  while not shared_state.change(Shared, (state, tx) => state.disconnect_part(edit tx, client)) {
+    // Watchers collect each job's news, or several large jobs together would overflow an outbox.
+    _ = tasks.sleep(0s)
+  }
 }
 
 pub fn handle_connection(edit connection: listener.Connection, worker_timeout: Duration) {
@@ -70,8 +74,12 @@ fn answer(client: ClientId, line: [u8]) -> Text? {
 
 fn run_line(client: ClientId, line: [u8]) {
   parsed = command.parse(line)
-  if parsed.adds_data() and not config.has_memory_for_growth() { fail broker.Refusal.full }
+  if parsed.adds_data() and is_memory_full() { fail broker.Refusal.full }
   shared_state.change(Shared, (state, tx) => state.run(edit tx, client, parsed))
+}
+
+fn is_memory_full() -> Bool {
+  not config.has_memory_for_growth(shared_state.read(Shared, state => state.spare_bytes()))
 }
 
 fn has_messages(client: ClientId) -> Bool {

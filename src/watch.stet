@@ -53,7 +53,7 @@ fn walk<E>(
   if not watches.any(watch => watch.reaches(names)) { return }
   for child in change.children {
     names.push(child.name)
-    walk(child, watches, edit names, visit)
+    walk(child.value, watches, edit names, visit)
     names.truncate(names.size - 1)
   }
 

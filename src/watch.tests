@@ -5,7 +5,12 @@ fn running(at: Percent) -> View {
 }
 
 fn moved(name: Name, children: List<Change>) -> Change {
-  Change { name, before: running(0), after: running(1), children }
+  Change {
+    name,
+    before: running(0),
+    after: running(1),
+    children: children.map(child => Frozen.of(child)),
+  }
 }
 
 // Returns the paths that are sent when every task of a small job moves by 0.01%.

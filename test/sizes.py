@@ -3,6 +3,7 @@
 
 PROGRAM is the broker's path, and PORT is a free port.
 """
+import itertools
 import os
 import random
 import socket
@@ -16,7 +17,7 @@ MAX_AMOUNT = 10**15
 
 class Client:
     def __init__(self):
-        self.socket = socket.create_connection(("127.0.0.1", PORT), timeout=120)
+        self.socket = socket.create_connection(("127.0.0.1", PORT), timeout=60)
         self.input = self.socket.makefile("r")
 
     def read(self):
@@ -130,14 +131,39 @@ def stalled_watcher():
     assert watcher.read() == ""
 
 
-command = [os.environ["PROGRAM"], "--listen", f"127.0.0.1:{PORT}"]
-with subprocess.Popen(command, stdout=subprocess.PIPE) as broker:
-    try:
-        assert broker.stdout.readline().startswith(b"listening on ")
-        for check in [many_watchers, largest_job, long_fractions, longest_lines, stalled_watcher]:
-            began = time.monotonic()
-            check()
-            print(f"{check.__name__}: {time.monotonic() - began:.1f} s", flush=True)
-    finally:
-        broker.terminate()
-assert broker.returncode == 0
+def full_memory():
+    """A broker that has run out of room still takes reports, and announces a worker as lost."""
+    worker, watcher, parts = Client(), Client(), itertools.product(range(20), range(99))
+    watcher.work([f"watch {job} 0 100" for job in range(20)])
+    worker.work([f"start {job}" for job in range(20)])
+    worker.work([line for job in range(20) for line in split(job, equal(99))])
+    reply = ["ok"]
+    while reply == ["ok"]:
+        take, declare = split("{}/{}".format(*next(parts)), equal(1000))
+        worker.work([take])
+        reply = worker.ask(declare)
+    assert reply == ["error full"]
+
+    worker.work(["take 0/0/0", "report 0/0/0 1 2"])
+    worker.close()
+    statuses = [watcher.read().split()[2] for _ in range(40)]
+    assert statuses == ["running"] * 20 + ["lost"] * 20
+
+
+def run(checks, memory):
+    command = [os.environ["PROGRAM"], "--listen", f"127.0.0.1:{PORT}"]
+    environment = {**os.environ, "STET_MEMORY": memory}
+    with subprocess.Popen(command, stdout=subprocess.PIPE, env=environment) as broker:
+        try:
+            assert broker.stdout.readline().startswith(b"listening on ")
+            for check in checks:
+                began = time.monotonic()
+                check()
+                print(f"{check.__name__}: {time.monotonic() - began:.1f} s", flush=True)
+        finally:
+            broker.terminate()
+    assert broker.returncode == 0
+
+
+run([many_watchers, largest_job, long_fractions, longest_lines, stalled_watcher], "1G")
+run([full_memory], "256M")
