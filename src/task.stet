@@ -35,6 +35,23 @@ pub type Task {
   weight: Amount,
   progress: Fraction,
 }
+  // A parent is complete exactly when every child is.
+  claim agrees_on_completion(@status, @children)
+  // A failure or a loss at any depth is counted in every task above it.
+  claim @below.failed == @children.sum(child => failures(child.value))
+  claim @below.lost == @children.sum(child => losses(child.value))
+
+spec fn agrees_on_completion(status: Status, children: [Frozen<Task>]) -> Bool {
+  children.size == 0 or (status is :done) == every child in children { child.status is :done }
+}
+
+spec fn failures(task: Task) -> Int {
+  task.below.failed + if task.status is :failed(_) { 1 } else { 0 }
+}
+
+spec fn losses(task: Task) -> Int {
+  task.below.lost + if task.status is :lost { 1 } else { 0 }
+}
 
 pub fn Task.new_job(name: Name, worker: Worker) -> Task {
   Task { name, status: :running(worker), weight: 1, progress: Fraction.of(0, 1) }
@@ -61,6 +78,8 @@ pub data Outcome { task: Task, gain: Fraction }
 
 // Applies `action` to the task that `names` lead to, and rolls the change up to this one.
 pub fn Task.apply(self, names: [Name], worker: Worker, action: Action) -> Outcome fails Refusal {
+  claim if succeeds { @status is not :done }
+
   [name, ..] = names else return @apply_here(worker, action)
   at = @children.find_where(child => child.name == name) else fail Refusal.no_such_task
   @with_child(at, @children[at].apply(names[1..], worker, action))
@@ -69,6 +88,8 @@ pub fn Task.apply(self, names: [Name], worker: Worker, action: Action) -> Outcom
 // Adding the child's gain is much cheaper than summing all the children again, and since fractions
 // are exact, it gives the same answer.
 fn Task.with_child(self, at: Int, take outcome: Outcome) -> Outcome {
+  proved require @status is not :done
+
   gain = outcome.gain.scaled(@children[at].weight, @children.sum(child => child.weight))
   var children = copy @children
   children[at] = Frozen.of(take outcome.task)
@@ -121,6 +142,8 @@ fn declared(child: Child, worker: Worker) -> Frozen<Task> {
 // Returns the tree with every task that `worker` holds marked as lost, or none if it holds nothing
 // there. Progress stays as it was.
 pub fn Task.without(self, worker: Worker) -> Task? {
+  claim if result is some(next) { (next.status is :done) == (@status is :done) }
+
   if not @is_held() { return none }
   is_lost = @status.holder() == worker
   var children = copy @children, has_changed = is_lost
@@ -134,6 +157,8 @@ pub fn Task.without(self, worker: Worker) -> Task? {
 }
 
 fn Task.with_status(self, take status: Status) -> Task {
+  proved require @status is not :done and status is not :done
+
   @next(status, copy @progress, copy @children)
 }
 
@@ -143,6 +168,8 @@ fn Task.next(
   take progress: Fraction,
   take children: List<Frozen<Task>>,
 ) -> Task {
+  proved require agrees_on_completion(status, children)
+
   Task {
     name: @name,
     weight: @weight,
@@ -156,6 +183,9 @@ fn Task.next(
 }
 
 fn tally(children: [Frozen<Task>]) -> Tally {
+  claim result.failed == children.sum(child => failures(child.value))
+  claim result.lost == children.sum(child => losses(child.value))
+
   var total = Tally {}
   for child in children {
     total.tasks += child.below.tasks + 1
