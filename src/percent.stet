@@ -6,8 +6,15 @@ pub const whole = 10_000
 // In hundredths of a percent.
 pub type Percent = Int where 0 <= it <= whole
 
+pub spec fn is_rounded_down(shown: Int, progress: Fraction) -> Bool {
+  bottom = progress.denominator.value()
+  shown * bottom <= progress.numerator.value() * 10_000 < (shown + 1) * bottom
+}
+
 // This rounds down, so that nothing is shown at 100% before it's finished.
 pub fn of(progress: Fraction) -> Percent {
+  claim is_rounded_down(result, progress)
+
   progress.floor_times(whole) else panic("progress is between 0 and 1")
 }
 

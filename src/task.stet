@@ -3,6 +3,8 @@
 // A tree never changes. An action builds a new one, which shares every branch that the action
 // didn't touch. So a refused action leaves nothing half done, and a picture of a job costs nothing
 // to keep.
+part weighted_sum
+
 import ./fraction { Fraction }
 import ./path { Name }
 import ./percent { Percent }
@@ -37,12 +39,24 @@ pub type Task {
 }
   // A parent is complete exactly when every child is.
   claim agrees_on_completion(@status, @children)
+  // A parent's progress is the exact weighted sum of its children's.
+  claim is_weighted_sum(@progress, @children)
+  // The percentage is that progress, rounded down.
+  claim percent.is_rounded_down(@percent, @progress)
+  // Only a complete task has all of its progress, or is shown at 100%.
+  claim agrees_with_progress(@status, @progress)
+  claim (@percent == percent.whole) == (@status is :done)
   // A failure or a loss at any depth is counted in every task above it.
   claim @below.failed == @children.sum(child => failures(child.value))
   claim @below.lost == @children.sum(child => losses(child.value))
 
 spec fn agrees_on_completion(status: Status, children: [Frozen<Task>]) -> Bool {
   children.size == 0 or (status is :done) == every child in children { child.status is :done }
+}
+
+spec fn agrees_with_progress(status: Status, progress: Fraction) -> Bool {
+  0 <= progress.numerator.value() <= progress.denominator.value()
+    and (status is :done) == (progress.numerator.value() == progress.denominator.value())
 }
 
 spec fn failures(task: Task) -> Int {
@@ -76,9 +90,14 @@ pub fn find(task: Frozen<Task>, names: [Name]) -> Frozen<Task>? {
 // A task's next version, and how much progress it gained. The gain may be negative.
 pub data Outcome { task: Task, gain: Fraction }
 
+spec fn follows(outcome: Outcome, before: Task) -> Bool {
+  outcome.task.weight == before.weight
+    and is_difference(outcome.gain, outcome.task.progress, before.progress)
+}
+
 // Applies `action` to the task that `names` lead to, and rolls the change up to this one.
 pub fn Task.apply(self, names: [Name], worker: Worker, action: Action) -> Outcome fails Refusal {
-  claim if succeeds { @status is not :done }
+  claim if succeeds { @status is not :done and follows(result, self) }
 
   [name, ..] = names else return @apply_here(worker, action)
   at = @children.find_where(child => child.name == name) else fail Refusal.no_such_task
@@ -88,21 +107,33 @@ pub fn Task.apply(self, names: [Name], worker: Worker, action: Action) -> Outcom
 // Adding the child's gain is much cheaper than summing all the children again, and since fractions
 // are exact, it gives the same answer.
 fn Task.with_child(self, at: Int, take outcome: Outcome) -> Outcome {
-  proved require @status is not :done
+  proved require @status is not :done and 0 <= at < @children.size
+  proved require follows(outcome, @children[at].value)
+  claim follows(result, self)
 
-  gain = outcome.gain.scaled(@children[at].weight, @children.sum(child => child.weight))
+  total_weight = @children.sum(child => child.weight)
+  proof sums_are_bounded(@children)
+  gain = outcome.gain.scaled(@children[at].weight, total_weight)
+  progress = @progress.add(gain)
+  spec child_gain = outcome.gain
   var children = copy @children
   children[at] = Frozen.of(take outcome.task)
+  proof gain_rolls_up(@children, children, at, child_gain, gain, @progress, progress)
+  proof whole_only_if_all_done(progress, children)
   status = if children.all(child => child.status is :done) { Status.done } else { @status }
-  Outcome { task: @next(status, @progress.add(gain), children), gain }
+  Outcome { task: @next(status, progress, children), gain }
 }
 
 fn Task.apply_here(self, worker: Worker, action: Action) -> Outcome fails Refusal {
+  claim if succeeds { @status is not :done and follows(result, self) }
+
   if @refusal(worker, action) is some(reason) { fail reason }
   task = match action {
     :take_on => @with_status(:running(worker))
     :split(children) => {
-      @next(@status, Fraction.of(0, 1), children.map(child => declared(child, worker)))
+      waiting = children.map(child => declared(child, worker))
+      proof nothing_sums_to_nothing(waiting)
+      @next(@status, Fraction.of(0, 1), waiting)
     }
     :give_up(reason) => @with_status(:failed(reason))
     :report(units) => {
@@ -143,16 +174,24 @@ fn declared(child: Child, worker: Worker) -> Frozen<Task> {
 // there. Progress stays as it was.
 pub fn Task.without(self, worker: Worker) -> Task? {
   claim if result is some(next) { (next.status is :done) == (@status is :done) }
+  claim if result is some(next) { weighs_the_same(next, self) }
 
   if not @is_held() { return none }
   is_lost = @status.holder() == worker
   var children = copy @children, has_changed = is_lost
   for at, child in @children {
+    invariant children.size == @children.size
+    invariant every i in 0..children.size { weighs_the_same(children[i].value, @children[i].value) }
+    invariant every i in 0..children.size {
+      (children[i].status is :done) == (@children[i].status is :done)
+    }
+
     children[at] = Frozen.of(child.without(worker) else continue)
     has_changed = true
   }
 
   if not has_changed { return none }
+  proof same_terms_same_sum(children, @children)
   @next(if is_lost { Status.lost } else { @status }, copy @progress, children)
 }
 
@@ -168,7 +207,8 @@ fn Task.next(
   take progress: Fraction,
   take children: List<Frozen<Task>>,
 ) -> Task {
-  proved require agrees_on_completion(status, children)
+  proved require agrees_on_completion(status, children), agrees_with_progress(status, progress)
+  proved require is_weighted_sum(progress, children)
 
   Task {
     name: @name,
