@@ -3,7 +3,7 @@
 // A tree never changes. An action builds a new one, which shares every branch that the action
 // didn't touch. So a refused action leaves nothing half done, and a picture of a job costs nothing
 // to keep.
-part weighted_sum
+part ownership, weighted_sum
 
 import ./fraction { Fraction }
 import ./path { Name }
@@ -49,6 +49,7 @@ pub type Task {
   // A failure or a loss at any depth is counted in every task above it.
   claim @below.failed == @children.sum(child => failures(child.value))
   claim @below.lost == @children.sum(child => losses(child.value))
+  claim @below.held >= 0 and @below.held == @children.sum(child => holdings(child.value))
 
 spec fn agrees_on_completion(status: Status, children: [Frozen<Task>]) -> Bool {
   children.size == 0 or (status is :done) == every child in children { child.status is :done }
@@ -98,6 +99,11 @@ spec fn follows(outcome: Outcome, before: Task) -> Bool {
 // Applies `action` to the task that `names` lead to, and rolls the change up to this one.
 pub fn Task.apply(self, names: [Name], worker: Worker, action: Action) -> Outcome fails Refusal {
   claim if succeeds { @status is not :done and follows(result, self) }
+  claim if succeeds { respects_others(result.task, self, worker) }
+
+  prove every child in @children { respects_others(child.value, child.value, worker) } by {
+    no_change_respects_others(child.value, worker)
+  }
 
   [name, ..] = names else return @apply_here(worker, action)
   at = @children.find_where(child => child.name == name) else fail Refusal.no_such_task
@@ -110,6 +116,11 @@ fn Task.with_child(self, at: Int, take outcome: Outcome) -> Outcome {
   proved require @status is not :done and 0 <= at < @children.size
   proved require follows(outcome, @children[at].value)
   claim follows(result, self)
+  claim result.task.status == @status or result.task.status is :done
+  claim result.task.children.size == @children.size
+  claim every i in 0..@children.size {
+    result.task.children[i].value == if i == at { outcome.task } else { @children[i].value }
+  }
 
   total_weight = @children.sum(child => child.weight)
   proof sums_are_bounded(@children)
@@ -126,6 +137,11 @@ fn Task.with_child(self, at: Int, take outcome: Outcome) -> Outcome {
 
 fn Task.apply_here(self, worker: Worker, action: Action) -> Outcome fails Refusal {
   claim if succeeds { @status is not :done and follows(result, self) }
+  claim if succeeds { respects_others(result.task, self, worker) }
+
+  prove every child in @children { respects_others(child.value, child.value, worker) } by {
+    no_change_respects_others(child.value, worker)
+  }
 
   if @refusal(worker, action) is some(reason) { fail reason }
   task = match action {
@@ -173,14 +189,22 @@ fn declared(child: Child, worker: Worker) -> Frozen<Task> {
 // Returns the tree with every task that `worker` holds marked as lost, or none if it holds nothing
 // there. Progress stays as it was.
 pub fn Task.without(self, worker: Worker) -> Task? {
+  claim loses_just_its_own(result else self, self, worker)
   claim if result is some(next) { (next.status is :done) == (@status is :done) }
   claim if result is some(next) { weighs_the_same(next, self) }
 
+  proof unheld_loses_nothing(self, worker)
   if not @is_held() { return none }
   is_lost = @status.holder() == worker
   var children = copy @children, has_changed = is_lost
   for at, child in @children {
     invariant children.size == @children.size
+    invariant every i in 0..at {
+      loses_just_its_own(children[i].value, @children[i].value, worker)
+    }
+
+    invariant every i in at..children.size { children[i] == @children[i] }
+    invariant has_changed or (not is_lost and children == @children)
     invariant every i in 0..children.size { weighs_the_same(children[i].value, @children[i].value) }
     invariant every i in 0..children.size {
       (children[i].status is :done) == (@children[i].status is :done)
@@ -225,6 +249,7 @@ fn Task.next(
 fn tally(children: [Frozen<Task>]) -> Tally {
   claim result.failed == children.sum(child => failures(child.value))
   claim result.lost == children.sum(child => losses(child.value))
+  claim result.held >= 0 and result.held == children.sum(child => holdings(child.value))
 
   var total = Tally {}
   for child in children {

@@ -16,7 +16,31 @@ fn Watch.reaches(self, names: [Name]) -> Bool {
 }
 
 pub fn Watch.wants(self, names: [Name], before: View?, after: View?) -> Bool {
+  // Nothing outside the branch or below the depth is wanted.
+  claim if result { @covers(names) }
+
+  // Whatever the step, every failure, loss and finish is, including those that are only counted.
+  claim if @covers(names) and not differ_only_in_percent(before, after) { result }
+
+  // A new percentage alone is wanted just when it passes a multiple of the step.
+  claim if @covers(names)
+      and differ_only_in_percent(before, after)
+      and before is some(was)
+      and after is some(now) {
+    highest = max(was.percent, now.percent)
+    result == (min(was.percent, now.percent) < highest - highest % @step)
+  }
+
   names.size >= @branch.size and @reaches(names) and is_news(before, after, @step)
+}
+
+spec fn Watch.covers(self, names: [Name]) -> Bool {
+  @branch.is_prefix_of(names) and names.size <= @branch.size + @depth
+}
+
+spec fn differ_only_in_percent(before: View?, after: View?) -> Bool {
+  was = before else return after is none
+  after is some(now) and now == View { ..was, percent: now.percent }
 }
 
 // The step only thins out changes of percentage. Those are news when they cross a multiple of it.
