@@ -123,7 +123,6 @@ fn Task.with_child(self, at: Int, take outcome: Outcome) -> Outcome {
   }
 
   total_weight = @children.sum(child => child.weight)
-  proof sums_are_bounded(@children)
   gain = outcome.gain.scaled(@children[at].weight, total_weight)
   progress = @progress.add(gain)
   spec child_gain = outcome.gain
@@ -198,17 +197,12 @@ pub fn Task.without(self, worker: Worker) -> Task? {
   is_lost = @status.holder() == worker
   var children = copy @children, has_changed = is_lost
   for at, child in @children {
-    invariant children.size == @children.size
     invariant every i in 0..at {
       loses_just_its_own(children[i].value, @children[i].value, worker)
     }
 
     invariant every i in at..children.size { children[i] == @children[i] }
     invariant has_changed or (not is_lost and children == @children)
-    invariant every i in 0..children.size { weighs_the_same(children[i].value, @children[i].value) }
-    invariant every i in 0..children.size {
-      (children[i].status is :done) == (@children[i].status is :done)
-    }
 
     children[at] = Frozen.of(child.without(worker) else continue)
     has_changed = true

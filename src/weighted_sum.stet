@@ -64,7 +64,6 @@ proof fn sums_are_bounded(children: [Frozen<Task>]) {
   if children.last() is some(last) {
     rest = children[..children.size - 1]
     sums_are_bounded(rest)
-    prove sum_of_weights(children) == sum_of_weights(rest) + last.weight
     term_is_bounded(
       sum_top(rest),
       sum_bottom(rest),
@@ -112,9 +111,7 @@ proof fn term_comes_out(children: [Frozen<Task>], at: Int) {
 
   rest = children[..children.size - 1]
   others = children.without(at)
-  if at == rest.size {
-    prove others == rest
-  } else {
+  if at < rest.size {
     term_comes_out(rest, at)
     prove others[..others.size - 1] == rest.without(at)
     prove others[others.size - 1] == children[rest.size]
@@ -144,7 +141,6 @@ proof fn gain_rolls_up(
   sums_are_bounded(before)
   sum_without(before, at, child => child.weight)
   sum_without(after, at, child => child.weight)
-  prove sum_of_weights(after) == sum_of_weights(before)
   others = before.without(at)
   gain_algebra(
     sum_top(others),
@@ -205,8 +201,6 @@ proof fn gain_algebra(
 proof fn equality_carries(a: Int, b: Int, c: Int, d: Int, e: Int, f: Int) {
   require d > 0, a * d == c * b, c * f == e * d
   claim a * f == e * b
-
-  factor_cancels(d, a * f, e * b)
 }
 
 proof fn factor_cancels(factor: Int, a: Int, b: Int) {
