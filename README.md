@@ -1,3 +1,82 @@
 # Nested job progress broker
 
-A TCP server that rolls workers' progress up a tree of tasks, and sends each watcher only the depth and fineness that it asked for.
+A TCP server that rolls workers' progress up a tree of tasks, and sends each watcher only the depth and fineness that it asked for. It keeps everything in memory and has no sign-in, so listen only where you trust everyone who can connect.
+
+    stet build
+    tmp/main --listen 127.0.0.1:9000
+
+`--worker-timeout 60s` is how long a worker may be silent. `--keep 24h` is how long a job is kept once no worker holds any of its tasks.
+
+## An example
+Three clients connect, with any tool that sends lines. Each command is answered with `ok`, which is left out here.
+
+    watcher> watch import 0 25
+    lead>    start import
+    watcher< task import running 0.00% failed=0 lost=0
+    lead>    split import users:1 orders:3
+    lead>    take import/users
+    lead>    report import/users 500 500
+    watcher< task import running 25.00% failed=0 lost=0
+    helper>  take import/orders
+    helper>  report import/orders 10 90
+    helper>  report import/orders 40 90
+    watcher< task import running 58.33% failed=0 lost=0
+    helper disconnects
+    watcher< task import running 58.33% failed=0 lost=1
+    lead>    take import/orders
+    watcher< task import running 58.33% failed=0 lost=0
+    lead>    report import/orders 90 90
+    watcher< task import done 100.00% failed=0 lost=0
+
+## The protocol
+A command is one line of UTF-8. Its reply is `ok` or `error WORD`, and comes after any updates that it caused. A refused command changes nothing. Commands may be pipelined, but a client has to read its replies.
+
+A path such as `import/orders/part-1` is a job's name and then a child's at each level. A name has up to 64 of `A-Z a-z 0-9 . _ -`.
+
+| Command | What it does |
+|-|-|
+| `start JOB` | Makes a job, whose top task you're now running. |
+| `split PATH NAME:WEIGHT …` | Gives a task that you're running all of its children, which are then `waiting`. From here on its progress is theirs, so it can't be reported on, failed or split again. |
+| `take PATH` | Starts running a task that's waiting, failed or lost, whoever declared it. It keeps the progress that it had. |
+| `report PATH DONE TOTAL` | Says how many units of a task that you're running are finished, in all. When `DONE` equals `TOTAL`, the task is `done` for good. For a task with nothing to count, send `1 1`. |
+| `fail PATH [REASON]` | Marks a task that you're running as `failed`, and lets go of it. |
+| `forget JOB` | Removes a job, unless another worker holds part of it. |
+| `ping` | Does nothing. Once you've started or taken a task, you have to send some line within each worker timeout. |
+| `watch PATH DEPTH STEP` | Sends the branch as it is now, and after the `ok`, its changes. Depth 0 is the task alone, 1 adds its children, and so on. `STEP` is a percentage from 0.01 to 100. The task needn't exist yet. |
+| `unwatch PATH` | Ends that watch. |
+
+A worker *holds* the tasks that it's running, and those that it declared and nobody has taken yet. When its connection ends, for any reason, they become `lost`.
+
+Watchers are sent these lines:
+
+    task PATH STATUS PERCENT% failed=N lost=N [REASON]
+    gone PATH
+
+`STATUS` is `waiting`, `running`, `done`, `failed` or `lost`. `PERCENT` is rounded down to two places. The two counts are of tasks below this one at any depth, so a shallow watcher still hears of deep trouble. A line is sent when a task appears or is forgotten, when its status or a count changes, and when its percentage crosses a multiple of the step.
+
+| `error` | Because |
+|-|-|
+| `bad_arguments`, `bad_path`, `bad_children`, `bad_units`, `bad_reason`, `bad_depth`, `bad_step`, `duplicate_name` | The command is malformed, or a value is out of range |
+| `no_such_task`, `job_exists`, `not_watching` | The name is unknown, or already in use |
+| `taken`, `not_yours`, `job_in_use` | Another worker has the task, or you haven't taken it |
+| `already_done`, `already_split` | It's too late for that command |
+| `too_deep`, `job_too_large`, `too_many_watches`, `full` | A limit was reached |
+
+When the broker closes a connection, it tries to say why: `bye` and then `bad_command`, `line_too_long`, `timed_out`, `too_slow`, `full` or `shutting_down`.
+
+**Limits.** Weights and totals go from 1 to 10^15. A task has up to 1,000 children, a job 16 levels and 100,000 tasks, and the broker 2,000,000 tasks if memory allows. A line has up to 128 KB and a reason 256 bytes. A connection has up to 256 watches, and is cut off as `too_slow` once 250,000 changes are waiting for it.
+
+## What's proved, and what's only tested
+Proved, of every task in every job's tree:
+- A parent is complete exactly when every child is, and a task's percentage is 100 exactly when it's complete.
+- A parent's progress is the exact weighted sum of its children's, and its percentage is that, rounded down. The library's greatest common divisor, which keeps fractions short, is checked on every call.
+- Its counts of the failed and lost tasks below it are right.
+- Removing a worker from a tree marks every task that it held as lost, and changes no other task's status.
+- No `take`, `split`, `report` or `fail` changes a task that another worker is running, except that a split task follows its children.
+
+Also proved is the rule that decides whether a watch wants one task's change. It wants nothing outside its branch and depth, and within them every change of status or counts, whatever the step. It wants a new percentage alone just when that crosses a multiple of the step.
+
+The rest is only tested:
+- Reading commands, applying each to the right task, finding what changed, and getting it to each watcher as a line, including a late watcher's picture. Random sessions are compared with a plain model (src/model.tests).
+- Noticing that a worker has gone, timeouts, expiry, shutdown, and clients that race. These run on a simulated network (src/main.tests).
+- The largest job and lines, very long fractions, 500 watchers, a stalled watcher and full memory, on the built program (test/sizes.py).

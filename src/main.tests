@@ -23,6 +23,27 @@ fn work(connection: Str, commands: [Str]) {
   expect send(connection, lines(commands)) == "ok\n".repeat(commands.size)
 }
 
+test "the README's example" {
+  with_server(() => {
+    work("watcher", ["watch import 0 25"])
+    work("lead", ["start import", "split import users:1 orders:3"])
+    work("lead", ["take import/users", "report import/users 500 500"])
+    work("helper", ["take import/orders", "report import/orders 10 90"])
+    work("helper", ["report import/orders 40 90"])
+    close("helper")
+    wait(1s)
+    work("lead", ["take import/orders", "report import/orders 90 90"])
+    expect receive("watcher") == lines([
+      "task import running 0.00% failed=0 lost=0",
+      "task import running 25.00% failed=0 lost=0",
+      "task import running 58.33% failed=0 lost=0",
+      "task import running 58.33% failed=0 lost=1",
+      "task import running 58.33% failed=0 lost=0",
+      "task import done 100.00% failed=0 lost=0",
+    ])
+  })
+}
+
 test "each watcher gets its own depth and step, and every finish" {
   with_server(() => {
     work("coarse", ["watch job 0 70"])
