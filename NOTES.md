@@ -21,12 +21,12 @@ SPEC.md is a short brief, so these were decided here. Each would be a visible ch
 - A report replaces the last one, so progress can go down and a total can change. Splitting a task that has reported puts it back to 0%.
 - Taking a task that you're already running is accepted, and changes nothing.
 - A parent whose worker left stays `lost` while others work on its children, until it's taken again or they all finish.
-- A worker that reconnects is a new worker. It can take its old tasks back only once the broker has seen the old connection end or time out.
+- A worker that reconnects is a new worker. It can take back the tasks that it was running only once the broker has seen the old connection end or time out.
 - A picture lists a parent before its children. A change lists children first, so a parent is never shown as complete ahead of them.
 - Watching a branch again replaces the earlier watch, and sends a new picture. A change that several of a connection's watches want is sent once.
 - A watch outlives its job, and follows the next job of that name.
 - Changes are never merged or skipped for a slow watcher. It's cut off instead, and what was waiting for it is dropped.
-- A line that isn't a command, even an empty one, closes the connection. A known command with bad arguments doesn't.
+- A line that isn't a command, even an empty one or one that isn't UTF-8, closes the connection. A known command with bad arguments doesn't.
 - A reason can't have control characters, and each run of white space in it becomes one space.
 - A connection that has never started or taken a task may stay silent for ever.
 - A full broker refuses only `start`, `split` and `watch`, so work that's under way can finish.
