@@ -1,12 +1,21 @@
-// A slow, plain broker, written from SPEC.md and README.md. It shares no code with the real one.
-// It keeps a flat list of tasks, and works everything out again from the leaves each time.
+// A slow, plain broker, written from SPEC.md, README.md and NOTES.md. It shares no code with the
+// real one. It keeps a flat list of tasks, and works everything out again from the leaves each
+// time.
+import big { Integer }
 
-// Progress is counted in parts of this, which is exact for totals up to 7, three levels of splits,
-// and weights that add up to 9 or less.
-const whole = 420 * 2520 * 2520 * 2520
+data Row {
+  path: Text,
+  weight: Int,
+  status: Text,
+  holder: Int,
+  reason: Text = "",
+  done: Int = 0,
+  total: Int = 1,
+}
 
-data Row { path: Text, weight: Int, status: Text, holder: Int, done: Int = 0, total: Int = 1 }
+// A step or a percentage is in hundredths of a percent.
 data Wish { client: Int, branch: Text, depth: Int, step: Int }
+pub data Sight { path: Text, status: Text, percent: Int, counts: Text, reason: Text }
 
 pub type Model { rows: List<Row> = [], wishes: List<Wish> = [] }
 
@@ -18,17 +27,29 @@ pub fn Model.holder(self, path: Str) -> Int? { @rows.first_where(row => row.path
 
 // How far `path` is below `branch`, or none if it isn't in that branch.
 fn distance(branch: Str, path: Str) -> Int? {
-  if "{path}/".starts_with("{branch}/") { path.count("/") - branch.count("/") } else { none }
+  rest = try path.strip_prefix(branch)
+  if rest.is_empty() or rest.starts_with("/") { rest.count("/") } else { none }
 }
 
 fn Model.children(self, parent: Row) -> List<Row> {
   @rows.filter(row => distance(parent.path, row.path) == 1)
 }
 
-fn Model.progress(self, row: Row) -> Int {
+// Returns a numerator and a denominator, which are never reduced.
+fn Model.progress(self, row: Row) -> (Integer, Integer) {
   children = @children(row)
-  if children.is_empty() { return whole * row.done / row.total }
-  children.sum(child => child.weight * @progress(child)) / children.sum(child => child.weight)
+  if children.is_empty() {
+    return (Integer.from_int(row.done), Integer.from_int(row.total))
+  }
+
+  var top = Integer.from_int(0), bottom = Integer.from_int(1)
+  for child in children {
+    (child_top, child_bottom) = @progress(child)
+    top = top.mul(child_bottom).add(child_top.mul(bottom).mul_int(child.weight))
+    bottom = bottom.mul(child_bottom)
+  }
+
+  (top, bottom.mul_int(children.sum(child => child.weight)))
 }
 
 fn Model.is_done(self, row: Row) -> Bool {
@@ -42,17 +63,31 @@ fn Model.status(self, row: Row) -> Text {
 
 fn Model.is_held(self, row: Row) -> Bool { @status(row) is "waiting" | "running" }
 
-fn Model.counts(self, parent: Row) -> Text {
-  below = @rows.filter(row => row.path.starts_with("{parent.path}/")).map(row => @status(row))
-  "failed={below.count(status => status == "failed")} lost={below.count(status => status == "lost")}"
+// Returns what a watcher would see of every task.
+pub fn Model.sights(self) -> List<Sight> {
+  statuses = @rows.map(row => (row.path, @status(row)))
+  @rows.map(row => {
+    below = statuses.filter(((path, _)) => distance(row.path, path) is some(n) and n > 0)
+    failed = below.count(((_, status)) => status == "failed")
+    lost = below.count(((_, status)) => status == "lost")
+    (top, bottom) = @progress(row)
+    percent = top.mul_int(10_000).div_rem_floor(bottom)?.quotient.to_int() else panic("no percent")
+    counts = "failed={failed} lost={lost}"
+    Sight { path: row.path, status: @status(row), percent, counts, reason: row.reason }
+  })
 }
 
-fn Model.line(self, row: Row) -> Text {
-  shown = @progress(row) * 10_000 / whole
-  "task {row.path} {@status(row)} {shown / 100}.{shown / 10 % 10}{shown % 10}% {@counts(row)}"
+fn Sight.line(self) -> Text {
+  shown = "{@percent / 100}.{@percent / 10 % 10}{@percent % 10}%"
+  "task {@path} {@status} {shown} {@counts} {@reason}".trim_end()
 }
 
 fn number(word: Str) -> Int { word.to_int() else panic("not a number: {word}") }
+
+fn hundredths(word: Str) -> Int {
+  (units, places) = word.cut('.')
+  number("{units}{(places else "").pad_end(2, '0')}")
+}
 
 // Runs a well-formed command, and returns whether it's accepted.
 pub fn Model.run(edit self, client: Int, command: Str) -> Bool {
@@ -63,7 +98,7 @@ pub fn Model.run(edit self, client: Int, command: Str) -> Bool {
     was_watched = @wishes.any(wish => wish.client == client and wish.branch == path)
     @wishes.retain(wish => wish.client != client or wish.branch != path)
     [_, _, depth, step] = words else return was_watched
-    @wishes.push(Wish { client, branch: path, depth: number(depth), step: number(step) })
+    @wishes.push(Wish { client, branch: path, depth: number(depth), step: hundredths(step) })
     return true
   }
 
@@ -87,13 +122,13 @@ pub fn Model.run(edit self, client: Int, command: Str) -> Bool {
   is_mine = status == "running" and @rows[at].holder == client
   if words[0] == "take" {
     if not is_mine and status is "running" | "done" { return false }
-    @rows[at] = Row { ..@rows[at], status: "running", holder: client }
+    @rows[at] = Row { ..@rows[at], status: "running", holder: client, reason: "" }
     return true
   }
 
   if not is_mine or not @children(@rows[at]).is_empty() { return false }
   match words {
-    ["fail", _] => @rows[at].status = "failed"
+    ["fail", ..] => @rows[at] = Row { ..@rows[at], status: "failed", reason: words[2..].join(" ") }
     ["report", _, done, total] => {
       @rows[at] = Row { ..@rows[at], done: number(done), total: number(total) }
     }
@@ -121,34 +156,34 @@ pub fn Model.disconnect(edit self, client: Int) {
   }
 }
 
-fn Wish.covers(self, row: Row) -> Bool { distance(@branch, row.path) is some(n) and n <= @depth }
+fn Wish.covers(self, path: Str) -> Bool { distance(@branch, path) is some(n) and n <= @depth }
 
 // The picture for the watch that was added last.
 pub fn Model.picture(self) -> List<Text> {
   wish = @wishes.last() else panic("nothing is watched")
-  @rows.filter(row => wish.covers(row)).map(row => @line(row))
+  @sights().filter(sight => wish.covers(sight.path)).map(sight => sight.line())
 }
 
-// The lines that `client` is owed for what has happened since `before`, in no particular order.
-pub fn Model.news(self, before: Model, client: Int) -> List<Text> {
+// The lines that `client` is owed for what differs between two sets of sights, in no particular
+// order.
+pub fn Model.news(self, before: [Sight], after: [Sight], client: Int) -> List<Text> {
   wishes = @wishes.filter(wish => wish.client == client)
   var lines = List<Text>()
-  for row in before.rows {
-    is_gone = not @rows.any(other => other.path == row.path)
-    if is_gone and wishes.any(wish => wish.covers(row)) { lines.push("gone {row.path}") }
+  for was in before {
+    is_gone = not after.any(now => now.path == was.path)
+    if is_gone and wishes.any(wish => wish.covers(was.path)) { lines.push("gone {was.path}") }
   }
 
-  for row in @rows {
+  for now in after {
     is_owed = wishes.any(wish => {
-      if not wish.covers(row) { return false }
-      was = before.rows.first_where(other => other.path == row.path) else return true
-      step = whole / 100 * wish.step
-      before.status(was) != @status(row)
-        or before.counts(was) != @counts(row)
-        or before.progress(was) / step != @progress(row) / step
+      if not wish.covers(now.path) { return false }
+      was = before.first_where(other => other.path == now.path) else return true
+      was.status != now.status
+        or was.counts != now.counts
+        or was.percent / wish.step != now.percent / wish.step
     })
 
-    if is_owed { lines.push(@line(row)) }
+    if is_owed { lines.push(now.line()) }
   }
 
   lines
