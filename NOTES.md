@@ -27,6 +27,7 @@ SPEC.md is a short brief, so these were decided here. Each would be a visible ch
 - A watch outlives its job, and follows the next job of that name.
 - Changes are never merged or skipped for a slow watcher. It's cut off instead, and what was waiting for it is dropped.
 - A line that isn't a command, even an empty one or one that isn't UTF-8, closes the connection. A known command with bad arguments doesn't.
+- If several errors apply, a mistake in the line comes first. Then come `no_such_task`, `already_done`, `taken` or `not_yours`, `already_split` and `duplicate_name`, in that order.
 - A reason can't have control characters, and each run of white space in it becomes one space.
 - A connection that has never started or taken a task may stay silent for ever.
 - A full broker refuses only `start`, `split` and `watch`, so work that's under way can finish.

@@ -82,71 +82,146 @@ fn Sight.line(self) -> Text {
   "task {@path} {@status} {shown} {@counts} {@reason}".trim_end()
 }
 
-fn number(word: Str) -> Int { word.to_int() else panic("not a number: {word}") }
+type Refused { word: Text }
 
-fn hundredths(word: Str) -> Int {
-  (units, places) = word.cut('.')
-  number("{units}{(places else "").pad_end(2, '0')}")
+fn insist(holds: Bool, word: Str) {
+  if not holds { fail Refused { word } }
 }
 
-// Runs a well-formed command, and returns whether it's accepted.
-pub fn Model.run(edit self, client: Int, command: Str) -> Bool {
-  words = command.words().list()
-  path = words[1]
-  found = @rows.find_where(row => row.path == path)
-  if words[0] is "watch" | "unwatch" {
-    was_watched = @wishes.any(wish => wish.client == client and wish.branch == path)
-    @wishes.retain(wish => wish.client != client or wish.branch != path)
-    [_, _, depth, step] = words else return was_watched
-    @wishes.push(Wish { client, branch: path, depth: number(depth), step: hundredths(step) })
-    return true
+fn number(word: Str, low: Int, high: Int, error: Str) -> Int {
+  insist(word.bytes.all(byte => byte.is_digit()), error)
+  value = word.to_int() else fail Refused { word: error }
+  insist(low <= value <= high, error)
+  value
+}
+
+fn amount(word: Str, error: Str) -> Int { number(word, 1, 1_000_000_000_000_000, error) }
+
+fn hundredths(word: Str) -> Int {
+  (units, after_point) = word.cut('.')
+  places = after_point else ""
+  insist(places.size <= 2, "bad_step")
+  number("{units}{places.pad_end(2, '0')}", 1, 10_000, "bad_step")
+}
+
+fn is_name(word: Str) -> Bool {
+  1 <= word.size <= 64
+    and word.bytes.all(byte => byte.is_letter() or byte.is_digit() or "._-".has(byte))
+}
+
+// Runs a command, and returns its reply.
+pub fn Model.run(edit self, client: Int, command: Str) -> Text {
+  @obey(client, command.words().list()) catch e { return "error {e.word}" }
+  "ok"
+}
+
+fn Model.obey(edit self, client: Int, words: [Str]) {
+  verb = words[0]
+  has_its_arguments = match verb {
+    "ping" => words.size == 1
+    "start" | "forget" | "take" | "unwatch" => words.size == 2
+    "report" | "watch" => words.size == 4
+    else => words.size >= 2
   }
 
-  if words[0] == "start" {
-    if found is none {
-      @rows.push(Row { path, weight: 1, status: "running", holder: client })
-    }
+  insist(has_its_arguments, "bad_arguments")
+  path = words.get(1) else return
+  most_names = if verb is "start" | "forget" { 1 } else { 16 }
+  insist(path.count("/") < most_names and path.split('/').all(name => is_name(name)), "bad_path")
+  match verb {
+    "start" => @start(client, path)
+    "forget" => @forget(client, path)
+    "take" => @take_on(client, path)
+    "split" => @split(client, path, words[2..])
+    "report" => @report(client, path, words[2], words[3])
+    "fail" => @give_up(client, path, words[2..].join(" "))
+    "watch" => @watch(client, path, words[2], words[3])
+    else => insist(@unwatch(client, path), "not_watching")
+  }
+}
 
-    return found is none
+fn Model.start(edit self, client: Int, path: Str) {
+  insist(not @paths().has(path), "job_exists")
+  @rows.push(Row { path, weight: 1, status: "running", holder: client })
+}
+
+fn Model.branch(self, path: Str) -> List<Row> {
+  @rows.filter(row => distance(path, row.path) is not none)
+}
+
+fn Model.forget(edit self, client: Int, path: Str) {
+  insist(@paths().has(path), "no_such_task")
+  insist(@branch(path).all(row => not @is_held(row) or row.holder == client), "job_in_use")
+  @rows.retain(row => distance(path, row.path) is none)
+}
+
+// Forgets every job that nobody holds any part of.
+pub fn Model.expire(edit self) {
+  for job in @paths().filter(path => not path.has('/')) {
+    if @branch(job).any(row => @is_held(row)) { continue }
+    @rows.retain(row => distance(job, row.path) is none)
+  }
+}
+
+fn Model.find_unfinished(self, path: Str) -> Int {
+  at = @rows.find_where(row => row.path == path) else fail Refused { word: "no_such_task" }
+  insist(not @is_done(@rows[at]), "already_done")
+  at
+}
+
+fn Model.find_own_leaf(self, client: Int, path: Str) -> Int {
+  at = @find_unfinished(path)
+  insist(@rows[at].status == "running" and @rows[at].holder == client, "not_yours")
+  insist(@children(@rows[at]).is_empty(), "already_split")
+  at
+}
+
+fn Model.take_on(edit self, client: Int, path: Str) {
+  at = @find_unfinished(path)
+  insist(@rows[at].status != "running" or @rows[at].holder == client, "taken")
+  @rows[at] = Row { ..@rows[at], status: "running", holder: client, reason: "" }
+}
+
+fn Model.split(edit self, client: Int, path: Str, words: [Str]) {
+  insist(path.count("/") < 15, "too_deep")
+  insist(1 <= words.size <= 1000, "bad_children")
+  var children = List<Row>()
+  for word in words {
+    (name, weight_word) = word.cut(':')
+    insist(is_name(name), "bad_children")
+    weight = amount(weight_word else "", "bad_children")
+    children.push(Row { path: "{path}/{name}", weight, status: "waiting", holder: client })
   }
 
-  at = found else return false
-  if words[0] == "forget" {
-    job = @rows.filter(row => distance(path, row.path) is not none)
-    if job.any(row => @is_held(row) and row.holder != client) { return false }
-    @rows.retain(row => distance(path, row.path) is none)
-    return true
-  }
+  _ = @find_own_leaf(client, path)
+  insist(children.all(a => children.count(b => a.path == b.path) == 1), "duplicate_name")
+  @rows.append(children)
+}
 
-  status = @status(@rows[at])
-  is_mine = status == "running" and @rows[at].holder == client
-  if words[0] == "take" {
-    if not is_mine and status is "running" | "done" { return false }
-    @rows[at] = Row { ..@rows[at], status: "running", holder: client, reason: "" }
-    return true
-  }
+fn Model.report(edit self, client: Int, path: Str, done_word: Str, total_word: Str) {
+  total = amount(total_word, "bad_units")
+  done = number(done_word, 0, total, "bad_units")
+  at = @find_own_leaf(client, path)
+  @rows[at] = Row { ..@rows[at], done, total }
+}
 
-  if not is_mine or not @children(@rows[at]).is_empty() { return false }
-  match words {
-    ["fail", ..] => @rows[at] = Row { ..@rows[at], status: "failed", reason: words[2..].join(" ") }
-    ["report", _, done, total] => {
-      @rows[at] = Row { ..@rows[at], done: number(done), total: number(total) }
-    }
-    else => {
-      for word in words[2..] {
-        (name, weight) = word.cut(':')
-        child = "{path}/{name}"
-        @rows.push(Row {
-          path: child,
-          weight: number(weight else ""),
-          status: "waiting",
-          holder: client,
-        })
-      }
-    }
-  }
+fn Model.give_up(edit self, client: Int, path: Str, reason: Str) {
+  insist(reason.size <= 256 and reason.bytes.all(byte => byte >= ' '), "bad_reason")
+  at = @find_own_leaf(client, path)
+  @rows[at] = Row { ..@rows[at], status: "failed", reason }
+}
 
-  true
+fn Model.watch(edit self, client: Int, branch: Str, depth_word: Str, step_word: Str) {
+  depth = number(depth_word, 0, Int.max_value(), "bad_depth")
+  step = hundredths(step_word)
+  _ = @unwatch(client, branch)
+  @wishes.push(Wish { client, branch, depth, step })
+}
+
+fn Model.unwatch(edit self, client: Int, branch: Str) -> Bool {
+  count = @wishes.size
+  @wishes.retain(wish => wish.client != client or wish.branch != branch)
+  @wishes.size < count
 }
 
 pub fn Model.disconnect(edit self, client: Int) {

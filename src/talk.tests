@@ -4,6 +4,24 @@ import ./model { Model }
 
 const client_count = 3
 
+const odd_words: List<Text> = [
+  "0",
+  "-1",
+  "9",
+  "0.001",
+  "100.01",
+  "1000000000000001",
+  "x:0",
+  "a/x",
+  "a//x",
+  "é",
+  "\x1b",
+  "x".repeat(65),
+  "x".repeat(257),
+  "a" + "/x".repeat(15),
+  "a" + "/x".repeat(16),
+]
+
 fn pick(edit rng: random.Rng, choices: [Text]) -> Text {
   rng.choice(choices) else panic("there's nothing to pick")
 }
@@ -36,7 +54,8 @@ fn random_command(edit rng: random.Rng, target: Str) -> Text {
     }
     6..=9 if target.count("/") < 3 => {
       count = 1 + rng.below(3)
-      children = List.filled_by(count, i => "{"x".repeat(i + 1)}:{random_amount(edit rng)}")
+      var children = List.filled_by(count, i => "{"x".repeat(i + 1)}:{random_amount(edit rng)}")
+      if rng.below(10) == 0 { children.push("x:1") }
       "split {target} {children.join(" ")}"
     }
     6..=15 => "take {target}"
@@ -48,6 +67,20 @@ fn random_command(edit rng: random.Rng, target: Str) -> Text {
   }
 }
 
+// Drops, adds or replaces an argument, which usually makes the command a mistake.
+fn damaged(edit rng: random.Rng, line: Str) -> Text {
+  var words: List<Text> = line.words().map(word => "{word}")
+  odd = pick(edit rng, odd_words)
+  at = 1 + rng.below(words.size - 1)
+  match rng.below(4) {
+    0 => words.remove(at)
+    1 => words.push(odd)
+    else => words[at] = odd
+  }
+
+  words.join(" ")
+}
+
 fn collect(client: ClientId) -> List<Text> {
   var lines = List<Text>()
   for message in shared_state.change(Shared, (state, _) => state.take_messages(client)) {
@@ -57,31 +90,52 @@ fn collect(client: ClientId) -> List<Text> {
   lines
 }
 
+fn lists_children_first(lines: [Text]) -> Bool {
+  paths = lines.map(line => "{line.words().get(1) else ""}")
+  for at, path in paths {
+    if paths[at..].any(later => later.starts_with("{path}/")) { return false }
+  }
+
+  true
+}
+
 test "the broker agrees with the model" (seed: u64) with Shared = broker.new() {
   var rng = random.new(seed), model = Model.new(), target = "a"
   var before = model.sights()
-  for _ in 0..300 {
+  for _ in 0..400 {
     // A task has to be taken before much else can happen to it, so stay with each for a while.
     if rng.below(3) == 0 { target = pick(edit rng, model.paths() + ["a/x"]) }
 
     // Most commands are refused unless they come from the task's holder.
     anyone = rng.below(client_count)
     client = if rng.below(3) == 0 { anyone } else { model.holder(target) else anyone }
-    var picture = List<Text>()
-    if rng.below(30) == 0 {
-      disconnect(client)
-      model.disconnect(client)
-    } else {
-      line = random_command(edit rng, target)
-      expect (answer(client, line) == "ok\n") == model.run(client, line)
-      if line.starts_with("watch") { picture = model.picture() }
+    match rng.below(90) {
+      0 => {
+        while shared_state.change(Shared, (state, tx) => state.expire_one(edit tx, 0s)) {}
+        model.expire()
+      }
+      1..=3 => {
+        disconnect(client)
+        model.disconnect(client)
+      }
+      else => {
+        var line = random_command(edit rng, target)
+        if rng.below(8) == 0 { line = damaged(edit rng, line) }
+        reply = model.run(client, line)
+        expect answer(client, line) == "{reply}\n"
+        if reply == "ok" and line.starts_with("watch") {
+          picture = collect(client)
+          expect picture.sorted() == model.picture().sorted()
+          expect lists_children_first(picture.reversed())
+        }
+      }
     }
 
     after = model.sights()
     for each_client in 0..client_count {
-      var owed = model.news(before, after, each_client)
-      if each_client == client { owed.extend(picture) }
-      expect collect(each_client).sorted() == owed.sorted()
+      news = collect(each_client)
+      expect news.sorted() == model.news(before, after, each_client).sorted()
+      expect lists_children_first(news)
     }
 
     before = after
