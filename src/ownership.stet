@@ -2,11 +2,12 @@
 part of task
 
 // At every level, the tasks that `worker` was waiting on or running are lost, and no other task's
-// status has changed.
+// status has changed. Nor has any task's weight or progress.
 spec fn loses_just_its_own(after: Task, before: Task, worker: Worker) -> Bool {
   was_its_own = before.status == :waiting(worker) or before.status == :running(worker)
   after.status == if was_its_own { Status.lost } else { before.status }
     and after.name == before.name
+    and weighs_the_same(after, before)
     and after.children.size == before.children.size
     and every i in 0..before.children.size {
       loses_just_its_own(after.children[i].value, before.children[i].value, worker)

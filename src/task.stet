@@ -3,7 +3,7 @@
 // A tree never changes. An action builds a new one, which shares every branch that the action
 // didn't touch. So a refused action leaves nothing half done, and a picture of a job costs nothing
 // to keep.
-part ownership, weighted_sum
+part actions, ownership, weighted_sum
 
 import ./fraction { Fraction }
 import ./path { Name }
@@ -50,6 +50,8 @@ pub type Task {
   claim @below.failed == @children.sum(child => failures(child.value))
   claim @below.lost == @children.sum(child => losses(child.value))
   claim @below.held >= 0 and @below.held == @children.sum(child => holdings(child.value))
+  // A path leads to one task at most.
+  claim @children.all_distinct(child => child.name)
 
 spec fn agrees_on_completion(status: Status, children: [Frozen<Task>]) -> Bool {
   children.size == 0 or (status is :done) == every child in children { child.status is :done }
@@ -69,6 +71,9 @@ spec fn losses(task: Task) -> Int {
 }
 
 pub fn Task.new_job(name: Name, worker: Worker) -> Task {
+  claim result.name == name and result.status == :running(worker)
+  claim top(result.progress) == 0 and result.children.size == 0
+
   Task { name, status: :running(worker), weight: 1, progress: Fraction.of(0, 1) }
 }
 
@@ -84,6 +89,8 @@ pub fn Task.is_held(self) -> Bool { @status.holder() is not none or @below.held 
 
 // Returns the task that `names` lead to from `task`.
 pub fn find(task: Frozen<Task>, names: [Name]) -> Frozen<Task>? {
+  claim result?.value == task_at(task.value, names)
+
   [name, ..] = names else return task
   find(try task.children.first_where(child => child.name == name), names[1..])
 }
@@ -92,12 +99,28 @@ pub fn find(task: Frozen<Task>, names: [Name]) -> Frozen<Task>? {
 pub data Outcome { task: Task, gain: Fraction }
 
 spec fn follows(outcome: Outcome, before: Task) -> Bool {
-  outcome.task.weight == before.weight
+  outcome.task.name == before.name
+    and outcome.task.weight == before.weight
     and is_difference(outcome.gain, outcome.task.progress, before.progress)
 }
 
 // Applies `action` to the task that `names` lead to, and rolls the change up to this one.
 pub fn Task.apply(self, names: [Name], worker: Worker, action: Action) -> Outcome fails Refusal {
+  // A valid action is accepted, and any other gets its own error.
+  claim if error_for(task_at(self, names), worker, action) is some(error) {
+    fails Refusal(e) and e == error
+  } else {
+    succeeds
+  }
+
+  claim if succeeds { is_applied(result.task, self, names, worker, action) }
+
+  // Work counts as finished only once its worker has reported all of it, and then it stays so.
+  claim if succeeds {
+    finished_leaves(result.task)
+      == finished_leaves(self) + if is_final_report(action) { 1 } else { 0 }
+  }
+
   claim if succeeds { @status is not :done and follows(result, self) }
   claim if succeeds { respects_others(result.task, self, worker) }
 
@@ -135,6 +158,19 @@ fn Task.with_child(self, at: Int, take outcome: Outcome) -> Outcome {
 }
 
 fn Task.apply_here(self, worker: Worker, action: Action) -> Outcome fails Refusal {
+  claim if error_for(self, worker, action) is some(error) {
+    fails Refusal(e) and e == error
+  } else {
+    succeeds
+  }
+
+  claim if succeeds { has_effect(result.task, self, worker, action) }
+
+  claim if succeeds {
+    finished_leaves(result.task)
+      == finished_leaves(self) + if is_final_report(action) { 1 } else { 0 }
+  }
+
   claim if succeeds { @status is not :done and follows(result, self) }
   claim if succeeds { respects_others(result.task, self, worker) }
 
@@ -177,10 +213,14 @@ fn Task.refusal(self, worker: Worker, action: Action) -> Refusal? {
 }
 
 fn has_duplicate_name(children: [Child]) -> Bool {
+  claim result == not children.all_distinct(child => child.name)
+
   Set.of(children.map(child => child.name)).size < children.size
 }
 
 fn declared(child: Child, worker: Worker) -> Frozen<Task> {
+  claim is_declared(result.value, child, worker)
+
   Child { name, weight } = child
   Frozen.of(Task { name, status: :waiting(worker), weight, progress: Fraction.of(0, 1) })
 }
@@ -190,7 +230,6 @@ fn declared(child: Child, worker: Worker) -> Frozen<Task> {
 pub fn Task.without(self, worker: Worker) -> Task? {
   claim loses_just_its_own(result else self, self, worker)
   claim if result is some(next) { (next.status is :done) == (@status is :done) }
-  claim if result is some(next) { weighs_the_same(next, self) }
 
   proof unheld_loses_nothing(self, worker)
   if not @is_held() { return none }
@@ -226,7 +265,7 @@ fn Task.next(
   take children: List<Frozen<Task>>,
 ) -> Task {
   proved require agrees_on_completion(status, children), agrees_with_progress(status, progress)
-  proved require is_weighted_sum(progress, children)
+  proved require is_weighted_sum(progress, children), children.all_distinct(child => child.name)
 
   Task {
     name: @name,
