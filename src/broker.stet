@@ -114,8 +114,7 @@ fn Broker.start(edit self, edit tx: Tx, client: ClientId, name: Name) {
 
 fn Broker.forget(edit self, edit tx: Tx, client: ClientId, name: Name) {
   job = @jobs.get(name) else fail task.Refusal.no_such_task
-  is_held_by_others = job.root.without(client)?.is_held() else job.root.is_held()
-  if is_held_by_others { fail Refusal.job_in_use }
+  if job.root.is_held_by_others(client) { fail Refusal.job_in_use }
   @remove_job(edit tx, name)
 }
 

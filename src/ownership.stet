@@ -31,8 +31,37 @@ spec fn respects_others(after: Task, before: Task, worker: Worker) -> Bool {
     }
 }
 
+// At some level, a task is waiting on or being run by a worker other than `excepted`.
+spec fn has_holder(task: Task, excepted: Worker?) -> Bool {
+  (task.status is :waiting(holder) | :running(holder) and excepted != holder)
+    or any child in task.children { has_holder(child.value, excepted) }
+}
+
 spec fn holdings(task: Task) -> Int {
   task.below.held + if task.status is :waiting(_) | :running(_) { 1 } else { 0 }
+}
+
+proof fn holdings_have_holders(task: Task) {
+  claim (holdings(task) > 0) == has_holder(task, none)
+
+  prove every child in task.children {
+    (holdings(child.value) > 0) == has_holder(child.value, none)
+  } by {
+    holdings_have_holders(child.value)
+  }
+
+  if task.below.held == 0 {
+    prove every child in task.children { holdings(child.value) == 0 }
+  }
+}
+
+proof fn nobody_holds(task: Task, worker: Worker) {
+  require not has_holder(task, none)
+  claim not has_holder(task, worker)
+
+  prove every child in task.children { not has_holder(child.value, worker) } by {
+    nobody_holds(child.value, worker)
+  }
 }
 
 proof fn unheld_loses_nothing(task: Task, worker: Worker) {

@@ -85,7 +85,25 @@ fn Status.holder(self) -> Worker? {
 }
 
 // Returns whether any worker holds this task or one below it.
-pub fn Task.is_held(self) -> Bool { @status.holder() is not none or @below.held > 0 }
+pub fn Task.is_held(self) -> Bool {
+  claim result == has_holder(self, none)
+
+  proof holdings_have_holders(self)
+  @status.holder() is not none or @below.held > 0
+}
+
+// Returns whether any worker but `worker` does.
+pub fn Task.is_held_by_others(self, worker: Worker) -> Bool {
+  claim result == has_holder(self, worker)
+
+  if not @is_held() {
+    proof nobody_holds(self, worker)
+    return false
+  }
+
+  (@status.holder() is some(holder) and holder != worker)
+    or @children.any(child => child.is_held_by_others(worker))
+}
 
 // Returns the task that `names` lead to from `task`.
 pub fn find(task: Frozen<Task>, names: [Name]) -> Frozen<Task>? {
