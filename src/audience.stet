@@ -9,8 +9,8 @@ import ./watch { Watch }
 
 const max_watches = 256
 
-// A watcher that has this many tasks' changes waiting is cut off. Skipping or merging changes would
-// keep it connected, but could hide a failure that was retried.
+// A watcher that has this many lines waiting is cut off at its next change. Skipping or merging
+// changes would keep it connected, but could hide a failure that was retried.
 const default_max_backlog = 250_000
 
 const message_added = tasks.Notify.new()
@@ -20,15 +20,12 @@ pub type Refusal = too_many_watches | not_watching
 
 // Messages share their trees with the broker and with other watchers, and become text only as
 // they're sent.
-pub type Message =
-  | picture(Watch, Frozen<Task>)
-  | news(Frozen<List<Watch>>, Frozen<Change>)
-  | cut_off
+pub type Message = picture(Watch, Frozen<Task>) | news(Frozen<Change>) | cut_off
 
 type Watcher {
   watches: Frozen<List<Watch>> = Frozen.of([]),
   outbox: Queue<Message> = Queue(),
-  backlog: Int = 0,  // The total size of the changes in the outbox.
+  backlog: Int = 0,  // How many lines of news are in the outbox.
 }
 
 pub type Audience {
@@ -86,19 +83,32 @@ fn Audience.unlink(edit self, client: ClientId, job: Name) {
 // Passes a change of a whole job to each watcher that wants some of it.
 pub fn Audience.publish(edit self, edit tx: Tx, take job_change: Change) {
   clients = @by_job.get(job_change.name)?.keys() else return
-  size = job_change.size()
-  news = Frozen.of(job_change)
+  whole = Frozen.of(job_change)
+  var selections = Selections()
   for client in clients {
-    if not watch.any_wanted(news.value, @watchers.at(client).watches.value) { continue }
+    news = select(whole, @watchers.at(client).watches.value, edit selections) else continue
     edit watcher = @watchers.at_to_edit(client)
     tx.wake_all(signal(client))
     if watcher.backlog >= @max_backlog {
       @cut_off(client)
     } else {
-      watcher.outbox.push_back(:news(watcher.watches, news))
-      watcher.backlog += size
+      watcher.backlog += news.lines
+      watcher.outbox.push_back(:news(news))
     }
   }
+}
+
+type Selections = Map<List<Watch>, Frozen<Change>?>
+
+// Clients with the same watches share their part of a large change. For the single path that a
+// report changes, it's quicker to select again than to look that up.
+fn select(
+  whole: Frozen<Change>,
+  watches: List<Watch>,
+  edit selections: Selections,
+) -> Frozen<Change>? {
+  if whole.lines <= path.max_levels { return watch.select(whole, watches) }
+  selections.get_or_insert_by(watches, () => watch.select(whole, watches))
 }
 
 // Ends the client's watches, and replaces all that it has yet to be sent with a goodbye.
@@ -125,9 +135,7 @@ pub fn Message.each_line<E>(self, write: fn(Str) fails E) fails E {
   match self {
     :cut_off => write("bye too_slow\n")
     :picture(watch, branch) => draw(watch.branch, branch.value, watch.depth, write)
-    :news(watches, news) => {
-      watch.each_wanted(news.value, watches.value, (names, view) => write(change.line(names, view)))
-    }
+    :news(news) => tell([news.name], news.value, write)
   }
 }
 
@@ -135,4 +143,11 @@ fn draw<E>(names: [Name], branch: Task, depth: Int, write: fn(Str) fails E) fail
   write(change.line(names, change.view(branch)))
   if depth == 0 { return }
   for child in branch.children { draw(names + [child.name], child.value, depth - 1, write) }
+}
+
+// Children come before their parent, so that a parent is never shown as complete ahead of them.
+fn tell<E>(names: [Name], news: Change, write: fn(Str) fails E) fails E {
+  for child in news.children { tell(names + [child.name], child.value, write) }
+
+  if news.before != news.after { write(change.line(names, news.after)) }
 }

@@ -37,8 +37,29 @@ test "a watcher that falls behind is cut off, and one that keeps up isn't" {
 
   for _ in 0..each(4, 9) {
     audience.publish(edit tx, change.added(Task.new_job("job", 9)))
-    expect audience.take_messages(1) is [:news(_, _)]
+    expect audience.take_messages(1) is [:news(_)]
   }
 
   expect audience.take_messages(2) is [:cut_off]
+}
+
+// A job of 1,000 tasks appears.
+fn large_change() -> Change {
+  children = List.filled_by(999, i => task.Child { name: "{i}", weight: 1 })
+  outcome = Task.new_job("job", 9).apply([], 9, :split(children)) catch _ { panic("it's valid") }
+  change.added(outcome.task)
+}
+
+test "the limit is 250,000 lines, and only those that a watcher asked for count" {
+  var audience = Audience.new(), tx = Tx.for_test()
+  for client in [1, 2] { audience.watch(client, watch_on(["job"]), none) }
+
+  audience.watch(3, Watch { branch: ["job"], depth: 0, step: 1 }, none)
+  news = large_change()
+  for _ in 0..250 { audience.publish(edit tx, news) }
+
+  expect audience.take_messages(1).size == 250
+  audience.publish(edit tx, change.added(Task.new_job("job", 9)))
+  expect audience.take_messages(2) is [:cut_off]
+  expect audience.take_messages(3).size == 251
 }

@@ -6,10 +6,27 @@ import ./task { Status, Task }
 // `failed` and `lost` count the tasks below this one, at any depth.
 pub data View { status: Status, percent: Percent, failed: Int, lost: Int }
 
-// `before` is none for a new task, and `after` is none for one that's gone. Only the children that
-// changed are listed. Each is frozen as it's built, since freezing a whole job's change at once
-// would need the memory for a second copy of it.
-pub data Change { name: Name, before: View?, after: View?, children: List<Frozen<Change>> }
+// `before` is none for a new task, and `after` is none for one that's gone. If they're equal, the
+// task is only here because it's on the way to others. Only the children that changed are listed.
+// Each is frozen as it's built, since freezing a whole job's change at once would need the memory
+// for a second copy of it.
+pub type Change {
+  pub readonly name: Name,
+  pub readonly before: View?,
+  pub readonly after: View?,
+  pub readonly children: List<Frozen<Change>>,
+  pub readonly lines: Int,  // How many lines it takes to tell all of it.
+}
+
+pub fn Change.new(
+  take name: Name,
+  take before: View?,
+  take after: View?,
+  take children: List<Frozen<Change>>,
+) -> Change {
+  lines = children.sum(child => child.lines) + if before != after { 1 } else { 0 }
+  Change { name, before, after, children, lines }
+}
 
 pub fn view(task: Task) -> View {
   View {
@@ -22,12 +39,12 @@ pub fn view(task: Task) -> View {
 
 pub fn added(task: Task) -> Change {
   children = task.children.map(child => Frozen.of(added(child.value)))
-  Change { name: task.name, before: none, after: view(task), children }
+  Change(task.name, none, view(task), children)
 }
 
 pub fn removed(task: Task) -> Change {
   children = task.children.map(child => Frozen.of(removed(child.value)))
-  Change { name: task.name, before: view(task), after: none, children }
+  Change(task.name, view(task), none, children)
 }
 
 // `after` has to be a later version of `before`, so that their children are in the same places.
@@ -41,11 +58,8 @@ pub fn between(before: Task, after: Task) -> Change {
     }
   }
 
-  Change { name: after.name, before: view(before), after: view(after), children }
+  Change(after.name, view(before), view(after), children)
 }
-
-// Returns how many tasks the change covers.
-pub fn Change.size(self) -> Int { 1 + @children.sum(child => child.size()) }
 
 // The line that tells a watcher about the task at `names`.
 pub fn line(names: [Name], shown: View?) -> Text {

@@ -53,35 +53,26 @@ fn is_news(before: View?, after: View?, step: Step) -> Bool {
     or was.percent / step != now.percent / step
 }
 
-// Returns whether `each_wanted` would visit anything.
-pub fn any_wanted(change: Change, watches: [Watch]) -> Bool {
-  each_wanted(change, watches, (_, _) => fail Found {}) catch Found(_) { return true }
-  false
-}
-
-data Found {}
-
-// Visits each task in a job's change that any of the watches wants, once. Children come before
-// their parent, so that a parent is never shown as complete ahead of them.
-pub fn each_wanted<E>(change: Change, watches: [Watch], visit: fn([Name], View?) fails E) fails E {
+// Returns the part of a job's change that any of the watches wants, or none if they want nothing.
+pub fn select(change: Frozen<Change>, watches: [Watch]) -> Frozen<Change>? {
   var names: List<Name> = [change.name]
-  walk(change, watches, edit names, visit)
+  select_at(change, watches, edit names)
 }
 
-fn walk<E>(
-  change: Change,
-  watches: [Watch],
-  edit names: List<Name>,
-  visit: fn([Name], View?) fails E,
-) fails E {
-  if not watches.any(watch => watch.reaches(names)) { return }
+// `names` is the path of the change's task.
+fn select_at(change: Frozen<Change>, watches: [Watch], edit names: List<Name>) -> Frozen<Change>? {
+  if not watches.any(watch => watch.reaches(names)) { return none }
+  var children = List<Frozen<Change>>()
   for child in change.children {
     names.push(child.name)
-    walk(child.value, watches, edit names, visit)
+    if select_at(child, watches, edit names) is some(part) { children.push(part) }
     names.truncate(names.size - 1)
   }
 
-  if watches.any(watch => watch.wants(names, change.before, change.after)) {
-    visit(names, change.after)
-  }
+  is_wanted = watches.any(watch => watch.wants(names, change.before, change.after))
+  lines = children.sum(child => child.lines) + if is_wanted { 1 } else { 0 }
+  if lines == 0 { return none }
+  if lines == change.lines { return change }  // All of it is wanted, so it can be shared.
+  if not is_wanted { return Frozen.of(Change(change.name, none, none, children)) }
+  Frozen.of(Change(change.name, change.before, change.after, children))
 }

@@ -5,20 +5,21 @@ fn running(at: Percent) -> View {
 }
 
 fn moved(name: Name, children: List<Change>) -> Change {
-  Change {
-    name,
-    before: running(0),
-    after: running(1),
-    children: children.map(child => Frozen.of(child)),
-  }
+  Change(name, running(0), running(1), children.map(child => Frozen.of(child)))
+}
+
+fn paths_in(part: Change, at: Str) -> List<Text> {
+  var paths = part.children.flat_map(child => paths_in(child.value, "{at}/{child.name}"))
+  if part.before != part.after { paths.push(at) }
+  paths
 }
 
 // Returns the paths that are sent when every task of a small job moves by 0.01%.
 fn sent(watches: [Watch]) -> Text {
   job = moved("job", [moved("a", [moved("x", [])]), moved("ab", [])])
-  var paths = List<Text>()
-  each_wanted(job, watches, (names, _) => paths.push(names.join("/")))
-  expect any_wanted(job, watches) == not paths.is_empty()
+  part = select(Frozen.of(job), watches) else return ""
+  paths = paths_in(part.value, "job")
+  expect part.lines == paths.size and not paths.is_empty()
   paths.join(" ")
 }
 

@@ -16,8 +16,12 @@ MAX_AMOUNT = 10**15
 
 
 class Client:
-    def __init__(self):
-        self.socket = socket.create_connection(("127.0.0.1", PORT), timeout=60)
+    def __init__(self, will_stall=False):
+        self.socket = socket.socket()
+        if will_stall:  # Or the system would take megabytes off the broker's hands.
+            self.socket.setsockopt(socket.SOL_SOCKET, socket.SO_RCVBUF, 32 << 10)
+        self.socket.settimeout(60)
+        self.socket.connect(("127.0.0.1", PORT))
         self.input = self.socket.makefile("r")
 
     def read(self):
@@ -131,6 +135,28 @@ def stalled_watcher():
     assert watcher.read() == ""
 
 
+def paused_shallow_watcher():
+    """A watcher at depth 0 pauses while 99,000 lost tasks two levels down are redone."""
+    lead, helper, watcher, job = Client(), Client(), Client(will_stall=True), "r" * 64
+    lead.work([f"start {job}"] + split(job, equal(99)))
+    for part in range(99):
+        lead.work(split(f"{job}/{part}", equal(1000)))
+    watcher.ask(f"watch {job} 0 100")
+    lead.close()
+    assert watcher.read() == f"task {job} lost 0.00% failed=0 lost=99099"
+
+    # Each change also reaches the two levels that this watcher didn't ask for.
+    leaves = [f"{job}/{part}/{name}" for part in range(99) for name in range(1000)]
+    helper.work([line for leaf in leaves for line in (f"take {leaf}", f"report {leaf} 1 1")])
+    helper.work([f"forget {job}", f"start {job}"] + split(job, equal(1)))
+    helper.work(split(f"{job}/0", equal(1)) + [f"take {job}/0/0", f"fail {job}/0/0"] * 70_000)
+    lines = watcher.ask("ping")
+    assert lines[-1] == "ok" and len(lines) == 99_099 + 2 + 139_999 + 1
+    assert [line.split()[5] for line in lines[:99_099]] == [
+        f"lost={count}" for count in reversed(range(99_099))
+    ]
+
+
 def full_memory():
     """A broker that has run out of room still takes reports, and announces a worker as lost."""
     worker, watcher, parts = Client(), Client(), itertools.product(range(20), range(99))
@@ -165,5 +191,6 @@ def run(checks, memory):
     assert broker.returncode == 0
 
 
-run([many_watchers, largest_job, long_fractions, longest_lines, stalled_watcher], "1G")
+run([many_watchers, largest_job, long_fractions, longest_lines], "1G")
+run([stalled_watcher, paused_shallow_watcher], "1G")
 run([full_memory], "256M")
