@@ -15,7 +15,9 @@ pub type Change {
   pub readonly before: View?,
   pub readonly after: View?,
   pub readonly children: List<Frozen<Change>>,
-  pub readonly lines: Int,  // How many lines it takes to tell all of it.
+  pub readonly lines: Int,               // How many lines it takes to tell all of it.
+  pub readonly depth: Int,               // How many levels it has below this task.
+  pub readonly has_mere_progress: Bool,  // Whether any task in it changed only its percentage.
 }
 
 pub fn Change.new(
@@ -25,7 +27,22 @@ pub fn Change.new(
   take children: List<Frozen<Change>>,
 ) -> Change {
   lines = children.sum(child => child.lines) + if before != after { 1 } else { 0 }
-  Change { name, before, after, children, lines }
+  var depth = 0, has_mere_progress = is_mere_progress(before, after)
+  for child in children {
+    depth = max(depth, child.depth + 1)
+    has_mere_progress = has_mere_progress or child.has_mere_progress
+  }
+
+  Change { name, before, after, children, lines, depth, has_mere_progress }
+}
+
+fn is_mere_progress(before: View?, after: View?) -> Bool {
+  was = before else return false
+  now = after else return false
+  was.percent != now.percent
+    and was.status == now.status
+    and was.failed == now.failed
+    and was.lost == now.lost
 }
 
 pub fn view(task: Task) -> View {

@@ -9,10 +9,12 @@ pub type Step = Percent where it >= 1
 // A depth of 0 is just the task at `branch`, 1 adds its children, and so on.
 pub data Watch { branch: TaskPath, depth: Depth, step: Step }
 
-// Returns whether the task at `names` is watched, or is on the way down to the branch.
-fn Watch.reaches(self, names: [Name]) -> Bool {
+// Returns whether the task at `names` is in the branch or on the way down to it, and the watch goes
+// at least `further` levels below that task.
+fn Watch.reaches(self, names: [Name], further: Int) -> Bool {
   shared_levels = min(names.size, @branch.size)
-  names.size - @branch.size <= @depth and names[..shared_levels] == @branch[..shared_levels]
+  names.size + further - @branch.size <= @depth
+    and names[..shared_levels] == @branch[..shared_levels]
 }
 
 pub fn Watch.wants(self, names: [Name], before: View?, after: View?) -> Bool {
@@ -31,7 +33,12 @@ pub fn Watch.wants(self, names: [Name], before: View?, after: View?) -> Bool {
     result == (min(was.percent, now.percent) < highest - highest % @step)
   }
 
-  names.size >= @branch.size and @reaches(names) and is_news(before, after, @step)
+  names.size >= @branch.size and @reaches(names, 0) and is_news(before, after, @step)
+}
+
+// This saves walking a whole lost or forgotten job for each watcher that follows all of it.
+fn Watch.wants_all(self, names: [Name], change: Change) -> Bool {
+  not change.has_mere_progress and names.size >= @branch.size and @reaches(names, change.depth)
 }
 
 spec fn Watch.covers(self, names: [Name]) -> Bool {
@@ -54,6 +61,7 @@ fn is_news(before: View?, after: View?, step: Step) -> Bool {
 }
 
 // Returns the part of a job's change that any of the watches wants, or none if they want nothing.
+// Each branch that's wanted in full is shared, and not copied.
 pub fn select(change: Frozen<Change>, watches: [Watch]) -> Frozen<Change>? {
   var names: List<Name> = [change.name]
   select_at(change, watches, edit names)
@@ -61,18 +69,21 @@ pub fn select(change: Frozen<Change>, watches: [Watch]) -> Frozen<Change>? {
 
 // `names` is the path of the change's task.
 fn select_at(change: Frozen<Change>, watches: [Watch], edit names: List<Name>) -> Frozen<Change>? {
-  if not watches.any(watch => watch.reaches(names)) { return none }
+  if change.lines == 0 { return none }
+  if watches.any(watch => watch.wants_all(names, change.value)) { return change }
   var children = List<Frozen<Change>>()
-  for child in change.children {
-    names.push(child.name)
-    if select_at(child, watches, edit names) is some(part) { children.push(part) }
-    names.truncate(names.size - 1)
+  if watches.any(watch => watch.reaches(names, 1)) {
+    for child in change.children {
+      names.push(child.name)
+      if select_at(child, watches, edit names) is some(part) { children.push(part) }
+      names.truncate(names.size - 1)
+    }
   }
 
   is_wanted = watches.any(watch => watch.wants(names, change.before, change.after))
   lines = children.sum(child => child.lines) + if is_wanted { 1 } else { 0 }
   if lines == 0 { return none }
-  if lines == change.lines { return change }  // All of it is wanted, so it can be shared.
+  if lines == change.lines { return change }
   if not is_wanted { return Frozen.of(Change(change.name, none, none, children)) }
   Frozen.of(Change(change.name, change.before, change.after, children))
 }

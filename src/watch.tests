@@ -4,8 +4,8 @@ fn running(at: Percent) -> View {
   View { status: :running(1), percent: at, failed: 0, lost: 0 }
 }
 
-fn moved(name: Name, children: List<Change>) -> Change {
-  Change(name, running(0), running(1), children.map(child => Frozen.of(child)))
+fn changed(name: Name, after: View?, children: List<Change>) -> Change {
+  Change(name, running(0), after, children.map(child => Frozen.of(child)))
 }
 
 fn paths_in(part: Change, at: Str) -> List<Text> {
@@ -14,9 +14,16 @@ fn paths_in(part: Change, at: Str) -> List<Text> {
   paths
 }
 
-// Returns the paths that are sent when every task of a small job moves by 0.01%.
+// Returns the paths that are sent when every task of a small job moves by 0.01%, or is forgotten.
 fn sent(watches: [Watch]) -> Text {
-  job = moved("job", [moved("a", [moved("x", [])]), moved("ab", [])])
+  paths = sent_for(running(1), watches)
+  expect sent_for(none, watches) == paths
+  paths
+}
+
+fn sent_for(after: View?, watches: [Watch]) -> Text {
+  a = changed("a", after, [changed("x", after, [])])
+  job = changed("job", after, [a, changed("ab", after, [])])
   part = select(Frozen.of(job), watches) else return ""
   paths = paths_in(part.value, "job")
   expect part.lines == paths.size and not paths.is_empty()
