@@ -1,8 +1,9 @@
 // Who watches what, and what each of them has yet to be sent. Only a watcher's own task writes to
 // its socket, so a slow one holds nobody else up.
-import shared_state { KeyQueue, Queue, Table, Tx, Visitor }
+import shared_state { KeyQueue, Table, Tx, Visitor }
 import tasks
 import ./change { Change }
+import ./outbox { Chunk, Outbox }
 import ./path { Name, TaskPath }
 import ./task { Task }
 import ./watch { Watch }
@@ -18,15 +19,7 @@ const message_added = tasks.Notify.new()
 pub type ClientId = Int
 pub type Refusal = too_many_watches | not_watching
 
-// Messages share their trees with the broker and with other watchers, and become text only as
-// they're sent.
-pub type Message = picture(Watch, Frozen<Task>) | news(Frozen<Change>) | cut_off
-
-type Watcher {
-  watches: Frozen<List<Watch>> = Frozen.of([]),
-  outbox: Queue<Message> = Queue(),
-  backlog: Int = 0,  // How many lines of news are in the outbox.
-}
+type Watcher { watches: Frozen<List<Watch>> = Frozen.of([]), outbox: Outbox = Outbox() }
 
 pub type Audience {
   watchers: Table<ClientId, Watcher> = Table(),
@@ -41,7 +34,7 @@ pub fn Audience.visit_tables(edit self, edit visitor: Visitor) {
   @by_job.visit_with_rows(edit visitor, KeyQueue.visit)
 }
 
-fn Watcher.visit_tables(edit self, edit visitor: Visitor) { @outbox.visit(edit visitor) }
+fn Watcher.visit_tables(edit self, edit visitor: Visitor) { @outbox.visit_tables(edit visitor) }
 
 // This is woken whenever a message is added to the client's outbox.
 pub fn signal(client: ClientId) -> tasks.Notify { message_added.derive(client) }
@@ -53,7 +46,7 @@ pub fn Audience.watch(edit self, client: ClientId, watch: Watch, current: Frozen
   others = watcher.watches.value.filter(other => other.branch != watch.branch)
   if others.size >= max_watches { fail Refusal.too_many_watches }
   watcher.watches = Frozen.of(others + [watch])
-  if current is some(branch) { watcher.outbox.push_back(:picture(watch, branch)) }
+  if current is some(branch) { watcher.outbox.add(:picture(watch, branch)) }
 
   edit clients = @by_job.get_or_insert(watch.branch[0], KeyQueue())
   if not clients.has(client) { clients.push_back(client) }
@@ -89,11 +82,10 @@ pub fn Audience.publish(edit self, edit tx: Tx, take job_change: Change) {
     news = select(whole, @watchers.at(client).watches.value, edit selections) else continue
     edit watcher = @watchers.at_to_edit(client)
     tx.wake_all(signal(client))
-    if watcher.backlog >= @max_backlog {
+    if watcher.outbox.lines >= @max_backlog {
       @cut_off(client)
     } else {
-      watcher.backlog += news.lines
-      watcher.outbox.push_back(:news(news))
+      watcher.outbox.add(:news(news))
     }
   }
 }
@@ -114,40 +106,13 @@ fn select(
 // Ends the client's watches, and replaces all that it has yet to be sent with a goodbye.
 fn Audience.cut_off(edit self, client: ClientId) {
   @remove(client)
-  @watchers.get_or_insert(client, Watcher {}).outbox.push_back(:cut_off)
+  @watchers.put(client, Watcher { outbox: Outbox.cut_off() })
 }
 
-pub fn Audience.has_messages(self, client: ClientId) -> Bool {
-  @watchers.get(client) is some(watcher) and not watcher.outbox.is_empty()
+pub fn Audience.message_count(self, client: ClientId) -> Int {
+  @watchers.get(client)?.outbox.message_count() else 0
 }
 
-pub fn Audience.take_messages(edit self, client: ClientId) -> List<Message> {
-  edit watcher = @watchers.get_to_edit(client) else return []
-  watcher.backlog = 0
-  var messages = List<Message>()
-  while watcher.outbox.pop_front() is some(message) { messages.push(message) }
-
-  messages
-}
-
-// Calls `write` with each line of the message.
-pub fn Message.each_line<E>(self, write: fn(Str) fails E) fails E {
-  match self {
-    :cut_off => write("bye too_slow\n")
-    :picture(watch, branch) => draw(watch.branch, branch.value, watch.depth, write)
-    :news(news) => tell([news.name], news.value, write)
-  }
-}
-
-fn draw<E>(names: [Name], branch: Task, depth: Int, write: fn(Str) fails E) fails E {
-  write(change.line(names, change.view(branch)))
-  if depth == 0 { return }
-  for child in branch.children { draw(names + [child.name], child.value, depth - 1, write) }
-}
-
-// Children come before their parent, so that a parent is never shown as complete ahead of them.
-fn tell<E>(names: [Name], news: Change, write: fn(Str) fails E) fails E {
-  for child in news.children { tell(names + [child.name], child.value, write) }
-
-  if news.before != news.after { write(change.line(names, news.after)) }
+pub fn Audience.take_chunk(edit self, client: ClientId, count: Int, size: Int) -> Chunk {
+  @watchers.at_to_edit(client).outbox.take_chunk(count, size)
 }

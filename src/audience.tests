@@ -1,3 +1,9 @@
+fn Audience.take_all(edit self, client: ClientId) -> Text {
+  @take_chunk(client, @message_count(client), Int.max_value()).text
+}
+
+const started_line = "task job running 0.00% failed=0 lost=0\n"
+
 fn watch_on(branch: TaskPath) -> Watch { Watch { branch, depth: 1, step: 1 } }
 
 test "a client has at most 256 watches, and can still replace one" {
@@ -15,11 +21,11 @@ test "a job is watched until a client's last watch on it ends" {
   audience.watch(1, watch_on(["job", "a"]), none)
   audience.unwatch(1, ["job", "a"])
   audience.publish(edit tx, started)
-  expect audience.take_messages(1).size == 1
+  expect audience.take_all(1) == started_line
 
   audience.unwatch(1, ["job"])
   audience.publish(edit tx, started)
-  expect not audience.has_messages(1) and audience.by_job.is_empty()
+  expect audience.message_count(1) == 0 and audience.by_job.is_empty()
   expect audience.unwatch(1, ["job"]) fails :not_watching
 }
 
@@ -37,10 +43,10 @@ test "a watcher that falls behind is cut off, and one that keeps up isn't" {
 
   for _ in 0..each(4, 9) {
     audience.publish(edit tx, change.added(Task.new_job("job", 9)))
-    expect audience.take_messages(1) is [:news(_)]
+    expect audience.take_all(1) == started_line
   }
 
-  expect audience.take_messages(2) is [:cut_off]
+  expect audience.take_all(2) == "bye too_slow\n"
 }
 
 // A job of 1,000 tasks appears.
@@ -58,8 +64,14 @@ test "the limit is 250,000 lines, and only those that a watcher asked for count"
   news = large_change()
   for _ in 0..250 { audience.publish(edit tx, news) }
 
-  expect audience.take_messages(1).size == 250
-  audience.publish(edit tx, change.added(Task.new_job("job", 9)))
-  expect audience.take_messages(2) is [:cut_off]
-  expect audience.take_messages(3).size == 251
+  // With one line sent, the first has 249,999 waiting, and the second has 250,000.
+  expect audience.take_chunk(1, 1, 1).text == "task job/0 waiting 0.00% failed=0 lost=0\n"
+  started = change.added(Task.new_job("job", 9))
+  audience.publish(edit tx, started)
+  expect audience.message_count(1) == 251
+  expect audience.take_all(2) == "bye too_slow\n"
+
+  audience.publish(edit tx, started)
+  expect audience.take_all(1) == "bye too_slow\n"
+  expect audience.take_all(3) == started_line.repeat(252)
 }

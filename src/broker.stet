@@ -1,9 +1,10 @@
 // The state that all connections share. A change runs on a draft, so if it fails or panics, the
 // state stays as it was and the other connections carry on.
 import shared_state { KeyQueue, SharedState, Table, Tx, Visitor }
-import ./audience { Audience, ClientId, Message }
+import ./audience { Audience, ClientId }
 import ./change
 import ./command { Command }
+import ./outbox { Chunk }
 import ./path { Name, TaskPath }
 import ./task { Action, Task }
 
@@ -93,10 +94,10 @@ pub fn Broker.expire_one(edit self, edit tx: Tx, keep: Duration) -> Bool {
 // Returns whether the client has ever started or taken a task.
 pub fn Broker.is_worker(self, client: ClientId) -> Bool { @jobs_by_worker.has(client) }
 
-pub fn Broker.has_messages(self, client: ClientId) -> Bool { @audience.has_messages(client) }
+pub fn Broker.message_count(self, client: ClientId) -> Int { @audience.message_count(client) }
 
-pub fn Broker.take_messages(edit self, client: ClientId) -> List<Message> {
-  @audience.take_messages(client)
+pub fn Broker.take_chunk(edit self, client: ClientId, count: Int, size: Int) -> Chunk {
+  @audience.take_chunk(client, count, size)
 }
 
 fn Broker.find(self, target: TaskPath) -> Frozen<Task>? {

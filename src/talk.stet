@@ -36,7 +36,7 @@ pub fn handle_connection(edit connection: listener.Connection, worker_timeout: D
     line = connection.read_line_or(
       max_line_size,
       audience.signal(session.client),
-      () => has_messages(session.client),
+      () => message_count(session.client) > 0,
     ) else continue
 
     // A line that isn't a command closes the connection, since it may be in some other protocol.
@@ -82,25 +82,22 @@ fn is_memory_full() -> Bool {
   not config.has_memory_for_growth(shared_state.read(Shared, state => state.spare_bytes()))
 }
 
-fn has_messages(client: ClientId) -> Bool {
-  shared_state.read(Shared, state => state.has_messages(client))
+fn message_count(client: ClientId) -> Int {
+  shared_state.read(Shared, state => state.message_count(client))
 }
 
-// Returns false if the client has been cut off.
+// Returns false if the client has been cut off. It leaves the messages that arrive meanwhile, or a
+// busy job could keep its watcher's commands from being read.
 fn send_messages(edit connection: listener.Connection, client: ClientId) -> Bool {
-  if not has_messages(client) { return true }
-  messages = shared_state.change(Shared, (state, _) => state.take_messages(client))
-  is_cut_off = messages.any(message => message is :cut_off)
-  var chunk = ""
-  for message in take messages {
-    message.each_line(line => {
-      if chunk.size >= chunk_size { connection.send(replace(edit chunk, "")) }
-      chunk.add(line)
-    })
+  var due = message_count(client)
+  while due > 0 {
+    chunk = shared_state.change(Shared, (state, _) => state.take_chunk(client, due, chunk_size))
+    connection.send(chunk.text)
+    if chunk.is_last { return false }
+    due -= chunk.finished
   }
 
-  connection.send(chunk)
-  not is_cut_off
+  true
 }
 
 // The listener calls this whenever a connection ends, unless handle_connection returned normally.

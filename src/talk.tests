@@ -81,13 +81,15 @@ fn damaged(edit rng: random.Rng, line: Str) -> Text {
   words.join(" ")
 }
 
-fn collect(client: ClientId) -> List<Text> {
-  var lines = List<Text>()
-  for message in shared_state.change(Shared, (state, _) => state.take_messages(client)) {
-    message.each_line(line => lines.push(line.trim_suffix("\n")))
+// Takes all that's waiting for the client, in chunks of a few lines.
+fn collect(edit rng: random.Rng, client: ClientId) -> List<Text> {
+  var text = ""
+  while message_count(client) > 0 {
+    size = 1 + rng.below(200)
+    text += shared_state.change(Shared, (state, _) => state.take_chunk(client, 1, size)).text
   }
 
-  lines
+  text.lines().map(line => "{line}")
 }
 
 fn lists_children_first(lines: [Text]) -> Bool {
@@ -124,7 +126,7 @@ test "the broker agrees with the model" (seed: u64) with Shared = broker.new() {
         reply = model.run(client, line)
         expect answer(client, line) == "{reply}\n"
         if reply == "ok" and line.starts_with("watch") {
-          picture = collect(client)
+          picture = collect(edit rng, client)
           expect picture.sorted() == model.picture().sorted()
           expect lists_children_first(picture.reversed())
         }
@@ -133,7 +135,7 @@ test "the broker agrees with the model" (seed: u64) with Shared = broker.new() {
 
     after = model.sights()
     for each_client in 0..client_count {
-      news = collect(each_client)
+      news = collect(edit rng, each_client)
       expect news.sorted() == model.news(before, after, each_client).sorted()
       expect lists_children_first(news)
     }

@@ -135,6 +135,22 @@ def stalled_watcher():
     assert watcher.read() == ""
 
 
+def backlog_limit():
+    """A watcher that's owed 250,000 lines gets them all, and one that's owed 280,000 is cut off."""
+    worker, job = Client(), "b" * 64
+    within, beyond = Client(will_stall=True), Client(will_stall=True)
+    path = "/".join([job] * 8)  # The sockets' own buffers hold fewer than 30,000 such lines.
+    levels = [line for at in range(1, 8) for line in split("/".join([job] * at), {job: 1})]
+    churn = [f"start {job}"] + levels + split(path, equal(999)) + [f"forget {job}"]
+    beyond.work([f"watch {path} 1 1"])
+    worker.work(churn * 15)  # Each round has 2,001 lines.
+    within.work([f"watch {path} 1 1"])
+    worker.work(churn * 124 + churn[:-1] + [f"take {path}/{name}" for name in range(875)])
+    lines = within.ask("ping")
+    assert len(lines) == 250_001 and lines[-1] == "ok"
+    assert beyond.reply()[-1] == "bye too_slow"
+
+
 def paused_shallow_watcher():
     """A watcher at depth 0 pauses while 99,000 lost tasks two levels down are redone."""
     lead, helper, watcher, job = Client(), Client(), Client(will_stall=True), "r" * 64
@@ -192,5 +208,5 @@ def run(checks, memory):
 
 
 run([many_watchers, largest_job, long_fractions, longest_lines], "1G")
-run([stalled_watcher, paused_shallow_watcher], "1G")
+run([stalled_watcher, backlog_limit, paused_shallow_watcher], "1G")
 run([full_memory], "256M")

@@ -1,0 +1,122 @@
+// What one watcher has yet to be sent. A message stays here until its last line has been taken, so
+// a connection that's waiting to write holds only one chunk of text. That keeps the count of lines
+// exact, and lets the broker free a whole backlog at any time.
+import shared_state { Queue, Visitor }
+import ./change { Change, View }
+import ./path { Name }
+import ./task { Task }
+import ./watch { Watch }
+
+// Messages share their trees with the broker and with other watchers, and become text only as
+// they're sent.
+pub type Message = picture(Watch, Frozen<Task>) | news(Frozen<Change>)
+
+pub type Outbox {
+  messages: Queue<Message> = Queue(),
+  place: List<Int> = [],        // Where to go on in the first message. See Pen.
+  pub readonly lines: Int = 0,  // How many lines of news are waiting.
+  is_cut_off: Bool = false,
+}
+
+// Whole lines, and how many messages they finish. If `is_last` is set, the connection has to end.
+pub data Chunk { text: Text = "", finished: Int = 0, is_last: Bool = false }
+
+pub fn Outbox.new() -> Outbox { Outbox {} }
+
+// An outbox that has only a goodbye to give.
+pub fn Outbox.cut_off() -> Outbox { Outbox { is_cut_off: true } }
+
+pub fn Outbox.visit_tables(edit self, edit visitor: Visitor) { @messages.visit(edit visitor) }
+
+pub fn Outbox.message_count(self) -> Int {
+  if @is_cut_off { 1 } else { @messages.size() }
+}
+
+pub fn Outbox.add(edit self, take message: Message) {
+  if message is :news(news) { @lines += news.lines }
+  @messages.push_back(message)
+}
+
+// Takes lines from the first `count` messages, until it has at least `size` bytes of them.
+pub fn Outbox.take_chunk(edit self, count: Int, size: Int) -> Chunk {
+  if @is_cut_off { return Chunk { text: "bye too_slow\n", is_last: true } }
+  var pen = Pen { size, place: replace(edit @place, []) }, finished = 0
+  while finished < count and @messages.first() is some(message) {
+    if not pen.write(message) { break }
+    @messages.pop_front()
+    finished += 1
+  }
+
+  @lines -= pen.news_lines
+  @place = take pen.place
+  Chunk { text: take pen.text, finished }
+}
+
+// Writes a message a part at a time. Each method that walks a tree returns false if it ran out of
+// room, and `place` then says which child it had reached at each level.
+type Pen {
+  size: Int,
+  place: List<Int>,
+  names: List<Name> = [],  // The path of the task that it's at.
+  text: Text = "",
+  news_lines: Int = 0,
+}
+
+fn Pen.write(edit self, message: Message) -> Bool {
+  match message {
+    :picture(watch, branch) => {
+      @names = copy watch.branch
+      @draw(branch.value, watch.depth, 0)
+    }
+    :news(news) => {
+      @names = [news.name]
+      @tell(news.value, 0)
+    }
+  }
+}
+
+// A picture lists a parent before its children.
+fn Pen.draw(edit self, branch: Task, depth: Int, level: Int) -> Bool {
+  if @place.size == level {
+    if not @add_line(change.view(branch)) { return false }
+    @place.push(0)
+  }
+
+  while level < depth and branch.children.get(@place[level]) is some(child) {
+    @names.push(child.name)
+    if not @draw(child.value, depth, level + 1) { return false }
+    @leave_child(level)
+  }
+
+  @place.truncate(level)
+  true
+}
+
+// News lists children first, so that a parent is never shown as complete ahead of them.
+fn Pen.tell(edit self, news: Change, level: Int) -> Bool {
+  if @place.size == level { @place.push(0) }
+  while news.children.get(@place[level]) is some(child) {
+    @names.push(child.name)
+    if not @tell(child.value, level + 1) { return false }
+    @leave_child(level)
+  }
+
+  if news.before != news.after {
+    if not @add_line(news.after) { return false }
+    @news_lines += 1
+  }
+
+  @place.truncate(level)
+  true
+}
+
+fn Pen.leave_child(edit self, level: Int) {
+  @names.truncate(@names.size - 1)
+  @place[level] += 1
+}
+
+fn Pen.add_line(edit self, shown: View?) -> Bool {
+  if @text.size >= @size { return false }
+  @text.add(change.line(@names, shown))
+  true
+}
