@@ -31,3 +31,4 @@ SPEC.md is a short brief, so these were decided here. Each would be a visible ch
 - A reason can't have control characters, and each run of white space in it becomes one space.
 - A connection that has never started or taken a task may stay silent for ever.
 - A full broker refuses only `start`, `split` and `watch`, so work that's under way can finish.
+- Announcing a departed worker's job as lost waits up to a second if a watcher of it is at its limit, or if memory is short and watchers are behind. Those that still are by then are cut off.

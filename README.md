@@ -64,7 +64,7 @@ Watchers are sent these lines:
 
 When the broker closes a connection, it tries to say why: `bye` and then `bad_command`, `line_too_long`, `timed_out`, `too_slow`, `full` or `shutting_down`.
 
-**Limits.** Weights and totals go from 1 to 10^15. A task has up to 1,000 children, a job 16 levels and 100,000 tasks, and the broker 2,000,000 tasks if memory allows. A line has up to 128 KB and a reason 256 bytes. A connection has up to 256 watches, and is cut off as `too_slow` if a change arrives while 250,000 lines are waiting for it. Only the lines that it asked for count, and a picture doesn't.
+**Limits.** Weights and totals go from 1 to 10^15. A task has up to 1,000 children, a job 16 levels and 100,000 tasks, and the broker 2,000,000 tasks if memory allows. A line has up to 128 KB and a reason 256 bytes. A connection has up to 256 watches, and is cut off as `too_slow` if a change arrives while 250,000 lines are waiting for it. Only the lines that it asked for count, and a picture doesn't. If memory runs short, the watchers that have the most waiting are cut off sooner, as `full`.
 
 ## What's proved, and what's only tested
 Proved, of every task in every job's tree:

@@ -3,7 +3,7 @@
 import shared_state { KeyQueue, Table, Tx, Visitor }
 import tasks
 import ./change { Change }
-import ./outbox { Chunk, Outbox }
+import ./outbox { Chunk, Goodbye, Message, Outbox }
 import ./path { Name, TaskPath }
 import ./task { Task }
 import ./watch { Watch }
@@ -25,6 +25,7 @@ pub type Audience {
   watchers: Table<ClientId, Watcher> = Table(),
   by_job: Table<Text, KeyQueue<ClientId>> = Table(),  // A job may be watched before it exists.
   max_backlog: Int = default_max_backlog,
+  pub readonly burden: Int = 0,  // The total of the outboxes' burdens.
 }
 
 pub fn Audience.new() -> Audience { Audience {} }
@@ -46,7 +47,7 @@ pub fn Audience.watch(edit self, client: ClientId, watch: Watch, current: Frozen
   others = watcher.watches.value.filter(other => other.branch != watch.branch)
   if others.size >= max_watches { fail Refusal.too_many_watches }
   watcher.watches = Frozen.of(others + [watch])
-  if current is some(branch) { watcher.outbox.add(:picture(watch, branch)) }
+  if current is some(branch) { @add_message(client, :picture(watch, branch)) }
 
   edit clients = @by_job.get_or_insert(watch.branch[0], KeyQueue())
   if not clients.has(client) { clients.push_back(client) }
@@ -64,6 +65,7 @@ pub fn Audience.remove(edit self, client: ClientId) {
   watches = @watchers.get(client)?.watches else return
   for watch in watches.value { @unlink(client, watch.branch[0]) }
 
+  @burden -= @watchers.at(client).outbox.burden()
   @watchers.remove(client)
 }
 
@@ -80,14 +82,28 @@ pub fn Audience.publish(edit self, edit tx: Tx, take job_change: Change) {
   var selections = Selections()
   for client in clients {
     news = select(whole, @watchers.at(client).watches.value, edit selections) else continue
-    edit watcher = @watchers.at_to_edit(client)
-    tx.wake_all(signal(client))
-    if watcher.outbox.lines >= @max_backlog {
-      @cut_off(client)
+    if @is_at_limit(client) {
+      @cut_off(edit tx, client, :too_slow)
     } else {
-      watcher.outbox.add(:news(news))
+      @add_message(client, :news(news))
+      tx.wake_all(signal(client))
     }
   }
+}
+
+fn Audience.is_at_limit(self, client: ClientId) -> Bool {
+  @watchers.at(client).outbox.lines >= @max_backlog
+}
+
+pub fn Audience.has_watcher_at_limit(self, job: Str) -> Bool {
+  @by_job.get(job) is some(clients) and clients.keys().any(client => @is_at_limit(client))
+}
+
+fn Audience.add_message(edit self, client: ClientId, take message: Message) {
+  edit outbox = @watchers.at_to_edit(client).outbox
+  @burden -= outbox.burden()
+  outbox.add(message)
+  @burden += outbox.burden()
 }
 
 type Selections = Map<List<Watch>, Frozen<Change>?>
@@ -103,10 +119,17 @@ fn select(
   selections.get_or_insert_by(watches, () => watch.select(whole, watches))
 }
 
+pub fn Audience.cut_off_heaviest(edit self, edit tx: Tx) {
+  clients = @watchers.keys()
+  heaviest = clients.max_by(client => @watchers.at(client).outbox.burden()) else return
+  @cut_off(edit tx, heaviest, :full)
+}
+
 // Ends the client's watches, and replaces all that it has yet to be sent with a goodbye.
-fn Audience.cut_off(edit self, client: ClientId) {
+fn Audience.cut_off(edit self, edit tx: Tx, client: ClientId, goodbye: Goodbye) {
   @remove(client)
-  @watchers.put(client, Watcher { outbox: Outbox.cut_off() })
+  @watchers.put(client, Watcher { outbox: Outbox.cut_off(goodbye) })
+  tx.wake_all(signal(client))
 }
 
 pub fn Audience.message_count(self, client: ClientId) -> Int {
@@ -114,5 +137,9 @@ pub fn Audience.message_count(self, client: ClientId) -> Int {
 }
 
 pub fn Audience.take_chunk(edit self, client: ClientId, count: Int, size: Int) -> Chunk {
-  @watchers.at_to_edit(client).outbox.take_chunk(count, size)
+  edit outbox = @watchers.at_to_edit(client).outbox
+  @burden -= outbox.burden()
+  chunk = outbox.take_chunk(count, size)
+  @burden += outbox.burden()
+  chunk
 }

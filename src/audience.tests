@@ -75,3 +75,22 @@ test "the limit is 250,000 lines, and only those that a watcher asked for count"
   expect audience.take_all(1) == "bye too_slow\n"
   expect audience.take_all(3) == started_line.repeat(252)
 }
+
+test "the watcher with the most waiting is the first to be cut off for memory" {
+  var audience = Audience.new(), tx = Tx.for_test()
+  audience.watch(1, Watch { branch: ["job"], depth: 0, step: 1 }, none)
+  audience.watch(2, watch_on(["job"]), none)
+  audience.publish(edit tx, large_change())
+  audience.watch(3, watch_on(["other"]), Frozen.of(Task.new_job("other", 9)))
+  expect audience.burden == 1002
+
+  audience.cut_off_heaviest(edit tx)
+  expect audience.take_all(2) == "bye full\n" and audience.burden == 2
+
+  // However a message leaves, its burden goes with it.
+  for client in [1, 3] {
+    if each(true, false) { _ = audience.take_all(client) } else { audience.remove(client) }
+  }
+
+  expect audience.burden == 0
+}

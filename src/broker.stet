@@ -65,6 +65,15 @@ pub fn Broker.disconnect_part(edit self, edit tx: Tx, client: ClientId) -> Bool 
   false
 }
 
+pub fn Broker.has_jobs(self, client: ClientId) -> Bool { @next_job(client) is not none }
+
+// Returns whether the next part of a disconnect is about a job whose watcher is at its limit.
+pub fn Broker.next_loss_may_cut_off(self, client: ClientId) -> Bool {
+  @next_job(client) is some(job) and @audience.has_watcher_at_limit(job)
+}
+
+fn Broker.next_job(self, client: ClientId) -> Text? { (try @jobs_by_worker.get(client)).first() }
+
 // How much memory has to stay free for the largest job's tasks to be announced as lost.
 pub fn Broker.spare_bytes(self) -> Int {
   min(@task_count, @quotas.tasks_per_job) * bytes_to_lose_task
@@ -99,6 +108,10 @@ pub fn Broker.message_count(self, client: ClientId) -> Int { @audience.message_c
 pub fn Broker.take_chunk(edit self, client: ClientId, count: Int, size: Int) -> Chunk {
   @audience.take_chunk(client, count, size)
 }
+
+pub fn Broker.burden(self) -> Int { @audience.burden }
+
+pub fn Broker.cut_off_heaviest(edit self, edit tx: Tx) { @audience.cut_off_heaviest(edit tx) }
 
 fn Broker.find(self, target: TaskPath) -> Frozen<Task>? {
   task.find((try @jobs.get(target[0])).root, target[1..])

@@ -11,11 +11,15 @@ import ./watch { Watch }
 // they're sent.
 pub type Message = picture(Watch, Frozen<Task>) | news(Frozen<Change>)
 
+// Why a watcher was cut off.
+pub type Goodbye = too_slow | full
+
 pub type Outbox {
   messages: Queue<Message> = Queue(),
   place: List<Int> = [],        // Where to go on in the first message. See Pen.
   pub readonly lines: Int = 0,  // How many lines of news are waiting.
-  is_cut_off: Bool = false,
+  pictured: Int = 0,            // How many tasks the waiting pictures keep alive.
+  goodbye: Goodbye? = none,
 }
 
 // Whole lines, and how many messages they finish. If `is_last` is set, the connection has to end.
@@ -24,26 +28,33 @@ pub data Chunk { text: Text = "", finished: Int = 0, is_last: Bool = false }
 pub fn Outbox.new() -> Outbox { Outbox {} }
 
 // An outbox that has only a goodbye to give.
-pub fn Outbox.cut_off() -> Outbox { Outbox { is_cut_off: true } }
+pub fn Outbox.cut_off(goodbye: Goodbye) -> Outbox { Outbox { goodbye } }
 
 pub fn Outbox.visit_tables(edit self, edit visitor: Visitor) { @messages.visit(edit visitor) }
 
 pub fn Outbox.message_count(self) -> Int {
-  if @is_cut_off { 1 } else { @messages.size() }
+  if @goodbye is not none { 1 } else { @messages.size() }
 }
 
+// A measure of the memory that the messages may be keeping alive.
+pub fn Outbox.burden(self) -> Int { @lines + @pictured }
+
 pub fn Outbox.add(edit self, take message: Message) {
-  if message is :news(news) { @lines += news.lines }
+  match message {
+    :picture(_, branch) => @pictured += branch.below.tasks + 1
+    :news(news) => @lines += news.lines
+  }
+
   @messages.push_back(message)
 }
 
 // Takes lines from the first `count` messages, until it has at least `size` bytes of them.
 pub fn Outbox.take_chunk(edit self, count: Int, size: Int) -> Chunk {
-  if @is_cut_off { return Chunk { text: "bye too_slow\n", is_last: true } }
+  if @goodbye is some(why) { return Chunk { text: "bye {why.name}\n", is_last: true } }
   var pen = Pen { size, place: replace(edit @place, []) }, finished = 0
   while finished < count and @messages.first() is some(message) {
     if not pen.write(message) { break }
-    @messages.pop_front()
+    if @messages.pop_front() is some(:picture(_, branch)) { @pictured -= branch.below.tasks + 1 }
     finished += 1
   }
 

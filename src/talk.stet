@@ -2,11 +2,11 @@
 import net
 import shared_state
 import tasks
-import server/config
 import server/listener
 import ./audience { ClientId }
 import ./broker { Shared }
 import ./command { max_line_size }
+import ./memory
 import ./task
 
 const chunk_size = 32 << 10
@@ -22,10 +22,25 @@ pub const options: listener.Options = listener.Options {
 unique type Session { client: ClientId } cleanup disconnect(client)
 
 fn disconnect(client: ClientId) {
-  while not shared_state.change(Shared, (state, tx) => state.disconnect_part(edit tx, client)) {
+  loop {
+    if shared_state.read(Shared, state => state.has_jobs(client)) { prepare_for_loss(client) }
+    if shared_state.change(Shared, (state, tx) => state.disconnect_part(edit tx, client)) { return }
+
     // Watchers collect each job's news, or several large jobs together would overflow an outbox.
     _ = tasks.sleep(0s)
   }
+}
+
+// The loss of a job's tasks has to be announced, even if that takes cutting off watchers that are
+// behind. They get a second first, so that those who are reading can catch up.
+fn prepare_for_loss(worker: ClientId) {
+  for _ in 0..100 {
+    is_at_limit = shared_state.read(Shared, state => state.next_loss_may_cut_off(worker))
+    if not is_at_limit and not memory.is_crowded() { return }
+    _ = tasks.sleep(10ms)
+  }
+
+  memory.restore_room()
 }
 
 pub fn handle_connection(edit connection: listener.Connection, worker_timeout: Duration) {
@@ -74,12 +89,9 @@ fn answer(client: ClientId, line: [u8]) -> Text? {
 
 fn run_line(client: ClientId, line: [u8]) {
   parsed = command.parse(line)
-  if parsed.adds_data() and is_memory_full() { fail broker.Refusal.full }
+  memory.avoid_running_out()
+  if parsed.adds_data() and memory.is_full() { fail broker.Refusal.full }
   shared_state.change(Shared, (state, tx) => state.run(edit tx, client, parsed))
-}
-
-fn is_memory_full() -> Bool {
-  not config.has_memory_for_growth(shared_state.read(Shared, state => state.spare_bytes()))
 }
 
 fn message_count(client: ClientId) -> Int {

@@ -192,6 +192,87 @@ def full_memory():
     assert statuses == ["running"] * 20 + ["lost"] * 20
 
 
+def grow(worker, job, name_size=64):
+    """Makes a job of 99,100 tasks, or as many as memory allows, and returns how many it has."""
+    worker.work([f"start {job}"] + split(job, equal(99)))
+    children = {f"{name:0{name_size}}": 1 for name in range(1000)}
+    for part in range(99):
+        take, declare = split(f"{job}/{part}", children)
+        worker.work([take])
+        reply = worker.ask(declare)
+        if reply != ["ok"]:
+            assert reply == ["error full"]
+            return 100 + part * 1000
+    return 99_100
+
+
+def fill():
+    """Fills memory with jobs named 0, 1 and so on. Yields each one's worker and size."""
+    for job in itertools.count():
+        worker = Client()
+        size = grow(worker, job)
+        yield worker, size
+        if size < 99_100:
+            return
+
+
+def stall(command):
+    """Returns a watcher that has read one line of its picture, and reads no more."""
+    watcher = Client(will_stall=True)
+    watcher.socket.sendall(f"{command}\n".encode())
+    assert watcher.read().startswith("task ")
+    return watcher
+
+
+def expect_loss(watcher, job, size):
+    lines = [watcher.read() for _ in range(size)]
+    assert all(line.split()[2:3] == ["lost"] for line in lines), lines[-1]
+    assert lines[-1] == f"task {job} lost 0.00% failed=0 lost={size - 1}"
+
+
+def stalled_watchers_in_full_memory():
+    """Every worker leaves at once, while stalled watchers keep old trees and news alive."""
+    reader, jobs, stalled = Client(), [], []
+    reader.work([f"watch {job} 0 100" for job in range(20)])
+    for worker, size in fill():
+        if size == 99_100:
+            stalled.append(stall(f"watch {len(jobs)} 2 100"))
+        jobs.append((worker, size))
+    reader.ask("ping")
+    for worker, _ in jobs:
+        worker.close()
+
+    lost = [f"task {job} lost 0.00% failed=0 lost={size - 1}" for job, (_, size) in enumerate(jobs)]
+    assert sorted(reader.read() for _ in jobs) == sorted(lost)
+    assert "bye full" in [watcher.ask("ping")[-1] for watcher in stalled]
+
+
+def backlogs_in_full_memory():
+    """Stalled watchers' backlogs would outgrow memory, but the worker carries on until it leaves."""
+    worker, reader, job = Client(), Client(), "j" * 64
+    worker.work(["start quiet", f"start {job}"] + split(job, {job: 1}))
+    reader.ask("watch quiet 0 100")
+    stalled = [Client(will_stall=True) for _ in range(20)]
+    for watcher in stalled:
+        watcher.ask(f"watch {job} 0 100")
+    worker.work([f"take {job}/{job}", f"fail {job}/{job}"] * 110_000)
+    worker.close()
+    assert reader.read() == "task quiet lost 0.00% failed=0 lost=0"
+    ends = [watcher.ask("ping")[-1] for watcher in stalled]
+    assert "bye full" in ends and set(ends) <= {"bye full", "ok"}
+
+
+def several_large_losses():
+    """A watcher that keeps reading hears of every task in six large jobs that are lost at once."""
+    worker, watcher = Client(), Client()
+    for job in range(6):
+        grow(worker, job, name_size=1)
+        watcher.ask(f"watch {job} 2 100")
+    worker.close()
+    for job in range(6):
+        expect_loss(watcher, job, 99_100)
+
+
 def run(checks, memory):
     command = [os.environ["PROGRAM"], "--listen", f"127.0.0.1:{PORT}"]
     environment = {**os.environ, "STET_MEMORY": memory}
@@ -209,4 +290,7 @@ def run(checks, memory):
 
 run([many_watchers, largest_job, long_fractions, longest_lines], "1G")
 run([stalled_watcher, backlog_limit, paused_shallow_watcher], "1G")
+run([several_large_losses], "1G")
 run([full_memory], "256M")
+run([stalled_watchers_in_full_memory], "256M")
+run([backlogs_in_full_memory], "128M")
