@@ -30,5 +30,5 @@ SPEC.md is a short brief, so these were decided here. Each would be a visible ch
 - If several errors apply, a mistake in the line comes first. Then come `no_such_task`, `already_done`, `taken` or `not_yours`, `already_split` and `duplicate_name`, in that order.
 - A reason can't have control characters, and each run of white space in it becomes one space.
 - A connection that has never started or taken a task may stay silent for ever.
-- A full broker refuses only `start`, `split` and `watch`, so work that's under way can finish.
+- A full broker refuses only `start`, `split` and `watch`, so work that's under way can finish. If it's memory that's full, a failure is announced without its reason.
 - Announcing a departed worker's job as lost waits up to a second if a watcher of it is at its limit, or if memory is short and watchers are behind. Those that still are by then are cut off.

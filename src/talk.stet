@@ -88,9 +88,16 @@ fn answer(client: ClientId, line: [u8]) -> Text? {
 }
 
 fn run_line(client: ClientId, line: [u8]) {
-  parsed = command.parse(line)
+  var parsed = command.parse(line)
   memory.avoid_running_out()
   if parsed.adds_data() and memory.is_full() { fail broker.Refusal.full }
+
+  // A failure can't be refused, but reasons could use up the room that's kept for announcing a
+  // loss.
+  if parsed is :act(target, :give_up(_)) and memory.is_full() {
+    parsed = :act(target, :give_up(""))
+  }
+
   shared_state.change(Shared, (state, tx) => state.run(edit tx, client, parsed))
 }
 

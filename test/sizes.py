@@ -262,6 +262,24 @@ def backlogs_in_full_memory():
     assert "bye full" in ends and set(ends) <= {"bye full", "ok"}
 
 
+def reasons_in_full_memory():
+    """Every task fails with the longest reason, which would nearly double the memory in use."""
+    worker, reader, leaves = Client(), Client(), []
+    worker.work(["start quiet"])
+    reader.ask("watch quiet 0 100")
+    for job in itertools.count():
+        if worker.ask(f"start {job}") != ["ok"]:
+            break
+        if worker.ask(split(job, equal(50))[1]) != ["ok"]:
+            break
+        leaves += [f"{job}/{name}" for name in range(50)]
+
+    worker.work([line for leaf in leaves for line in (f"take {leaf}", f"fail {leaf} {'x' * 256}")])
+    worker.work([f"take {leaves[0]}"])
+    worker.close()
+    assert reader.read() == "task quiet lost 0.00% failed=0 lost=0"
+
+
 def several_large_losses():
     """A watcher that keeps reading hears of every task in six large jobs that are lost at once."""
     worker, watcher = Client(), Client()
@@ -294,3 +312,4 @@ run([several_large_losses], "1G")
 run([full_memory], "256M")
 run([stalled_watchers_in_full_memory], "256M")
 run([backlogs_in_full_memory], "128M")
+run([reasons_in_full_memory], "256M")
