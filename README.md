@@ -79,4 +79,4 @@ Also proved is the rule that decides whether a watch wants one task's change. It
 The rest is only tested:
 - Reading commands, applying each to the right task, finding what changed, and getting it to each watcher as a line, including a late watcher's picture. Random sessions are compared with a plain model (src/model.tests).
 - Noticing that a worker has gone, timeouts, expiry, shutdown, and clients that race. These run on a simulated network (src/main.tests).
-- The largest job and lines, very long fractions, 500 watchers, a stalled watcher and full memory, on the built program (test/sizes.py).
+- The largest job and lines, very long fractions, 500 watchers, a stalled watcher and full memory, on the built program (test/sizes.py and test/memory.py).

@@ -1,63 +1,11 @@
 #!/usr/bin/env python3
-"""Runs the built broker at its largest sizes, and checks its numbers against Python's fractions.
-
-PROGRAM is the broker's path, and PORT is a free port.
-"""
-import itertools
-import os
+"""Runs the built broker at its largest sizes, and checks its numbers against Python's fractions."""
 import random
-import socket
-import subprocess
-import time
 from fractions import Fraction
 
-PORT = int(os.environ["PORT"])
+from harness import Client, equal, grow, run, split
+
 MAX_AMOUNT = 10**15
-
-
-class Client:
-    def __init__(self, will_stall=False):
-        self.socket = socket.socket()
-        if will_stall:  # Or the system would take megabytes off the broker's hands.
-            self.socket.setsockopt(socket.SOL_SOCKET, socket.SO_RCVBUF, 32 << 10)
-        self.socket.settimeout(60)
-        self.socket.connect(("127.0.0.1", PORT))
-        self.input = self.socket.makefile("r")
-
-    def read(self):
-        return self.input.readline().rstrip("\n")
-
-    def reply(self):
-        """Returns the lines up to and including the next reply."""
-        lines = [self.read()]
-        while lines[-1].startswith(("task ", "gone ")):
-            lines.append(self.read())
-        return lines
-
-    def ask(self, line):
-        self.socket.sendall(f"{line}\n".encode())
-        return self.reply()
-
-    def work(self, lines):
-        for at in range(0, len(lines), 500):
-            batch = lines[at : at + 500]
-            self.socket.sendall("".join(f"{line}\n" for line in batch).encode())
-            for line in batch:
-                reply = self.read()
-                assert reply == "ok", (line[:80], reply)
-
-    def close(self):
-        self.input.close()
-        self.socket.close()
-
-
-def split(path, weights):
-    children = " ".join(f"{name}:{weight}" for name, weight in weights.items())
-    return [f"take {path}", f"split {path} {children}"]
-
-
-def equal(count):
-    return {name: 1 for name in range(count)}
 
 
 def largest_job():
@@ -173,113 +121,6 @@ def paused_shallow_watcher():
     ]
 
 
-def full_memory():
-    """A broker that has run out of room still takes reports, and announces a worker as lost."""
-    worker, watcher, parts = Client(), Client(), itertools.product(range(20), range(99))
-    watcher.work([f"watch {job} 0 100" for job in range(20)])
-    worker.work([f"start {job}" for job in range(20)])
-    worker.work([line for job in range(20) for line in split(job, equal(99))])
-    reply = ["ok"]
-    while reply == ["ok"]:
-        take, declare = split("{}/{}".format(*next(parts)), equal(1000))
-        worker.work([take])
-        reply = worker.ask(declare)
-    assert reply == ["error full"]
-
-    worker.work(["take 0/0/0", "report 0/0/0 1 2"])
-    worker.close()
-    statuses = [watcher.read().split()[2] for _ in range(40)]
-    assert statuses == ["running"] * 20 + ["lost"] * 20
-
-
-def grow(worker, job, name_size=64):
-    """Makes a job of 99,100 tasks, or as many as memory allows, and returns how many it has."""
-    worker.work([f"start {job}"] + split(job, equal(99)))
-    children = {f"{name:0{name_size}}": 1 for name in range(1000)}
-    for part in range(99):
-        take, declare = split(f"{job}/{part}", children)
-        worker.work([take])
-        reply = worker.ask(declare)
-        if reply != ["ok"]:
-            assert reply == ["error full"]
-            return 100 + part * 1000
-    return 99_100
-
-
-def fill():
-    """Fills memory with jobs named 0, 1 and so on. Yields each one's worker and size."""
-    for job in itertools.count():
-        worker = Client()
-        size = grow(worker, job)
-        yield worker, size
-        if size < 99_100:
-            return
-
-
-def stall(command):
-    """Returns a watcher that has read one line of its picture, and reads no more."""
-    watcher = Client(will_stall=True)
-    watcher.socket.sendall(f"{command}\n".encode())
-    assert watcher.read().startswith("task ")
-    return watcher
-
-
-def expect_loss(watcher, job, size):
-    lines = [watcher.read() for _ in range(size)]
-    assert all(line.split()[2:3] == ["lost"] for line in lines), lines[-1]
-    assert lines[-1] == f"task {job} lost 0.00% failed=0 lost={size - 1}"
-
-
-def stalled_watchers_in_full_memory():
-    """Every worker leaves at once, while stalled watchers keep old trees and news alive."""
-    reader, jobs, stalled = Client(), [], []
-    reader.work([f"watch {job} 0 100" for job in range(20)])
-    for worker, size in fill():
-        if size == 99_100:
-            stalled.append(stall(f"watch {len(jobs)} 2 100"))
-        jobs.append((worker, size))
-    reader.ask("ping")
-    for worker, _ in jobs:
-        worker.close()
-
-    lost = [f"task {job} lost 0.00% failed=0 lost={size - 1}" for job, (_, size) in enumerate(jobs)]
-    assert sorted(reader.read() for _ in jobs) == sorted(lost)
-    assert "bye full" in [watcher.ask("ping")[-1] for watcher in stalled]
-
-
-def backlogs_in_full_memory():
-    """Stalled watchers' backlogs would outgrow memory, but the worker carries on until it leaves."""
-    worker, reader, job = Client(), Client(), "j" * 64
-    worker.work(["start quiet", f"start {job}"] + split(job, {job: 1}))
-    reader.ask("watch quiet 0 100")
-    stalled = [Client(will_stall=True) for _ in range(20)]
-    for watcher in stalled:
-        watcher.ask(f"watch {job} 0 100")
-    worker.work([f"take {job}/{job}", f"fail {job}/{job}"] * 110_000)
-    worker.close()
-    assert reader.read() == "task quiet lost 0.00% failed=0 lost=0"
-    ends = [watcher.ask("ping")[-1] for watcher in stalled]
-    assert "bye full" in ends and set(ends) <= {"bye full", "ok"}
-
-
-def reasons_in_full_memory():
-    """Every task fails with the longest reason, which would nearly double the memory in use."""
-    worker, reader, leaves = Client(), Client(), []
-    worker.work(["start quiet"])
-    reader.ask("watch quiet 0 100")
-    for job in itertools.count():
-        if worker.ask(f"start {job}") != ["ok"]:
-            break
-        if worker.ask(split(job, equal(50))[1]) != ["ok"]:
-            break
-        leaves += [f"{job}/{name}" for name in range(50)]
-
-    worker.work([line for leaf in leaves for line in (f"take {leaf}", f"fail {leaf} {'x' * 256}")])
-    worker.work([f"take {leaves[0]}"])
-    worker.close()
-    assert reader.read() == "task quiet lost 0.00% failed=0 lost=0"
-
-
 def several_large_losses():
     """A watcher that keeps reading hears of every task in six large jobs that are lost at once."""
     worker, watcher = Client(), Client()
@@ -288,28 +129,10 @@ def several_large_losses():
         watcher.ask(f"watch {job} 2 100")
     worker.close()
     for job in range(6):
-        expect_loss(watcher, job, 99_100)
-
-
-def run(checks, memory):
-    command = [os.environ["PROGRAM"], "--listen", f"127.0.0.1:{PORT}"]
-    environment = {**os.environ, "STET_MEMORY": memory}
-    with subprocess.Popen(command, stdout=subprocess.PIPE, env=environment) as broker:
-        try:
-            assert broker.stdout.readline().startswith(b"listening on ")
-            for check in checks:
-                began = time.monotonic()
-                check()
-                print(f"{check.__name__}: {time.monotonic() - began:.1f} s", flush=True)
-        finally:
-            broker.terminate()
-    assert broker.returncode == 0
+        lines = [watcher.read() for _ in range(99_100)]
+        assert all(line.split()[2:3] == ["lost"] for line in lines), lines[-1]
+        assert lines[-1] == f"task {job} lost 0.00% failed=0 lost=99099"
 
 
 run([many_watchers, largest_job, long_fractions, longest_lines], "1G")
-run([stalled_watcher, backlog_limit, paused_shallow_watcher], "1G")
-run([several_large_losses], "1G")
-run([full_memory], "256M")
-run([stalled_watchers_in_full_memory], "256M")
-run([backlogs_in_full_memory], "128M")
-run([reasons_in_full_memory], "256M")
+run([stalled_watcher, backlog_limit, paused_shallow_watcher, several_large_losses], "1G")

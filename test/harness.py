@@ -1,0 +1,81 @@
+"""What the scripts here share. PROGRAM is the broker's path, and PORT is a free port."""
+import os
+import socket
+import subprocess
+import time
+
+PORT = int(os.environ["PORT"])
+
+
+class Client:
+    def __init__(self, will_stall=False):
+        self.socket = socket.socket()
+        if will_stall:  # Or the system would take megabytes off the broker's hands.
+            self.socket.setsockopt(socket.SOL_SOCKET, socket.SO_RCVBUF, 32 << 10)
+        self.socket.settimeout(60)
+        self.socket.connect(("127.0.0.1", PORT))
+        self.input = self.socket.makefile("r")
+
+    def read(self):
+        return self.input.readline().rstrip("\n")
+
+    def reply(self):
+        """Returns the lines up to and including the next reply."""
+        lines = [self.read()]
+        while lines[-1].startswith(("task ", "gone ")):
+            lines.append(self.read())
+        return lines
+
+    def ask(self, line):
+        self.socket.sendall(f"{line}\n".encode())
+        return self.reply()
+
+    def work(self, lines):
+        for at in range(0, len(lines), 500):
+            batch = lines[at : at + 500]
+            self.socket.sendall("".join(f"{line}\n" for line in batch).encode())
+            for line in batch:
+                reply = self.read()
+                assert reply == "ok", (line[:80], reply)
+
+    def close(self):
+        self.input.close()
+        self.socket.close()
+
+
+def split(path, weights):
+    children = " ".join(f"{name}:{weight}" for name, weight in weights.items())
+    return [f"take {path}", f"split {path} {children}"]
+
+
+def equal(count):
+    return {name: 1 for name in range(count)}
+
+
+def grow(worker, job, name_size=64):
+    """Makes a job of 99,100 tasks, or as many as memory allows, and returns how many it has."""
+    worker.work([f"start {job}"] + split(job, equal(99)))
+    children = {f"{name:0{name_size}}": 1 for name in range(1000)}
+    for part in range(99):
+        take, declare = split(f"{job}/{part}", children)
+        worker.work([take])
+        reply = worker.ask(declare)
+        if reply != ["ok"]:
+            assert reply == ["error full"]
+            return 100 + part * 1000
+    return 99_100
+
+
+def run(checks, memory):
+    command = [os.environ["PROGRAM"], "--listen", f"127.0.0.1:{PORT}"]
+    environment = {**os.environ, "STET_MEMORY": memory}
+    with subprocess.Popen(command, stdout=subprocess.PIPE, env=environment) as broker:
+        try:
+            assert broker.stdout.readline().startswith(b"listening on ")
+            for check in checks:
+                began = time.monotonic()
+                check()
+                print(f"{check.__name__}: {time.monotonic() - began:.1f} s", flush=True)
+        finally:
+            broker.terminate()
+    assert broker.returncode == 0
