@@ -5,6 +5,7 @@ import tasks
 import ./change { Change }
 import ./outbox { Chunk, Goodbye, Message, Outbox }
 import ./path { Name, TaskPath }
+import ./selections { Selections }
 import ./task { Task }
 import ./watch { Watch }
 
@@ -78,14 +79,13 @@ fn Audience.unlink(edit self, client: ClientId, job: Name) {
 // Passes a change of a whole job to each watcher that wants some of it.
 pub fn Audience.publish(edit self, edit tx: Tx, take job_change: Change) {
   clients = @by_job.get(job_change.name)?.keys() else return
-  whole = Frozen.of(job_change)
-  var selections = Selections()
+  var selections = Selections(Frozen.of(job_change))
   for client in clients {
-    news = select(whole, @watchers.at(client).watches.value, edit selections) else continue
+    news = selections.news_for(@watchers.at(client).watches) else continue
     if @is_at_limit(client) {
       @cut_off(edit tx, client, :too_slow)
     } else {
-      @add_message(client, :news(news))
+      @add_message(client, news)
       tx.wake_all(signal(client))
     }
   }
@@ -104,19 +104,6 @@ fn Audience.add_message(edit self, client: ClientId, take message: Message) {
   @burden -= outbox.burden()
   outbox.add(message)
   @burden += outbox.burden()
-}
-
-type Selections = Map<List<Watch>, Frozen<Change>?>
-
-// Clients with the same watches share their part of a large change. For the single path that a
-// report changes, it's quicker to select again than to look that up.
-fn select(
-  whole: Frozen<Change>,
-  watches: List<Watch>,
-  edit selections: Selections,
-) -> Frozen<Change>? {
-  if whole.lines <= path.max_levels { return watch.select(whole, watches) }
-  selections.get_or_insert_by(watches, () => watch.select(whole, watches))
 }
 
 pub fn Audience.cut_off_heaviest(edit self, edit tx: Tx) {

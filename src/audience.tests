@@ -49,11 +49,13 @@ test "a watcher that falls behind is cut off, and one that keeps up isn't" {
   expect audience.take_all(2) == "bye too_slow\n"
 }
 
+fn many_children() -> task.Children {
+  List.filled_by(999, i => task.Child { name: "{i}", weight: 1 })
+}
+
 // A job of 1,000 tasks appears.
 fn large_change() -> Change {
-  children = List.filled_by(999, i => task.Child { name: "{i}", weight: 1 })
-  outcome = Task.new_job("job", 9).apply([], 9, :split(children)) catch _ { panic("it's valid") }
-  change.added(outcome.task)
+  change.added(Task.new_job("job", 9).apply([], 9, :split(many_children())).task)
 }
 
 test "the limit is 250,000 lines, and only those that a watcher asked for count" {
@@ -90,6 +92,51 @@ test "the watcher with the most waiting is the first to be cut off for memory" {
   // However a message leaves, its burden goes with it.
   for client in [1, 3] {
     if each(true, false) { _ = audience.take_all(client) } else { audience.remove(client) }
+  }
+
+  expect audience.burden == 0
+}
+
+test "watchers share a selection from a large change only if they want the same lines" {
+  var audience = Audience.new(), tx = Tx.for_test()
+  audience.watch(1, watch_on(["job", "7"]), none)
+  audience.watch(2, watch_on(["job", "8"]), none)
+  audience.watch(3, Watch { branch: ["job", "8"], depth: 1, step: 5000 }, none)
+  audience.watch(3, watch_on(["other"]), none)
+  audience.publish(edit tx, large_change())
+  for (client, name) in [(1, 7), (2, 8), (3, 8)] {
+    expect audience.take_all(client) == "task job/{name} waiting 0.00% failed=0 lost=0\n"
+  }
+}
+
+test "a step still counts in a large change that moves a percentage" {
+  var audience = Audience.new(), tx = Tx.for_test()
+  audience.watch(1, Watch { branch: ["job"], depth: 0, step: 1 }, none)
+  audience.watch(2, Watch { branch: ["job"], depth: 0, step: 10_000 }, none)
+  half = Task.new_job("job", 9).apply([], 9, :report(task.Units { done: 1, total: 2 })).task
+  split = half.apply([], 9, :split(many_children())).task
+  audience.publish(edit tx, change.between(half, split))
+  expect audience.take_all(1) == started_line and audience.message_count(2) == 0
+}
+
+test "more watchers than there's room to keep selections for still get just their own lines" {
+  var audience = Audience.new(), tx = Tx.for_test()
+  for client in 0..25 {
+    audience.watch(client, Watch { branch: ["job"], depth: 1, step: 1 }, none)
+    audience.watch(client, watch_on(["job", "0", "{client}"]), none)
+  }
+
+  first = Task.new_job("job", 9).apply([], 9, :split(many_children())).task
+  second = first.apply(["0"], 9, :take_on).task.apply(["0"], 9, :split(many_children())).task
+  audience.publish(edit tx, change.removed(second))
+  expect audience.burden == 25 * 1001
+
+  rest = List.filled_by(999, i => "gone job/{i}\n").join("") + "gone job\n"
+  for client in 0..25 {
+    var text = ""
+    while audience.message_count(client) > 0 { text += audience.take_chunk(client, 1, 5000).text }
+
+    expect text == "gone job/0/{client}\n{rest}"
   }
 
   expect audience.burden == 0

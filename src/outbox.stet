@@ -9,7 +9,12 @@ import ./watch { Watch }
 
 // Messages share their trees with the broker and with other watchers, and become text only as
 // they're sent.
-pub type Message = picture(Watch, Frozen<Task>) | news(Frozen<Change>)
+pub type Message =
+  | picture(Watch, Frozen<Task>)
+  | news(Frozen<Change>)
+  // The part of a change that the watches want. It's selected again for each chunk, which is slower
+  // than keeping it, but takes no memory in between.
+  | news_within(Frozen<Change>, Frozen<List<Watch>>, lines: Int)
 
 // Why a watcher was cut off.
 pub type Goodbye = too_slow | full
@@ -43,6 +48,7 @@ pub fn Outbox.add(edit self, take message: Message) {
   match message {
     :picture(_, branch) => @pictured += branch.below.tasks + 1
     :news(news) => @lines += news.lines
+    :news_within(_, _, lines) => @lines += lines
   }
 
   @messages.push_back(message)
@@ -75,13 +81,16 @@ type Pen {
 
 fn Pen.write(edit self, message: Message) -> Bool {
   match message {
-    :picture(watch, branch) => {
-      @names = copy watch.branch
-      @draw(branch.value, watch.depth, 0)
+    :picture(asked, branch) => {
+      @names = copy asked.branch
+      @draw(branch.value, asked.depth, 0)
     }
     :news(news) => {
       @names = [news.name]
       @tell(news.value, 0)
+    }
+    :news_within(whole, watches, _) => {
+      @write(:news(watch.select(whole, watches.value) else panic("some of it was wanted")))
     }
   }
 }

@@ -114,6 +114,7 @@ fn send_messages(edit connection: listener.Connection, client: ClientId) -> Bool
     connection.send(chunk.text)
     if chunk.is_last { return false }
     due -= chunk.finished
+    if due > 0 { _ = tasks.yield_now() }
   }
 
   true

@@ -42,6 +42,18 @@ def stall(command):
     return watcher
 
 
+def is_cut_off(watcher, job):
+    """Reads on until the job is lost or the broker says that it's full, and returns which.
+
+    It sends nothing, since a closed connection would answer with a reset, which drops what's unread.
+    """
+    while not (line := watcher.read()).startswith(f"task {job} lost "):
+        if not line.startswith(("task ", "ok")):
+            assert line == "bye full", line
+            return True
+    return False
+
+
 def stalled_watchers_in_full_memory():
     """Every worker leaves at once, while stalled watchers keep old trees and news alive."""
     reader, jobs, stalled = Client(), [], []
@@ -56,7 +68,7 @@ def stalled_watchers_in_full_memory():
 
     lost = [f"task {job} lost 0.00% failed=0 lost={size - 1}" for job, (_, size) in enumerate(jobs)]
     assert sorted(reader.read() for _ in jobs) == sorted(lost)
-    assert "bye full" in [watcher.ask("ping")[-1] for watcher in stalled]
+    assert any([is_cut_off(watcher, job) for job, watcher in enumerate(stalled)])
 
 
 def backlogs_in_full_memory():
@@ -70,8 +82,7 @@ def backlogs_in_full_memory():
     worker.work([f"take {job}/{job}", f"fail {job}/{job}"] * 110_000)
     worker.close()
     assert reader.read() == "task quiet lost 0.00% failed=0 lost=0"
-    ends = [watcher.ask("ping")[-1] for watcher in stalled]
-    assert "bye full" in ends and set(ends) <= {"bye full", "ok"}
+    assert any([is_cut_off(watcher, job) for watcher in stalled])
 
 
 def reasons_in_full_memory():
@@ -92,7 +103,29 @@ def reasons_in_full_memory():
     assert reader.read() == "task quiet lost 0.00% failed=0 lost=0"
 
 
+def many_different_selections():
+    """A job is lost and forgotten, and 12 watchers each want a different half of it."""
+    worker, watchers = Client(), [Client() for _ in range(12)]
+    worker.work(["start job"] + split("job", equal(490)))
+    for part in range(490):
+        worker.work(split(f"job/{part}", equal(100)))
+        worker.work([line for name in range(100) for line in split(f"job/{part}/{name}", {0: 1})])
+    for part, watcher in enumerate(watchers):
+        assert len(watcher.ask("watch job 2 100")) == 49_492
+        watcher.ask(f"watch job/{part} 2 100")
+    worker.close()
+    for watcher in watchers:
+        lines = [watcher.read() for _ in range(49_591)]
+        assert lines[-1] == "task job lost 0.00% failed=0 lost=98490"
+
+    Client().work(["forget job"])
+    assert watchers[-1].ask("ping")[49_590:] == ["gone job", "ok"]
+    for watcher in watchers:
+        watcher.close()
+
+
 run([full_memory], "256M")
 run([stalled_watchers_in_full_memory], "256M")
 run([backlogs_in_full_memory], "128M")
 run([reasons_in_full_memory], "256M")
+run([many_different_selections], "160M")

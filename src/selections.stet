@@ -1,0 +1,40 @@
+// Picks each watcher's part of one change. A part that isn't a whole branch is a copy, so this
+// bounds the memory that those take, however many watchers there are.
+import ./change { Change }
+import ./outbox { Message }
+import ./path
+import ./watch { Watch }
+
+const max_copied_lines = 20_000
+
+pub type Selections {
+  whole: Frozen<Change>,
+  made: Map<List<Watch>, Message?> = Map(),
+  copied_lines: Int = 0,
+}
+
+pub fn Selections.new(whole: Frozen<Change>) -> Selections { Selections { whole } }
+
+// Returns none if the watches want nothing.
+pub fn Selections.news_for(edit self, watches: Frozen<List<Watch>>) -> Message? {
+  // Only a report or a split moves a percentage, and neither leaves much to copy.
+  if @whole.has_mere_progress or @whole.lines <= path.max_levels {
+    return :news(try watch.select(@whole, watches.value))
+  }
+
+  // So steps make no difference here, and nor do the watches on other jobs.
+  on_job = watches.value.filter(other => other.branch[0] == @whole.name)
+  key = on_job.map(other => Watch { ..other, step: 1 })
+  if @made.get(key) is some(news) { return news }
+  news = @select(watches)
+  @made[key] = news
+  news
+}
+
+fn Selections.select(edit self, watches: Frozen<List<Watch>>) -> Message? {
+  part = try watch.select(@whole, watches.value)
+  if part.lines == @whole.lines { return :news(@whole) }
+  if @copied_lines >= max_copied_lines { return :news_within(@whole, watches, part.lines) }
+  @copied_lines += part.lines
+  :news(part)
+}
