@@ -61,7 +61,8 @@ pub fn Broker.disconnect_part(edit self, edit tx: Tx, client: ClientId) -> Bool 
 
   edit job = @jobs.at_to_edit(name)
   job.workers.remove(client)
-  if job.root.without(client) is some(root) { @replace_tree(edit tx, root) }
+  before = job.root
+  if before.without(client) is some(root) { @replace_tree(edit tx, before, root) }
   false
 }
 
@@ -142,11 +143,11 @@ fn Broker.remove_job(edit self, edit tx: Tx, name: Str) {
 }
 
 fn Broker.act(edit self, edit tx: Tx, client: ClientId, target: TaskPath, action: Action) {
-  job = @jobs.get(target[0]) else fail task.Refusal.no_such_task
-  outcome = job.root.apply(target[1..], client, action)
+  before = @jobs.get(target[0])?.root else fail task.Refusal.no_such_task
+  outcome = before.apply(target[1..], client, action)
   if outcome.task.below.tasks + 1 > @quotas.tasks_per_job { fail Refusal.job_too_large }
-  @make_room(outcome.task.below.tasks - job.root.below.tasks)
-  @replace_tree(edit tx, take outcome.task)
+  @make_room(outcome.task.below.tasks - before.below.tasks)
+  @replace_tree(edit tx, before, take outcome.task)
   if action is :take_on { @add_worker(client, target[0]) }
 }
 
@@ -167,10 +168,12 @@ fn Broker.remove_workers(edit self, name: Str) {
 }
 
 // Every change to a job's tree goes through here, so that its watchers hear of it.
-fn Broker.replace_tree(edit self, edit tx: Tx, take root: Task) {
+fn Broker.replace_tree(edit self, edit tx: Tx, before: Frozen<Task>, take root: Task) {
+  proved require task.is_later_version(root, before.value)
+
   name = copy root.name
   edit job = @jobs.at_to_edit(name)
-  @audience.publish(edit tx, change.between(job.root.value, root))
+  @audience.publish(edit tx, change.between(before.value, root))
   job.root = Frozen.of(root)
   @idle_jobs.remove(name)
   if job.root.is_held() {

@@ -1,7 +1,9 @@
 // What watchers can see of a task, and how that differs between two versions of a tree.
+part differences
+
 import ./path { Name }
 import ./percent { Percent }
-import ./task { Status, Task }
+import ./task { Status, Task, is_later_version }
 
 // `failed` and `lost` count the tasks below this one, at any depth.
 pub data View { status: Status, percent: Percent, failed: Int, lost: Int }
@@ -19,6 +21,13 @@ pub type Change {
   pub readonly depth: Int,               // How many levels it has below this task.
   pub readonly has_mere_progress: Bool,  // Whether any task in it changed only its percentage.
 }
+  claim @lines >= 0
+    and @lines == @children.sum(child => child.lines) + if @before != @after { 1 } else { 0 }
+  claim @depth >= 0 and every child in @children { child.depth < @depth }
+  claim if not @has_mere_progress {
+    not is_mere_progress(@before, @after)
+      and every child in @children { not child.has_mere_progress }
+  }
 
 pub fn Change.new(
   take name: Name,
@@ -26,6 +35,9 @@ pub fn Change.new(
   take after: View?,
   take children: List<Frozen<Change>>,
 ) -> Change {
+  claim result.name == name and result.before == before and result.after == after
+  claim result.children == children
+
   lines = children.sum(child => child.lines) + if before != after { 1 } else { 0 }
   var depth = 0, has_mere_progress = is_mere_progress(before, after)
   for child in children {
@@ -36,7 +48,7 @@ pub fn Change.new(
   Change { name, before, after, children, lines, depth, has_mere_progress }
 }
 
-fn is_mere_progress(before: View?, after: View?) -> Bool {
+pub fn is_mere_progress(before: View?, after: View?) -> Bool {
   was = before else return false
   now = after else return false
   was.percent != now.percent
@@ -55,19 +67,77 @@ pub fn view(task: Task) -> View {
 }
 
 pub fn added(task: Task) -> Change {
+  claim result.name == task.name
+  claim every at: Place { entries(result, at.names) == arrivals(task, at.names) }
+
   children = task.children.map(child => Frozen.of(added(child.value)))
+  prove every at: Place {
+    entries_below(children, at.names)
+      == task.children.flat_map(child => arrivals(child.value, at.names + [child.name]))
+  } by {
+    prove every i in 0..children.size {
+      below = Place { names: at.names + [children[i].name] }
+      entries(children[i].value, below.names) == arrivals(task.children[i].value, below.names)
+    }
+
+    flat_map_same(
+      children,
+      child => entries(child.value, at.names + [child.name]),
+      task.children,
+      child => arrivals(child.value, at.names + [child.name]),
+    )
+  }
+
   Change(task.name, none, view(task), children)
 }
 
 pub fn removed(task: Task) -> Change {
+  claim result.name == task.name
+  claim every at: Place { entries(result, at.names) == departures(task, at.names) }
+
   children = task.children.map(child => Frozen.of(removed(child.value)))
+  prove every at: Place {
+    entries_below(children, at.names)
+      == task.children.flat_map(child => departures(child.value, at.names + [child.name]))
+  } by {
+    prove every i in 0..children.size {
+      below = Place { names: at.names + [children[i].name] }
+      entries(children[i].value, below.names) == departures(task.children[i].value, below.names)
+    }
+
+    flat_map_same(
+      children,
+      child => entries(child.value, at.names + [child.name]),
+      task.children,
+      child => departures(child.value, at.names + [child.name]),
+    )
+  }
+
   Change(task.name, view(task), none, children)
 }
 
 // `after` has to be a later version of `before`, so that their children are in the same places.
 pub fn between(before: Task, after: Task) -> Change {
+  proved require is_later_version(after, before)
+  claim result.name == after.name
+
+  // Skipping the branches whose revision is the same loses nothing.
+  claim every top: Place {
+    entries(result, top.names) == differences(before, after, top.names)
+  }
+
   var children = List<Frozen<Change>>()
   for at, child in after.children {
+    invariant every top: Place {
+      entries_below(children, top.names) == differences_below(before, after, top.names, at)
+    }
+
+    prove every top: Place {
+      differences(child.value, child.value, top.names + [child.name]).size == 0
+    } by {
+      no_change_no_differences(child.value, top.names + [child.name])
+    }
+
     match before.children.get(at) {
       none => children.push(Frozen.of(added(child.value)))
       some(earlier) if earlier.revision == child.revision => {}

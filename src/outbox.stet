@@ -85,14 +85,17 @@ fn Pen.write(edit self, message: Message) -> Bool {
       @names = copy asked.branch
       @draw(branch.value, asked.depth, 0)
     }
-    :news(news) => {
-      @names = [news.name]
-      @tell(news.value, 0)
-    }
+    :news(news) => @tell_job(news.value)
     :news_within(whole, watches, _) => {
-      @write(:news(watch.select(whole, watches.value) else panic("some of it was wanted")))
+      part = watch.select(whole, watches.value) else panic("some of it was wanted")
+      @tell_job(part.value)
     }
   }
+}
+
+fn Pen.tell_job(edit self, news: Change) -> Bool {
+  @names = [news.name]
+  @tell(news, 0)
 }
 
 // A picture lists a parent before its children.

@@ -3,7 +3,7 @@
 // A tree never changes. An action builds a new one, which shares every branch that the action
 // didn't touch. So a refused action leaves nothing half done, and a picture of a job costs nothing
 // to keep.
-part actions, ownership, weighted_sum
+part actions, ownership, versions, weighted_sum
 
 import ./fraction { Fraction }
 import ./path { Name }
@@ -141,7 +141,9 @@ pub fn Task.apply(self, names: [Name], worker: Worker, action: Action) -> Outcom
 
   claim if succeeds { @status is not :done and follows(result, self) }
   claim if succeeds { respects_others(result.task, self, worker) }
+  claim if succeeds { is_later_version(result.task, self) }
 
+  proof no_change_is_later_version(self)
   prove every child in @children { respects_others(child.value, child.value, worker) } by {
     no_change_respects_others(child.value, worker)
   }
@@ -156,7 +158,7 @@ pub fn Task.apply(self, names: [Name], worker: Worker, action: Action) -> Outcom
 fn Task.with_child(self, at: Int, take outcome: Outcome) -> Outcome {
   proved require @status is not :done and 0 <= at < @children.size
   proved require follows(outcome, @children[at].value)
-  claim follows(result, self)
+  claim follows(result, self) and result.task.revision > @revision
   claim result.task.status == @status or result.task.status is :done
   claim result.task.children.size == @children.size
   claim every i in 0..@children.size {
@@ -191,7 +193,9 @@ fn Task.apply_here(self, worker: Worker, action: Action) -> Outcome fails Refusa
 
   claim if succeeds { @status is not :done and follows(result, self) }
   claim if succeeds { respects_others(result.task, self, worker) }
+  claim if succeeds { is_later_version(result.task, self) }
 
+  proof no_change_is_later_version(self)
   prove every child in @children { respects_others(child.value, child.value, worker) } by {
     no_change_respects_others(child.value, worker)
   }
@@ -248,7 +252,9 @@ fn declared(child: Child, worker: Worker) -> Frozen<Task> {
 pub fn Task.without(self, worker: Worker) -> Task? {
   claim loses_just_its_own(result else self, self, worker)
   claim if result is some(next) { (next.status is :done) == (@status is :done) }
+  claim if result is some(next) { is_later_version(next, self) }
 
+  proof no_change_is_later_version(self)
   proof unheld_loses_nothing(self, worker)
   if not @is_held() { return none }
   is_lost = @status.holder() == worker
@@ -256,6 +262,7 @@ pub fn Task.without(self, worker: Worker) -> Task? {
   for at, child in @children {
     invariant every i in 0..at {
       loses_just_its_own(children[i].value, @children[i].value, worker)
+        and is_later_version(children[i].value, @children[i].value)
     }
 
     invariant every i in at..children.size { children[i] == @children[i] }

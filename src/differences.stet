@@ -1,0 +1,112 @@
+// How two versions of a tree differ, found the plain way, by comparing every task. None of this is
+// run.
+part of change
+
+// A path of any length, for claims to range over.
+pub spec data Place { names: [Name] }
+
+// What one line is about: the task at `names`, as it was and as it is.
+pub spec data Entry { names: [Name], before: View?, after: View? }
+
+pub spec fn entry_if_different(names: [Name], before: View?, after: View?) -> [Entry] {
+  if before == after { [] } else { [Entry { names, before, after }] }
+}
+
+// All that a change says, children first. Here and below, `names` is the path of the top task.
+pub spec fn entries(change: Change, names: [Name]) -> [Entry] {
+  change.children.flat_map(child => entries(child.value, names + [child.name]))
+    + entry_if_different(names, change.before, change.after)
+}
+
+pub spec fn entries_below(children: [Frozen<Change>], names: [Name]) -> [Entry] {
+  children.flat_map(child => entries(child.value, names + [child.name]))
+}
+
+spec fn arrivals(task: Task, names: [Name]) -> [Entry] {
+  task.children.flat_map(child => arrivals(child.value, names + [child.name]))
+    + [Entry { names, before: none, after: view(task) }]
+}
+
+spec fn departures(task: Task, names: [Name]) -> [Entry] {
+  task.children.flat_map(child => departures(child.value, names + [child.name]))
+    + [Entry { names, before: view(task), after: none }]
+}
+
+pub spec fn differences(before: Task, after: Task, names: [Name]) -> [Entry] {
+  differences_below(before, after, names, after.children.size)
+    + entry_if_different(names, view(before), view(after))
+}
+
+// The differences in the first `count` children.
+spec fn differences_below(before: Task, after: Task, names: [Name], count: Int) -> [Entry] {
+  if count <= 0 or count > after.children.size { return [] }
+  child = after.children[count - 1].value
+  in_child = if count <= before.children.size {
+    differences(before.children[count - 1].value, child, names + [child.name])
+  } else {
+    arrivals(child, names + [child.name])
+  }
+
+  differences_below(before, after, names, count - 1) + in_child
+}
+
+proof fn no_change_no_differences(task: Task, names: [Name]) {
+  claim differences(task, task, names).size == 0
+
+  prove every child in task.children {
+    differences(child.value, child.value, names + [child.name]).size == 0
+  } by {
+    no_change_no_differences(child.value, names + [child.name])
+  }
+
+  prove every count in 0..=task.children.size {
+    differences_below(task, task, names, count).size == 0
+  }
+}
+
+pub spec fn view_at(tree: Task, names: [Name]) -> View? { view(try task.task_at(tree, names)) }
+
+// The definitions above leave nothing out: whatever path you look up in two versions of a tree, if
+// it looks different, it's among their differences.
+pub proof fn no_difference_is_missed(before: Task, after: Task, top: [Name], names: [Name]) {
+  require is_later_version(after, before), view_at(before, names) != view_at(after, names)
+  decreases names.size
+  claim differences(before, after, top)
+    .has(Entry { names: top + names, before: view_at(before, names), after: view_at(after, names) })
+
+  if names.size > 0 and after.children.find_where(child => child.name == names[0]) is some(at) {
+    child = after.children[at].value
+    entry = Entry {
+      names: top + names,
+      before: view_at(before, names),
+      after: view_at(after, names),
+    }
+
+    prove top + [child.name] + names[1..] == top + names
+    if at < before.children.size {
+      prove before.children.find_where(other => other.name == names[0]) == at
+      no_difference_is_missed(before.children[at].value, child, top + [child.name], names[1..])
+    } else {
+      prove view_at(before, names) is none
+      no_arrival_is_missed(child, top + [child.name], names[1..])
+    }
+
+    prove differences_below(before, after, top, at + 1).has(entry)
+    prove every count in at + 1..=after.children.size {
+      differences_below(before, after, top, count).has(entry)
+    }
+  }
+}
+
+proof fn no_arrival_is_missed(tree: Task, top: [Name], names: [Name]) {
+  require view_at(tree, names) is not none
+  decreases names.size
+  claim arrivals(tree, top)
+    .has(Entry { names: top + names, before: none, after: view_at(tree, names) })
+
+  if names.size > 0 and tree.children.find_where(child => child.name == names[0]) is some(at) {
+    child = tree.children[at].value
+    prove top + [child.name] + names[1..] == top + names
+    no_arrival_is_missed(child, top + [child.name], names[1..])
+  }
+}
