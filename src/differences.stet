@@ -110,3 +110,42 @@ proof fn no_arrival_is_missed(tree: Task, top: [Name], names: [Name]) {
     no_arrival_is_missed(child, top + [child.name], names[1..])
   }
 }
+
+// A change's summary fields are true of its lines.
+pub proof fn entries_fit(news: Change, names: [Name]) {
+  claim entries(news, names).size == news.lines
+  claim every entry in entries(news, names) {
+    names.is_prefix_of(entry.names)
+      and entry.names.size <= names.size + news.depth
+      and entry.before != entry.after
+      and (news.has_mere_progress or not is_mere_progress(entry.before, entry.after))
+  }
+
+  claim every entry in entries_below(news.children, names) {
+    names.is_prefix_of(entry.names) and entry.names.size > names.size
+  }
+
+  prove every child in news.children {
+    entries(child.value, names + [child.name]).size == child.lines
+      and every entry in entries(child.value, names + [child.name]) {
+        names.is_prefix_of(entry.names)
+          and names.size < entry.names.size <= names.size + news.depth
+          and entry.before != entry.after
+          and (news.has_mere_progress or not is_mere_progress(entry.before, entry.after))
+      }
+  } by {
+    entries_fit(child.value, names + [child.name])
+  }
+
+  lines_add_up(news.children, names)
+}
+
+proof fn lines_add_up(children: [Frozen<Change>], names: [Name]) {
+  require every child in children {
+    entries(child.value, names + [child.name]).size == child.lines
+  }
+
+  claim entries_below(children, names).size == children.sum(child => child.lines)
+
+  if children.size > 0 { lines_add_up(children[..children.size - 1], names) }
+}

@@ -1,7 +1,10 @@
 // Decides which changes a watcher is told about.
-import ./change { Change, View }
+part owed
+
+import ./change { Change, Entry, View, entries, entries_below }
 import ./path { Name, TaskPath }
 import ./percent { Percent }
+import ./task { Task }
 
 pub type Depth = Int where it >= 0
 pub type Step = Percent where it >= 1
@@ -37,8 +40,8 @@ pub fn Watch.wants(self, names: [Name], before: View?, after: View?) -> Bool {
 }
 
 // This saves walking a whole lost or forgotten job for each watcher that follows all of it.
-fn Watch.wants_all(self, names: [Name], change: Change) -> Bool {
-  not change.has_mere_progress and names.size >= @branch.size and @reaches(names, change.depth)
+fn Watch.wants_all(self, names: [Name], news: Change) -> Bool {
+  not news.has_mere_progress and names.size >= @branch.size and @reaches(names, news.depth)
 }
 
 spec fn Watch.covers(self, names: [Name]) -> Bool {
@@ -62,28 +65,56 @@ fn is_news(before: View?, after: View?, step: Step) -> Bool {
 
 // Returns the part of a job's change that any of the watches wants, or none if they want nothing.
 // Each branch that's wanted in full is shared, and not copied.
-pub fn select(change: Frozen<Change>, watches: [Watch]) -> Frozen<Change>? {
-  var names: List<Name> = [change.name]
-  select_at(change, watches, edit names)
+pub fn select(news: Frozen<Change>, watches: [Watch]) -> Frozen<Change>? {
+  // It has every line that's owed and no other, once each and in order.
+  claim told(result, [news.name]) == owed(entries(news.value, [news.name]), watches)
+
+  // The count that a watcher's limit goes by is the number of those lines.
+  claim if result is some(part) {
+    part.name == news.name and part.lines == told(result, [news.name]).size > 0
+  }
+
+  var names: List<Name> = [news.name]
+  select_at(news, watches, edit names)
 }
 
 // `names` is the path of the change's task.
-fn select_at(change: Frozen<Change>, watches: [Watch], edit names: List<Name>) -> Frozen<Change>? {
-  if change.lines == 0 { return none }
-  if watches.any(watch => watch.wants_all(names, change.value)) { return change }
+fn select_at(news: Frozen<Change>, watches: [Watch], edit names: List<Name>) -> Frozen<Change>? {
+  claim names == old names
+  claim told(result, names) == owed(entries(news.value, names), watches)
+  claim if result is some(part) {
+    part.name == news.name and part.lines == told(result, names).size > 0
+  }
+
+  proof change.entries_fit(news.value, names)
+  if news.lines == 0 { return none }
+  if watches.any(watch => watch.wants_all(names, news.value)) {
+    proof all_is_owed(news.value, names, watches)
+    return news
+  }
+
   var children = List<Frozen<Change>>()
   if watches.any(watch => watch.reaches(names, 1)) {
-    for child in change.children {
+    for at, child in news.children {
+      invariant names == old names
+      invariant entries_below(children, names)
+        == owed(entries_below(news.children[..at], names), watches)
+      invariant children.sum(part => part.lines) == entries_below(children, names).size
+
       names.push(child.name)
       if select_at(child, watches, edit names) is some(part) { children.push(part) }
       names.truncate(names.size - 1)
     }
+  } else {
+    proof nothing_below_is_owed(news.value, names, watches)
   }
 
-  is_wanted = watches.any(watch => watch.wants(names, change.before, change.after))
+  prove entries_below(children, names) == owed(entries_below(news.children, names), watches)
+  is_wanted = watches.any(watch => watch.wants(names, news.before, news.after))
+  prove is_wanted == is_owed(Entry { names, before: news.before, after: news.after }, watches)
   lines = children.sum(child => child.lines) + if is_wanted { 1 } else { 0 }
   if lines == 0 { return none }
-  if lines == change.lines { return change }
-  if not is_wanted { return Frozen.of(Change(change.name, none, none, children)) }
-  Frozen.of(Change(change.name, change.before, change.after, children))
+  if lines == news.lines { return news }
+  if not is_wanted { return Frozen.of(Change(news.name, none, none, children)) }
+  Frozen.of(Change(news.name, news.before, news.after, children))
 }

@@ -1,0 +1,75 @@
+// Which lines a watcher is owed, found the plain way, by asking about every task that changed. None
+// of this is run.
+part of watch
+
+pub spec fn owed(changes: [Entry], watches: [Watch]) -> [Entry] {
+  changes.filter(entry => is_owed(entry, watches))
+}
+
+spec fn is_owed(entry: Entry, watches: [Watch]) -> Bool {
+  any watch in watches {
+    watch.covers(entry.names) and passes_step(entry.before, entry.after, watch.step)
+  }
+}
+
+spec fn passes_step(before: View?, after: View?, step: Step) -> Bool {
+  if not differ_only_in_percent(before, after) { return true }
+  was = before else return false
+  now = after else return false
+  highest = max(was.percent, now.percent)
+  min(was.percent, now.percent) < highest - highest % step
+}
+
+// The lines that a selection makes the broker send.
+pub spec fn told(selection: Frozen<Change>?, names: [Name]) -> [Entry] {
+  if selection is some(part) { entries(part.value, names) } else { [] }
+}
+
+// Whatever its step, a watch is owed a line for any task that it covers whose status or counts
+// differ between two versions of a job. That takes in every failure, loss and finish.
+pub proof fn no_step_hides_trouble(
+  before: Task,
+  after: Task,
+  names: [Name],
+  watches: [Watch],
+  at: Int,
+) {
+  require task.is_later_version(after, before), 0 <= at < watches.size
+  require watches[at].covers([after.name] + names)
+
+  was = change.view_at(before, names)
+  now = change.view_at(after, names)
+  claim if was?.status != now?.status or was?.failed != now?.failed or was?.lost != now?.lost {
+    owed(change.differences(before, after, [after.name]), watches)
+      .has(Entry { names: [after.name] + names, before: was, after: now })
+  }
+
+  if was != now {
+    change.no_difference_is_missed(before, after, [after.name], names)
+  }
+}
+
+proof fn all_is_owed(news: Change, names: [Name], watches: [Watch]) {
+  require not news.has_mere_progress
+  require any watch in watches {
+    watch.covers(names) and names.size + news.depth <= watch.branch.size + watch.depth
+  }
+
+  claim owed(entries(news, names), watches) == entries(news, names)
+
+  change.entries_fit(news, names)
+  prove every entry in entries(news, names) { is_owed(entry, watches) }
+}
+
+proof fn nothing_below_is_owed(news: Change, names: [Name], watches: [Watch]) {
+  require every watch in watches { not watch.goes_below(names) }
+  claim owed(entries_below(news.children, names), watches).size == 0
+
+  change.entries_fit(news, names)
+  prove every entry in entries_below(news.children, names) { not is_owed(entry, watches) }
+}
+
+spec fn Watch.goes_below(self, names: [Name]) -> Bool {
+  names.size < @branch.size + @depth
+    and (@branch.is_prefix_of(names) or names.is_prefix_of(@branch))
+}
