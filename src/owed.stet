@@ -49,6 +49,24 @@ pub proof fn no_step_hides_trouble(
   }
 }
 
+// If no line of a change is mere progress, a client's steps and its other jobs make no difference.
+pub proof fn only_branches_matter(news: Change, watches: [Watch], key: [Watch]) {
+  require not news.has_mere_progress
+  require key == watches
+    .filter(watch => watch.branch[0] == news.name)
+    .map(watch => Watch { ..watch, step: 1 })
+  claim owed(entries(news, [news.name]), watches) == owed(entries(news, [news.name]), key)
+
+  change.entries_fit(news, [news.name])
+  prove every entry in entries(news, [news.name]) {
+    is_owed(entry, watches) == is_owed(entry, key)
+  } by {
+    prove entry.names[0] == news.name and not differ_only_in_percent(entry.before, entry.after)
+    prove if is_owed(entry, watches) { is_owed(entry, key) }
+    prove if is_owed(entry, key) { is_owed(entry, watches) }
+  }
+}
+
 proof fn all_is_owed(news: Change, names: [Name], watches: [Watch]) {
   require not news.has_mere_progress
   require any watch in watches {

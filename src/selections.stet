@@ -1,6 +1,6 @@
 // Picks each watcher's part of one change. A part that isn't a whole branch is a copy, so this
 // bounds the memory that those take, however many watchers there are.
-import ./change { Change }
+import ./change { Change, Entry }
 import ./outbox { Message }
 import ./path
 import ./watch { Watch }
@@ -12,11 +12,31 @@ pub type Selections {
   made: Map<List<Watch>, Message?> = Map(),
   copied_lines: Int = 0,
 }
+  // What's kept for a list of watches is right for that list.
+  claim every key, news in @made { is_right(news, @whole, key) }
+
+spec fn owed_from(whole: Frozen<Change>, watches: [Watch]) -> [Entry] {
+  watch.owed(change.entries(whole.value, [whole.name]), watches)
+}
+
+// The message tells just what the watches are owed, and has the right count of lines.
+spec fn is_right(news: Message?, whole: Frozen<Change>, watches: [Watch]) -> Bool {
+  owed = owed_from(whole, watches)
+  match news {
+    none => owed.size == 0
+    some(:news(part)) => change.entries(part.value, [part.name]) == owed and part.lines == owed.size
+    some(:news_within(source, asked, lines)) =>
+      owed_from(source, asked.value) == owed and lines == owed.size > 0
+    some(:picture(_, _)) => false
+  }
+}
 
 pub fn Selections.new(whole: Frozen<Change>) -> Selections { Selections { whole } }
 
 // Returns none if the watches want nothing.
 pub fn Selections.news_for(edit self, watches: Frozen<List<Watch>>) -> Message? {
+  claim is_right(result, @whole, watches.value) and @whole == old @whole
+
   // Only a report or a split moves a percentage, and neither leaves much to copy.
   if @whole.has_mere_progress or @whole.lines <= path.max_levels {
     return :news(try watch.select(@whole, watches.value))
@@ -25,6 +45,7 @@ pub fn Selections.news_for(edit self, watches: Frozen<List<Watch>>) -> Message? 
   // So steps make no difference here, and nor do the watches on other jobs.
   on_job = watches.value.filter(other => other.branch[0] == @whole.name)
   key = on_job.map(other => Watch { ..other, step: 1 })
+  proof watch.only_branches_matter(@whole.value, watches.value, key)
   if @made.get(key) is some(news) { return news }
   news = @select(watches)
   @made[key] = news
@@ -33,7 +54,7 @@ pub fn Selections.news_for(edit self, watches: Frozen<List<Watch>>) -> Message? 
 
 fn Selections.select(edit self, watches: Frozen<List<Watch>>) -> Message? {
   part = try watch.select(@whole, watches.value)
-  if part.lines == @whole.lines { return :news(@whole) }
+  if part.lines == @whole.lines { return :news(part) }  // That's the whole change, and not a copy.
   if @copied_lines >= max_copied_lines { return :news_within(@whole, watches, part.lines) }
   @copied_lines += part.lines
   :news(part)
