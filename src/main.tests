@@ -117,6 +117,69 @@ test "a watcher that joins among several workers' reports misses none, and gets 
   })
 }
 
+// Starts a job whose picture is about 100 KB, which is more than the network holds.
+fn start_wide_job(connection: Str) -> List<Text> {
+  names = List.filled_by(1000, i => i.zero_pad(64))
+  work(connection, ["start job", "split job {names.map(name => "{name}:1").join(" ")}"])
+  names
+}
+
+test "a watcher that stalls in its picture gets it as it was, and then what changed meanwhile" {
+  with_server(() => {
+    names = start_wide_job("lead")
+    last = "job/{names[999]}"
+    _ = write_bytes("watcher", "watch job 1 100\n".repeat(3), 0s)
+    wait(1s)
+    work("lead", ["take {last}", "fail {last} disk full"])
+
+    waiting = names.map(name => "task job/{name} waiting 0.00% failed=0 lost=0\n")
+    first = "task job running 0.00% failed=0 lost=0\n{waiting.join("")}ok\n"
+    failed = "task {last} failed 0.00% failed=0 lost=0 disk full\n"
+    job = "task job running 0.00% failed=1 lost=0\n"
+    news = "task {last} running 0.00% failed=0 lost=0\n{failed}{job}"
+    later = "{job}{waiting[..999].join("")}{failed}ok\n"
+    expect receive("watcher") == first + news + later + later
+  })
+}
+
+test "a worker that stops reading its updates is lost like a silent one" {
+  with_server(() => {
+    _ = start_wide_job("lead")
+    work("watcher", ["watch own 0 100"])
+    _ = write_bytes("stalled", "start own\nwatch job 1 100\n", 0s)
+    wait(55s)
+    expect receive("watcher") == "task own running 0.00% failed=0 lost=0\n"
+    wait(10s)
+    expect receive("watcher") == "task own lost 0.00% failed=0 lost=0\n"
+  })
+}
+
+test "workers that leave at once, as another takes over, each lose just their own tasks" {
+  with_server(() => {
+    work("lead", ["start job", "split job 0:1 1:1 2:1"])
+    for i in 0..2 { work("worker-{i}", ["take job/{i}"]) }
+
+    replies = simulate(only: [], () => {
+      tasks.map_index(3, i => {
+        if i == 2 { return send("helper", "take job/0\ntake job/2\n") }
+        close("worker-{i}")
+        ""
+      })
+    })
+
+    wait(1s)
+    expect replies[2] is "ok\nok\n" | "error taken\nok\n"
+    (first, lost) = if replies[2] == "ok\nok\n" { ("running", 1) } else { ("lost", 2) }
+    expect send("watcher", "watch job 1 100\n") == lines([
+      "task job running 0.00% failed=0 lost={lost}",
+      "task job/0 {first} 0.00% failed=0 lost=0",
+      "task job/1 lost 0.00% failed=0 lost=0",
+      "task job/2 running 0.00% failed=0 lost=0",
+      "ok",
+    ])
+  })
+}
+
 test "a worker's unfinished tasks are lost when it leaves, and others can take them over" {
   with_server(() => {
     work("lead", ["start job", "split job a:1 b:1 c:1 d:1", "take job/a", "report job/a 1 1"])
