@@ -58,6 +58,9 @@ pub fn is_mere_progress(before: View?, after: View?) -> Bool {
 }
 
 pub fn view(task: Task) -> View {
+  claim result.status == task.status and result.percent == task.percent
+  claim result.failed == task.below.failed and result.lost == task.below.lost
+
   View {
     status: task.status,
     percent: task.percent,

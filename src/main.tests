@@ -225,6 +225,18 @@ test "a worker is lost after a minute of silence, but a watcher may stay silent"
   })
 }
 
+test "--worker-timeout holds between lines, within a line, and while the broker waits to write" {
+  scenarios.run(main, settings: ["--listen", "127.0.0.1:8090", "--worker-timeout", "10s"], () => {
+    _ = start_wide_job("lead")
+    work("watcher", ["watch own 0 100"])
+    _ = write_bytes("worker", "start own\n" + each("", "report own 1", "watch job 1 100\n"), 0s)
+    wait(8s)
+    expect receive("watcher") == "task own running 0.00% failed=0 lost=0\n"
+    wait(4s)
+    expect receive("watcher") == "task own lost 0.00% failed=0 lost=0\n"
+  })
+}
+
 test "being sent updates doesn't keep a silent worker alive" {
   with_server(() => {
     work("busy", ["start other"])

@@ -42,6 +42,8 @@ test "chunks of any size give each line once and in order, and the count follows
 
 test "a chunk stops at the messages that were asked for, so that a reply can follow a picture" {
   var outbox = sample()
+  expect outbox.burden() == 10
   expect outbox.take_chunk(1, 1000) == Chunk { text: picture, finished: 1 }
+  expect outbox.burden() == 5
   expect outbox.take_chunk(1, 1000) == Chunk { text: news, finished: 1 }
 }

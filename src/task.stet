@@ -50,6 +50,8 @@ pub type Task {
   claim @below.failed == @children.sum(child => failures(child.value))
   claim @below.lost == @children.sum(child => losses(child.value))
   claim @below.held >= 0 and @below.held == @children.sum(child => holdings(child.value))
+  // The limits on tasks go by this count.
+  claim @below.tasks == @children.sum(child => child.below.tasks + 1)
   // A path leads to one task at most.
   claim @children.all_distinct(child => child.name)
 
@@ -305,6 +307,7 @@ fn Task.next(
 }
 
 fn tally(children: [Frozen<Task>]) -> Tally {
+  claim result.tasks == children.sum(child => child.below.tasks + 1)
   claim result.failed == children.sum(child => failures(child.value))
   claim result.lost == children.sum(child => losses(child.value))
   claim result.held >= 0 and result.held == children.sum(child => holdings(child.value))
