@@ -1,0 +1,27 @@
+#!/usr/bin/env python3
+"""Runs the built broker with too little memory to keep a copy of a change for each watcher."""
+from harness import Client, equal, run, split
+
+
+def many_different_selections():
+    """A job is lost and forgotten, and 12 watchers each want a different half of it."""
+    worker, watchers = Client(), [Client() for _ in range(12)]
+    worker.work(["start job"] + split("job", equal(490)))
+    for part in range(490):
+        worker.work(split(f"job/{part}", equal(100)))
+        worker.work([line for name in range(100) for line in split(f"job/{part}/{name}", {0: 1})])
+    for part, watcher in enumerate(watchers):
+        assert len(watcher.ask("watch job 2 100")) == 49_492
+        watcher.ask(f"watch job/{part} 2 100")
+    worker.close()
+    for watcher in watchers:
+        lines = [watcher.read() for _ in range(49_591)]
+        assert lines[-1] == "task job lost 0.00% failed=0 lost=98490"
+
+    Client().work(["forget job"])
+    assert watchers[-1].ask("ping")[49_590:] == ["gone job", "ok"]
+    for watcher in watchers:
+        watcher.close()
+
+
+run([many_different_selections], "160M")
