@@ -78,11 +78,6 @@ pub fn added(task: Task) -> Change {
     entries_below(children, at.names)
       == task.children.flat_map(child => arrivals(child.value, at.names + [child.name]))
   } by {
-    prove every i in 0..children.size {
-      below = Place { names: at.names + [children[i].name] }
-      entries(children[i].value, below.names) == arrivals(task.children[i].value, below.names)
-    }
-
     flat_map_same(
       children,
       child => entries(child.value, at.names + [child.name]),
@@ -103,11 +98,6 @@ pub fn removed(task: Task) -> Change {
     entries_below(children, at.names)
       == task.children.flat_map(child => departures(child.value, at.names + [child.name]))
   } by {
-    prove every i in 0..children.size {
-      below = Place { names: at.names + [children[i].name] }
-      entries(children[i].value, below.names) == departures(task.children[i].value, below.names)
-    }
-
     flat_map_same(
       children,
       child => entries(child.value, at.names + [child.name]),

@@ -75,6 +75,7 @@ proof fn all_is_owed(news: Change, names: [Name], watches: [Watch]) {
 
   claim owed(entries(news, names), watches) == entries(news, names)
 
+  // Every line is within the change's depth, and is more than a new percentage.
   change.entries_fit(news, names)
   prove every entry in entries(news, names) { is_owed(entry, watches) }
 }
@@ -84,7 +85,6 @@ proof fn nothing_below_is_owed(news: Change, names: [Name], watches: [Watch]) {
   claim owed(entries_below(news.children, names), watches).size == 0
 
   change.entries_fit(news, names)
-  prove every entry in entries_below(news.children, names) { not is_owed(entry, watches) }
 }
 
 spec fn Watch.goes_below(self, names: [Name]) -> Bool {
