@@ -64,19 +64,32 @@ Watchers are sent these lines:
 
 When the broker closes a connection, it tries to say why: `bye` and then `bad_command`, `line_too_long`, `timed_out`, `too_slow`, `full` or `shutting_down`.
 
-**Limits.** Weights and totals go from 1 to 10^15. A task has up to 1,000 children, a job 16 levels and 100,000 tasks, and the broker 2,000,000 tasks if memory allows. A line has up to 128 KB and a reason 256 bytes. A connection has up to 256 watches, and is cut off as `too_slow` if a change arrives while 250,000 lines are waiting for it. Only the lines that it asked for count, and a picture doesn't. If memory runs short, the watchers that have the most waiting are cut off sooner, as `full`.
+**Limits.** Weights and totals go from 1 to 10^15. A task has up to 1,000 children, a job 16 levels and 100,000 tasks, and the broker 2,000,000 tasks if memory allows. A line has up to 128 KB and a reason 256 bytes. A connection has up to 256 watches, and is cut off as `too_slow` if a change arrives while 250,000 lines are waiting for it. Only the lines that it asked for count, until they're handed to the network, and a picture doesn't. If memory runs short, the watchers that have the most waiting are cut off sooner, as `full`.
 
 ## What's proved, and what's only tested
-Proved, of every task in every job's tree:
+The proofs are about one job's tree and one change to it, and cover the calls that don't panic.
+
+Proved, of every task in every tree (src/task.stet):
 - A parent is complete exactly when every child is, and a task's percentage is 100 exactly when it's complete.
 - A parent's progress is the exact weighted sum of its children's, and its percentage is that, rounded down. The library's greatest common divisor, which keeps fractions short, is checked on every call.
-- Its counts of the failed and lost tasks below it are right.
-- Removing a worker from a tree marks every task that it held as lost, and changes no other task's status.
-- No `take`, `split`, `report` or `fail` changes a task that another worker is running, except that a split task follows its children.
+- Its counts of the tasks below it, and of the failed and lost ones, are right. No two of its children share a name.
 
-Also proved is the rule that decides whether a watch wants one task's change. It wants nothing outside its branch and depth, and within them every change of status or counts, whatever the step. It wants a new percentage alone just when that crosses a multiple of the step.
+Proved, of what workers do to a tree (src/actions.stet and src/ownership.stet):
+- The tree accepts every valid `take`, `split`, `report` and `fail`, and gives any other its own error. The broker's limits can still refuse a `split`, and those are only tested.
+- A report sets its task to exactly `DONE`/`TOTAL`. A split makes just the children that were declared, waiting at 0%, with their weights. `take` and `fail` set the status and keep the progress. The tasks above follow their children, and no other task changes.
+- A task without children becomes complete only by a report whose `DONE` equals its `TOTAL`, and then stays so.
+- None of those four changes a task that another worker is running, except that a split task follows its children.
+- Removing a worker marks every task that it held as lost. It changes no other task's status, and no task's progress.
+- The tests of whether a job is idle, and of whether another worker holds part of it, are right. That expiry and `forget` obey them is only tested.
 
-The rest is only tested:
-- Reading commands, applying each to the right task, finding what changed, and getting it to each watcher as a line, including a late watcher's picture. Random sessions are compared with a plain model (src/model.tests).
-- Noticing that a worker has gone, timeouts, expiry, shutdown, and clients that race. These run on a simulated network (src/main.tests).
-- The largest job and lines, very long fractions, 500 watchers, a stalled watcher and full memory, on the built program (test/sizes.py and test/memory.py).
+Proved, of what a watcher is told about a change (src/differences.stet, src/owed.stet and src/selections.stet):
+- Every task that looks different after an action or a loss is found, although unchanged branches are skipped. So is every task of a new or forgotten job.
+- The part that's picked for a connection has each of those that its watches are owed, once, and no other. The count that its limit goes by is the number of them.
+- A watch is owed nothing outside its branch and depth. Within them it's owed every change of status or counts, whatever the step, so no step hides a failure, a loss or a finish. It's owed a new percentage alone just when that crosses a multiple of the step.
+
+The proofs stop there, and the rest is only tested:
+- Reading a command, looking up its job and that job's watchers, remembering which jobs a worker is in, and turning a part or a late watcher's picture into lines. Random sessions are compared with a plain model (src/model.tests), line for line and error for error, with amounts up to 10^15. Their trees are small, so the limits have tests of their own.
+- Noticing that a worker has gone, timeouts, expiry, shutdown, a watcher that stalls in its picture, and clients that race. These run on a simulated network (src/main.tests).
+- The limit of 250,000 lines, to the line (src/audience.tests).
+- The largest job and lines, very long fractions, 500 watchers and stalled watchers, on the built program (test/sizes.py).
+- That a departed worker is still announced as lost when tasks, backlogs or reasons have filled memory, or many watchers want different parts of its job (test/memory.py and test/selections.py). The room that's kept for that is an estimate.
