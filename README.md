@@ -92,4 +92,4 @@ The proofs stop there, and the rest is only tested:
 - Noticing that a worker has gone, timeouts, expiry, shutdown, a watcher that stalls in its picture, and clients that race. These run on a simulated network (src/main.tests).
 - The limit of 250,000 lines, to the line (src/audience.tests).
 - The largest job and lines, very long fractions, 500 watchers and stalled watchers, on the built program (test/sizes.py).
-- That a departed worker is still announced as lost when tasks, backlogs or reasons have filled memory, or many watchers want different parts of its job (test/memory.py and test/selections.py). The room that's kept for that is an estimate.
+- That a departed worker is still announced as lost when tasks, backlogs, expired jobs or reasons have filled memory, or many watchers want different parts of its job (test/memory.py and test/selections.py). The room that's kept for that is an estimate.

@@ -9,6 +9,7 @@ import shared_state
 import tasks
 import server/listener
 import ./broker { Shared }
+import ./memory
 import ./talk
 
 type Timeout = Duration where it > 0s
@@ -41,6 +42,7 @@ fn expire_jobs(keep: Duration) {
     tasks.isolated(() => {
       while shared_state.change(Shared, (state, tx) => state.expire_one(edit tx, keep)) {
         if not tasks.yield_now() { break }
+        memory.avoid_running_out()  // A stalled watcher keeps the job alive, and the news of it.
       }
     }) catch why {
       Log.line("couldn't expire old jobs: {why}")

@@ -31,8 +31,13 @@ fn has_backlogs() -> Bool {
   shared_state.read(Shared, state => state.burden()) >= min_burden
 }
 
+type Abandoned {}
+
 fn shed_one() {
   shared_state.change(Shared, (state, tx) => state.cut_off_heaviest(edit tx))
-  shared_state.change(Shared, (_, _) => {})  // What a change drops is freed by the next one.
+
+  // What a change drops is freed by the next one. This one fails, since committing even an empty
+  // change panics if memory is still very short.
+  shared_state.change(Shared, (_, _) => fail Abandoned {}) catch Abandoned(_) {}
   _ = tasks.yield_now()
 }

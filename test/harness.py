@@ -66,8 +66,8 @@ def grow(worker, job, name_size=64):
     return 99_100
 
 
-def run(checks, memory):
-    command = [os.environ["PROGRAM"], "--listen", f"127.0.0.1:{PORT}"]
+def run(checks, memory, *options):
+    command = [os.environ["PROGRAM"], "--listen", f"127.0.0.1:{PORT}", *options]
     environment = {**os.environ, "STET_MEMORY": memory}
     with subprocess.Popen(command, stdout=subprocess.PIPE, env=environment) as broker:
         try:

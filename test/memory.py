@@ -1,5 +1,5 @@
 #!/usr/bin/env python3
-"""Runs the built broker out of memory in several ways. It still has to announce a worker as lost."""
+"""Runs the built broker out of memory in several ways. It still has to announce each loss."""
 import itertools
 
 from harness import Client, equal, grow, run, split
@@ -45,7 +45,7 @@ def stall(command):
 def is_cut_off(watcher, job):
     """Reads on until the job is lost or the broker says that it's full, and returns which.
 
-    It sends nothing, since a closed connection would answer with a reset, which drops what's unread.
+    It sends nothing, since a closed connection would answer with a reset and drop what's unread.
     """
     while not (line := watcher.read()).startswith(f"task {job} lost "):
         if not line.startswith(("task ", "ok")):
@@ -72,7 +72,7 @@ def stalled_watchers_in_full_memory():
 
 
 def backlogs_in_full_memory():
-    """Stalled watchers' backlogs would outgrow memory, but the worker carries on until it leaves."""
+    """Stalled watchers' backlogs would outgrow memory, but the worker carries on, and leaves."""
     worker, reader, job = Client(), Client(), "j" * 64
     worker.work(["start quiet", f"start {job}"] + split(job, {job: 1}))
     reader.ask("watch quiet 0 100")
@@ -83,6 +83,26 @@ def backlogs_in_full_memory():
     worker.close()
     assert reader.read() == "task quiet lost 0.00% failed=0 lost=0"
     assert any([is_cut_off(watcher, job) for watcher in stalled])
+
+
+def expiry_in_full_memory():
+    """Nine large jobs expire while stalled watchers keep them alive, and then a worker leaves."""
+    quiet, worker, reader = Client(), Client(), Client()
+    quiet.work(["start quiet"])
+    for job in range(9):
+        assert grow(worker, job) == 99_100
+    reader.ask("watch quiet 0 100")
+    reader.ask("watch 8 0 100")
+    worker.close()
+    assert reader.read() == "task 8 lost 0.00% failed=0 lost=99099"
+
+    stalled = [Client(will_stall=True) for _ in range(9)]
+    for job, watcher in enumerate(stalled):
+        watcher.socket.sendall(f"watch {job} 2 100\n".encode())
+    reader.socket.settimeout(40)  # After a minute, the stalled watchers would time out anyway.
+    assert reader.read() == "gone 8"
+    quiet.close()
+    assert reader.read() == "task quiet lost 0.00% failed=0 lost=0"
 
 
 def reasons_in_full_memory():
@@ -106,4 +126,5 @@ def reasons_in_full_memory():
 run([full_memory], "256M")
 run([stalled_watchers_in_full_memory], "256M")
 run([backlogs_in_full_memory], "128M")
+run([expiry_in_full_memory], "512M", "--keep", "3s")
 run([reasons_in_full_memory], "256M")
