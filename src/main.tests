@@ -1,5 +1,7 @@
 // These tests run the real main on a simulated network and clock, so a wait takes no time and a
 // race can be repeated.
+import runtime
+import sim
 import tasks
 import server/scenarios { checkpoint, close, send_sigterm, wait, write_bytes }
 
@@ -196,6 +198,32 @@ test "a worker's unfinished tasks are lost when it leaves, and others can take t
     work("helper", ["take job/b", "take job/d"])
     work("helper", ["report job/b 2 2", "report job/c 1 1", "report job/d 1 1"])
     expect receive("watcher").ends_with("task job done 100.00% failed=0 lost=0\n")
+  })
+}
+
+test "a loss that can't be announced at first is announced once it can be" {
+  sim.allow_panics(1000)
+  with_server(() => {
+    work("worker", ["start one", "start two"])
+    for i in 0..9 {
+      _ = send("watcher-{i}", "watch one 0 100\nwatch two 0 100\n")
+    }
+
+    runtime.simulate_memory_shortage(true)
+    match each(0, 1, 2) {
+      0 => close("worker")
+      1 => _ = send("worker", "hello\n")
+      else => wait(60s)
+    }
+
+    wait(each(1s, 10m))
+    expect receive("watcher-0") == ""
+    runtime.simulate_memory_shortage(false)
+    wait(2s)
+    for i in 0..9 {
+      expect receive("watcher-{i}")
+        == lines(["task one lost 0.00% failed=0 lost=0", "task two lost 0.00% failed=0 lost=0"])
+    }
   })
 }
 
