@@ -13,6 +13,8 @@ const chunk_size = 32 << 10
 
 // A watcher may only listen, so it has no idle timeout. TCP keepalive drops a dead one.
 pub const options: listener.Options = listener.Options {
+  // A loss can't be refused, so stopping a slow one would only make it start again.
+  limits: tasks.Limits { cpu: :per_slice(forever) },
   shutdown_timeout: 4s,
   idle_timeout: forever,
   read_timeout: 60s,
@@ -21,7 +23,19 @@ pub const options: listener.Options = listener.Options {
 // However the connection ends, even in a panic, its Session is dropped, and that runs the cleanup.
 unique type Session { client: ClientId } cleanup disconnect(client)
 
+// Nothing else would ever release the client's tasks, so this keeps trying if it's stopped.
 fn disconnect(client: ClientId) {
+  loop {
+    return tasks.isolated(() => leave_every_job(client)) catch why {
+      if listener.is_stopping() { return }
+      Log.line("couldn't finish a disconnect, and will try again: {why}")
+      if tasks.sleep(1s) is not :woke { return }
+      continue
+    }
+  }
+}
+
+fn leave_every_job(client: ClientId) {
   loop {
     if shared_state.read(Shared, state => state.has_jobs(client)) { prepare_for_loss(client) }
     if shared_state.change(Shared, (state, tx) => state.disconnect_part(edit tx, client)) { return }
