@@ -80,6 +80,28 @@ proof fn all_is_owed(news: Change, names: [Name], watches: [Watch]) {
   prove every entry in entries(news, names) { is_owed(entry, watches) }
 }
 
+proof fn only_nearer_watches_matter(
+  news: Change,
+  names: [Name],
+  watches: [Watch],
+  nearer: [Watch],
+) {
+  require nearer == watches.filter(watch => watch.reaches(names, 0))
+  claim owed(entries(news, names), watches) == owed(entries(news, names), nearer)
+
+  change.entries_fit(news, names)
+  prove every entry in entries(news, names) {
+    is_owed(entry, watches) == is_owed(entry, nearer)
+  } by {
+    prove every watch in watches {
+      if watch.covers(entry.names) { watch.reaches(names, 0) }
+    }
+
+    prove if is_owed(entry, watches) { is_owed(entry, nearer) }
+    prove if is_owed(entry, nearer) { is_owed(entry, watches) }
+  }
+}
+
 proof fn nothing_below_is_owed(news: Change, names: [Name], watches: [Watch]) {
   require every watch in watches { not watch.goes_below(names) }
   claim owed(entries_below(news.children, names), watches).size == 0

@@ -93,6 +93,15 @@ fn select_at(news: Frozen<Change>, watches: [Watch], edit names: List<Name>) -> 
     return news
   }
 
+  // Or each task in a wide branch would be tried against the watches on every other branch.
+  if news.children.size > 1 and not watches.all(watch => watch.reaches(names, 0)) {
+    nearer = watches.filter(watch => watch.reaches(names, 0))
+    proof only_nearer_watches_matter(news.value, names, watches, nearer)
+
+    // allow(may-not-terminate): all of `nearer` reach this task, so that call goes on below it.
+    return select_at(news, nearer, edit names)
+  }
+
   var children = List<Frozen<Change>>()
   if watches.any(watch => watch.reaches(names, 1)) {
     for at, child in news.children {
