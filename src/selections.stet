@@ -6,11 +6,13 @@ import ./path
 import ./watch { Watch }
 
 const max_copied_lines = 20_000
+const max_copied_watches = 1_000
 
 pub type Selections {
   whole: Frozen<Change>,
   made: Map<List<Watch>, Message?> = Map(),
   copied_lines: Int = 0,
+  copied_watches: Int = 0,  // How many are in the keys of `made`.
 }
   // What's kept for a list of watches is right for that list.
   claim every key, news in @made { is_right(news, @whole, key) }
@@ -48,6 +50,12 @@ pub fn Selections.news_for(edit self, watches: Frozen<List<Watch>>) -> Message? 
   proof watch.only_branches_matter(@whole.value, watches.value, key)
   if @made.get(key) is some(news) { return news }
   news = @select(watches)
+  if @copied_watches + key.size > max_copied_watches {
+    @made = Map()
+    @copied_watches = 0
+  }
+
+  @copied_watches += key.size
   @made[key] = news
   news
 }
