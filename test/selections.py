@@ -1,5 +1,7 @@
 #!/usr/bin/env python3
 """Runs the built broker with too little memory to keep a copy of a change for each watcher."""
+import time
+
 from harness import Client, equal, run, split
 
 
@@ -10,13 +12,19 @@ def many_different_selections():
     for part in range(490):
         worker.work(split(f"job/{part}", equal(100)))
         worker.work([line for name in range(100) for line in split(f"job/{part}/{name}", {0: 1})])
+    began = time.monotonic()
     for part, watcher in enumerate(watchers):
         assert len(watcher.ask("watch job 2 100")) == 49_492
         watcher.ask(f"watch job/{part} 2 100")
+    pictured = time.monotonic()
     worker.close()
     for watcher in watchers:
         lines = [watcher.read() for _ in range(49_591)]
         assert lines[-1] == "task job lost 0.00% failed=0 lost=98490"
+
+    # However it's picked, news shouldn't take much longer than a picture of as many lines.
+    news_time, picture_time = time.monotonic() - pictured, pictured - began
+    assert news_time < 5 * picture_time + 2, (news_time, picture_time)
 
     Client().work(["forget job"])
     assert watchers[-1].ask("ping")[49_590:] == ["gone job", "ok"]
