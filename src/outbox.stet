@@ -12,8 +12,7 @@ import ./watch { Watch }
 pub type Message =
   | picture(Watch, Frozen<Task>)
   | news(Frozen<Change>)
-  // The part of a change that the watches want. It's selected again for each chunk, which is slower
-  // than keeping it, but takes no memory in between.
+  // The part of a change that the watches want. It's picked out as it's sent, so there's no copy.
   | news_within(Frozen<Change>, Frozen<List<Watch>>, lines: Int)
 
 // Why a watcher was cut off.
@@ -85,17 +84,15 @@ fn Pen.write(edit self, message: Message) -> Bool {
       @names = copy asked.branch
       @draw(branch.value, asked.depth, 0)
     }
-    :news(news) => @tell_job(news.value)
+    :news(news) => {
+      @names = [news.name]
+      @tell(news.value, 0)
+    }
     :news_within(whole, watches, _) => {
-      part = watch.select(whole, watches.value) else panic("some of it was wanted")
-      @tell_job(part.value)
+      @names = [whole.name]
+      @tell_wanted(whole.value, watches.value, 0)
     }
   }
-}
-
-fn Pen.tell_job(edit self, news: Change) -> Bool {
-  @names = [news.name]
-  @tell(news, 0)
 }
 
 // A picture lists a parent before its children.
@@ -124,11 +121,23 @@ fn Pen.tell(edit self, news: Change, level: Int) -> Bool {
     @leave_child(level)
   }
 
-  if news.before != news.after {
-    if not @add_line(news.after) { return false }
-    @news_lines += 1
+  if news.before != news.after and not @add_news(news.after) { return false }
+  @place.truncate(level)
+  true
+}
+
+// Writes what `tell` would for the part that watch.select picks.
+fn Pen.tell_wanted(edit self, news: Change, watches: [Watch], level: Int) -> Bool {
+  if @place.size == level { @place.push(0) }
+  deeper = watches.filter(asked => asked.reaches(@names, 1))
+  while not deeper.is_empty() and news.children.get(@place[level]) is some(child) {
+    @names.push(child.name)
+    if not @tell_wanted(child.value, deeper, level + 1) { return false }
+    @leave_child(level)
   }
 
+  is_wanted = watches.any(asked => asked.wants(@names, news.before, news.after))
+  if is_wanted and not @add_news(news.after) { return false }
   @place.truncate(level)
   true
 }
@@ -141,5 +150,11 @@ fn Pen.leave_child(edit self, level: Int) {
 fn Pen.add_line(edit self, shown: View?) -> Bool {
   if @text.size >= @size { return false }
   @text.add(change.line(@names, shown))
+  true
+}
+
+fn Pen.add_news(edit self, shown: View?) -> Bool {
+  if not @add_line(shown) { return false }
+  @news_lines += 1
   true
 }

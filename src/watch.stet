@@ -14,7 +14,7 @@ pub data Watch { branch: TaskPath, depth: Depth, step: Step }
 
 // Returns whether the task at `names` is in the branch or on the way down to it, and the watch goes
 // at least `further` levels below that task.
-fn Watch.reaches(self, names: [Name], further: Int) -> Bool {
+pub fn Watch.reaches(self, names: [Name], further: Int) -> Bool {
   shared_levels = min(names.size, @branch.size)
   names.size + further - @branch.size <= @depth
     and names[..shared_levels] == @branch[..shared_levels]
