@@ -1,8 +1,9 @@
 #!/usr/bin/env python3
 """Runs the built broker with too little memory to keep a copy of a change for each watcher."""
+import threading
 import time
 
-from harness import Client, equal, run, split
+from harness import Client, equal, grow, run, split
 
 
 def many_different_selections():
@@ -32,4 +33,33 @@ def many_different_selections():
         watcher.close()
 
 
+def stall_with_nothing_waiting(watcher):
+    """Sends commands and reads none of the replies, until the broker stops reading too."""
+    watcher.socket.settimeout(1)
+    try:
+        while True:
+            watcher.socket.sendall(b"unwatch none\n" * 1000)
+    except TimeoutError:
+        pass
+
+
+def small_parts_of_large_losses():
+    """A stalled watcher is owed only 100 lines of each of the large jobs that one worker leaves."""
+    worker, busy, reader, stalled, jobs = Client(), Client(), Client(), Client(will_stall=True), 9
+    for job in range(jobs):
+        busy.work([f"watch {job}/{part} 1 100" for part in range(21)])
+        stalled.work([f"watch {job} 1 100"])
+        reader.work([f"watch {job} 0 100"])
+    threading.Thread(target=lambda: sum(1 for _ in busy.input), daemon=True).start()
+    assert [grow(worker, job) for job in range(jobs)] == [99_100] * jobs
+    reader.ask("ping")
+    stall_with_nothing_waiting(stalled)
+
+    worker.close()
+    reader.socket.settimeout(20)  # After a minute, the stalled watcher would time out anyway.
+    for job in range(jobs):
+        assert reader.read() == f"task {job} lost 0.00% failed=0 lost=99099"
+
+
+run([small_parts_of_large_losses], "512M")
 run([many_different_selections], "160M")
