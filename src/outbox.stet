@@ -44,6 +44,12 @@ pub fn Outbox.message_count(self) -> Int {
 pub fn Outbox.burden(self) -> Int { @lines + @pictured }
 
 pub fn Outbox.add(edit self, take message: Message) {
+  // Every task that a message holds on to is counted, whether or not it will be sent.
+  claim match old message {
+    :picture(_, tree) => @burden() > old @burden() + tree.below.tasks
+    :news(held) | :news_within(held, _, _) => @burden() >= old @burden() + held.lines
+  }
+
   match message {
     :picture(_, branch) => @pictured += branch.below.tasks + 1
     :news(news) => @lines += news.lines
