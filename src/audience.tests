@@ -129,7 +129,7 @@ test "more watchers than there's room to keep selections for still get just thei
   first = Task.new_job("job", 9).apply([], 9, :split(many_children())).task
   second = first.apply(["0"], 9, :take_on).task.apply(["0"], 9, :split(many_children())).task
   audience.publish(edit tx, change.removed(second))
-  expect audience.burden == 25 * 1001
+  expect audience.burden == 20 * 1001 + 5 * 1999  // The last five keep the whole change alive.
 
   rest = List.filled_by(999, i => "gone job/{i}\n").join("") + "gone job\n"
   for client in 0..25 {

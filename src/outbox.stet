@@ -15,6 +15,24 @@ pub type Message =
   // The part of a change that the watches want. It's picked out as it's sent, so there's no copy.
   | news_within(Frozen<Change>, Frozen<List<Watch>>, lines: Int)
 
+// How many lines of news it has.
+fn Message.lines(self) -> Int {
+  match self {
+    :picture(_, _) => 0
+    :news(news) => news.lines
+    :news_within(_, _, lines) => lines
+  }
+}
+
+// How many tasks it keeps alive besides those.
+fn Message.pinned(self) -> Int {
+  match self {
+    :picture(_, branch) => branch.below.tasks + 1
+    :news(_) => 0
+    :news_within(whole, _, lines) => whole.lines - lines
+  }
+}
+
 // Why a watcher was cut off.
 pub type Goodbye = too_slow | full
 
@@ -22,7 +40,7 @@ pub type Outbox {
   messages: Queue<Message> = Queue(),
   place: List<Int> = [],        // Where to go on in the first message. See Pen.
   pub readonly lines: Int = 0,  // How many lines of news are waiting.
-  pictured: Int = 0,            // How many tasks the waiting pictures keep alive.
+  pinned: Int = 0,              // How many other tasks the messages keep alive.
   goodbye: Goodbye? = none,
 }
 
@@ -41,7 +59,7 @@ pub fn Outbox.message_count(self) -> Int {
 }
 
 // A measure of the memory that the messages may be keeping alive.
-pub fn Outbox.burden(self) -> Int { @lines + @pictured }
+pub fn Outbox.burden(self) -> Int { @lines + @pinned }
 
 pub fn Outbox.add(edit self, take message: Message) {
   // Every task that a message holds on to is counted, whether or not it will be sent.
@@ -50,12 +68,8 @@ pub fn Outbox.add(edit self, take message: Message) {
     :news(held) | :news_within(held, _, _) => @burden() >= old @burden() + held.lines
   }
 
-  match message {
-    :picture(_, branch) => @pictured += branch.below.tasks + 1
-    :news(news) => @lines += news.lines
-    :news_within(_, _, lines) => @lines += lines
-  }
-
+  @lines += message.lines()
+  @pinned += message.pinned()
   @messages.push_back(message)
 }
 
@@ -65,7 +79,8 @@ pub fn Outbox.take_chunk(edit self, count: Int, size: Int) -> Chunk {
   var pen = Pen { size, place: replace(edit @place, []) }, finished = 0
   while finished < count and @messages.first() is some(message) {
     if not pen.write(message) { break }
-    if @messages.pop_front() is some(:picture(_, branch)) { @pictured -= branch.below.tasks + 1 }
+    @pinned -= message.pinned()
+    _ = @messages.pop_front()
     finished += 1
   }
 
