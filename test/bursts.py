@@ -44,4 +44,18 @@ def losses_beside_other_news():
         hears_of_every_task(watcher, "task {} lost 0.00% failed=0 lost=99099")
 
 
+def expiries_beside_other_news():
+    worker, watcher = Client(), Client()
+    for job in JOBS:
+        grow(worker, job, name_size=1)
+    watcher.ask(f"watch {JOBS[-1]} 0 100")
+    worker.close()
+    assert watcher.read().split()[2] == "lost"
+    for job in JOBS:
+        assert len(watcher.ask(f"watch {job} 2 100")) == 99_101
+    with also_watching_a_busy_job(watcher):
+        hears_of_every_task(watcher, "gone {}")
+
+
+run([expiries_beside_other_news], "1G", "--keep", "15s")
 run([losses_beside_other_news], "1G")
