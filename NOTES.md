@@ -31,5 +31,5 @@ SPEC.md is a short brief, so these were decided here. Each would be a visible ch
 - A reason can't have control characters, and each run of white space in it becomes one space.
 - A connection that has never started or taken a task may stay silent for ever.
 - A full broker refuses only `start`, `split` and `watch`, so work that's under way can finish. If it's memory that's full, a failure is announced without its reason.
-- Announcing a departed worker's job as lost waits up to a second if a watcher of it is at its limit, or if memory is short and watchers are behind. Any that still stand in its way are then cut off.
+- Announcing a departed worker's job as lost waits up to a second if that could take a watcher of it near its limit, or if memory is short and watchers are behind. Any that still stand in its way are then cut off. Jobs that expire together are spaced out in the same way for a watcher that's near its limit.
 - Backlogs count as memory in use, so a stalled watcher can make a nearly full broker refuse `start`, `split` and `watch` until it's cut off.

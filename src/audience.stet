@@ -82,7 +82,7 @@ pub fn Audience.publish(edit self, edit tx: Tx, take job_change: Change) {
   var selections = Selections(Frozen.of(job_change))
   for client in clients {
     news = selections.news_for(@watchers.at(client).watches) else continue
-    if @is_at_limit(client) {
+    if @watchers.at(client).outbox.lines >= @max_backlog {
       @cut_off(edit tx, client, :too_slow)
     } else {
       @add_message(client, news)
@@ -91,12 +91,10 @@ pub fn Audience.publish(edit self, edit tx: Tx, take job_change: Change) {
   }
 }
 
-fn Audience.is_at_limit(self, client: ClientId) -> Bool {
-  @watchers.at(client).outbox.lines >= @max_backlog
-}
-
-pub fn Audience.has_watcher_at_limit(self, job: Str) -> Bool {
-  @by_job.get(job) is some(clients) and clients.keys().any(client => @is_at_limit(client))
+// Returns whether that many more lines would take some watcher of the job to its limit.
+pub fn Audience.is_short_of_room(self, job: Str, lines: Int) -> Bool {
+  clients = @by_job.get(job)?.keys() else return false
+  clients.any(client => @watchers.at(client).outbox.lines + lines >= @max_backlog)
 }
 
 fn Audience.add_message(edit self, client: ClientId, take message: Message) {

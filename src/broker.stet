@@ -68,9 +68,18 @@ pub fn Broker.disconnect_part(edit self, edit tx: Tx, client: ClientId) -> Bool 
 
 pub fn Broker.has_jobs(self, client: ClientId) -> Bool { @next_job(client) is not none }
 
-// Returns whether the next part of a disconnect is about a job whose watcher is at its limit.
 pub fn Broker.next_loss_may_cut_off(self, client: ClientId) -> Bool {
-  @next_job(client) is some(job) and @audience.has_watcher_at_limit(job)
+  @next_job(client) is some(name) and @may_cut_off(name)
+}
+
+pub fn Broker.next_expiry_may_cut_off(self) -> Bool {
+  @idle_jobs.first() is some(name) and @may_cut_off(name)
+}
+
+// Returns whether news of the whole job would leave one of its watchers near its limit. It needs as
+// much room again, for the news of other jobs that arrives while it catches up.
+fn Broker.may_cut_off(self, name: Str) -> Bool {
+  @audience.is_short_of_room(name, 2 * (@jobs.at(name).root.below.tasks + 1))
 }
 
 fn Broker.next_job(self, client: ClientId) -> Text? { (try @jobs_by_worker.get(client)).first() }

@@ -43,6 +43,9 @@ fn expire_jobs(keep: Duration) {
       while shared_state.change(Shared, (state, tx) => state.expire_one(edit tx, keep)) {
         if not tasks.yield_now() { break }
         memory.avoid_running_out()  // A stalled watcher keeps the job alive, and the news of it.
+
+        // Watchers that are behind get until the next round to catch up.
+        if shared_state.read(Shared, state => state.next_expiry_may_cut_off()) { break }
       }
     }) catch why {
       Log.line("couldn't expire old jobs: {why}")

@@ -49,8 +49,8 @@ fn leave_every_job(client: ClientId) {
 // behind. They get a second first, so that those who are reading can catch up.
 fn prepare_for_loss(worker: ClientId) {
   for _ in 0..100 {
-    is_at_limit = shared_state.read(Shared, state => state.next_loss_may_cut_off(worker))
-    if not is_at_limit and not memory.is_crowded() { return }
+    is_near_limit = shared_state.read(Shared, state => state.next_loss_may_cut_off(worker))
+    if not is_near_limit and not memory.is_crowded() { return }
     _ = tasks.sleep(10ms)
   }
 
