@@ -1,0 +1,32 @@
+#!/usr/bin/env python3
+"""Runs the built broker out of memory with work on tasks that it already has."""
+from harness import Client, run
+
+
+def replies(client, lines):
+    client.socket.sendall("".join(f"{line}\n" for line in lines).encode())
+    return [client.read() for _ in lines]
+
+
+def takes_in_full_memory():
+    """Failed jobs fill memory, and then a worker takes all that it can. It keeps what it has."""
+    worker, reader, batches = Client(), Client(), []
+    worker.work(["start own"])
+    reader.ask("watch own 0 100")
+    while True:
+        jobs = [f"{len(batches)}.{name}" for name in range(250)]
+        lines = [line for job in jobs for line in (f"start {job}", f"fail {job}")]
+        if "error full" in replies(worker, lines):
+            break
+        batches.append(jobs)
+
+    for jobs in batches:
+        answers = set(replies(worker, [f"take {job}" for job in jobs]))
+        if answers != {"ok"}:
+            break
+    assert answers - {"ok"} == {"error full"}, answers
+    worker.work(["report own 1 1"])
+    assert reader.read() == "task own done 100.00% failed=0 lost=0"
+
+
+run([takes_in_full_memory], "512M")
