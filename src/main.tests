@@ -227,6 +227,19 @@ test "a loss that can't be announced at first is announced once it can be" {
   })
 }
 
+test "when memory has run out, a command that needs more is refused, and work can still end" {
+  with_server(() => {
+    work("lead", ["start other", "split other a:1"])
+    work("worker", ["start own", "start spare"])
+    runtime.simulate_memory_shortage(true)
+    needs_more =
+      each("start new", "split own a:1", "take other/a", "report own 1 3", "watch own 0 1")
+    expect send("worker", "{needs_more}\n") == "error full\n"
+
+    work("worker", ["ping", each("report own 1 1", "fail own disk full"), "forget spare"])
+  })
+}
+
 test "a worker that's disconnected for a bad line loses its tasks in every job" {
   with_server(() => {
     work("worker", ["start one", "start two"])
