@@ -6,16 +6,16 @@ import ./path
 import ./watch { Watch }
 
 const max_copied_lines = 20_000
-const max_copied_watches = 1_000
+const max_copied_watches = 4  // For each watcher.
+const max_remembered = 64
 
 pub type Selections {
   whole: Frozen<Change>,
-  made: Map<List<Watch>, Message?> = Map(),
+  made: Map<Frozen<List<Watch>>, Message?> = Map(),
   copied_lines: Int = 0,
-  copied_watches: Int = 0,  // How many are in the keys of `made`.
 }
   // What's kept for a list of watches is right for that list.
-  claim every key, news in @made { is_right(news, @whole, key) }
+  claim every key, news in @made { is_right(news, @whole, key.value) }
 
 spec fn owed_from(whole: Frozen<Change>, watches: [Watch]) -> [Entry] {
   watch.owed(change.entries(whole.value, [whole.name]), watches)
@@ -44,20 +44,28 @@ pub fn Selections.news_for(edit self, watches: Frozen<List<Watch>>) -> Message? 
     return :news(try watch.select(@whole, watches.value))
   }
 
-  // So steps make no difference here, and nor do the watches on other jobs.
+  key = @key_for(watches)
+  if @made.get(key) is some(news) { return news }
+  news = @select(watches)
+  if @made.size >= max_remembered { @made = Map() }
+  @made[key] = news
+  news
+}
+
+// Steps make no difference to such a change, and nor do the watches on other jobs. More watchers
+// can share a part if those are left out, but a long list would take too much memory to copy.
+fn Selections.key_for(self, watches: Frozen<List<Watch>>) -> Frozen<List<Watch>> {
+  proved require not @whole.has_mere_progress
+  claim owed_from(@whole, result.value) == owed_from(@whole, watches.value)
+
+  if watches.value.count(other => other.branch[0] == @whole.name) > max_copied_watches {
+    return watches
+  }
+
   on_job = watches.value.filter(other => other.branch[0] == @whole.name)
   key = on_job.map(other => Watch { ..other, step: 1 })
   proof watch.only_branches_matter(@whole.value, watches.value, key)
-  if @made.get(key) is some(news) { return news }
-  news = @select(watches)
-  if @copied_watches + key.size > max_copied_watches {
-    @made = Map()
-    @copied_watches = 0
-  }
-
-  @copied_watches += key.size
-  @made[key] = news
-  news
+  Frozen.of(key)
 }
 
 fn Selections.select(edit self, watches: Frozen<List<Watch>>) -> Message? {
