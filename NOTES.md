@@ -30,6 +30,6 @@ SPEC.md is a short brief, so these were decided here. Each would be a visible ch
 - If several errors apply, a mistake in the line comes first. Then come `no_such_task`, `already_done`, `taken` or `not_yours`, `already_split` and `duplicate_name`, in that order.
 - A reason can't have control characters, and each run of white space in it becomes one space.
 - A connection that has never started or taken a task may stay silent for ever.
-- A full broker refuses only `start`, `split` and `watch`, so work that's under way can finish. If it's memory that's full, a failure is announced without its reason.
+- A full broker refuses `start`, `split` and `watch`, so that work that's under way can finish. If it's memory that's full, a failure is announced without its reason. If that work then uses up the spare memory too, `take` and any report short of its total are refused as `full`.
 - Announcing a departed worker's job as lost waits up to a second if that could take a watcher of it near its limit, or if memory is short and watchers are behind. Any that still stand in its way are then cut off. Jobs that expire together are spaced out in the same way for a watcher that's near its limit.
 - Backlogs count as memory in use, so a stalled watcher can make a nearly full broker refuse `start`, `split` and `watch` until it's cut off.

@@ -29,6 +29,11 @@ pub type Mistake =
 
 pub fn Command.adds_data(self) -> Bool { self is :start(_) | :act(_, :split(_)) | :watch(_) }
 
+// A take may link its worker to a job, and part of a task's work lengthens the fractions above it.
+pub fn Command.adds_a_little(self) -> Bool {
+  self is :act(_, :take_on) or (self is :act(_, :report(units)) and units.done < units.total)
+}
+
 pub fn parse(line: [u8]) -> Command fails Mistake {
   text = line.utf8() else fail Mistake.bad_command
   words = text.words().list()

@@ -13,6 +13,9 @@ pub fn is_full() -> Bool {
   not config.has_memory_for_growth(shared_state.read(Shared, state => state.spare_bytes()))
 }
 
+// Returns whether all of that room is gone, so that changes will soon begin to fail.
+pub fn has_run_out() -> Bool { not config.has_memory_for_growth() }
+
 // Returns whether watchers' backlogs may be what has used some of that room.
 pub fn is_crowded() -> Bool { has_backlogs() and is_full() }
 
@@ -21,10 +24,9 @@ pub fn restore_room() {
   while is_crowded() { shed_one() }
 }
 
-// Does so only if all of the room is gone, since changes would soon begin to fail. Until then, a
-// watcher may be using it to hear of a loss.
+// Does so only if all of the room is gone. Until then, a watcher may be using it to hear of a loss.
 pub fn avoid_running_out() {
-  while has_backlogs() and not config.has_memory_for_growth() { shed_one() }
+  while has_backlogs() and has_run_out() { shed_one() }
 }
 
 fn has_backlogs() -> Bool {

@@ -105,6 +105,7 @@ fn run_line(client: ClientId, line: [u8]) {
   var parsed = command.parse(line)
   memory.avoid_running_out()
   if parsed.adds_data() and memory.is_full() { fail broker.Refusal.full }
+  if parsed.adds_a_little() and memory.has_run_out() { fail broker.Refusal.full }
 
   // A failure can't be refused, but reasons could use up the room that's kept for announcing a
   // loss.
