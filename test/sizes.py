@@ -1,6 +1,7 @@
 #!/usr/bin/env python3
 """Runs the built broker at its largest sizes, and checks its numbers against Python's fractions."""
 import random
+import time
 from fractions import Fraction
 
 from harness import Client, equal, grow, run, split
@@ -134,5 +135,27 @@ def several_large_losses():
         assert lines[-1] == f"task {job} lost 0.00% failed=0 lost=99099"
 
 
+def visit(path, ending):
+    """A worker connects, takes one task, sends one more command about it, and leaves."""
+    worker = Client()
+    worker.work([f"take {path}", ending.format(path)])
+    worker.close()
+
+
+def short_lived_workers():
+    """A worker that does one task costs about as much in a job of 99,100 as in one of 1,002."""
+    lead, seconds = Client(), {}
+    grow(lead, "large", name_size=1)
+    lead.work(["start small"] + split("small", equal(1)) + split("small/0", equal(1000)))
+    for job in ["small", "large"]:
+        began = time.monotonic()
+        for name in range(1000):
+            visit(f"{job}/0/{name}", "report {} 1 1")
+        lead.work(["ping"])
+        seconds[job] = time.monotonic() - began
+    assert seconds["large"] < 3 * seconds["small"] + 1, seconds
+
+
+run([short_lived_workers], "1G")
 run([many_watchers, largest_job, long_fractions, longest_lines], "1G")
 run([stalled_watcher, backlog_limit, paused_shallow_watcher, several_large_losses], "1G")
