@@ -143,17 +143,20 @@ def visit(path, ending):
 
 
 def short_lived_workers():
-    """A worker that does one task costs about as much in a job of 99,100 as in one of 1,002."""
+    """A worker that does one task costs about as much in a large job as in a small one."""
     lead, seconds = Client(), {}
     grow(lead, "large", name_size=1)
-    lead.work(["start small"] + split("small", equal(1)) + split("small/0", equal(1000)))
-    for job in ["small", "large"]:
-        began = time.monotonic()
-        for name in range(1000):
-            visit(f"{job}/0/{name}", "report {} 1 1")
-        lead.work(["ping"])
-        seconds[job] = time.monotonic() - began
-    assert seconds["large"] < 3 * seconds["small"] + 1, seconds
+    endings = ["report {} 1 1", "report {} 1 2", "fail {}", "split {} a:1"]
+    lead.work(["start small"] + split("small", equal(len(endings))))
+    for part, ending in enumerate(endings):
+        lead.work(split(f"small/{part}", equal(1000)))
+        for job in ["small", "large"]:
+            began = time.monotonic()
+            for name in range(800):
+                visit(f"{job}/{part}/{name}", ending)
+            lead.work(["ping"])
+            seconds[job] = time.monotonic() - began
+        assert seconds["large"] < 3 * seconds["small"] + 1, (ending, seconds)
 
 
 run([short_lived_workers], "1G")
