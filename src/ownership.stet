@@ -64,13 +64,15 @@ proof fn nobody_holds(task: Task, worker: Worker) {
   }
 }
 
-proof fn unheld_loses_nothing(task: Task, worker: Worker) {
-  claim if holdings(task) == 0 { loses_just_its_own(task, task, worker) }
+proof fn unmarked_loses_nothing(task: Task, worker: Worker) {
+  claim if task.marks() & mark(worker) == 0 { loses_just_its_own(task, task, worker) }
 
-  if holdings(task) == 0 {
-    prove every child in task.children { holdings(child.value) == 0 }
+  if task.marks() & mark(worker) == 0 {
+    prove task.status.holder() != worker
+    prove task.marks_below & mark(worker) == 0
+    prove every child in task.children { child.marks() & mark(worker) == 0 }
     prove every child in task.children { loses_just_its_own(child.value, child.value, worker) } by {
-      unheld_loses_nothing(child.value, worker)
+      unmarked_loses_nothing(child.value, worker)
     }
   }
 }

@@ -36,6 +36,7 @@ pub type Task {
   pub readonly revision: Int = 0,        // This rises whenever the task or one below it changes.
   weight: Amount,
   progress: Fraction,
+  marks_below: u64 = 0,  // See Task.marks.
 }
   // A parent is complete exactly when every child is.
   claim agrees_on_completion(@status, @children)
@@ -50,6 +51,8 @@ pub type Task {
   claim @below.failed == @children.sum(child => failures(child.value))
   claim @below.lost == @children.sum(child => losses(child.value))
   claim @below.held >= 0 and @below.held == @children.sum(child => holdings(child.value))
+  // No holder below it is left unmarked.
+  claim every child in @children { child.marks() | @marks_below == @marks_below }
   // The limits on tasks go by this count.
   claim @below.tasks == @children.sum(child => child.below.tasks + 1)
   // A path leads to one task at most.
@@ -84,6 +87,32 @@ fn Status.holder(self) -> Worker? {
     :waiting(worker) | :running(worker) => worker
     :done | :failed(_) | :lost => none
   }
+}
+
+// Each worker has one of 64 bits as its mark.
+fn mark(worker: Worker) -> u64 {
+  claim result != 0
+
+  u64(1) << worker.floor_mod(64)
+}
+
+// The marks of the workers that hold this task or one below it. A worker that leaves can skip each
+// branch that lacks its mark.
+fn Task.marks(self) -> u64 {
+  if @status.holder() is some(worker) { @marks_below | mark(worker) } else { @marks_below }
+}
+
+fn marks_of(children: [Frozen<Task>]) -> u64 {
+  claim every child in children { child.marks() | result == result }
+
+  var marks: u64 = 0
+  for at, child in children {
+    invariant every i in 0..at { children[i].marks() | marks == marks }
+
+    marks |= child.marks()
+  }
+
+  marks
 }
 
 // Returns whether any worker holds this task or one below it.
@@ -257,8 +286,8 @@ pub fn Task.without(self, worker: Worker) -> Task? {
   claim if result is some(next) { is_later_version(next, self) }
 
   proof no_change_is_later_version(self)
-  proof unheld_loses_nothing(self, worker)
-  if not @is_held() { return none }
+  proof unmarked_loses_nothing(self, worker)
+  if @marks() & mark(worker) == 0 { return none }
   is_lost = @status.holder() == worker
   var children = copy @children, has_changed = is_lost
   for at, child in @children {
@@ -299,6 +328,7 @@ fn Task.next(
     weight: @weight,
     percent: percent.of(progress),
     below: tally(children),
+    marks_below: marks_of(children),
     revision: @revision + 1,
     status,
     progress,
