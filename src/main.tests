@@ -210,9 +210,10 @@ test "a loss that can't be announced at first is announced once it can be" {
     }
 
     runtime.simulate_memory_shortage(true)
-    match each(0, 1, 2) {
+    match each(0..4) {
       0 => close("worker")
       1 => _ = send("worker", "hello\n")
+      2 => _ = send("worker", "fail one\n")  // There's no room for the news, so its task panics.
       else => wait(60s)
     }
 
@@ -358,5 +359,22 @@ test "a shutdown tells an idle client, and doesn't wait for it" {
     send_sigterm()
     expect since.exit_codes() == [0]
     expect receive("worker") == "bye shutting_down\n"
+  })
+}
+
+test "a shutdown doesn't wait for a loss that can't be announced" {
+  sim.allow_panics(1000)
+  with_server(() => {
+    work("worker", ["start job"])
+    for i in 0..9 { _ = send("watcher-{i}", "watch job 0 100\n") }
+
+    runtime.simulate_memory_shortage(true)
+    close("worker")
+    expect receive("watcher-0") == ""
+
+    since = checkpoint()
+    send_sigterm()
+    expect since.exit_codes() == [0]
+    expect receive("watcher-0") == "bye shutting_down\n"
   })
 }

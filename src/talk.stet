@@ -23,20 +23,22 @@ pub const options: listener.Options = listener.Options {
 // However the connection ends, even in a panic, its Session is dropped, and that runs the cleanup.
 unique type Session { client: ClientId } cleanup disconnect(client)
 
-// Nothing else would ever release the client's tasks, so this keeps trying if it's stopped.
+// Nothing else would ever release the client's tasks, so this keeps trying if it's stopped, for
+// longer than a cleanup is usually given. Only a shutdown ends it early, since the jobs end too.
 fn disconnect(client: ClientId) {
-  loop {
-    return tasks.isolated(() => leave_every_job(client)) catch why {
-      if listener.is_stopping() { return }
-      Log.line("couldn't finish a disconnect, and will try again: {why}")
-      if tasks.sleep(1s) is not :woke { return }
-      continue
+  tasks.uncanceled(forever, () => {
+    while not listener.is_stopping() {
+      return tasks.isolated(() => leave_every_job(client)) catch why {
+        Log.line("couldn't finish a disconnect, and will try again: {why}")
+        _ = tasks.sleep(1s)
+        continue
+      }
     }
-  }
+  })
 }
 
 fn leave_every_job(client: ClientId) {
-  loop {
+  while not listener.is_stopping() {
     if shared_state.read(Shared, state => state.has_jobs(client)) { prepare_for_loss(client) }
     if shared_state.change(Shared, (state, tx) => state.disconnect_part(edit tx, client)) { return }
 
