@@ -64,10 +64,10 @@ Watchers are sent these lines:
 
 When the broker closes a connection, it tries to say why: `bye` and then `bad_command`, `line_too_long`, `timed_out`, `too_slow`, `full` or `shutting_down`.
 
-**Limits.** Weights and totals go from 1 to 10^15. A task has up to 1,000 children, a job 16 levels and 100,000 tasks, and the broker 2,000,000 tasks if memory allows. A line has up to 128 KB and a reason 256 bytes. A connection has up to 256 watches, and is cut off as `too_slow` if a change arrives while 250,000 lines are waiting for it. Only the lines that it asked for count, until they're handed to the network, and a picture doesn't. If memory runs short, the watchers that have the most waiting are cut off sooner, as `full`.
+**Limits.** Weights and totals go from 1 to 10^15. A task has up to 1,000 children, a job 16 levels and 100,000 tasks, and the broker 2,000,000 tasks if memory allows. A line has up to 128 KB and a reason 256 bytes. A connection has up to 256 watches, and is cut off as `too_slow` if a change arrives while 250,000 lines are waiting for it. Only the lines that it asked for count, until they're handed to the network, and a picture doesn't. If memory runs short, the watchers whose backlogs take the most are cut off sooner, as `full`.
 
 ## What's proved, and what's only tested
-The proofs are about one job's tree and one change to it, and cover the calls that don't panic.
+The proofs are about one job's tree and one change to it, and cover the calls that don't panic or run out of memory.
 
 Proved, of every task in every tree (src/task.stet):
 - A parent is complete exactly when every child is, and a task's percentage is 100 exactly when it's complete.
@@ -84,12 +84,14 @@ Proved, of what workers do to a tree (src/actions.stet and src/ownership.stet):
 
 Proved, of what a watcher is told about a change (src/differences.stet, src/owed.stet and src/selections.stet):
 - Every task that looks different after an action or a loss is found, although unchanged branches are skipped. So is every task of a new or forgotten job.
-- The part that's picked for a connection has each of those that its watches are owed, once, and no other. The count that its limit goes by is the number of them.
+- The part that's picked for a connection has each of those that its watches are owed, once, and no other. The count that its limit goes by is the number of them. If many watchers want different parts of one large change, some parts are picked out again as they're sent, and that's only tested (src/outbox.tests).
 - A watch is owed nothing outside its branch and depth. Within them it's owed every change of status or counts, whatever the step, so no step hides a failure, a loss or a finish. It's owed a new percentage alone just when that crosses a multiple of the step.
 
 The proofs stop there, and the rest is only tested:
 - Reading a command, looking up its job and that job's watchers, remembering which jobs a worker is in, and turning a part or a late watcher's picture into lines. Random sessions are compared with a plain model (src/model.tests), line for line and error for error, with amounts up to 10^15. Their trees are small, so the limits have tests of their own.
-- Noticing that a worker has gone, timeouts, expiry, shutdown, a watcher that stalls in its picture, and clients that race. These run on a simulated network (src/main.tests).
+- Noticing that a worker has gone, trying its loss again, timeouts, expiry, shutdown, a watcher that stalls in its picture, and clients that race. These run on a simulated network (src/main.tests).
 - The limit of 250,000 lines, to the line (src/audience.tests).
-- The largest job and lines, very long fractions, 500 watchers and stalled watchers, on the built program (test/sizes.py).
-- That a departed worker is still announced as lost when tasks, backlogs, expired jobs or reasons have filled memory, or many watchers want different parts of its job (test/memory.py and test/selections.py). The room that's kept for that is an estimate.
+- The largest job and lines, very long fractions, 500 watchers, stalled watchers and short-lived workers, on the built program (test/sizes.py).
+- That a watcher that keeps reading isn't cut off when several large jobs are lost or expire at once (test/bursts.py).
+- That a departed worker is still announced as lost when tasks, watches, backlogs, expired jobs or reasons have filled memory, or many watchers want different parts of its job (test/memory.py, test/selections.py and test/watches.py). The room that's kept for that is an estimate.
+- That a worker is refused, and not dropped, when its own work has used up memory (test/takes.py).
