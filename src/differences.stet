@@ -82,7 +82,6 @@ pub proof fn no_difference_is_missed(before: Task, after: Task, top: [Name], nam
       after: view_at(after, names),
     }
 
-    prove top + [child.name] + names[1..] == top + names
     if at < before.children.size {
       prove before.children.find_where(other => other.name == names[0]) == at
       no_difference_is_missed(before.children[at].value, child, top + [child.name], names[1..])
@@ -91,7 +90,6 @@ pub proof fn no_difference_is_missed(before: Task, after: Task, top: [Name], nam
       no_arrival_is_missed(child, top + [child.name], names[1..])
     }
 
-    prove differences_below(before, after, top, at + 1).has(entry)
     prove every count in at + 1..=after.children.size {
       differences_below(before, after, top, count).has(entry)
     }

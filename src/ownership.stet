@@ -68,9 +68,6 @@ proof fn unmarked_loses_nothing(task: Task, worker: Worker) {
   claim if task.marks() & mark(worker) == 0 { loses_just_its_own(task, task, worker) }
 
   if task.marks() & mark(worker) == 0 {
-    prove task.status.holder() != worker
-    prove task.marks_below & mark(worker) == 0
-    prove every child in task.children { child.marks() & mark(worker) == 0 }
     prove every child in task.children { loses_just_its_own(child.value, child.value, worker) } by {
       unmarked_loses_nothing(child.value, worker)
     }

@@ -106,11 +106,7 @@ fn marks_of(children: [Frozen<Task>]) -> u64 {
   claim every child in children { child.marks() | result == result }
 
   var marks: u64 = 0
-  for at, child in children {
-    invariant every i in 0..at { children[i].marks() | marks == marks }
-
-    marks |= child.marks()
-  }
+  for child in children { marks |= child.marks() }
 
   marks
 }
