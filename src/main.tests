@@ -12,7 +12,7 @@ fn with_server(scenario: fn()) {
 }
 
 // Sends text on the named connection, which stays open, and returns what arrives within a second.
-fn send(connection: Str, text: Str) -> Text {
+fn send(connection: Str, text: [u8]) -> Text {
   write_bytes(connection, text, 1s).bytes().utf8_lossy()
 }
 
@@ -74,6 +74,45 @@ test "a failure below a watcher's depth shows in its counts, even if it's retrie
     work("lead", ["fail job/a disk full", "take job/a"])
     expect receive("watcher")
       == lines(["task job running 0.00% failed=1 lost=0", "task job running 0.00% failed=0 lost=0"])
+  })
+}
+
+const running_line = "task j running 0.00% failed=0 lost=0\n"
+
+fn failed_line(reason: Str) -> Text { "task j failed 0.00% failed=0 lost=0 {reason}\n" }
+
+test "a failure with a long reason is announced, with the whole characters that fit" {
+  with_server(() => {
+    work("watcher", ["watch j 0 100"])
+    work("worker", ["start j", "fail j {"x".repeat(300)}"])
+    expect receive("watcher") == running_line + failed_line("x".repeat(256))
+
+    for ending in ["é", " y"] {
+      work("worker", ["take j", "fail j {"x".repeat(255)}{ending}"])
+      expect receive("watcher") == running_line + failed_line("x".repeat(255))
+    }
+  })
+}
+
+test "a failure with color codes in its reason is announced, and a late watcher sees the same" {
+  with_server(() => {
+    work("watcher", ["watch j 0 100"])
+    work("worker", ["start j", "fail j \x1b[31merror\x1b[0m:   no disk"])
+    failed = failed_line("?[31merror?[0m: no disk")
+    expect receive("watcher") == running_line + failed
+    expect send("late", "watch j 0 100\n") == "{failed}ok\n"
+  })
+}
+
+test "bytes that aren't UTF-8 close the connection, unless they're in a reason" {
+  with_server(() => {
+    work("watcher", ["watch j 0 100"])
+    work("worker", ["start j"])
+    failure = concat(["fail j caf", [0xe9], ".csv ", [0xe2, 0x82], " é\n"])
+    expect send("worker", failure) == "ok\n"
+    expect receive("watcher") == running_line + failed_line("caf?.csv ?? é")
+    expect send("worker", failure) == "error not_yours\n"
+    expect send("worker", concat(["fail j", [0xe9], " oops\n"])) == "bye bad_command\n"
   })
 }
 
