@@ -32,6 +32,14 @@ test "a reason is optional, short and printable" {
   ) fails :bad_reason
 }
 
+test "a fail is read whatever its reason, and what's kept is safe to send" (output: List<u8>) {
+  padding = "x".repeat(each(0, 250))
+  :act(["job"], :give_up(reason)) =
+    parse(concat(["fail job ", padding, output])) else panic("that isn't a failure of the job")
+  expect reason.size <= 256 and reason.starts_with(padding) and reason == reason.trim()
+  expect not reason.chars.any(c => c.is_unsafe_to_print())
+}
+
 test "a step is from 0.01 to 100 percent" {
   expect parse("watch job/a 2 0.01") == :watch(Watch { branch: ["job", "a"], depth: 2, step: 1 })
   expect parse("watch job 0 2.5") == :watch(Watch { branch: ["job"], depth: 0, step: 250 })

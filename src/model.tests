@@ -79,7 +79,8 @@ pub fn Model.sights(self) -> List<Sight> {
 
 fn Sight.line(self) -> Text {
   shown = "{@percent / 100}.{@percent / 10 % 10}{@percent % 10}%"
-  "task {@path} {@status} {shown} {@counts} {@reason}".trim_end()
+  reason = if @reason.is_empty() { "" } else { " {@reason}" }
+  "task {@path} {@status} {shown} {@counts}{reason}"
 }
 
 type Refused { word: Text }
@@ -109,9 +110,24 @@ fn is_name(word: Str) -> Bool {
     and word.bytes.all(byte => byte.is_letter() or byte.is_digit() or "._-".has(byte))
 }
 
-// Runs a command, and returns its reply.
-pub fn Model.run(edit self, client: Int, command: Str) -> Text {
-  @obey(client, command.words().list()) catch e { return "error {e.word}" }
+// Puts a ? for each character that's unsafe, and for each byte that isn't part of a character.
+fn printable(word: [u8]) -> Text {
+  var text = "", at = 0
+  while at < word.size {
+    found = [1, 2, 3, 4].first_where(size => word.slice(at, at + size)?.utf8() is not none)
+    size = found else 1
+    character = word[at..at + size].utf8() else "?"
+    text += if character.chars.any(c => c.is_unsafe_to_print()) { "?" } else { character }
+    at += size
+  }
+
+  text
+}
+
+// Runs a command, which is UTF-8 apart from any reason, and returns its reply.
+pub fn Model.run(edit self, client: Int, command: [u8]) -> Text {
+  words = command.words().map(word => printable(word))
+  @obey(client, words.map(word => word[..])) catch e { return "error {e.word}" }
   "ok"
 }
 
@@ -134,7 +150,7 @@ fn Model.obey(edit self, client: Int, words: [Str]) {
     "take" => @take_on(client, path)
     "split" => @split(client, path, words[2..])
     "report" => @report(client, path, words[2], words[3])
-    "fail" => @give_up(client, path, words[2..].join(" "))
+    "fail" => @give_up(client, path, words[2..])
     "watch" => @watch(client, path, words[2], words[3])
     else => insist(@unwatch(client, path), "not_watching")
   }
@@ -205,8 +221,11 @@ fn Model.report(edit self, client: Int, path: Str, done_word: Str, total_word: S
   @rows[at] = Row { ..@rows[at], done, total }
 }
 
-fn Model.give_up(edit self, client: Int, path: Str, reason: Str) {
-  insist(reason.size <= 256 and reason.bytes.all(byte => byte >= ' '), "bad_reason")
+fn Model.give_up(edit self, client: Int, path: Str, words: [Str]) {
+  var reason = words.join(" ")
+  while reason.size > 256 { _ = reason.pop() }
+
+  if reason.ends_with(" ") { _ = reason.pop() }
   at = @find_own_leaf(client, path)
   @rows[at] = Row { ..@rows[at], status: "failed", reason }
 }

@@ -67,6 +67,22 @@ fn random_command(edit rng: random.Rng, target: Str) -> Text {
   }
 }
 
+// What a tool might print: any bytes and characters but a newline, often up to the size limit.
+fn random_output(edit rng: random.Rng) -> List<u8> {
+  var output = concat([" ", "x".repeat(if rng.below(2) == 0 { 240 + rng.below(17) } else { 0 })])
+  for _ in 0..rng.below(20) {
+    character = "{Char.of(u32(rng.below(1 << (5 + rng.below(17))))) else '\u{2028}'}"
+    match rng.below(6) {
+      0 => output.push(u8(rng.below(256)))
+      1 => output.extend(character.bytes[..character.size - 1])
+      2 => output.extend(pick(edit rng, [" ", " \t", "\r", "\x7f", "\u{85}", "\u{202e}"]))
+      else => output.extend(character)
+    }
+  }
+
+  output.filter(byte => byte != '\n')
+}
+
 // Drops, adds or replaces an argument, which usually makes the command a mistake.
 fn damaged(edit rng: random.Rng, line: Str) -> Text {
   var words: List<Text> = line.words().map(word => "{word}")
@@ -121,8 +137,13 @@ test "the broker agrees with the model" (seed: u64) with Shared = broker.new() {
         model.disconnect(client)
       }
       else => {
-        var line = random_command(edit rng, target)
-        if rng.below(8) == 0 { line = damaged(edit rng, line) }
+        intended = random_command(edit rng, target)
+        line = match rng.below(8) {
+          0 => concat([damaged(edit rng, intended)])
+          1..=5 if intended.starts_with("fail") => concat([intended, random_output(edit rng)])
+          else => concat([intended])
+        }
+
         reply = model.run(client, line)
         expect answer(client, line) == "{reply}\n"
         if reply == "ok" and line.starts_with("watch") {
