@@ -8,7 +8,6 @@ SPEC.md is a short brief, so these were decided here. Each would be a visible ch
 - **Who may connect?** Anyone who can reach the port. The brief has no accounts, so a worker is just its connection.
 - **Do jobs survive a restart of the broker?** No. The brief doesn't ask for it, and workers have to start their jobs again.
 - **Does being sent updates give a worker longer?** Yes. Its silence is only checked between writes, so one that's still reading a backlog isn't timed out until that ends, and one that hangs with updates waiting can take two timeouts or a little more to be lost. A strict deadline would also drop a live worker that's busy reading a large picture. A worker that watches on a second connection is timed exactly.
-- **Should a failure with a bad reason still count?** No. A reason that's too long or has a control character is refused, and the task stays `running` until the worker tries again or leaves. One that isn't UTF-8 closes the connection. The alternative is to announce the failure without its reason.
 - **Are the last commands of a client that closes without reading its replies run?** Not always. Those still unread when a reply can't be delivered are dropped, so a long pipeline that ends in a finish can be announced as lost.
 - **Can one client fill the broker?** Yes. There are no quotas for each client, and a stalled watcher's backlog counts as memory in use. So either can make it refuse `start`, `split` and `watch` for everyone.
 
@@ -20,6 +19,8 @@ SPEC.md is a short brief, so these were decided here. Each would be a visible ch
 5. When a worker disappears, all of its unfinished tasks are announced as lost, and nobody else's are.
 6. If I start watching late, I get the current picture, and then every later change, with no gap between them.
 7. No other worker can change a task while I'm running it.
+8. When I fail a task that I'm running, its watchers hear of it, whatever my reason says.
+9. No reason can pass for a line of its own, or send a watcher a control character or bytes that aren't UTF-8.
 
 ## Other rules that a user would notice
 - A report replaces the last one, so progress can go down and a total can change. Splitting a task that has reported puts it back to 0%.
@@ -30,9 +31,8 @@ SPEC.md is a short brief, so these were decided here. Each would be a visible ch
 - Watching a branch again replaces the earlier watch, and sends a new picture. A change that several of a connection's watches want is sent once.
 - A watch outlives its job, and follows the next job of that name.
 - Changes are never merged or skipped for a slow watcher. It's cut off instead, and what was waiting for it is dropped.
-- A line that isn't a command, even an empty one or one that isn't UTF-8, closes the connection. A known command with bad arguments doesn't.
+- A line that isn't a command, even an empty one or one that isn't UTF-8 outside a reason, closes the connection. A known command with bad arguments doesn't.
 - If several errors apply, a mistake in the line comes first, and then a lack of memory. Then come `no_such_task`, `already_done`, `taken` or `not_yours`, `already_split` and `duplicate_name`, in that order.
-- A reason can't have control characters, and each run of ASCII white space in it becomes one space.
 - A connection that has never started or taken a task may stay silent for ever.
 - A full broker refuses `start`, `split` and `watch`, so that work that's under way can finish. If it's memory that's full, a failure is announced without its reason. If that work then uses up the spare memory too, `take` and any report short of its total are refused as `full`.
 - Announcing a departed worker's job as lost waits up to a second if that could take a watcher of it near its limit, or if memory is short and watchers are behind. Any that still stand in its way are then cut off. Jobs that expire together are spaced out in the same way for a watcher that's near its limit.

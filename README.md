@@ -29,7 +29,7 @@ Three clients connect, with any tool that sends lines. Each command is answered 
     watcher< task import done 100.00% failed=0 lost=0
 
 ## The protocol
-A command is one line of UTF-8. Its reply is `ok` or `error WORD`, and comes after any updates that it caused. A refused command changes nothing. Commands may be pipelined, but a client has to read its replies.
+A command is one line, which has to be UTF-8 apart from any reason. Its reply is `ok` or `error WORD`, and comes after any updates that it caused. A refused command changes nothing. Commands may be pipelined, but a client has to read its replies.
 
 A path such as `import/orders/part-1` is a job's name and then a child's at each level. A name has up to 64 of `A-Z a-z 0-9 . _ -`.
 
@@ -39,13 +39,15 @@ A path such as `import/orders/part-1` is a job's name and then a child's at each
 | `split PATH NAME:WEIGHT …` | Gives a task that you're running all of its children, which are then `waiting`. From here on its progress is theirs, so it can't be reported on, failed or split again. |
 | `take PATH` | Starts running a task that's waiting, failed or lost, whoever declared it. It keeps the progress that it had. |
 | `report PATH DONE TOTAL` | Says how many units of a task that you're running are finished, in all. When `DONE` equals `TOTAL`, the task is `done` for good. For a task with nothing to count, send `1 1`. |
-| `fail PATH [REASON]` | Marks a task that you're running as `failed`, and lets go of it. |
+| `fail PATH [REASON]` | Marks a task that you're running as `failed`, and lets go of it. It's never refused for its reason. |
 | `forget JOB` | Removes a job, unless another worker holds part of it. |
 | `ping` | Does nothing. Once you've started or taken a task, you have to send some line within each worker timeout. |
 | `watch PATH DEPTH STEP` | Sends the branch as it is now, and after the `ok`, its changes. Depth 0 is the task alone, 1 adds its children, and so on. `STEP` is a percentage from 0.01 to 100. The task needn't exist yet. |
 | `unwatch PATH` | Ends that watch. |
 
 A worker *holds* the tasks that it's running, and those that it declared and nobody has taken yet. When its connection ends, for any reason, they become `lost`.
+
+A reason may be whatever a tool printed, on one line. Each run of ASCII white space in it becomes one space. Then each control character, line or paragraph separator and mark of text direction becomes a `?`, and so does each byte that isn't part of a UTF-8 character. Last, it's cut to the whole characters that fit in 256 bytes, and a space at its end is dropped.
 
 Watchers are sent these lines:
 
@@ -56,7 +58,7 @@ Watchers are sent these lines:
 
 | `error` | Because |
 |-|-|
-| `bad_arguments`, `bad_path`, `bad_children`, `bad_units`, `bad_reason`, `bad_depth`, `bad_step`, `duplicate_name` | The command is malformed, or a value is out of range |
+| `bad_arguments`, `bad_path`, `bad_children`, `bad_units`, `bad_depth`, `bad_step`, `duplicate_name` | The command is malformed, or a value is out of range |
 | `no_such_task`, `job_exists`, `not_watching` | The name is unknown, or already in use |
 | `taken`, `not_yours`, `job_in_use` | Another worker has the task, or you haven't taken it |
 | `already_done`, `already_split` | It's too late for that command |
@@ -64,7 +66,7 @@ Watchers are sent these lines:
 
 When the broker closes a connection, it tries to say why: `bye` and then `bad_command`, `line_too_long`, `timed_out`, `too_slow`, `full` or `shutting_down`.
 
-**Limits.** Weights and totals go from 1 to 10^15. A task has up to 1,000 children, a job 16 levels and 100,000 tasks, and the broker 2,000,000 tasks if memory allows. A line has up to 128 KB and a reason 256 bytes. A connection has up to 256 watches, and is cut off as `too_slow` if a change arrives while 250,000 lines are waiting for it. Only the lines that it asked for count, until they're handed to the network, and a picture doesn't. If memory runs short, the watchers whose backlogs take the most are cut off sooner, as `full`.
+**Limits.** Weights and totals go from 1 to 10^15. A task has up to 1,000 children, a job 16 levels and 100,000 tasks, and the broker 2,000,000 tasks if memory allows. A line has up to 128 KB, even a `fail`. A connection has up to 256 watches, and is cut off as `too_slow` if a change arrives while 250,000 lines are waiting for it. Only the lines that it asked for count, until they're handed to the network, and a picture doesn't. If memory runs short, the watchers whose backlogs take the most are cut off sooner, as `full`.
 
 ## What's proved, and what's only tested
 The proofs are about one job's tree and one change to it, and cover the calls that don't panic or run out of memory.

@@ -22,7 +22,6 @@ pub type Mistake =
   | bad_path
   | bad_children
   | bad_units
-  | bad_reason
   | bad_depth
   | bad_step
   | too_deep
@@ -35,6 +34,8 @@ pub fn Command.adds_a_little(self) -> Bool {
 }
 
 pub fn parse(line: [u8]) -> Command fails Mistake {
+  // A reason is the only part of a line that needn't be UTF-8.
+  if line.words().first() == "fail" { return parse_failure(line.words().list()) }
   text = line.utf8() else fail Mistake.bad_command
   words = text.words().list()
   match words {
@@ -49,9 +50,6 @@ pub fn parse(line: [u8]) -> Command fails Mistake {
       if parent.size == path.max_levels { fail Mistake.too_deep }
       :act(parent, :split(parse_children(words[2..]) else fail Mistake.bad_children))
     }
-    ["fail", target, ..] => {
-      :act(parse_path(target), :give_up(parse_reason(words[2..]) else fail Mistake.bad_reason))
-    }
     ["watch", target, depth, step] => {
       :watch(Watch {
         branch: parse_path(target),
@@ -61,10 +59,7 @@ pub fn parse(line: [u8]) -> Command fails Mistake {
     }
     ["unwatch", target] => :unwatch(parse_path(target))
     ["ping"] => :ping
-    [
-      "start" | "forget" | "take" | "report" | "split" | "fail" | "watch" | "unwatch" | "ping",
-      ..,
-    ] => {
+    ["start" | "forget" | "take" | "report" | "split" | "watch" | "unwatch" | "ping", ..] => {
       fail Mistake.bad_arguments
     }
     else => fail Mistake.bad_command
@@ -96,9 +91,22 @@ fn parse_children(words: [Str]) -> Children? {
   Children.of(children)
 }
 
+fn parse_failure(words: [[u8]]) -> Command fails Mistake {
+  [_, target, ..] = words else fail Mistake.bad_arguments
+  :act(parse_path(target.utf8() else fail Mistake.bad_command), :give_up(clean_reason(words[2..])))
+}
+
 // Watchers are sent the reason, so it mustn't be able to pass for a line of its own.
-fn parse_reason(words: [Str]) -> Text? {
-  reason = words.join(" ")
-  if reason.size > max_reason_size or reason.chars.any(c => c.is_unsafe_to_print()) { return none }
-  reason
+fn clean_reason(words: [[u8]]) -> Text {
+  printed = words.join(" ")
+  var reason = "", at = 0
+  while at < printed.size {
+    (found, size) = printed.decode_char(at) else ('?', 1)
+    shown = if found.is_unsafe_to_print() { '?' } else { found }
+    if reason.size + shown.utf8_size() > max_reason_size { break }
+    reason.push_char(shown)
+    at += size
+  }
+
+  reason.trim_suffix(" ")
 }

@@ -23,13 +23,36 @@ test "a task on the lowest level can't be split" {
   expect parse("split job{"/a".repeat(15)} a:1") fails :too_deep
 }
 
-test "a reason is optional, short and printable" {
-  expect parse("fail job") == :act(["job"], :give_up(""))
-  expect parse("fail job  café\rclosed ") == :act(["job"], :give_up("café closed"))
-  expect parse("fail job {"x".repeat(256)}") is :act(_, _)
-  expect parse(
-    "fail job {each("x".repeat(257), "a\0b", "\x1b[2J", "a\u{2028}b")}"
-  ) fails :bad_reason
+test "a reason is optional, and is made short and printable" {
+  (sent, kept) = each(
+    ("", ""),
+    (" café\rclosed ", "café closed"),
+    ("x".repeat(256), "x".repeat(256)),
+    ("x".repeat(257), "x".repeat(256)),
+    ("a\0b", "a?b"),
+    ("\x1b[2J", "?[2J"),
+    ("a\u{2028}b", "a?b"),
+    ("a\x0b\x0c\x7f\u{85}\u{202e}\u{fffd}", "a? ???\u{fffd}"),
+    // It's cut last, so what the other steps remove takes no room.
+    ("a{" ".repeat(300)}b", "a b"),
+    ("\u{2028}".repeat(300), "?".repeat(256)),
+    ("{"x".repeat(253)}\u{1f600}y", "x".repeat(253)),
+  )
+  expect parse("fail job {sent}") == :act(["job"], :give_up(kept))
+}
+
+test "each byte of a reason that isn't part of a character becomes a ?" {
+  // These are a surrogate, an overlong /, a code point that's too high and a character cut short.
+  broken: List<u8> = each([0xed, 0xa0, 0x80], [0xc0, 0xaf], [0xf4, 0x90, 0x80, 0x80], [0xf0, 0x9f])
+  marks = "?".repeat(broken.size)
+  expect parse(concat([" fail\tjob ", broken, "é", broken]))
+    == :act(["job"], :give_up("{marks}é{marks}"))
+}
+
+test "nothing but a reason may have bytes that aren't UTF-8" {
+  before = each("", "fail", "fail ", "fail job", "ping ", "take job ", "report job 1 1 ")
+  expect parse(concat([before, [0xe9], " oops"])) fails :bad_command
+  expect parse(concat(["fail a//b ", [0xe9]])) fails :bad_path
 }
 
 test "a fail is read whatever its reason, and what's kept is safe to send" (output: List<u8>) {
@@ -50,7 +73,7 @@ test "a step is from 0.01 to 100 percent" {
 
 test "other mistakes are told apart" {
   expect parse(each("start a/b", "take a//b")) fails :bad_path
-  expect parse(each("start", "take a b", "report a 1", "split")) fails :bad_arguments
+  expect parse(each("start", "take a b", "report a 1", "split", "fail")) fails :bad_arguments
   expect parse(each("", "START a", "GET / HTTP/1.1")) fails :bad_command
 }
 
