@@ -69,7 +69,11 @@ When the broker closes a connection, it tries to say why: `bye` and then `bad_co
 **Limits.** Weights and totals go from 1 to 10^15. A task has up to 1,000 children, a job 16 levels and 100,000 tasks, and the broker 2,000,000 tasks if memory allows. A line has up to 128 KB, even a `fail`. A connection has up to 256 watches, and is cut off as `too_slow` if a change arrives while 250,000 lines are waiting for it. Only the lines that it asked for count, until they're handed to the network, and a picture doesn't. If memory runs short, the watchers whose backlogs take the most are cut off sooner, as `full`.
 
 ## What's proved, and what's only tested
-The proofs are about one job's tree and one change to it, and cover the calls that don't panic or run out of memory.
+The proofs are about one line, or one job's tree and one change to it, and cover the calls that don't panic or run out of memory.
+
+Proved, of every line that's read (src/command.stet):
+- `fail` and a valid path are read as a failure of that task, whatever bytes follow.
+- The reason that's kept is UTF-8 of at most 256 bytes, with no control character and no line or paragraph separator. Just what's kept of it is only tested.
 
 Proved, of every task in every tree (src/task.stet):
 - A parent is complete exactly when every child is, and a task's percentage is 100 exactly when it's complete.
@@ -90,7 +94,7 @@ Proved, of what a watcher is told about a change (src/differences.stet, src/owed
 - A watch is owed nothing outside its branch and depth. Within them it's owed every change of status or counts, whatever the step, so no step hides a failure, a loss or a finish. It's owed a new percentage alone just when that crosses a multiple of the step.
 
 The proofs stop there, and the rest is only tested:
-- Reading a command, looking up its job and that job's watchers, remembering which jobs a worker is in, and turning a part or a late watcher's picture into lines. Random sessions are compared with a plain model (src/model.tests), line for line and error for error, with amounts up to 10^15. Their trees are small, so the limits have tests of their own.
+- The rest of reading a command, looking up its job and that job's watchers, remembering which jobs a worker is in, and turning a part or a late watcher's picture into lines. Random sessions are compared with a plain model (src/model.tests), line for line and error for error, with amounts up to 10^15. Their trees are small, so the limits have tests of their own.
 - Noticing that a worker has gone, trying its loss again, timeouts, expiry, shutdown, a watcher that stalls in its picture, and clients that race. These run on a simulated network (src/main.tests).
 - The limit of 250,000 lines, to the line (src/audience.tests).
 - The largest job and lines, very long fractions, 500 watchers, stalled watchers and short-lived workers, on the built program (test/sizes.py).

@@ -34,6 +34,15 @@ pub fn Command.adds_a_little(self) -> Bool {
 }
 
 pub fn parse(line: [u8]) -> Command fails Mistake {
+  // A `fail` of a path is read as that, whatever follows.
+  claim if line.word_list() is ["fail", word, ..]
+      and word.utf8() is some(name)
+      and path.parse(name) is some(target) {
+    succeeds and result is :act(failed, :give_up(_)) and failed == target
+  }
+
+  claim if succeeds and result is :act(_, :give_up(reason)) { is_safe_to_send(reason) }
+
   // A reason is the only part of a line that needn't be UTF-8.
   if line.words().first() == "fail" { return parse_failure(line.words().list()) }
   text = line.utf8() else fail Mistake.bad_command
@@ -96,11 +105,22 @@ fn parse_failure(words: [[u8]]) -> Command fails Mistake {
   :act(parse_path(target.utf8() else fail Mistake.bad_command), :give_up(clean_reason(words[2..])))
 }
 
-// Watchers are sent the reason, so it mustn't be able to pass for a line of its own.
+// Watchers are sent the reason, so it mustn't pass for a line of its own or control their terminal.
+spec fn is_safe_to_send(reason: Str) -> Bool {
+  reason.size <= 256 and every point in utf8_chars(reason) { is_harmless(point) }
+}
+
+// It isn't a control character, or Unicode's separator of lines or paragraphs.
+spec fn is_harmless(point: Int) -> Bool { point is not 0..=0x1f | 0x7f..=0x9f | 0x2028 | 0x2029 }
+
 fn clean_reason(words: [[u8]]) -> Text {
+  claim is_safe_to_send(result)
+
   printed = words.join(" ")
   var reason = "", at = 0
   while at < printed.size {
+    invariant is_safe_to_send(reason)
+
     (found, size) = printed.decode_char(at) else ('?', 1)
     shown = if found.is_unsafe_to_print() { '?' } else { found }
     if reason.size + shown.utf8_size() > max_reason_size { break }
