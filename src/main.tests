@@ -240,6 +240,34 @@ test "a worker's unfinished tasks are lost when it leaves, and others can take t
   })
 }
 
+// Sends text in one write, and closes without reading any reply, as a script does.
+fn send_and_leave(connection: Str, text: Str) {
+  _ = write_bytes(connection, text, 0s)
+  close(connection)
+}
+
+fn thousand_reports() -> Text {
+  "start j\n" + List.filled_by(1000, i => "report j {i + 1} 1000\n").join("")
+}
+
+test "a worker that leaves without reading its replies has its finish announced" {
+  with_server(() => {
+    work("watcher", ["watch j 0 100"])
+    send_and_leave("worker", thousand_reports())
+    wait(1s)
+    expect receive("watcher") == running_line + "task j done 100.00% failed=0 lost=0\n"
+  })
+}
+
+test "a worker that leaves has every whole line run, but not an unfinished one" {
+  with_server(() => {
+    work("watcher", ["watch j 0 100"])
+    send_and_leave("worker", thousand_reports().trim_suffix("\n"))
+    wait(1s)
+    expect receive("watcher") == running_line + "task j lost 99.90% failed=0 lost=0\n"
+  })
+}
+
 test "a loss that can't be announced at first is announced once it can be" {
   sim.allow_panics(1000)
   with_server(() => {
