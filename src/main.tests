@@ -268,6 +268,40 @@ test "a worker that leaves has every whole line run, but not an unfinished one" 
   })
 }
 
+// Leaves the worker running `j`, and the broker waiting to write to it, with `text` yet to be run.
+fn stall_before(text: Str) {
+  _ = start_wide_job("lead")
+  work("watcher", ["watch j 0 100"])
+  _ = write_bytes("worker", "start j\n{"watch job 1 100\n".repeat(3)}{text}", 0s)
+  wait(1s)
+  expect receive("watcher") == running_line
+}
+
+test "a worker that leaves while the broker waits to write has its last lines run in order" {
+  with_server(() => {
+    (text, ending) = each(
+      ("report j 1 2\r\ntake none\nwatch j 0 1\nreport j 2 2\n", "done 100.00% failed=0 lost=0"),
+      ("report j 1 2\nfail j disk\n", "failed 50.00% failed=0 lost=0 disk"),
+      ("report j 1 2\nreport j 2 2", "lost 50.00% failed=0 lost=0"),
+      ("report j 1 2\nhello\nreport j 2 2\n", "lost 50.00% failed=0 lost=0"),
+      ("\u{feff}report j 2 2\n", "lost 0.00% failed=0 lost=0"),
+    )
+    stall_before("ping\n".repeat(each(0, 5000)) + text)
+    close("worker")
+    wait(1s)
+    expect receive("watcher") == "task j {ending}\n"
+  })
+}
+
+test "nothing more is run for a worker that the broker has dropped for not reading" {
+  with_server(() => {
+    stall_before("report j 1 1\n")
+    wait(65s)
+    close("worker")
+    expect receive("watcher") == "task j lost 0.00% failed=0 lost=0\n"
+  })
+}
+
 test "a loss that can't be announced at first is announced once it can be" {
   sim.allow_panics(1000)
   with_server(() => {
