@@ -8,7 +8,6 @@ SPEC.md is a short brief, so these were decided here. Each would be a visible ch
 - **Who may connect?** Anyone who can reach the port. The brief has no accounts, so a worker is just its connection.
 - **Do jobs survive a restart of the broker?** No. The brief doesn't ask for it, and workers have to start their jobs again.
 - **Does being sent updates give a worker longer?** Yes. Its silence is only checked between writes, so one that's still reading a backlog isn't timed out until that ends, and one that hangs with updates waiting can take two timeouts or a little more to be lost. A strict deadline would also drop a live worker that's busy reading a large picture. A worker that watches on a second connection is timed exactly.
-- **Are the last commands of a client that closes without reading its replies run?** Not always. Those still unread when a reply can't be delivered are dropped, so a long pipeline that ends in a finish can be announced as lost.
 - **Can one client fill the broker?** Yes. There are no quotas for each client, and a stalled watcher's backlog counts as memory in use. So either can make it refuse `start`, `split` and `watch` for everyone.
 
 ## Rules that must always hold
@@ -21,6 +20,7 @@ SPEC.md is a short brief, so these were decided here. Each would be a visible ch
 7. No other worker can change a task while I'm running it.
 8. When I fail a task that I'm running, its watchers hear of it, whatever my reason says.
 9. No reason can pass for a line of its own, or send a watcher a control character or bytes that aren't UTF-8.
+10. A task whose finish reached the broker is never announced as lost because its worker left without reading the replies.
 
 ## Other rules that a user would notice
 - A report replaces the last one, so progress can go down and a total can change. Splitting a task that has reported puts it back to 0%.
@@ -32,6 +32,7 @@ SPEC.md is a short brief, so these were decided here. Each would be a visible ch
 - A watch outlives its job, and follows the next job of that name.
 - Changes are never merged or skipped for a slow watcher. It's cut off instead, and what was waiting for it is dropped.
 - A line that isn't a command, even an empty one or one that isn't UTF-8 outside a reason, closes the connection. A known command with bad arguments doesn't.
+- Cutting off a watcher ends its connection there and then, so no more of its lines are run, even if it closes before the `bye` can be written. The same goes for a client that's dropped for not reading, unless it had already closed its sending side.
 - If several errors apply, a mistake in the line comes first, and then a lack of memory. Then come `no_such_task`, `already_done`, `taken` or `not_yours`, `already_split` and `duplicate_name`, in that order.
 - A connection that has never started or taken a task may stay silent for ever.
 - A full broker refuses `start`, `split` and `watch`, so that work that's under way can finish. If it's memory that's full, a failure is announced without its reason. If that work then uses up the spare memory too, `take` and any report short of its total are refused as `full`.

@@ -29,7 +29,7 @@ Three clients connect, with any tool that sends lines. Each command is answered 
     watcher< task import done 100.00% failed=0 lost=0
 
 ## The protocol
-A command is one line, which has to be UTF-8 apart from any reason. Its reply is `ok` or `error WORD`, and comes after any updates that it caused. A refused command changes nothing. Commands may be pipelined, but a client has to read its replies.
+A command is one line, which has to be UTF-8 apart from any reason. Its reply is `ok` or `error WORD`, and comes after any updates that it caused. A refused command changes nothing. Commands may be pipelined, but a client that stays connected has to read its replies.
 
 A path such as `import/orders/part-1` is a job's name and then a child's at each level. A name has up to 64 of `A-Z a-z 0-9 . _ -`.
 
@@ -68,6 +68,20 @@ When the broker closes a connection, it tries to say why: `bye` and then `bad_co
 
 **Limits.** Weights and totals go from 1 to 10^15. A task has up to 1,000 children, a job 16 levels and 100,000 tasks, and the broker 2,000,000 tasks if memory allows. A line has up to 128 KB, even a `fail`. A connection has up to 256 watches, and is cut off as `too_slow` if a change arrives while 250,000 lines are waiting for it. Only the lines that it asked for count, until they're handed to the network, and a picture doesn't. If memory runs short, the watchers whose backlogs take the most are cut off sooner, as `full`.
 
+## Leaving, and being heard
+When a client closes, the broker runs every whole line that reached it, in order, even though the replies can't be delivered. Only then does it announce what the client still holds as lost. It never runs an unfinished last line, or anything after it has itself ended the connection.
+
+Lines that the network throws away can't be recovered. Closing with replies unread resets the connection, and then the client's system drops whatever it hadn't yet delivered. Linux keeps what had reached the broker's machine, but other systems and proxies may drop that too. So to be sure that it was heard, a script has to read the reply to its last line before it closes:
+
+    exec 3<>/dev/tcp/127.0.0.1/9000    # This is bash.
+    printf 'start import\nreport import 1 1\n' >&3
+    for command in start report; do
+      read -r reply <&3 && [ "$reply" = ok ] || exit 1
+    done
+    exec 3>&-
+
+Replies come in order, one for each line. A script that sends many thousands of lines should read as it goes, since the broker waits while its replies are backed up.
+
 ## What's proved, and what's only tested
 The proofs are about one line, or one job's tree and one change to it, and cover the calls that don't panic or run out of memory.
 
@@ -96,6 +110,7 @@ Proved, of what a watcher is told about a change (src/differences.stet, src/owed
 The proofs stop there, and the rest is only tested:
 - The rest of reading a command, looking up its job and that job's watchers, remembering which jobs a worker is in, and turning a part or a late watcher's picture into lines. Random sessions are compared with a plain model (src/model.tests), line for line and error for error, with amounts up to 10^15. Their trees are small, so the limits have tests of their own.
 - Noticing that a worker has gone, trying its loss again, timeouts, expiry, shutdown, a watcher that stalls in its picture, and clients that race. These run on a simulated network (src/main.tests).
+- That a client's last lines are run however it leaves, and not once the broker has cut it off. Random sessions on real sockets are compared with ones that read every reply (test/leaving.py).
 - The limit of 250,000 lines, to the line (src/audience.tests).
 - The largest job and lines, very long fractions, 500 watchers, stalled watchers and short-lived workers, on the built program (test/sizes.py).
 - That a watcher that keeps reading isn't cut off when several large jobs are lost or expire at once (test/bursts.py).

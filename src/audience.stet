@@ -117,6 +117,10 @@ fn Audience.cut_off(edit self, edit tx: Tx, client: ClientId, goodbye: Goodbye) 
   tx.wake_all(signal(client))
 }
 
+pub fn Audience.is_cut_off(self, client: ClientId) -> Bool {
+  @watchers.get(client)?.outbox.goodbye is not none
+}
+
 pub fn Audience.message_count(self, client: ClientId) -> Int {
   @watchers.get(client)?.outbox.message_count() else 0
 }

@@ -115,6 +115,10 @@ pub fn Broker.is_worker(self, client: ClientId) -> Bool { @jobs_by_worker.has(cl
 
 pub fn Broker.message_count(self, client: ClientId) -> Int { @audience.message_count(client) }
 
+pub fn Broker.is_cut_off(self, client: ClientId) -> Bool { @audience.is_cut_off(client) }
+
+pub fn Broker.stop_watching(edit self, client: ClientId) { @audience.remove(client) }
+
 pub fn Broker.take_chunk(edit self, client: ClientId, count: Int, size: Int) -> Chunk {
   @audience.take_chunk(client, count, size)
 }

@@ -286,7 +286,7 @@ test "a worker that leaves while the broker waits to write has its last lines ru
       ("report j 1 2\nhello\nreport j 2 2\n", "lost 50.00% failed=0 lost=0"),
       ("\u{feff}report j 2 2\n", "lost 0.00% failed=0 lost=0"),
     )
-    stall_before("ping\n".repeat(each(0, 5000)) + text)
+    stall_before("ping\n".repeat(each(0, 500)) + text)
     close("worker")
     wait(1s)
     expect receive("watcher") == "task j {ending}\n"

@@ -41,7 +41,7 @@ pub type Outbox {
   place: List<Int> = [],        // Where to go on in the first message. See Pen.
   pub readonly lines: Int = 0,  // How many lines of news are waiting.
   pinned: Int = 0,              // How many other tasks the messages keep alive.
-  goodbye: Goodbye? = none,
+  pub readonly goodbye: Goodbye? = none,
 }
 
 // Whole lines, and how many messages they finish. If `is_last` is set, the connection has to end.

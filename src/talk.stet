@@ -1,6 +1,7 @@
 // Handles one connection: it runs each line that arrives, and sends replies and updates in order.
 import net
 import shared_state
+import streams
 import tasks
 import server/listener
 import ./audience { ClientId }
@@ -61,28 +62,77 @@ fn prepare_for_loss(worker: ClientId) {
 
 pub fn handle_connection(edit connection: listener.Connection, worker_timeout: Duration) {
   session = Session { client: shared_state.change(Shared, (state, _) => state.connect()) }
+  goodbye = converse(edit connection, session.client, worker_timeout) catch :aborted {
+    // An aborted Connection reads no more, but its socket still has what had arrived.
+    if has_left(connection.socket, session.client) {
+      run_last_lines(session.client, connection.buffered(), () => read_arrived(connection.socket))
+    }
+
+    fail listener.EndReason.aborted
+  }
+
+  if goodbye is some(text) { connection.send(text) }
+}
+
+// Answers lines until the broker ends the connection. Returns any goodbye that has yet to be sent.
+fn converse(
+  edit connection: listener.Connection,
+  client: ClientId,
+  worker_timeout: Duration,
+) -> Text? {
   loop {
-    if not send_messages(edit connection, session.client) { return }
+    if not send_messages(edit connection, client) { return none }
     connection.mark_idle()  // A shutdown doesn't wait for a connection that is between requests.
     line = connection.read_line_or(
       max_line_size,
-      audience.signal(session.client),
-      () => message_count(session.client) > 0,
+      audience.signal(client),
+      () => message_count(client) > 0,
     ) else continue
 
     // A line that isn't a command closes the connection, since it may be in some other protocol.
-    reply = answer(session.client, line) else return connection.send("bye bad_command\n")
+    reply = answer(client, line) else return "bye bad_command\n"
 
     // A machine that hangs or loses power doesn't close its connection, so silence has to count.
-    if shared_state.read(Shared, state => state.is_worker(session.client)) {
+    if shared_state.read(Shared, state => state.is_worker(client)) {
       connection.idle_timeout = worker_timeout
       connection.read_timeout = worker_timeout
       connection.write_timeout = worker_timeout
     }
 
     // The reply comes after the updates that its command caused, so it marks the end of a picture.
-    if not send_messages(edit connection, session.client) { return }
+    if not send_messages(edit connection, client) { return none }
     connection.send(reply)
+  }
+}
+
+// Returns whether it was the client that ended an aborted connection. Otherwise the broker cut it
+// off, or gave up waiting for it to read. A close that has arrived is seen at once, but a wait
+// with no time at all wouldn't look.
+fn has_left(socket: net.ConnId, client: ClientId) -> Bool {
+  not shared_state.read(Shared, state => state.is_cut_off(client))
+    and tasks.limit_waits(100ms, () => Net.wait_for_close(socket)) is :closed
+}
+
+fn read_arrived(socket: net.ConnId) -> List<u8>? {
+  var bytes = List<u8>()
+  _ = Net.read_some(socket, edit bytes, chunk_size)
+  if bytes.is_empty() { none } else { bytes }
+}
+
+// Runs the whole lines that a client left behind, up to any that would have closed its connection.
+fn run_last_lines(client: ClientId, take input: List<u8>, read_more: fn() -> List<u8>?) {
+  var lines = streams.LineReader.new_fail_fast(max_line_size + 2)  // Its limit counts a CR LF.
+  loop {
+    has_line = lines.next_from_buffer(edit input, ended: false) catch _ { return }
+    if has_line {
+      if lines.line().size > max_line_size { return }
+
+      // Nobody will read its updates, so they mustn't use up the memory that its work needs.
+      shared_state.change(Shared, (state, _) => state.stop_watching(client))
+      if answer(client, lines.line()) is none or not tasks.yield_now() { return }
+    } else {
+      input.append(read_more() else return)
+    }
   }
 }
 

@@ -164,3 +164,21 @@ test "the broker agrees with the model" (seed: u64) with Shared = broker.new() {
     before = after
   }
 }
+
+test "a client's last lines have the usual limit, however they're split"
+    with Shared = broker.new() {
+  size = each(max_line_size, max_line_size + 1)
+  input = "start j\n{"ping".pad_end(size)}{each("\n", "\r\n")}report j 1 1\n"
+  var parts = Deque<List<u8>>()
+  for part in input.bytes[3..].chunks(each(1, 5000, input.size)) { parts.push_back(copy part) }
+
+  run_last_lines(1, input.bytes[..3], () => parts.pop_front())
+  expect answer(2, "take j")
+    == if size == max_line_size { "error already_done\n" } else { "error taken\n" }
+}
+
+test "no updates are kept for a client that has left" with Shared = broker.new() {
+  _ = answer(1, "watch j 0 1")
+  run_last_lines(1, "start j\nwatch j 1 1\nsplit j a:1\n".bytes, () => none)
+  expect message_count(1) == 0
+}
