@@ -77,6 +77,32 @@ test "a failure below a watcher's depth shows in its counts, even if it's retrie
   })
 }
 
+test "a watcher hears of a failure, a loss or a finish on the lowest of 16 levels" {
+  with_server(() => {
+    paths = List.filled_by(16, level => "k{"/a".repeat(level)}")
+    work("worker", ["start k"])
+    for path in paths[..15] { work("worker", ["split {path} a:1", "take {path}/a"]) }
+
+    picture = paths.map(path => "task {path} running 0.00% failed=0 lost=0\n").join("")
+    expect send("watcher", "watch k 15 100\n") == "{picture}ok\n"
+
+    ending = each("fail {paths[15]} disk", "report {paths[15]} 1 1", "")
+    if ending.is_empty() { close("worker") } else { work("worker", [ending]) }
+    expected = paths.reversed().map(path => {
+      shown = match ending.words().first() {
+        some("fail") if path == paths[15] => "failed 0.00% failed=0 lost=0 disk"
+        some("fail") => "running 0.00% failed=1 lost=0"
+        some(_) => "done 100.00% failed=0 lost=0"
+        none => "lost 0.00% failed=0 lost={15 - path.count("/")}"
+      }
+
+      "task {path} {shown}\n"
+    })
+
+    expect receive("watcher") == expected.join("")
+  })
+}
+
 const running_line = "task j running 0.00% failed=0 lost=0\n"
 
 fn failed_line(reason: Str) -> Text { "task j failed 0.00% failed=0 lost=0 {reason}\n" }

@@ -91,3 +91,66 @@ test "a part that's picked as it's sent has the same lines as one that was selec
   expect written(:news_within(whole, Frozen.of(watches), part.lines), 1 + rng.below(300))
     == written(:news(part), Int.max_value())
 }
+
+// Returns a job of up to 16 levels, one of which may be as wide as a level can be, and the path of
+// a task on its lowest level.
+fn deep_job(edit rng: random.Rng) -> (Task, List<Name>) {
+  var job = Task.new_job("job", 1), names = List<Name>()
+  wide_level = rng.below(30)
+  for level in 0..min(1 + rng.below(30), 15) {
+    width = if level == wide_level { task.max_children } else { 1 + rng.below(3) }
+    job.split(names, List.filled_by(width, i => "{i}"))
+    names.push("{rng.below(width)}")
+  }
+
+  (job.apply(names, 1, :take_on).task, names)
+}
+
+data Found { names: List<Name>, view: View }
+
+// Lists every task, with parents first or last.
+fn tasks_in(tree: Task, names: [Name], are_parents_first: Bool) -> List<Found> {
+  own: List<Found> = [Found { names, view: change.view(tree) }]
+  below =
+    tree.children.flat_map(child => tasks_in(child.value, names + [child.name], are_parents_first))
+  if are_parents_first { own + below } else { below + own }
+}
+
+fn is_within(names: [Name], asked: Watch) -> Bool {
+  names.starts_with(asked.branch) and names.size - asked.branch.size <= asked.depth
+}
+
+test "every kind of message has all of its lines, at any depth and width" (seed: u64) {
+  var rng = random.new(seed)
+  (before, lowest) = deep_job(edit rng)
+  after = match rng.below(3) {
+    0 => before.apply(lowest, 1, :give_up("disk")).task
+    1 => before.apply(lowest, 1, :report(task.Units { done: 1, total: 1 })).task
+    else => before.without(1) else panic("the worker holds the job")
+  }
+
+  watches = List.filled_by(1 + rng.below(3), _ => {
+    branch: List<Name> = ["job"] + lowest[..rng.below(lowest.size + 1)]
+    Watch { branch, depth: rng.below(20), step: 1 }
+  })
+
+  var all = "", wanted = ""
+  earlier = tasks_in(before, ["job"], false)
+  for at, now in tasks_in(after, ["job"], false) {
+    if now == earlier[at] { continue }
+    all += change.line(now.names, now.view)
+    if watches.any(asked => is_within(now.names, asked)) {
+      wanted += change.line(now.names, now.view)
+    }
+  }
+
+  size = 1 << rng.below(16)
+  whole = Frozen.of(change.between(before, after))
+  expect written(:news(whole), size) == all
+  expect written(:news_within(whole, Frozen.of(watches), wanted.count("\n")), size) == wanted
+
+  branch = task.find(Frozen.of(after), watches[0].branch[1..]) else panic("it's in the job")
+  pictured = tasks_in(after, ["job"], true).filter(found => is_within(found.names, watches[0]))
+  expect written(:picture(watches[0], branch), size)
+    == pictured.map(found => change.line(found.names, found.view)).join("")
+}

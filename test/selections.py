@@ -33,6 +33,21 @@ def many_different_selections():
         watcher.close()
 
 
+def deep_selections():
+    """30 watchers each want their own deep part of a loss, so the last ten parts are postponed."""
+    worker, watchers = Client(), [Client() for _ in range(30)]
+    worker.work(["start j"] + split("j", {"a": 1}) + split("j/a", {"b": 1}))
+    worker.work(split("j/a/b", equal(30)))
+    for part, watcher in enumerate(watchers):
+        worker.work(split(f"j/a/b/{part}", equal(1000)))
+        watcher.ask(f"watch j/a/b/{part} 1 100")
+    worker.close()
+    for part, watcher in enumerate(watchers):
+        lost = [f"task j/a/b/{part}/{name} lost 0.00% failed=0 lost=0" for name in range(1000)]
+        lost.append(f"task j/a/b/{part} lost 0.00% failed=0 lost=1000")
+        assert [watcher.read()] + watcher.ask("ping") == lost + ["ok"], part
+
+
 def stall_with_nothing_waiting(watcher):
     """Sends commands and reads none of the replies, until the broker stops reading too."""
     watcher.socket.settimeout(1)
@@ -63,3 +78,4 @@ def small_parts_of_large_losses():
 
 run([small_parts_of_large_losses], "512M")
 run([many_different_selections], "160M")
+run([deep_selections], "160M")
