@@ -104,11 +104,16 @@ Proved, of what workers do to a tree (src/actions.stet and src/ownership.stet):
 
 Proved, of what a watcher is told about a change (src/differences.stet, src/owed.stet and src/selections.stet):
 - Every task that looks different after an action or a loss is found, although unchanged branches are skipped. So is every task of a new or forgotten job.
-- The part that's picked for a connection has each of those that its watches are owed, once, and no other. The count that its limit goes by is the number of them. If many watchers want different parts of one large change, some parts are picked out again as they're sent, and that's only tested (src/outbox.tests).
+- The part that's picked for a connection has each of those that its watches are owed, once, and no other. The count that its limit goes by is the number of them.
 - A watch is owed nothing outside its branch and depth. Within them it's owed every change of status or counts, whatever the step, so no step hides a failure, a loss or a finish. It's owed a new percentage alone just when that crosses a multiple of the step.
 
+Proved, of writing one message to a watcher (src/outbox.stet and src/unwritten.stet):
+- News is written as one line for each task in its part, children first, at any depth and width. If many watchers want different parts of one large change, some parts are picked out only as they're sent, and those too have just the lines that are owed.
+- A picture is written as one line for each task of its branch down to its depth, parents first.
+- Writing stops only when a chunk is full, and goes on from there with no line lost or repeated. The queue that takes an outbox from one message to the next is only tested, and so is the wording of a line.
+
 The proofs stop there, and the rest is only tested:
-- The rest of reading a command, looking up its job and that job's watchers, remembering which jobs a worker is in, and turning a part or a late watcher's picture into lines. Random sessions are compared with a plain model (src/model.tests), line for line and error for error, with amounts up to 10^15. Their trees are small, so the limits have tests of their own.
+- The rest of reading a command, looking up its job and that job's watchers, remembering which jobs a worker is in, and queuing each watcher's messages. Random sessions are compared with a plain model (src/model.tests), line for line and error for error, with amounts up to 10^15. Their trees are small, so the limits have tests of their own, and src/outbox.tests draws jobs of every depth and of the greatest width.
 - Noticing that a worker has gone, trying its loss again, timeouts, expiry, shutdown, a watcher that stalls in its picture, and clients that race. These run on a simulated network (src/main.tests).
 - That a client's last lines are run however it leaves, and not once the broker has cut it off. Random sessions on real sockets are compared with ones that read every reply (test/leaving.py).
 - The limit of 250,000 lines, to the line (src/audience.tests).

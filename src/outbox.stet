@@ -1,11 +1,13 @@
 // What one watcher has yet to be sent. A message stays here until its last line has been taken, so
 // a connection that's waiting to write holds only one chunk of text. That keeps the count of lines
 // exact, and lets the broker free a whole backlog at any time.
+part unwritten
+
 import shared_state { Queue, Visitor }
-import ./change { Change, View }
+import ./change { Change, Entry, View, entries, entries_below, entry_if_different }
 import ./path { Name }
 import ./task { Task }
-import ./watch { Watch }
+import ./watch { Watch, owed }
 
 // Messages share their trees with the broker and with other watchers, and become text only as
 // they're sent.
@@ -75,9 +77,30 @@ pub fn Outbox.add(edit self, take message: Message) {
 
 // Takes lines from the first `count` messages, until it has at least `size` bytes of them.
 pub fn Outbox.take_chunk(edit self, count: Int, size: Int) -> Chunk {
+  // It goes on from where the last chunk stopped, and drops no message that it hasn't finished.
+  claim if old @goodbye is none and (old @messages).first() is some(message) {
+    due = text_of(message.entries_from(old @place))
+    if result.finished == 0 {
+      result.text.bytes + text_of(message.entries_from(@place)) == due
+        and identical(@messages, old @messages)
+        and (count <= 0 or result.text.size >= size)
+    } else {
+      due.is_prefix_of(result.text.bytes)
+    }
+  }
+
   if @goodbye is some(why) { return Chunk { text: "bye {why.name}\n", is_last: true } }
   var pen = Pen { size, place: replace(edit @place, []) }, finished = 0
   while finished < count and @messages.first() is some(message) {
+    invariant finished >= 0
+    invariant if finished == 0 {
+      pen.text.size == 0 and pen.place == old @place and identical(@messages, old @messages)
+    }
+
+    invariant if finished > 0 and (old @messages).first() is some(first) {
+      text_of(first.entries_from(old @place)).is_prefix_of(pen.text.bytes)
+    }
+
     if not pen.write(message) { break }
     @pinned -= message.pinned()
     _ = @messages.pop_front()
@@ -100,6 +123,11 @@ type Pen {
 }
 
 fn Pen.write(edit self, message: Message) -> Bool {
+  // What it writes and what it leaves for next time are just what was left of the message.
+  claim (if result { @page() } else { @with_rest_of(message) }) == (old self).with_rest_of(message)
+  claim if result { @place.size == 0 } else { @text.size >= @size }
+  claim (old @text).bytes.is_prefix_of(@text.bytes)
+
   match message {
     :picture(asked, branch) => {
       @names = copy asked.branch
@@ -118,12 +146,25 @@ fn Pen.write(edit self, message: Message) -> Bool {
 
 // A picture lists a parent before its children.
 fn Pen.draw(edit self, branch: Task, depth: Int, level: Int) -> Bool {
+  proved require 0 <= level <= @place.size
+  spec goal =
+    (old self).with_picture(picture_from(branch, old @names, depth - level, (old @place)[level..]))
+  claim if result { @page() == goal }
+  claim result
+    or @with_picture(picture_from(branch, old @names, depth - level, @place[level..])) == goal
+  claim @has_walked(old self, level, result)
+
+  proof picture_from_child(branch, @names, depth - level, 0)
   if @place.size == level {
     if not @add_line(change.view(branch)) { return false }
     @place.push(0)
   }
 
   while level < depth and branch.children.get(@place[level]) is some(child) {
+    invariant @is_among_children(old self, level)
+    invariant @with_picture(picture_from(branch, @names, depth - level, @place[level..])) == goal
+
+    proof picture_from_child(branch, @names, depth - level, @place[level] + 1)
     @names.push(child.name)
     if not @draw(child.value, depth, level + 1) { return false }
     @leave_child(level)
@@ -135,8 +176,19 @@ fn Pen.draw(edit self, branch: Task, depth: Int, level: Int) -> Bool {
 
 // News lists children first, so that a parent is never shown as complete ahead of them.
 fn Pen.tell(edit self, news: Change, level: Int) -> Bool {
+  proved require 0 <= level <= @place.size
+  spec goal = (old self).with_news(news_from(news, old @names, (old @place)[level..]))
+  claim if result { @page() == goal }
+  claim result or @with_news(news_from(news, old @names, @place[level..])) == goal
+  claim @has_walked(old self, level, result)
+
+  proof news_from_child(news, @names, 0)
   if @place.size == level { @place.push(0) }
   while news.children.get(@place[level]) is some(child) {
+    invariant @is_among_children(old self, level)
+    invariant @with_news(news_from(news, @names, @place[level..])) == goal
+
+    proof news_from_child(news, @names, @place[level] + 1)
     @names.push(child.name)
     if not @tell(child.value, level + 1) { return false }
     @leave_child(level)
@@ -147,17 +199,45 @@ fn Pen.tell(edit self, news: Change, level: Int) -> Bool {
   true
 }
 
-// Writes what `tell` would for the part that watch.select picks.
+// Writes just the lines that the watches are owed, as `tell` would for the part that `select`
+// picks.
 fn Pen.tell_wanted(edit self, news: Change, watches: [Watch], level: Int) -> Bool {
+  proved require 0 <= level <= @place.size
+  spec goal =
+    (old self).with_news(owed(news_from(news, old @names, (old @place)[level..]), watches))
+  claim if result { @page() == goal }
+  claim result or @with_news(owed(news_from(news, old @names, @place[level..]), watches)) == goal
+  claim @has_walked(old self, level, result)
+
+  proof news_from_child(news, @names, 0)
   if @place.size == level { @place.push(0) }
   deeper = watches.filter(asked => asked.reaches(@names, 1))
   while not deeper.is_empty() and news.children.get(@place[level]) is some(child) {
+    invariant @is_among_children(old self, level)
+    invariant @with_news(owed(news_from(news, @names, @place[level..]), watches)) == goal
+
+    spec at = @place[level]
+    proof owed_from_child(news, @names, @place, level, watches, deeper)
     @names.push(child.name)
-    if not @tell_wanted(child.value, deeper, level + 1) { return false }
+    if not @tell_wanted(child.value, deeper, level + 1) {
+      prove @place[level] == at
+      proof owed_from_child(news, old @names, @place, level, watches, deeper)
+      return false
+    }
+
     @leave_child(level)
+    prove @place[level..] == [at + 1]
   }
 
+  proof only_the_top_is_left(news, @names, @place[level..], watches)
   is_wanted = watches.any(asked => asked.wants(@names, news.before, news.after))
+  prove owed(entry_if_different(@names, news.before, news.after), watches)
+    == if is_wanted {
+      [Entry { names: @names, before: news.before, after: news.after }]
+    } else {
+      []
+    }
+
   if is_wanted and not @add_news(news.after) { return false }
   @place.truncate(level)
   true
@@ -169,6 +249,8 @@ fn Pen.leave_child(edit self, level: Int) {
 }
 
 fn Pen.add_line(edit self, shown: View?) -> Bool {
+  claim @text.bytes == (old @text).bytes + if result { line_of(@names, shown) } else { [] }
+
   if @text.size >= @size { return false }
   @text.add(change.line(@names, shown))
   true

@@ -102,6 +102,29 @@ proof fn only_nearer_watches_matter(
   }
 }
 
+pub proof fn only_deeper_watches_matter(
+  changes: [Entry],
+  names: [Name],
+  watches: [Watch],
+  deeper: [Watch],
+) {
+  require deeper == watches.filter(watch => watch.reaches(names, 1))
+  require every entry in changes {
+    names.is_prefix_of(entry.names) and entry.names.size > names.size
+  }
+
+  claim owed(changes, watches) == owed(changes, deeper)
+
+  prove every entry in changes { is_owed(entry, watches) == is_owed(entry, deeper) } by {
+    prove every watch in watches {
+      if watch.covers(entry.names) { watch.reaches(names, 1) }
+    }
+
+    prove if is_owed(entry, watches) { is_owed(entry, deeper) }
+    prove if is_owed(entry, deeper) { is_owed(entry, watches) }
+  }
+}
+
 proof fn nothing_below_is_owed(news: Change, names: [Name], watches: [Watch]) {
   require every watch in watches { not watch.goes_below(names) }
   claim owed(entries_below(news.children, names), watches).size == 0
