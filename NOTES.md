@@ -1,19 +1,12 @@
 # Notes
 
 ## Open questions
-SPEC.md is a short brief, so these were decided here. Each would be a visible change to reverse.
-
-- **Can a task gain children later?** No. A task is split once, into all of its children. Otherwise a parent could complete before its next child was declared. Work that's found later goes under a child that was set aside for it.
-- **Does one failure fail the whole job?** No. A failed or lost task can be taken again, so the tasks above it keep their own status, and count the failed and lost tasks below them.
-- **Who may connect?** Anyone who can reach the port. The brief has no accounts, so a worker is just its connection.
-- **Do jobs survive a restart of the broker?** No. The brief doesn't ask for it, and workers have to start their jobs again.
-- **Does being sent updates give a worker longer?** Yes. Its silence is only checked between writes, so one that's still reading a backlog isn't timed out until that ends, and one that hangs with updates waiting can take two timeouts or a little more to be lost. A strict deadline would also drop a live worker that's busy reading a large picture. A worker that watches on a second connection is timed exactly.
-- **Can one client fill the broker?** Yes. There are no quotas for each client, and a stalled watcher's backlog counts as memory in use. So either can make it refuse `start`, `split` and `watch` for everyone.
+None.
 
 ## Rules that must always hold
 1. A task is shown as complete, or at 100%, only when every one of its children is complete.
 2. A parent's progress is the exact weighted sum of its children's. It's rounded only for display.
-3. However coarse my step is, I'm told of every failure and every finish.
+3. However coarse my step is, I'm told of every failure, loss and finish within my depth.
 4. I'm sent only the branch, the depth and the fineness that I asked for.
 5. When a worker disappears, all of its unfinished tasks are announced as lost, and nobody else's are.
 6. If I start watching late, I get the current picture, and then every later change, with no gap between them.
@@ -23,6 +16,8 @@ SPEC.md is a short brief, so these were decided here. Each would be a visible ch
 10. A task whose finish reached the broker is never announced as lost because its worker left without reading the replies.
 
 ## Other rules that a user would notice
+- A task is split once, so work that's found later goes under a child that was set aside for it.
+- One failure doesn't fail its job. A failed or lost task can be taken again, so the tasks above it keep their own status, and count it.
 - A report replaces the last one, so progress can go down and a total can change. Splitting a task that has reported puts it back to 0%.
 - Taking a task that you're already running is accepted, and changes nothing.
 - A parent whose worker left stays `lost` while others work on its children, until it's taken again or they all finish.
@@ -35,6 +30,7 @@ SPEC.md is a short brief, so these were decided here. Each would be a visible ch
 - Cutting off a watcher ends its connection there and then, so no more of its lines are run, even if it closes before the `bye` can be written. The same goes for a client that's dropped for not reading, unless it had already closed its sending side.
 - If several errors apply, a mistake in the line comes first, and then a lack of memory. Then come `no_such_task`, `already_done`, `taken` or `not_yours`, `already_split` and `duplicate_name`, in that order.
 - A connection that has never started or taken a task may stay silent for ever.
+- A stalled watcher's backlog counts as memory in use, so it too can fill the broker.
 - A full broker refuses `start`, `split` and `watch`, so that work that's under way can finish. If it's memory that's full, a failure is announced without its reason. If that work then uses up the spare memory too, `take` and any report short of its total are refused as `full`.
 - Announcing a departed worker's job as lost waits up to a second if that could take a watcher of it near its limit, or if memory is short and watchers are behind. Any that still stand in its way are then cut off. Jobs that expire together are spaced out in the same way for a watcher that's near its limit.
 - If there still isn't the memory to announce a loss, the tasks keep their status, and it's tried again each second. A shutdown announces no losses.

@@ -1,6 +1,6 @@
 # Nested job progress broker
 
-A TCP server that rolls workers' progress up a tree of tasks, and sends each watcher only the depth and fineness that it asked for. It keeps everything in memory and has no sign-in, so listen only where you trust everyone who can connect.
+A TCP server that rolls workers' progress up a tree of tasks, and sends each watcher only the depth and fineness that it asked for. It keeps everything in memory, so jobs don't survive a restart. It has no sign-in and no quota for each client, so one client can fill it. Listen only where you trust everyone who can connect.
 
     stet build
     tmp/main --listen 127.0.0.1:9000
@@ -46,6 +46,8 @@ A path such as `import/orders/part-1` is a job's name and then a child's at each
 | `unwatch PATH` | Ends that watch. |
 
 A worker *holds* the tasks that it's running, and those that it declared and nobody has taken yet. When its connection ends, for any reason, they become `lost`.
+
+Being sent updates can make a worker's timeout late, since its silence is only checked between writes. One that's still reading a backlog isn't timed out until that ends, and one that hangs with updates waiting can take two timeouts or a little more to be lost. So a worker that wants to watch should do it on a second connection.
 
 A reason may be whatever a tool printed, on one line. Each run of ASCII white space in it becomes one space. Then each control character, line or paragraph separator and mark of text direction becomes a `?`, and so does each byte that isn't part of a UTF-8 character. Last, it's cut to the whole characters that fit in 256 bytes, and a space at its end is dropped.
 
