@@ -92,7 +92,6 @@ pub fn Outbox.take_chunk(edit self, count: Int, size: Int) -> Chunk {
   if @goodbye is some(why) { return Chunk { text: "bye {why.name}\n", is_last: true } }
   var pen = Pen { size, place: replace(edit @place, []) }, finished = 0
   while finished < count and @messages.first() is some(message) {
-    invariant finished >= 0
     invariant if finished == 0 {
       pen.text.size == 0 and pen.place == old @place and identical(@messages, old @messages)
     }
@@ -226,7 +225,6 @@ fn Pen.tell_wanted(edit self, news: Change, watches: [Watch], level: Int) -> Boo
     }
 
     @leave_child(level)
-    prove @place[level..] == [at + 1]
   }
 
   proof only_the_top_is_left(news, @names, @place[level..], watches)

@@ -157,7 +157,6 @@ proof fn owed_from_child(
 
   news_from_child(news, names, place[level] + 1)
   deeper_watches_decide(child, names, place[level + 1..], watches, deeper)
-  prove place[level..][1..] == place[level + 1..]
   prove whole == within + later
 }
 
