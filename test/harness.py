@@ -5,6 +5,7 @@ import subprocess
 import time
 
 PORT = int(os.environ["PORT"])
+broker = None  # The process that the checks are running against.
 
 
 class Client:
@@ -67,6 +68,7 @@ def grow(worker, job, name_size=64):
 
 
 def run(checks, memory, *options):
+    global broker
     command = [os.environ["PROGRAM"], "--listen", f"127.0.0.1:{PORT}", *options]
     environment = {**os.environ, "STET_MEMORY": memory}
     with subprocess.Popen(command, stdout=subprocess.PIPE, env=environment) as broker:

@@ -2,11 +2,13 @@
 """Runs the built broker with workers that leave without reading, which resets a real socket."""
 import fcntl
 import random
+import signal
 import socket
 import struct
 import termios
 import time
 
+import harness
 from harness import Client, grow, run
 
 REPORTS = "start j\n" + "".join(f"report j {done} 1000\n" for done in range(1, 1001))
@@ -120,4 +122,23 @@ def cut_off_before_leaving():
     assert watcher.read() == "task slow lost 0.00% failed=0 lost=0"
 
 
+def leaving_before_being_accepted():
+    """Scripts come and go for seven seconds while the broker is held up. Each one is heard."""
+    watcher, jobs = Client(), [f"script-{at}" for at in range(200)]
+    watcher.work([f"watch {job} 0 100" for job in jobs])
+    harness.broker.send_signal(signal.SIGSTOP)
+    try:
+        for job in jobs:
+            worker = Client()
+            deliver(worker, (f"start {job}\n" + "ping\n" * 2000 + f"report {job} 1 1\n").encode())
+            worker.close()
+            time.sleep(0.035)
+    finally:
+        harness.broker.send_signal(signal.SIGCONT)
+    watcher.socket.settimeout(20)
+    statuses = [watcher.read().split()[2] for _ in range(2 * len(jobs))]
+    assert statuses.count("done") == len(jobs)
+
+
+run([leaving_before_being_accepted], "1G")
 run([finish, unfinished_line, any_way_of_leaving, cut_off_before_leaving], "1G")
