@@ -30,6 +30,7 @@ None.
 - Cutting off a watcher ends its connection there and then, so no more of its lines are run, even if it closes before the `bye` can be written. The same goes for a client that's dropped for not reading, unless it had already closed its sending side.
 - If several errors apply, a mistake in the line comes first, and then a lack of memory. Then come `no_such_task`, `already_done`, `taken` or `not_yours`, `already_split` and `duplicate_name`, in that order.
 - A connection that has never started or taken a task may stay silent for ever.
+- A new client isn't turned away for having waited while the broker was busy.
 - A stalled watcher's backlog counts as memory in use, so it too can fill the broker.
 - A full broker refuses `start`, `split` and `watch`, so that work that's under way can finish. If it's memory that's full, a failure is announced without its reason. If that work then uses up the spare memory too, `take` and any report short of its total are refused as `full`.
 - Announcing a departed worker's job as lost waits up to a second if that could take a watcher of it near its limit, or if memory is short and watchers are behind. Any that still stand in its way are then cut off. Jobs that expire together are spaced out in the same way for a watcher that's near its limit.

@@ -19,6 +19,8 @@ pub const options: listener.Options = listener.Options {
   shutdown_timeout: 4s,
   idle_timeout: forever,
   read_timeout: 60s,
+  // A script that sends its lines and closes would be taken for a client that gave up waiting.
+  accept_queue_timeout: forever,
 }
 
 // However the connection ends, even in a panic, its Session is dropped, and that runs the cleanup.
