@@ -1,3 +1,5 @@
+import random
+
 const ann = 1
 const bo = 2
 
@@ -120,4 +122,45 @@ test "a lost parent is complete once its children are" {
   job.lose(ann)
   job.act(["0"], bo, :report(Units { done: 1, total: 1 }))
   expect job.status == :done and not job.is_held()
+}
+
+fn Task.saved(self) -> SavedTask {
+  SavedTask.of(@row(), @children.map(child => child.saved())) else panic("names are distinct")
+}
+
+data Facts { name: Name, weight: Amount, status: Status, progress: Fraction, below: Tally }
+
+// The facts about each task, parents first.
+fn Task.outline(self) -> List<Facts> {
+  own = Facts { name: @name, weight: @weight, status: @status, progress: @progress, below: @below }
+  [own] + @children.flat_map(child => child.outline())
+}
+
+test "a task comes back as it was, except that whatever was held is lost" (seed: u64) {
+  var rng = random.new(seed), job = Task.new_job("job", ann), replayed = SavedTask.leaf("job", 1)
+  for _ in 0..200 {
+    names = List.filled_by(rng.below(4), _ => Name("{rng.below(3)}"))
+    amounts = List.filled_by(3, _ => Amount(1 + rng.below(rng.choice([3, max_amount]) else 1)))
+    action: Action = match rng.below(8) {
+      0..=2 => :take_on
+      3 | 4 => :split(List.filled_by(3, i => Child { name: "{2 - i}", weight: amounts[i] }))
+      5 => :give_up("x".repeat(rng.below(3)))
+      else => :report(Units { done: rng.below(amounts[0] + 1), total: amounts[0] })
+    }
+
+    job.act(names, ann, action) catch _ { continue }
+    expect replayed.replay(names, action)
+
+    expected = (job.without(ann) else job).outline()
+    expect replayed.restored().outline() == expected
+    expect job.saved().restored().outline() == expected
+  }
+}
+
+test "a saved task can't be given twins, or an action on a task that it lacks" {
+  var saved = SavedTask.leaf("job", 1)
+  twin = Child { name: "twin", weight: 1 }
+  expect not saved.replay([], :split([twin, twin]))
+  expect not saved.replay(["twin"], :take_on)
+  expect SavedTask.of(saved.row, [saved, saved]) is none
 }

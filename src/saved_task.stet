@@ -1,0 +1,96 @@
+// What's kept of a task across a restart, and how it comes back.
+//
+// A saved task has no holder, and nothing that can be worked out from its children. So replaying an
+// action on one is cheap, however long the fractions above it would be.
+part of task
+
+// One task, without its children. `units` is unused once the task is split.
+pub data Row {
+  name: Name,
+  weight: Amount,
+  units: Units = Units { done: 0, total: 1 },
+  failure: Text? = none,
+}
+
+pub type SavedTask { pub readonly row: Row, children: List<SavedTask> }
+  claim @children.all_distinct(child => child.row.name)
+
+pub fn Task.row(self) -> Row {
+  failure: Text? = if @status is :failed(reason) { reason } else { none }
+  if not @children.is_empty() { return Row { name: @name, weight: @weight, failure } }
+  done = @progress.numerator.to_int() else panic("a leaf's progress came from a report")
+  total = @progress.denominator.to_int() else panic("a leaf's progress came from a report")
+  Row { name: @name, weight: @weight, units: Units { done, total }, failure }
+}
+
+pub fn SavedTask.leaf(name: Name, weight: Amount) -> SavedTask {
+  SavedTask { row: Row { name, weight }, children: [] }
+}
+
+// Returns none if two of the children share a name.
+pub fn SavedTask.of(take row: Row, take children: List<SavedTask>) -> SavedTask? {
+  if Set.of(children.map(child => child.row.name)).size < children.size { return none }
+  SavedTask { row, children }
+}
+
+// Repeats an action that was accepted. Returns false if it can't have been.
+pub fn SavedTask.replay(edit self, names: [Name], action: Action) -> Bool {
+  claim @row.name == old @row.name
+
+  if names.first() is some(name) {
+    at = @children.find_where(child => child.row.name == name) else return false
+    return @children[at].replay(names[1..], action)
+  }
+
+  match action {
+    :take_on => @row.failure = none
+    :give_up(reason) => @row.failure = reason
+    :report(units) => @row.units = units
+    :split(children) => {
+      if has_duplicate_name(children) { return false }
+      @children = children.map(child => SavedTask.leaf(child.name, child.weight))
+    }
+  }
+
+  true
+}
+
+// Returns the task as it was, except that whatever was held is lost.
+pub fn SavedTask.restored(self) -> Task {
+  claim result.name == @row.name
+
+  children = @children.map(child => Frozen.of(child.restored()))
+  progress = if children.is_empty() {
+    Fraction.of(@row.units.done, @row.units.total)
+  } else {
+    weighted_sum_of(children)
+  }
+
+  shown = percent.of(progress)
+  status: Status = match @row.failure {
+    _ if shown == percent.whole => :done
+    some(reason) => :failed(reason)
+    none => :lost
+  }
+
+  Task {
+    name: @row.name,
+    weight: @row.weight,
+    percent: shown,
+    below: tally(children),
+    marks_below: marks_of(children),
+    status,
+    progress,
+    children,
+  }
+}
+
+fn weighted_sum_of(children: [Frozen<Task>]) -> Fraction {
+  total_weight = children.sum(child => child.weight)
+  var sum = Fraction.of(0, 1)
+  for child in children {
+    sum = sum.add(child.progress.scaled(child.weight, total_weight))
+  }
+
+  sum
+}
