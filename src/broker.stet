@@ -4,6 +4,8 @@ import shared_state { KeyQueue, SharedState, Table, Tx, Visitor }
 import ./audience { Audience, ClientId }
 import ./change
 import ./command { Command }
+import ./entry { Replay }
+import ./journal { Journal }
 import ./outbox { Chunk }
 import ./path { Name, TaskPath }
 import ./task { Action, Task }
@@ -16,10 +18,13 @@ pub type Refusal = job_exists | job_in_use | job_too_large | full
 
 data Quotas { tasks_per_job: Int = 100_000, tasks: Int = 2_000_000 }
 
+// When a job was left with no holder. Only the date means anything after a restart.
+data Idle { since: MonotonicTime, date: Moment }
+
 type Job {
   root: Frozen<Task>,
   workers: KeyQueue<ClientId> = KeyQueue(),  // Everyone who may hold one of its tasks.
-  idle_since: MonotonicTime? = none,         // This is set while nobody holds any.
+  idle: Idle? = none,                        // This is set while nobody holds any.
 }
 
 fn Job.visit_tables(edit self, edit visitor: Visitor) { @workers.visit(edit visitor) }
@@ -29,6 +34,7 @@ pub type Broker {
   jobs_by_worker: Table<ClientId, KeyQueue<Text>> = Table(),  // The inverse of Job.workers.
   idle_jobs: KeyQueue<Text> = KeyQueue(),  // The one that has been idle longest is first.
   audience: Audience = Audience.new(),
+  pub readonly journal: Journal = Journal(is_on: false),
   last_client: ClientId = 0,
   task_count: Int = 0,
   quotas: Quotas = Quotas {},
@@ -39,9 +45,42 @@ fn Broker.visit_tables(edit self, edit visitor: Visitor) {
   @jobs_by_worker.visit_with_rows(edit visitor, KeyQueue.visit)
   @idle_jobs.visit(edit visitor)
   @audience.visit_tables(edit visitor)
+  @journal.visit_tables(edit visitor)
 }
 
 pub fn new() -> SharedState<Broker> { shared_state.new(Broker {}, Broker.visit_tables) }
+
+// Returns a broker that keeps a journal, and has the saved jobs whose time hasn't run out.
+pub fn restore(take saved: Replay, keep: Duration) -> SharedState<Broker> {
+  shared_state.new(Broker.restored(saved, keep), Broker.visit_tables)
+}
+
+fn Broker.restored(take saved: Replay, keep: Duration) -> Broker {
+  var broker = Broker { journal: Journal(is_on: true) }, dates = List<(Moment?, Name)>()
+  while saved.next_job() is some(job) {
+    if job.idle_since is some(date) and Clock.now() - date >= keep { continue }
+    root = job.root.restored()
+    broker.task_count += root.below.tasks + 1
+    dates.push((job.idle_since, root.name))
+    broker.jobs.put(job.root.row.name, Job { root: Frozen.of(root) })
+  }
+
+  // Building the trees may have taken a while, and startup is only now.
+  now = Idle { since: Clock.monotonic(), date: Clock.now() }
+  dates.sort_by(((date, _)) => now.resumed(date).date)
+  for (date, name) in take dates {
+    broker.jobs.at_to_edit(name).idle = now.resumed(date)
+    broker.idle_jobs.push_back(name)
+  }
+
+  broker
+}
+
+// Goes on from a saved date. It counts from now if there's none, or if that seems to be ahead.
+fn Idle.resumed(self, saved: Moment?) -> Idle {
+  date = min(saved else @date, @date)
+  Idle { since: @since - (@date - date), date }
+}
 
 pub fn Broker.connect(edit self) -> ClientId {
   @last_client += 1
@@ -62,7 +101,8 @@ pub fn Broker.disconnect_part(edit self, edit tx: Tx, client: ClientId) -> Bool 
   edit job = @jobs.at_to_edit(name)
   job.workers.remove(client)
   before = job.root
-  if before.without(client) is some(root) { @replace_tree(edit tx, before, root) }
+  @replace_tree(edit tx, before, before.without(client) else return false)
+  if @jobs.at(name).idle is some(idle) { @journal.add(edit tx, () => :abandoned(name, idle.date)) }
   false
 }
 
@@ -104,8 +144,8 @@ pub fn Broker.run(edit self, edit tx: Tx, client: ClientId, command: Command) {
 // Forgets one job that has been idle for `keep`, and returns false if there's none.
 pub fn Broker.expire_one(edit self, edit tx: Tx, keep: Duration) -> Bool {
   name = @idle_jobs.first() else return false
-  since = @jobs.at(name).idle_since else panic("an idle job has its time")
-  if Clock.monotonic() - since < keep { return false }
+  idle = @jobs.at(name).idle else panic("an idle job has its time")
+  if Clock.monotonic() - idle.since < keep { return false }
   @remove_job(edit tx, name)
   true
 }
@@ -127,6 +167,8 @@ pub fn Broker.burden(self) -> Int { @audience.burden }
 
 pub fn Broker.cut_off_heaviest(edit self, edit tx: Tx) { @audience.cut_off_heaviest(edit tx) }
 
+pub fn Broker.take_record(edit self, limit: Int) -> List<u8>? { @journal.take_record(limit) }
+
 fn Broker.find(self, target: TaskPath) -> Frozen<Task>? {
   task.find((try @jobs.get(target[0])).root, target[1..])
 }
@@ -138,6 +180,7 @@ fn Broker.start(edit self, edit tx: Tx, client: ClientId, name: Name) {
   @audience.publish(edit tx, change.added(root))
   @jobs.put(name, Job { root: Frozen.of(root) })
   @add_worker(client, name)
+  @journal.add(edit tx, () => :started(name))
 }
 
 fn Broker.forget(edit self, edit tx: Tx, client: ClientId, name: Name) {
@@ -153,6 +196,7 @@ fn Broker.remove_job(edit self, edit tx: Tx, name: Str) {
   @remove_workers(name)
   @jobs.remove(name)
   @idle_jobs.remove(name)
+  @journal.add(edit tx, () => :removed(root.name))
 }
 
 fn Broker.act(edit self, edit tx: Tx, client: ClientId, target: TaskPath, action: Action) {
@@ -162,6 +206,7 @@ fn Broker.act(edit self, edit tx: Tx, client: ClientId, target: TaskPath, action
   @make_room(outcome.task.below.tasks - before.below.tasks)
   @replace_tree(edit tx, before, take outcome.task)
   if action is :take_on { @add_worker(client, target[0]) }
+  @journal.add(edit tx, () => :acted(target, action, @jobs.at(target[0]).idle?.date))
 }
 
 fn Broker.make_room(edit self, new_tasks: Int) {
@@ -190,9 +235,9 @@ fn Broker.replace_tree(edit self, edit tx: Tx, before: Frozen<Task>, take root: 
   job.root = Frozen.of(root)
   @idle_jobs.remove(name)
   if job.root.is_held() {
-    job.idle_since = none
+    job.idle = none
   } else {
-    job.idle_since = Clock.monotonic()
+    job.idle = Idle { since: Clock.monotonic(), date: Clock.now() }
     @idle_jobs.push_back(name)
     @remove_workers(name)  // Or a long-lived worker would stay linked to every job it worked on.
   }

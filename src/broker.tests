@@ -1,3 +1,5 @@
+import tasks
+
 fn Broker.obey(edit self, client: ClientId, lines: [Str]) {
   var tx = Tx.for_test()
   for line in lines { @run(edit tx, client, command.parse(line)) }
@@ -51,4 +53,56 @@ test "a worker can forget its own unfinished job, unless another holds part of i
   broker.disconnect(1)
   broker.disconnect(2)
   expect broker.jobs.is_empty()
+}
+
+fn saved(entries: List<entry.Entry>) -> Replay {
+  var replay = Replay()
+  expect replay.add(entry.record_of(entries))
+  replay
+}
+
+test "restored jobs count toward the limits" {
+  var before = Broker { journal: Journal(is_on: true) }, replay = Replay()
+  before.obey(1, ["start one", "split one a:1 b:1", "start two"])
+  expect replay.add(before.take_record(100) else [])
+
+  var broker = Broker.restored(replay, 1h)
+  broker.quotas = Quotas { tasks_per_job: 3, tasks: 5 }
+  expect broker.obey(1, ["take one/a", "split one/a x:1"]) fails :job_too_large
+
+  broker.obey(1, ["start three"])
+  expect broker.obey(1, ["start four"]) fails :full
+}
+
+test "restored jobs expire in the order that they became idle, and none counts from the future" {
+  now = Clock.now()
+  ages = [("young", 1m), ("ahead", -24h), ("over", 60m), ("old", 59m), ("ancient", forever)]
+  entries = ages.flat_map(((name, age)) => {
+    pair: List<entry.Entry> = [:started(name), :abandoned(name, now - age)]
+    pair
+  })
+
+  var broker = Broker.restored(saved([:started("held")] + entries), 1h), tx = Tx.for_test()
+  for (time, left) in [(0s, 4), (1m, 3), (57m, 3), (1m, 2), (59s, 2), (1s, 0)] {
+    _ = tasks.sleep(time)
+    while broker.expire_one(edit tx, 1h) {}
+    expect broker.jobs.size() == left
+  }
+}
+
+test "only a report that's short of its total may be shown before it's saved" {
+  var broker = Broker { journal: Journal(is_on: true) }, tx = Tx.for_test()
+  for line in ["start j", "split j a:1 b:1", "take j/a", "fail j/a", "take j/b", "report j/b 2 2"] {
+    broker.obey(1, [line, "watch j 0 1", "ping"])
+    expect broker.journal.due == broker.journal.count
+  }
+
+  broker.obey(1, ["take j/a", "report j/a 1 2"])
+  expect broker.journal.due == 7 and broker.journal.count == 8
+
+  broker.disconnect(1)
+  expect broker.journal.due == 9
+
+  if each(true, false) { broker.obey(2, ["forget j"]) } else { _ = broker.expire_one(edit tx, 0s) }
+  expect broker.journal.due == 10
 }

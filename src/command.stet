@@ -30,7 +30,7 @@ pub fn Command.adds_data(self) -> Bool { self is :start(_) | :act(_, :split(_)) 
 
 // A take may link its worker to a job, and part of a task's work lengthens the fractions above it.
 pub fn Command.adds_a_little(self) -> Bool {
-  self is :act(_, :take_on) or (self is :act(_, :report(units)) and units.done < units.total)
+  self is :act(_, action) and (action is :take_on or action.is_partial_report())
 }
 
 pub fn parse(line: [u8]) -> Command fails Mistake {

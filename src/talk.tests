@@ -1,5 +1,6 @@
 // Compares every reply and every update with the model's, over long random sessions.
 import random
+import ./entry { Replay }
 import ./model { Model }
 
 const client_count = 3
@@ -117,10 +118,9 @@ fn lists_children_first(lines: [Text]) -> Bool {
   true
 }
 
-test "the broker agrees with the model" (seed: u64) with Shared = broker.new() {
-  var rng = random.new(seed), model = Model.new(), target = "a"
-  var before = model.sights()
-  for _ in 0..400 {
+fn compare_session(edit rng: random.Rng, edit model: Model, steps: Int) {
+  var target = "a", before = model.sights()
+  for _ in 0..steps {
     // A task has to be taken before much else can happen to it, so stay with each for a while.
     if rng.below(3) == 0 { target = pick(edit rng, model.paths() + ["a/x"]) }
 
@@ -162,6 +162,31 @@ test "the broker agrees with the model" (seed: u64) with Shared = broker.new() {
     }
 
     before = after
+  }
+}
+
+test "the broker agrees with the model" (seed: u64) with Shared = broker.new() {
+  var rng = random.new(seed), model = Model.new()
+  compare_session(edit rng, edit model, 400)
+}
+
+test "a broker that's restored from its journal goes on as if every client had left" (seed: u64) {
+  var rng = random.new(seed), model = Model.new(), saved = Replay()
+  for _ in 0..4 {
+    with Shared = broker.restore(saved, forever) {
+      for job in ["a", "ab"] {
+        line = "watch {job} 15 100"
+        expect model.run(0, line) == "ok" and answer(0, line) == "ok\n"
+        expect collect(edit rng, 0).sorted() == model.picture().sorted()
+      }
+
+      compare_session(edit rng, edit model, 100)
+      while shared_state.change(Shared, (state, _) => state.take_record(7)) is some(record) {
+        expect saved.add(record)
+      }
+    }
+
+    for client in 0..client_count { model.disconnect(client) }
   }
 }
 

@@ -24,6 +24,10 @@ pub type Status = waiting(Worker) | running(Worker) | done | failed(reason: Text
 pub type Action = take_on | split(Children) | report(Units) | give_up(reason: Text)
 pub type Refusal = no_such_task | taken | not_yours | already_done | already_split | duplicate_name
 
+pub fn Action.is_partial_report(self) -> Bool {
+  self is :report(units) and units.done < units.total
+}
+
 // How many tasks there are in part of a tree, and how many are in each condition.
 pub data Tally { tasks: Int = 0, held: Int = 0, failed: Int = 0, lost: Int = 0 }
 

@@ -1,0 +1,39 @@
+// The entries that are on their way to the disk. It's part of the broker's state, so a change and
+// its entry are committed together or not at all. Entries are numbered from 1 in each run.
+import shared_state { Queue, Tx, Visitor }
+import tasks
+import ./entry { Entry }
+
+// This is woken when there's something to write, and again when someone may be waiting for it.
+pub const has_work = tasks.Notify.new()
+
+pub type Journal {
+  is_on: Bool,
+  unwritten: Queue<Entry> = Queue(),
+  pub readonly count: Int = 0,  // How many entries there have been.
+  pub readonly due: Int = 0,    // How many have to be saved before the state may be shown.
+}
+
+// One that isn't on drops every entry.
+pub fn Journal.new(is_on: Bool) -> Journal { Journal { is_on } }
+
+pub fn Journal.visit_tables(edit self, edit visitor: Visitor) { @unwritten.visit(edit visitor) }
+
+pub fn Journal.add(edit self, edit tx: Tx, entry: fn() -> Entry) {
+  if not @is_on { return }
+  added = entry()
+  is_urgent = not (added is :acted(_, action, _) and action.is_partial_report())
+  if is_urgent or @unwritten.is_empty() { tx.wake_all(has_work) }
+  @unwritten.push_back(added)
+  @count += 1
+  if is_urgent { @due = @count }
+}
+
+// Removes up to `limit` of the oldest entries, and returns them as a record.
+pub fn Journal.take_record(edit self, limit: Int) -> List<u8>? {
+  if @unwritten.is_empty() { return none }
+  var entries = List<Entry>()
+  while entries.size < limit and @unwritten.pop_front() is some(next) { entries.push(next) }
+
+  entry.record_of(entries)
+}
