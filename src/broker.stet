@@ -169,6 +169,14 @@ pub fn Broker.cut_off_heaviest(edit self, edit tx: Tx) { @audience.cut_off_heavi
 
 pub fn Broker.take_record(edit self, limit: Int) -> List<u8>? { @journal.take_record(limit) }
 
+// Each job's tree, and the date on which it became idle.
+pub fn Broker.every_job(self) -> List<(Frozen<Task>, Moment?)> {
+  var jobs = List<(Frozen<Task>, Moment?)>()
+  jobs.reserve(@jobs.size())
+  @jobs.each((_, job) => jobs.push((job.root, job.idle?.date)))
+  jobs
+}
+
 fn Broker.find(self, target: TaskPath) -> Frozen<Task>? {
   task.find((try @jobs.get(target[0])).root, target[1..])
 }

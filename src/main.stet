@@ -1,4 +1,4 @@
-// broker --listen HOST:PORT [--worker-timeout 60s] [--keep 24h]
+// broker --listen HOST:PORT [--worker-timeout 60s] [--keep 24h] [--data DIR]
 //
 // Rolls workers' progress up a tree of tasks, and tells watchers about it. README.md has the
 // protocol.
@@ -9,32 +9,50 @@ import shared_state
 import tasks
 import server/listener
 import ./broker { Shared }
+import ./entry { Replay }
 import ./memory
+import ./storage { Saved }
 import ./talk
 
 type Timeout = Duration where it > 0s
 
-data Options is cli.Cli {
+data Options {
   listen: net.Address,            // where workers and watchers connect
   worker_timeout: Timeout = 60s,  // how long a worker may be silent before its tasks are lost
   keep: Timeout = 24h,            // how long to keep a job once no worker holds any of its tasks
+  folder: cli.File?,              // the folder in which to keep jobs across a restart
 }
+
+Options is cli.Cli { folder as "--data" }
 
 // The exit code is 2 for a bad option, and 1 for any other failure.
 fn main() {
-  Options { listen: address, worker_timeout, keep } = cli.read<Options>("broker")
-  with Shared = broker.new() {
-    has_listened = listener.serve(
-      address.host,
-      address.port,
-      talk.options,
-      port => Console.line("listening on {address.line_with_port(port)}"),
-      connection => talk.handle_connection(edit connection, worker_timeout),
-      talk.send_goodbye,
-      background: () => expire_jobs(keep),
-    )
-    if not has_listened { tasks.quit(1) }
+  options = cli.read<Options>("broker")
+  with Saved = storage.Counter() {
+    if options.folder is some(folder) {
+      var jobs = Replay()
+      var log = storage.open(folder.path(), edit jobs)
+      with Shared = broker.restore(jobs, options.keep) {
+        storage.save_during(edit log, () => serve(options))
+      }
+    } else {
+      with Shared = broker.new() { serve(options) }
+    }
   }
+}
+
+fn serve(options: Options) {
+  Options { listen: address, worker_timeout, keep, .. } = options
+  has_listened = listener.serve(
+    address.host,
+    address.port,
+    talk.options,
+    port => Console.line("listening on {address.line_with_port(port)}"),
+    connection => talk.handle_connection(edit connection, worker_timeout),
+    talk.send_goodbye,
+    background: () => expire_jobs(keep),
+  )
+  if not has_listened { tasks.quit(1) }
 }
 
 fn expire_jobs(keep: Duration) {

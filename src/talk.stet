@@ -8,6 +8,8 @@ import ./audience { ClientId }
 import ./broker { Shared }
 import ./command { max_line_size }
 import ./memory
+import ./output { Output }
+import ./storage
 import ./task
 
 const chunk_size = 32 << 10
@@ -27,7 +29,8 @@ pub const options: listener.Options = listener.Options {
 unique type Session { client: ClientId } cleanup disconnect(client)
 
 // Nothing else would ever release the client's tasks, so this keeps trying if it's stopped, for
-// longer than a cleanup is usually given. Only a shutdown ends it early, since the jobs end too.
+// longer than a cleanup is usually given. Only a shutdown ends it early, since a restart does the
+// same.
 fn disconnect(client: ClientId) {
   tasks.uncanceled(forever, () => {
     while not listener.is_stopping() {
@@ -64,7 +67,8 @@ fn prepare_for_loss(worker: ClientId) {
 
 pub fn handle_connection(edit connection: listener.Connection, worker_timeout: Duration) {
   session = Session { client: shared_state.change(Shared, (state, _) => state.connect()) }
-  goodbye = converse(edit connection, session.client, worker_timeout) catch :aborted {
+  var output = Output()
+  goodbye = converse(edit connection, edit output, session.client, worker_timeout) catch :aborted {
     // An aborted Connection reads no more, but its socket still has what had arrived.
     if has_left(connection.socket, session.client) {
       run_last_lines(session.client, connection.buffered(), () => read_arrived(connection.socket))
@@ -73,18 +77,24 @@ pub fn handle_connection(edit connection: listener.Connection, worker_timeout: D
     fail listener.EndReason.aborted
   }
 
+  output.release(edit connection)
   if goodbye is some(text) { connection.send(text) }
 }
 
 // Answers lines until the broker ends the connection. Returns any goodbye that has yet to be sent.
 fn converse(
   edit connection: listener.Connection,
+  edit output: Output,
   client: ClientId,
   worker_timeout: Duration,
 ) -> Text? {
   loop {
-    if not send_messages(edit connection, client) { return none }
-    connection.mark_idle()  // A shutdown doesn't wait for a connection that is between requests.
+    if not send_messages(edit connection, edit output, client) { return none }
+    if not (output.is_holding() and has_next_line(connection)) {
+      output.release(edit connection)
+      connection.mark_idle()  // A shutdown doesn't wait for a connection that is between requests.
+    }
+
     line = connection.read_line_or(
       max_line_size,
       audience.signal(client),
@@ -102,9 +112,14 @@ fn converse(
     }
 
     // The reply comes after the updates that its command caused, so it marks the end of a picture.
-    if not send_messages(edit connection, client) { return none }
-    connection.send(reply)
+    if not send_messages(edit connection, edit output, client) { return none }
+    output.send(edit connection, reply.text, reply.due)
   }
+}
+
+// Returns whether a line can be read without waiting or failing.
+fn has_next_line(connection: listener.Connection) -> Bool {
+  connection.buffered().find('\n') is some(size) and size <= max_line_size
 }
 
 // Returns whether it was the client that ended an aborted connection. Otherwise the broker cut it
@@ -138,9 +153,12 @@ fn run_last_lines(client: ClientId, take input: List<u8>, read_more: fn() -> Lis
   }
 }
 
+// `due` is how many of the journal's entries have to be saved before it's sent.
+data Reply { text: Text, due: Int }
+
 // Runs a line and returns its reply, or none if it isn't a command.
-fn answer(client: ClientId, line: [u8]) -> Text? {
-  run_line(client, line) catch e {
+fn answer(client: ClientId, line: [u8]) -> Reply? {
+  due = run_line(client, line) catch e {
     word = match e {
       command.Mistake(:bad_command) => return none
       command.Mistake(mistake) => mistake.name
@@ -149,13 +167,14 @@ fn answer(client: ClientId, line: [u8]) -> Text? {
       task.Refusal(refusal) => refusal.name
     }
 
-    return "error {word}\n"
+    return Reply { text: "error {word}\n", due: storage.due() }
   }
 
-  "ok\n"
+  Reply { text: "ok\n", due }
 }
 
-fn run_line(client: ClientId, line: [u8]) {
+// Returns how many of the journal's entries its `ok` has to wait for.
+fn run_line(client: ClientId, line: [u8]) -> Int {
   var parsed = command.parse(line)
   memory.avoid_running_out()
   if parsed.adds_data() and memory.is_full() { fail broker.Refusal.full }
@@ -168,6 +187,7 @@ fn run_line(client: ClientId, line: [u8]) {
   }
 
   shared_state.change(Shared, (state, tx) => state.run(edit tx, client, parsed))
+  if parsed is :act(_, action) and action.is_partial_report() { 0 } else { storage.due() }
 }
 
 fn message_count(client: ClientId) -> Int {
@@ -176,14 +196,22 @@ fn message_count(client: ClientId) -> Int {
 
 // Returns false if the client has been cut off. It leaves the messages that arrive meanwhile, or a
 // busy job could keep its watcher's commands from being read.
-fn send_messages(edit connection: listener.Connection, client: ClientId) -> Bool {
-  var due = message_count(client)
-  while due > 0 {
-    chunk = shared_state.change(Shared, (state, _) => state.take_chunk(client, due, chunk_size))
-    connection.send(chunk.text)
+fn send_messages(
+  edit connection: listener.Connection,
+  edit output: Output,
+  client: ClientId,
+) -> Bool {
+  var left = message_count(client)
+  if left == 0 { return true }
+
+  // They're older than any later change, so they wait for one sync at most.
+  due = storage.due()
+  while left > 0 {
+    chunk = shared_state.change(Shared, (state, _) => state.take_chunk(client, left, chunk_size))
+    output.send(edit connection, chunk.text, due)
     if chunk.is_last { return false }
-    due -= chunk.finished
-    if due > 0 { _ = tasks.yield_now() }
+    left -= chunk.finished
+    if left > 0 { _ = tasks.yield_now() }
   }
 
   true

@@ -145,7 +145,7 @@ fn compare_session(edit rng: random.Rng, edit model: Model, steps: Int) {
         }
 
         reply = model.run(client, line)
-        expect answer(client, line) == "{reply}\n"
+        expect answer(client, line)?.text == "{reply}\n"
         if reply == "ok" and line.starts_with("watch") {
           picture = collect(edit rng, client)
           expect picture.sorted() == model.picture().sorted()
@@ -176,7 +176,7 @@ test "a broker that's restored from its journal goes on as if every client had l
     with Shared = broker.restore(saved, forever) {
       for job in ["a", "ab"] {
         line = "watch {job} 15 100"
-        expect model.run(0, line) == "ok" and answer(0, line) == "ok\n"
+        expect model.run(0, line) == "ok" and answer(0, line)?.text == "ok\n"
         expect collect(edit rng, 0).sorted() == model.picture().sorted()
       }
 
@@ -198,7 +198,7 @@ test "a client's last lines have the usual limit, however they're split"
   for part in input.bytes[3..].chunks(each(1, 5000, input.size)) { parts.push_back(copy part) }
 
   run_last_lines(1, input.bytes[..3], () => parts.pop_front())
-  expect answer(2, "take j")
+  expect answer(2, "take j")?.text
     == if size == max_line_size { "error already_done\n" } else { "error taken\n" }
 }
 

@@ -1,0 +1,116 @@
+// Keeps the journal in the folder of --data. One task writes it for all the connections, so that
+// the changes that arrive together share a sync.
+import shared_state
+import tasks
+import server/wal
+import ./broker { Shared }
+import ./entry { Entry, Replay }
+import ./journal
+
+const log_name = "jobs"
+const entries_per_record = 1_000
+
+// How long to gather reports that nobody is waiting for.
+const pause = 100ms
+
+const more_saved = tasks.Notify.new()
+
+// How many of the journal's entries are safe from a crash. It's outside the broker's state, where a
+// change can fail if memory is short.
+pub shared port Saved = Counter { count, raise }
+
+pub type Counter { value: Int = 0 }
+
+pub fn Counter.new() -> Counter { Counter {} }
+
+fn Counter.count(self) -> Int { @value }
+
+fn Counter.raise(edit self, value: Int) { @value = value }
+
+// Returns how many entries have to be saved before anyone is told of the state as it is now.
+pub fn due() -> Int { shared_state.read(Shared, state => state.journal.due) }
+
+pub fn has_saved(count: Int) -> Bool { Saved.count() >= count }
+
+// Returns false if the task was canceled first.
+pub fn wait_until_saved(count: Int) -> Bool { more_saved.wait_until(() => has_saved(count)) }
+
+// Locks the folder, and replays what it holds into `jobs`.
+pub fn open(folder: Path, edit jobs: Replay) -> wal.Writer {
+  wal.open(folder, log_name, record => jobs.add(record)) catch e {
+    give_up("can't use the data folder: {e.detail()}")
+  }
+}
+
+// Saves the broker's changes for as long as `serve` runs, and then any that are left.
+pub fn save_during(edit log: wal.Writer, serve: fn()) {
+  with wal.Wal = edit log {
+    tasks.cancel_when(
+      () => {
+        // This records what startup decided, which is when jobs count from and which have run out.
+        if not wal.checkpoint_now() { give_up("can't save the jobs in the data folder") }
+        tasks.cancel_when(serve, keep_saving)
+        save()
+      },
+      () => wal.run_writer(write_checkpoint, _ => true),
+    )
+  }
+}
+
+fn keep_saving() {
+  while journal.has_work.wait_until(() => not has_saved(entry_count())) and tasks.may_wait() {
+    _ = journal.has_work.wait_until(pause, () => not has_saved(due()))
+    save()
+  }
+}
+
+fn entry_count() -> Int { shared_state.read(Shared, state => state.journal.count) }
+
+fn save() {
+  write_entries()
+  count = entry_count()
+  if not wal.wait_synced(wal.last_seq()) {
+    if tasks.is_canceled() { return }
+    give_up("can't save a change: the disk didn't confirm it")
+  }
+
+  Saved.raise(count)
+  more_saved.wake_all()
+}
+
+// This doesn't wait, so when it returns, the log has every change so far.
+fn write_entries() {
+  while shared_state.change(Shared, (state, _) => state.take_record(entries_per_record))
+      is some(record) {
+    _ = wal.write(record) catch e { give_up("can't save a change: {e}") }
+  }
+}
+
+// Trees never change, so the connections can carry on while these versions of them are written.
+fn write_checkpoint(checkpoint: wal.Checkpoint) -> Bool {
+  write_entries()
+  checkpoint.set_last_seq(wal.last_seq())
+  var jobs = shared_state.read(Shared, state => state.every_job()), entries = List<Entry>()
+  while jobs.pop() is some((root, idle_since)) {
+    entry.list_job(root.value, idle_since, next => {
+      entries.push(next)
+      if entries.size == entries_per_record {
+        checkpoint.put(entry.record_of(replace(edit entries, [])))
+        if not checkpoint.yield_now() { fail Canceled {} }
+      }
+    }) catch Canceled(_) {
+      return false
+    }
+  }
+
+  checkpoint.put(entry.record_of(entries))
+  true
+}
+
+type Canceled {}
+
+// This is like a crash, so no client hears of what wasn't saved.
+fn give_up(why: LogLine) -> never {
+  Log.line(why)
+  tasks.quit(1)
+}
