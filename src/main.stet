@@ -33,7 +33,10 @@ fn main() {
       var jobs = Replay()
       var log = storage.open(folder.path(), edit jobs)
       with Shared = broker.restore(jobs, options.keep) {
-        storage.save_during(edit log, () => serve(options))
+        storage.save_during(edit log, () => {
+          expire_due_jobs(options.keep)  // Some may have run out while they were being restored.
+          serve(options)
+        })
       }
     } else {
       with Shared = broker.new() { serve(options) }
@@ -56,17 +59,19 @@ fn serve(options: Options) {
 }
 
 fn expire_jobs(keep: Duration) {
-  while tasks.sleep(1s) is :woke {
-    tasks.isolated(() => {
-      while shared_state.change(Shared, (state, tx) => state.expire_one(edit tx, keep)) {
-        if not tasks.yield_now() { break }
-        memory.avoid_running_out()  // A stalled watcher keeps the job alive, and the news of it.
+  while tasks.sleep(1s) is :woke { expire_due_jobs(keep) }
+}
 
-        // Watchers that are behind get until the next round to catch up.
-        if shared_state.read(Shared, state => state.next_expiry_may_cut_off()) { break }
-      }
-    }) catch why {
-      Log.line("couldn't expire old jobs: {why}")
+fn expire_due_jobs(keep: Duration) {
+  tasks.isolated(() => {
+    while shared_state.change(Shared, (state, tx) => state.expire_one(edit tx, keep)) {
+      if not tasks.yield_now() { break }
+      memory.avoid_running_out()  // A stalled watcher keeps the job alive, and the news of it.
+
+      // Watchers that are behind get until the next round to catch up.
+      if shared_state.read(Shared, state => state.next_expiry_may_cut_off()) { break }
     }
+  }) catch why {
+    Log.line("couldn't expire old jobs: {why}")
   }
 }

@@ -1,6 +1,7 @@
 // These tests run the real main with --data, on a simulated disk, network and clock.
 import server/scenarios {
-  checkpoint, close, kill, power_loss, send_sigterm, start, wait, write_bytes,
+  checkpoint, close, kill, move_clock, power_loss, send_sigterm, set_disk_fault, start, wait,
+  write_bytes,
 }
 import ./main
 
@@ -95,5 +96,92 @@ test "without --data, nothing is written and nothing comes back" {
     start([])
     expect picture("j") == ""
     expect scenarios.main_host().edit_disk(disk => disk.changes_tried) == 0
+  })
+}
+
+fn lost(job: Str) -> Text { "task {job} lost 0.00% failed=0 lost=0\n" }
+
+fn stop() {
+  match each(0..3) {
+    0 => send_sigterm()
+    1 => kill()
+    else => power_loss()
+  }
+}
+
+test "the time that the broker was down counts, except for a job that was still held" {
+  with_data(keep: "3s", () => {
+    work("worker", ["start old", "report old 1 1", "start live"])
+    stop()
+    wait(4s)
+    start([])
+    expect send("watcher", ["watch old 0 100", "watch live 0 100"]) == "ok\n{lost("live")}ok\n"
+    wait(1.5s)
+    expect send("watcher", []) == ""
+    wait(500ms)
+    expect send("watcher", []) == "gone live\n"
+  })
+}
+
+test "a job counts from when its worker left, or from the first startup after it was held" {
+  with_data(keep: "100s", () => {
+    work("early", ["start left"])
+    work("late", ["start held"])
+    close("early")
+    wait(40s)
+    for _ in 0..2 {
+      stop()
+      start([])
+      wait(25s)
+    }
+
+    expect picture("left") == lost("left")
+    wait(15s)
+    expect picture("left") == "" and picture("held") == lost("held")
+    wait(40s)
+    expect picture("held") == ""
+  })
+}
+
+test "a job that became idle in what seems to be the future counts from startup, once" {
+  with_data(keep: "100s", () => {
+    work("worker", ["start j", "fail j"])
+    kill()
+    move_clock(-24h)
+    start([])
+    wait(50s)
+    crash()
+    wait(45s)
+    expect picture("j") != ""
+    wait(10s)
+    expect picture("j") == ""
+  })
+}
+
+test "the --keep that's now given counts, but it doesn't bring back a job that has gone" {
+  with_data(keep: "10s", () => {
+    work("worker", ["start expired", "fail expired"])
+    wait(12s)
+    work("worker", ["start spared", "fail spared"])
+    kill()
+    wait(1m)
+    start(arguments("1h"))
+    expect picture("expired") == "" and picture("spared") != ""
+
+    start(arguments("30s"))
+    expect picture("spared") == ""
+    stop()
+    start(arguments("1h"))
+    expect picture("spared") == ""
+  })
+}
+
+test "a job that runs out during a slow startup is never seen" {
+  with_data(keep: "3s", () => {
+    work("worker", ["start j", "fail j"])
+    kill()
+    set_disk_fault(:slow(1s))
+    start([])
+    expect write_bytes("watcher", "watch j 0 100\n", 10s).bytes() == "ok\n"
   })
 }
