@@ -3,6 +3,7 @@ import server/scenarios {
   checkpoint, close, kill, move_clock, power_loss, send_sigterm, set_disk_fault, start, wait,
   write_bytes,
 }
+import tasks
 import ./main
 
 with scenarios
@@ -183,5 +184,129 @@ test "a job that runs out during a slow startup is never seen" {
     set_disk_fault(:slow(1s))
     start([])
     expect write_bytes("watcher", "watch j 0 100\n", 10s).bytes() == "ok\n"
+  })
+}
+
+test "no reply, update or picture gives a change away before it's saved" {
+  with_data(() => {
+    work("worker", ["start j", "split j a:1 b:1", "take j/a"])
+    _ = send("watcher", ["watch j 1 100"])
+    set_disk_fault(each(:full, :error))
+    since = checkpoint()
+    (command, probe) = each(
+      ("report j/a 1 1", "take j/a"),
+      ("fail j/a", "watch j/a 0 1"),
+      ("take j/b", "take j/b"),
+      ("split j/a x:1", "report j/a/x 1 2"),
+      ("start k", "start k"),
+      ("forget j", "watch j 0 1"),
+    )
+    heard = send("worker", [command]) + send("other", [probe]) + send("watcher", [])
+    expect heard == ""
+    wait(30s)
+    expect since.exit_codes() == [1] and since.was_logged("can't save")
+
+    set_disk_fault(:ok)
+    power_loss()
+    start([])
+    expect picture("j", 1) == lines([
+      "task j lost 0.00% failed=0 lost=2",
+      "task j/a lost 0.00% failed=0 lost=0",
+      "task j/b lost 0.00% failed=0 lost=0",
+    ])
+  })
+}
+
+test "an expiry that can't be saved isn't announced" {
+  with_data(keep: "5s", () => {
+    work("worker", ["start j", "fail j"])
+    _ = send("watcher", ["watch j 0 100"])
+    since = checkpoint()
+    set_disk_fault(each(:full, :error))
+    wait(40s)
+    expect send("watcher", []) == "" and since.exit_codes() == [1]
+  })
+}
+
+test "a broker that can't save a report that it has answered exits with 1, even as it stops" {
+  with_data(() => {
+    work("worker", ["start j"])
+    since = checkpoint()
+    set_disk_fault(each(:full, :error))
+    _ = write_bytes("worker", "report j 1 2\n", 0s)
+    if each(true, false) { send_sigterm() } else { wait(40s) }
+    expect since.exit_codes() == [1]
+  })
+}
+
+test "replies that are waiting for a save come before a goodbye" {
+  with_data(() => {
+    (line, goodbye) = each(("hello", "bad_command"), ("x".repeat(200_000), "line_too_long"))
+    expect send("worker", ["start j", "ping", line]) == "ok\nok\nbye {goodbye}\n"
+  })
+}
+
+test "pipelined commands share their syncs, and keep their order" {
+  with_data(() => {
+    set_disk_fault(:slow(100ms))
+    round = ["start j", "start j", "watch j 0 1", "unwatch j", "forget j"]
+    answers = ["ok", "error job_exists", "task j running 0.00% failed=0 lost=0", "ok", "ok", "ok"]
+    expected = lines(answers).repeat(200)
+    reply = scenarios.write_bytes_until(
+      "worker",
+      lines(round).repeat(200),
+      3s,
+      so_far => so_far.bytes().size >= expected.size,
+    )
+    expect reply.bytes() == expected
+  })
+}
+
+// A worker's commands on its own job, and how that job comes back after each of them.
+fn script(job: Str) -> List<(Text, Text)> {
+  [
+    ("start {job}", "lost 0.00% failed=0 lost=0"),
+    ("split {job} a:1 b:1", "lost 0.00% failed=0 lost=2"),
+    ("take {job}/a\nreport {job}/a 1 2", "lost 25.00% failed=0 lost=2"),
+    ("fail {job}/a", "lost 25.00% failed=1 lost=1"),
+    ("take {job}/b\nreport {job}/b 1 1", "lost 75.00% failed=1 lost=0"),
+    ("take {job}/a", "lost 75.00% failed=0 lost=1"),
+    ("report {job}/a 1 1", "done 100.00% failed=0 lost=0"),
+  ]
+}
+
+// Returns how many steps of its script the worker has been told are safe.
+fn follow_script(job: Str) -> Int {
+  var safe = 0
+  for at, (commands, _) in script(job) {
+    if send(job, [commands]) != "ok\n".repeat(commands.lines().size) { break }
+    if not commands.ends_with("1 2") { safe = at + 1 }
+  }
+
+  safe
+}
+
+test "whatever fails, each job comes back as it once stood, and no earlier than anyone was told" {
+  with_data(() => {
+    jobs = ["x", "y"]
+    work("watcher", ["watch x 0 100", "watch y 0 100"])
+    (safe, heard) = simulate(() => {
+      steps = tasks.map(jobs, job => follow_script(job))
+      news = send("watcher", [])
+      if each(true, false) { send_sigterm() } else { kill() }
+      start([])
+      (steps, news)
+    })
+
+    work("later", ["start z"])
+    power_loss()
+    start([])
+    expect picture("z") == lost("z")
+    for at, job in jobs {
+      moments = [""] + script(job).map(((_, shown)) => "task {job} {shown}\n")
+      restored = picture(job)
+      expect moments[safe[at]..].has(restored)
+      if heard.contains("task {job} done") { expect restored == moments.last() }
+    }
   })
 }
