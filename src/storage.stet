@@ -1,5 +1,6 @@
 // Keeps the journal in the folder of --data. One task writes it for all the connections, so that
 // the changes that arrive together share a sync.
+import io
 import shared_state
 import tasks
 import server/wal
@@ -8,6 +9,7 @@ import ./entry { Entry, Replay }
 import ./journal
 
 const log_name = "jobs"
+const log_files: List<Text> = ["{log_name}.0", "{log_name}.1"]
 const entries_per_record = 1_000
 
 // How long to gather reports that nobody is waiting for.
@@ -37,7 +39,18 @@ pub fn wait_until_saved(count: Int) -> Bool { more_saved.wait_until(() => has_sa
 
 // Locks the folder, and replays what it holds into `jobs`.
 pub fn open(folder: Path, edit jobs: Replay) -> wal.Writer {
+  absent = log_files.filter(name => io.stat_no_follow("{folder}/{name}") is none) catch e {
+    give_up("can't use the data folder: {e}")
+  }
+
   wal.open(folder, log_name, record => jobs.add(record)) catch e {
+    // It makes any file that's missing before it looks for damage.
+    if e.cause is :damaged {
+      for name in absent {
+        io.remove("{folder}/{name}") catch why { Log.line("{why}") }
+      }
+    }
+
     give_up("can't use the data folder: {e.detail()}")
   }
 }
@@ -58,11 +71,16 @@ pub fn save_during(edit log: wal.Writer, serve: fn()) {
 }
 
 fn keep_saving() {
-  while journal.has_work.wait_until(() => not has_saved(entry_count())) and tasks.may_wait() {
+  while journal.has_work.wait_until(has_unsaved) and tasks.may_wait() {
     _ = journal.has_work.wait_until(pause, () => not has_saved(due()))
     save()
+
+    // Damage to the last sync's records looks like a crash, so follow them with an empty one.
+    if not journal.has_work.wait_until(pause, has_unsaved) { write(entry.record_of([])) }
   }
 }
+
+fn has_unsaved() -> Bool { not has_saved(entry_count()) }
 
 fn entry_count() -> Int { shared_state.read(Shared, state => state.journal.count) }
 
@@ -82,8 +100,12 @@ fn save() {
 fn write_entries() {
   while shared_state.change(Shared, (state, _) => state.take_record(entries_per_record))
       is some(record) {
-    _ = wal.write(record) catch e { give_up("can't save a change: {e}") }
+    write(record)
   }
+}
+
+fn write(record: [u8]) {
+  _ = wal.write(record) catch e { give_up("can't save a change: {e}") }
 }
 
 // Trees never change, so the connections can carry on while these versions of them are written.

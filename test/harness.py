@@ -1,5 +1,7 @@
 """What the scripts here share. PROGRAM is the broker's path, and PORT is a free port."""
+import contextlib
 import os
+import signal
 import socket
 import subprocess
 import time
@@ -67,17 +69,31 @@ def grow(worker, job, name_size=64):
     return 99_100
 
 
-def run(checks, memory, *options):
+def command(*options, port=PORT):
+    return [os.environ["PROGRAM"], "--listen", f"127.0.0.1:{port}", *options]
+
+
+@contextlib.contextmanager
+def running(*options, memory="1G", ending=signal.SIGTERM):
+    """Runs a broker for the length of a block, and then sends it the signal `ending`."""
     global broker
-    command = [os.environ["PROGRAM"], "--listen", f"127.0.0.1:{PORT}", *options]
     environment = {**os.environ, "STET_MEMORY": memory}
-    with subprocess.Popen(command, stdout=subprocess.PIPE, env=environment) as broker:
+    with subprocess.Popen(command(*options), stdout=subprocess.PIPE, env=environment) as broker:
         try:
             assert broker.stdout.readline().startswith(b"listening on ")
-            for check in checks:
-                began = time.monotonic()
-                check()
-                print(f"{check.__name__}: {time.monotonic() - began:.1f} s", flush=True)
+            yield
         finally:
-            broker.terminate()
-    assert broker.returncode == 0
+            broker.send_signal(ending)
+    assert broker.returncode == (-ending if ending == signal.SIGKILL else 0)
+
+
+def run_each(checks):
+    for check in checks:
+        began = time.monotonic()
+        check()
+        print(f"{check.__name__}: {time.monotonic() - began:.1f} s", flush=True)
+
+
+def run(checks, memory, *options):
+    with running(*options, memory=memory):
+        run_each(checks)
