@@ -1,5 +1,6 @@
 // What the broker saves, and how a restart reads it back. The log is a series of records, each of
-// which is a list of entries. It begins with a checkpoint of every job, and then has their changes.
+// which has whole entries, end to end. It begins with a checkpoint of every job, and then has their
+// changes.
 import bytes { Bytes }
 import ./path { Name, TaskPath }
 import ./task { Action, Row, SavedTask, Task }
@@ -15,7 +16,7 @@ pub type Entry is Bytes =
   | task(Row, child_count: Int)
   | job(idle_since: Moment?)
 
-pub fn record_of(entries: List<Entry>) -> List<u8> { bytes.encode(entries) }
+pub fn Entry.add_to(self, edit record: List<u8>) { bytes.encode_to(self, edit record) }
 
 // Passes `add` the entries that stand for a job in a checkpoint.
 pub fn list_job<E>(root: Task, idle_since: Moment?, add: fn(take Entry) fails E) fails E {
@@ -47,8 +48,9 @@ pub fn Replay.next_job(edit self) -> SavedJob? {
 
 // Returns false if the record can't be read, or can't have followed those before it.
 pub fn Replay.add(edit self, record: [u8]) -> Bool {
-  entries = bytes.try_decode<List<Entry>>(record) else return false
-  for entry in take entries {
+  var at = 0
+  while at < record.size {
+    entry = bytes.try_decode_at<Entry>(record, edit at) else return false
     if not @apply(entry) { return false }
   }
 

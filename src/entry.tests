@@ -3,6 +3,13 @@ import ./task { Child, Units }
 const noon = Moment.from_seconds(1_800_014_400)
 const halves = Action.split([Child { name: "b", weight: 1 }, Child { name: "a", weight: 1 }])
 
+pub fn record_of(entries: [Entry]) -> List<u8> {
+  var record = List<u8>()
+  for entry in entries { entry.add_to(edit record) }
+
+  record
+}
+
 fn only_job(records: [List<Entry>]) -> SavedJob {
   var replay = Replay()
   for entries in records { expect replay.add(record_of(entries)) }

@@ -9,7 +9,7 @@ pub const has_work = tasks.Notify.new()
 
 pub type Journal {
   is_on: Bool,
-  unwritten: Queue<Entry> = Queue(),
+  unwritten: Queue<List<u8>> = Queue(),
   pub readonly count: Int = 0,  // How many entries there have been.
   pub readonly due: Int = 0,    // How many have to be saved before the state may be shown.
 }
@@ -24,16 +24,18 @@ pub fn Journal.add(edit self, edit tx: Tx, entry: fn() -> Entry) {
   added = entry()
   is_urgent = not (added is :acted(_, action, _) and action.is_partial_report())
   if is_urgent or @unwritten.is_empty() { tx.wake_all(has_work) }
-  @unwritten.push_back(added)
+  var encoded = List<u8>()
+  added.add_to(edit encoded)
+  @unwritten.push_back(encoded)
   @count += 1
   if is_urgent { @due = @count }
 }
 
-// Removes up to `limit` of the oldest entries, and returns them as a record.
-pub fn Journal.take_record(edit self, limit: Int) -> List<u8>? {
+// Removes the oldest entries, until they make a record of at least `size` bytes or none is left.
+pub fn Journal.take_record(edit self, size: Int) -> List<u8>? {
   if @unwritten.is_empty() { return none }
-  var entries = List<Entry>()
-  while entries.size < limit and @unwritten.pop_front() is some(next) { entries.push(next) }
+  var record = List<u8>()
+  while record.size < size and @unwritten.pop_front() is some(next) { record.extend(next) }
 
-  entry.record_of(entries)
+  record
 }

@@ -5,12 +5,12 @@ import shared_state
 import tasks
 import server/wal
 import ./broker { Shared }
-import ./entry { Entry, Replay }
+import ./entry { Replay }
 import ./journal
 
 const log_name = "jobs"
 const log_files: List<Text> = ["{log_name}.0", "{log_name}.1"]
-const entries_per_record = 1_000
+const record_size = 64 << 10
 
 // How long to gather reports that nobody is waiting for.
 const pause = 100ms
@@ -76,7 +76,7 @@ fn keep_saving() {
     save()
 
     // Damage to the last sync's records looks like a crash, so follow them with an empty one.
-    if not journal.has_work.wait_until(pause, has_unsaved) { write(entry.record_of([])) }
+    if not journal.has_work.wait_until(pause, has_unsaved) { write([]) }
   }
 }
 
@@ -98,8 +98,7 @@ fn save() {
 
 // This doesn't wait, so when it returns, the log has every change so far.
 fn write_entries() {
-  while shared_state.change(Shared, (state, _) => state.take_record(entries_per_record))
-      is some(record) {
+  while shared_state.change(Shared, (state, _) => state.take_record(record_size)) is some(record) {
     write(record)
   }
 }
@@ -112,12 +111,13 @@ fn write(record: [u8]) {
 fn write_checkpoint(checkpoint: wal.Checkpoint) -> Bool {
   write_entries()
   checkpoint.set_last_seq(wal.last_seq())
-  var jobs = shared_state.read(Shared, state => state.every_job()), entries = List<Entry>()
+  var jobs = shared_state.read(Shared, state => state.every_job()), record = List<u8>()
   while jobs.pop() is some((root, idle_since)) {
     entry.list_job(root.value, idle_since, next => {
-      entries.push(next)
-      if entries.size == entries_per_record {
-        checkpoint.put(entry.record_of(replace(edit entries, [])))
+      next.add_to(edit record)
+      if record.size >= record_size {
+        checkpoint.put(record)
+        record.clear()
         if not checkpoint.yield_now() { fail Canceled {} }
       }
     }) catch Canceled(_) {
@@ -125,7 +125,7 @@ fn write_checkpoint(checkpoint: wal.Checkpoint) -> Bool {
     }
   }
 
-  checkpoint.put(entry.record_of(entries))
+  checkpoint.put(record)
   true
 }
 
