@@ -10,8 +10,9 @@ pub const has_work = tasks.Notify.new()
 pub type Journal {
   is_on: Bool,
   unwritten: Queue<List<u8>> = Queue(),
+  oldest: MonotonicTime = MonotonicTime.distant_past(),  // When the first of those was added.
   pub readonly count: Int = 0,  // How many entries there have been.
-  pub readonly due: Int = 0,    // How many have to be saved before the state may be shown.
+  pub readonly due: Int = 0,  // How many have to be saved before the state may be shown.
 }
 
 // One that isn't on drops every entry.
@@ -23,12 +24,17 @@ pub fn Journal.add(edit self, edit tx: Tx, entry: fn() -> Entry) {
   if not @is_on { return }
   added = entry()
   is_urgent = not (added is :acted(_, action, _) and action.is_partial_report())
+  if @unwritten.is_empty() { @oldest = Clock.monotonic() }
   if is_urgent or @unwritten.is_empty() { tx.wake_all(has_work) }
   var encoded = List<u8>()
   added.add_to(edit encoded)
   @unwritten.push_back(encoded)
   @count += 1
   if is_urgent { @due = @count }
+}
+
+pub fn Journal.unwritten_since(self) -> MonotonicTime? {
+  if @unwritten.is_empty() { none } else { @oldest }
 }
 
 // Removes the oldest entries, until they make a record of at least `size` bytes or none is left.

@@ -11,7 +11,7 @@ import server/listener
 import ./broker { Shared }
 import ./entry { Replay }
 import ./memory
-import ./storage { Saved }
+import ./storage
 import ./talk
 
 type Timeout = Duration where it > 0s
@@ -28,19 +28,17 @@ Options is cli.Cli { folder as "--data" }
 // The exit code is 2 for a bad option, and 1 for any other failure.
 fn main() {
   options = cli.read<Options>("broker")
-  with Saved = storage.Counter() {
-    if options.folder is some(folder) {
-      var jobs = Replay()
-      var log = storage.open(folder.path(), edit jobs)
-      with Shared = broker.restore(jobs, options.keep) {
-        storage.save_during(edit log, () => {
-          expire_due_jobs(options.keep)  // Some may have run out while they were being restored.
-          serve(options)
-        })
-      }
-    } else {
-      with Shared = broker.new() { serve(options) }
+  if options.folder is some(folder) {
+    var jobs = Replay()
+    var log = storage.open(folder.path(), edit jobs)
+    with Shared = broker.restore(jobs, options.keep) {
+      storage.save_during(edit log, () => {
+        expire_due_jobs(options.keep)  // Some may have run out while they were being restored.
+        serve(options)
+      })
     }
+  } else {
+    with Shared = broker.new() { serve(options) }
   }
 }
 

@@ -15,15 +15,18 @@ const record_size = 64 << 10
 // How long to gather reports that nobody is waiting for.
 const pause = 100ms
 
+// How long an entry may go unwritten before commands have to wait for it.
+const max_lag = 300ms
+
 const more_saved = tasks.Notify.new()
 
 // How many of the journal's entries are safe from a crash. It's outside the broker's state, where a
 // change can fail if memory is short.
 pub shared port Saved = Counter { count, raise }
 
-pub type Counter { value: Int = 0 }
+default Saved = Counter {}
 
-pub fn Counter.new() -> Counter { Counter {} }
+type Counter { value: Int = 0 }
 
 fn Counter.count(self) -> Int { @value }
 
@@ -36,6 +39,13 @@ pub fn has_saved(count: Int) -> Bool { Saved.count() >= count }
 
 // Returns false if the task was canceled first.
 pub fn wait_until_saved(count: Int) -> Bool { more_saved.wait_until(() => has_saved(count)) }
+
+// Reports don't wait for their own save. So without this, a slow disk would let them fill memory,
+// and many busy workers could keep the saving task from its turn for over a second.
+pub fn wait_if_behind() {
+  since = shared_state.read(Shared, state => state.journal.unwritten_since()) else return
+  if Clock.monotonic() - since > max_lag { _ = wait_until_saved(entry_count()) }
+}
 
 // Locks the folder, and replays what it holds into `jobs`.
 pub fn open(folder: Path, edit jobs: Replay) -> wal.Writer {

@@ -176,6 +176,7 @@ fn answer(client: ClientId, line: [u8]) -> Reply? {
 // Returns how many of the journal's entries its `ok` has to wait for.
 fn run_line(client: ClientId, line: [u8]) -> Int {
   var parsed = command.parse(line)
+  storage.wait_if_behind()
   memory.avoid_running_out()
   if parsed.adds_data() and memory.is_full() { fail broker.Refusal.full }
   if parsed.adds_a_little() and memory.has_run_out() { fail broker.Refusal.full }
