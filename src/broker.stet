@@ -167,7 +167,7 @@ pub fn Broker.burden(self) -> Int { @audience.burden }
 
 pub fn Broker.cut_off_heaviest(edit self, edit tx: Tx) { @audience.cut_off_heaviest(edit tx) }
 
-pub fn Broker.take_record(edit self, size: Int) -> List<u8>? { @journal.take_record(size) }
+pub fn Broker.take_record(edit self, size: Int) -> List<u8> { @journal.take_record(size) }
 
 // Each job's tree, and the date on which it became idle.
 pub fn Broker.every_job(self) -> List<(Frozen<Task>, Moment?)> {

@@ -38,8 +38,7 @@ pub fn Journal.unwritten_since(self) -> MonotonicTime? {
 }
 
 // Removes the oldest entries, until they make a record of at least `size` bytes or none is left.
-pub fn Journal.take_record(edit self, size: Int) -> List<u8>? {
-  if @unwritten.is_empty() { return none }
+pub fn Journal.take_record(edit self, size: Int) -> List<u8> {
   var record = List<u8>()
   while record.size < size and @unwritten.pop_front() is some(next) { record.extend(next) }
 

@@ -3,6 +3,7 @@ import server/scenarios {
   checkpoint, close, kill, move_clock, power_loss, send_sigterm, set_disk_fault, start, wait,
   write_bytes,
 }
+import runtime
 import tasks
 import ./main
 
@@ -308,5 +309,17 @@ test "whatever fails, each job comes back as it once stood, and no earlier than 
       expect moments[safe[at]..].has(restored)
       if heard.contains("task {job} done") { expect restored == moments.last() }
     }
+  })
+}
+
+test "when memory has run out, work can still end and be saved" {
+  with_data(() => {
+    work("worker", ["start own", "start spare"])
+    runtime.simulate_memory_shortage(true)
+    (command, shown) = each(("report own 1 1", "done 100.00%"), ("fail own", "failed 0.00%"))
+    work("worker", [command, "forget spare"])
+    runtime.simulate_memory_shortage(false)
+    crash()
+    expect picture("own") == "task own {shown} failed=0 lost=0\n" and picture("spare") == ""
   })
 }

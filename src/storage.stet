@@ -43,7 +43,7 @@ pub fn wait_until_saved(count: Int) -> Bool { more_saved.wait_until(() => has_sa
 // Reports don't wait for their own save. So without this, a slow disk would let them fill memory,
 // and many busy workers could keep the saving task from its turn for over a second.
 pub fn wait_if_behind() {
-  since = shared_state.read(Shared, state => state.journal.unwritten_since()) else return
+  since = unwritten_since() else return
   if Clock.monotonic() - since > max_lag { _ = wait_until_saved(entry_count()) }
 }
 
@@ -108,9 +108,14 @@ fn save() {
 
 // This doesn't wait, so when it returns, the log has every change so far.
 fn write_entries() {
-  while shared_state.change(Shared, (state, _) => state.take_record(record_size)) is some(record) {
-    write(record)
+  // When memory is very short, a change that removes nothing panics. So this looks first.
+  while unwritten_since() is not none {
+    write(shared_state.change(Shared, (state, _) => state.take_record(record_size)))
   }
+}
+
+fn unwritten_since() -> MonotonicTime? {
+  shared_state.read(Shared, state => state.journal.unwritten_since())
 }
 
 fn write(record: [u8]) {

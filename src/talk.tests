@@ -181,8 +181,8 @@ test "a broker that's restored from its journal goes on as if every client had l
       }
 
       compare_session(edit rng, edit model, 100)
-      while shared_state.change(Shared, (state, _) => state.take_record(100)) is some(record) {
-        expect saved.add(record)
+      while shared_state.read(Shared, state => state.journal.unwritten_since()) is not none {
+        expect saved.add(shared_state.change(Shared, (state, _) => state.take_record(100)))
       }
     }
 
