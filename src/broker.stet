@@ -36,7 +36,7 @@ pub type Broker {
   audience: Audience = Audience.new(),
   pub readonly journal: Journal = Journal(is_on: false),
   last_client: ClientId = 0,
-  task_count: Int = 0,
+  pub readonly task_count: Int = 0,
   quotas: Quotas = Quotas {},
 }
 

@@ -12,6 +12,11 @@ const log_name = "jobs"
 const log_files: List<Text> = ["{log_name}.0", "{log_name}.1"]
 const record_size = 64 << 10
 
+// The log is rewritten when it has doubled and grown by this much, or when half of the tasks and
+// at least this many have gone.
+const min_growth = 1 << 20
+const min_tasks_gone = 1_000
+
 // How long to gather reports that nobody is waiting for.
 const pause = 100ms
 
@@ -67,13 +72,15 @@ pub fn open(folder: Path, edit jobs: Replay) -> wal.Writer {
 
 // Saves the broker's changes for as long as `serve` runs, and then any that are left.
 pub fn save_during(edit log: wal.Writer, serve: fn()) {
+  log.set_checkpoint_size(min_growth)
   with wal.Wal = edit log {
     tasks.cancel_when(
       () => {
         // This records what startup decided, which is when jobs count from and which have run out.
         if not wal.checkpoint_now() { give_up("can't save the jobs in the data folder") }
-        tasks.cancel_when(serve, keep_saving)
+        tasks.cancel_when(serve, () => _ = tasks.all(keep_saving, keep_shrinking))
         save()
+        _ = wal.checkpoint_now()  // This only saves space and the next startup's time.
       },
       () => wal.run_writer(write_checkpoint, _ => true),
     )
@@ -89,6 +96,18 @@ fn keep_saving() {
     if not journal.has_work.wait_until(pause, has_unsaved) { write([]) }
   }
 }
+
+// The log knows when it has grown, but not when the jobs that it holds have gone.
+fn keep_shrinking() {
+  var peak = task_count()
+  while tasks.sleep(1s) is :woke {
+    count = task_count()
+    peak = max(peak, count)
+    if peak - count >= max(count, min_tasks_gone) and wal.checkpoint_now() { peak = count }
+  }
+}
+
+fn task_count() -> Int { shared_state.read(Shared, state => state.task_count) }
 
 fn has_unsaved() -> Bool { not has_saved(entry_count()) }
 

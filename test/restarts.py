@@ -1,0 +1,112 @@
+#!/usr/bin/env python3
+"""Restarts the built broker at its largest sizes and at random moments, and measures the cost."""
+import os
+import random
+import resource
+import shutil
+import subprocess
+import time
+from concurrent.futures import ThreadPoolExecutor
+from signal import SIGKILL
+
+import harness
+from harness import Client, command, equal, grow, run_each, running, split
+
+MEGABYTE = 1 << 20
+
+
+def size_of(folder):
+    return sum(file.stat().st_size for file in os.scandir(folder))
+
+
+def large_job():
+    """A job of 99,100 tasks is back within 10 seconds, and its space is freed once it's gone."""
+    with running("--data", "large", ending=SIGKILL):
+        worker = Client()
+        grow(worker, "big", name_size=1)
+        worker.work([f"{verb} big/0/{name}{units}" for name in range(1000)
+                     for verb, units in [("take", ""), ("report", " 1 1")]])
+    began = time.monotonic()
+    with running("--data", "large"):
+        assert Client().ask("watch big 0 100") == ["task big lost 1.01% failed=0 lost=98098", "ok"]
+        assert time.monotonic() - began < 10 and size_of("large") > MEGABYTE
+
+        Client().work(["forget big"])
+        while size_of("large") > MEGABYTE // 10:
+            assert time.monotonic() - began < 30
+            time.sleep(0.1)
+
+
+def full_memory():
+    """A broker that was full can start again in the same memory, and work goes on."""
+    with running("--data", "full", memory="256M", ending=SIGKILL):
+        worker, sizes = Client(), []
+        while not sizes or sizes[-1] == 99_100:
+            sizes.append(grow(worker, len(sizes)))
+    with running("--data", "full", memory="256M"):
+        worker = Client()
+        worker.work([f"take 0/0/{0:064}", f"report 0/0/{0:064} 1 2"])
+        worker.work([f"forget {len(sizes) - 1}", "forget 1"])  # A full broker refuses a watch.
+        worker.work(["ping"])  # What a change drops is freed by the next one.
+        for job, lost in [(0, 99_098), (2, 99_099)]:
+            assert worker.ask(f"watch {job} 0 1")[0].endswith(f" lost={lost}")
+
+
+def cost_of_reports(*options):
+    """Returns the broker's processor time for 300,000 reports, which other tests don't add to."""
+    before = resource.getrusage(resource.RUSAGE_CHILDREN)
+    with running(*options):
+        Client().work(["start j"] + [f"report j {done} 300000" for done in range(300_000)])
+        assert not options or size_of("busy") < 4 * MEGABYTE
+    after = resource.getrusage(resource.RUSAGE_CHILDREN)
+    return after.ru_utime + after.ru_stime - before.ru_utime - before.ru_stime
+
+
+def many_reports():
+    """Saving reports takes less time than running them, and they don't pile up in the folder."""
+    plain, saved = [], []
+    for _ in range(3):
+        plain.append(cost_of_reports())
+        saved.append(cost_of_reports("--data", "busy"))
+        assert size_of("busy") < MEGABYTE // 10
+        shutil.rmtree("busy")
+    assert min(saved) < 2 * min(plain), (saved, plain)
+
+
+def finish_in_order(job, first):
+    """Finishes a job's tasks until the broker is killed, and returns how many were answered."""
+    worker, reason = Client(), "x" * 250  # Long entries bring checkpoints on.
+    for name in range(first, 10_000):
+        path = f"{job}/{name // 1000}/{name % 1000}"
+        churn = [f"take {path}", f"fail {path} {reason}", f"take {path}", f"report {path} 1 2"]
+        try:
+            worker.work(churn * 10 + [f"report {path} 2 2"])
+        except (AssertionError, ConnectionError):
+            assert harness.broker.wait(timeout=10) == -SIGKILL
+            return name
+    return 10_000
+
+
+def random_kills():
+    """Four workers are busy when the broker is killed. What each was told is done stays done."""
+    rng, jobs = random.Random(1), {job: 0 for job in "abcd"}
+    with running("--data", "killed"):
+        for job in jobs:
+            parts = [line for part in range(10) for line in split(f"{job}/{part}", equal(1000))]
+            Client().work([f"start {job}"] + split(job, equal(10)) + parts)
+    for _ in range(15):
+        with subprocess.Popen(command("--data", "killed"), stdout=subprocess.DEVNULL) as starting:
+            time.sleep(rng.uniform(0, 0.1))
+            starting.kill()
+        with ThreadPoolExecutor(len(jobs)) as pool, running("--data", "killed", ending=SIGKILL):
+            for job, told in jobs.items():
+                tasks = [line.split() for line in Client().ask(f"watch {job} 2 100")[:-1]]
+                done = [words[2] == "done" for words in tasks if words[1].count("/") == 2]
+                jobs[job] = sum(done)
+                assert told <= jobs[job] <= told + 1 and all(done[: jobs[job]]), (told, jobs[job])
+            work = {job: pool.submit(finish_in_order, job, first) for job, first in jobs.items()}
+            time.sleep(rng.uniform(0.3, 0.8))
+        jobs = {job: answered.result() for job, answered in work.items()}
+
+
+run_each([large_job, full_memory, many_reports, random_kills])
