@@ -16,6 +16,8 @@ pub type SavedTask { pub readonly row: Row, children: List<SavedTask> }
   claim @children.all_distinct(child => child.row.name)
 
 pub fn Task.row(self) -> Row {
+  claim is_row_of(self, result)
+
   failure: Text? = if @status is :failed(reason) { reason } else { none }
   if not @children.is_empty() { return Row { name: @name, weight: @weight, failure } }
   done = @progress.numerator.to_int() else panic("a leaf's progress came from a report")
@@ -36,6 +38,8 @@ pub fn SavedTask.of(take row: Row, take children: List<SavedTask>) -> SavedTask?
 // Repeats an action that was accepted. Returns false if it can't have been.
 pub fn SavedTask.replay(edit self, names: [Name], action: Action) -> Bool {
   claim @row.name == old @row.name
+  claim result == can_replay(old self, names, action)
+  claim if result { is_replayed(self, old self, names, action) }
 
   if names.first() is some(name) {
     at = @children.find_where(child => child.row.name == name) else return false
@@ -57,15 +61,21 @@ pub fn SavedTask.replay(edit self, names: [Name], action: Action) -> Bool {
 
 // Returns the task as it was, except that whatever was held is lost.
 pub fn SavedTask.restored(self) -> Task {
-  claim result.name == @row.name
+  claim is_saved_as(result, self) and not has_holder(result, none)
 
   children = @children.map(child => Frozen.of(child.restored()))
+  prove every i in 0..children.size {
+    is_saved_as(children[i].value, @children[i]) and not has_holder(children[i].value, none)
+  }
+
+  prove every i in 0..children.size { children[i].name == @children[i].row.name }
   progress = if children.is_empty() {
     Fraction.of(@row.units.done, @row.units.total)
   } else {
     weighted_sum_of(children)
   }
 
+  proof if children.size > 0 { whole_only_if_all_done(progress, children) }
   shown = percent.of(progress)
   status: Status = match @row.failure {
     _ if shown == percent.whole => :done
@@ -86,10 +96,28 @@ pub fn SavedTask.restored(self) -> Task {
 }
 
 fn weighted_sum_of(children: [Frozen<Task>]) -> Fraction {
+  claim is_weighted_sum(result, children)
+
   total_weight = children.sum(child => child.weight)
   var sum = Fraction.of(0, 1)
-  for child in children {
-    sum = sum.add(child.progress.scaled(child.weight, total_weight))
+  for at, child in children {
+    invariant top(sum) * sum_bottom(children[..at]) * total_weight
+      == sum_top(children[..at]) * bottom(sum)
+
+    share = child.progress.scaled(child.weight, total_weight)
+    next = sum.add(share)
+    prove children[..at + 1][..at] == children[..at]
+    proof share_adds_up(
+      sum_top(children[..at]),
+      sum_bottom(children[..at]),
+      child.weight,
+      total_weight,
+      child.progress,
+      share,
+      sum,
+      next,
+    )
+    sum = next
   }
 
   sum

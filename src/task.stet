@@ -3,7 +3,7 @@
 // A tree never changes. An action builds a new one, which shares every branch that the action
 // didn't touch. So a refused action leaves nothing half done, and a picture of a job costs nothing
 // to keep.
-part actions, ownership, saved_task, versions, weighted_sum
+part actions, ownership, restoring, saved_task, versions, weighted_sum
 
 import ./fraction { Fraction }
 import ./path { Name }

@@ -207,3 +207,28 @@ proof fn factor_cancels(factor: Int, a: Int, b: Int) {
   require factor > 0, factor * a == factor * b
   claim a == b
 }
+
+// The children so far come to t/b, which is `was` of their parent. The next adds its share.
+proof fn share_adds_up(
+  t: Int,
+  b: Int,
+  weight: Int,
+  total: Int,
+  child: Fraction,
+  share: Fraction,
+  was: Fraction,
+  now: Fraction,
+) {
+  require top(was) * b * total == t * bottom(was)
+  require top(share) * (bottom(child) * total) == top(child) * weight * bottom(share)
+  require top(now) * (bottom(was) * bottom(share))
+    == (top(was) * bottom(share) + top(share) * bottom(was)) * bottom(now)
+  claim top(now) * (b * bottom(child)) * total
+    == (t * bottom(child) + weight * top(child) * b) * bottom(now)
+
+  factor_cancels(
+    bottom(was) * bottom(share),
+    top(now) * (b * bottom(child)) * total,
+    (t * bottom(child) + weight * top(child) * b) * bottom(now),
+  )
+}
