@@ -179,12 +179,21 @@ test "the --keep that's now given counts, but it doesn't bring back a job that h
 }
 
 test "a job that runs out during a slow startup is never seen" {
-  with_data(keep: "3s", () => {
-    work("worker", ["start j", "fail j"])
+  with_data(keep: "20s", () => {
+    deadlines = List.filled_by(15, job => {
+      wait(900ms)
+      work("worker", ["start {job}", "fail {job}"])
+      checkpoint().at + 20_000
+    })
+
     kill()
+    wait(4s)
     set_disk_fault(:slow(1s))
     start([])
-    expect write_bytes("watcher", "watch j 0 100\n", 10s).bytes() == "ok\n"
+    overdue = deadlines.count(deadline => deadline < checkpoint().at)
+    set_disk_fault(:ok)
+    expect 0 < overdue < 14
+    expect picture("{overdue - 1}") == "" and picture("14") != ""
   })
 }
 
@@ -288,9 +297,16 @@ fn follow_script(job: Str) -> Int {
 }
 
 test "whatever fails, each job comes back as it once stood, and no earlier than anyone was told" {
+  set_time_limit(120s)
   with_data(() => {
     jobs = ["x", "y"]
     work("watcher", ["watch x 0 100", "watch y 0 100"])
+
+    // With this many tasks gone, the log is rewritten while the workers are busy.
+    work("lead", ["start wide", "split wide {List.filled_by(1000, i => "{i}:1").join(" ")}"])
+    wait(1s)
+    work("lead", ["forget wide"])
+    wait(each(350ms, 450ms))
     (safe, heard) = simulate(() => {
       steps = tasks.map(jobs, job => follow_script(job))
       news = send("watcher", [])
@@ -302,7 +318,7 @@ test "whatever fails, each job comes back as it once stood, and no earlier than 
     work("later", ["start z"])
     power_loss()
     start([])
-    expect picture("z") == lost("z")
+    expect picture("z") == lost("z") and picture("wide") == ""
     for at, job in jobs {
       moments = [""] + script(job).map(((_, shown)) => "task {job} {shown}\n")
       restored = picture(job)

@@ -1,5 +1,5 @@
 #!/usr/bin/env python3
-"""Runs the built broker on a folder that's unusable, in use or damaged."""
+"""Runs the built broker on a folder that's unusable, in use or damaged, and stops it by signals."""
 import pathlib
 import shutil
 import subprocess
@@ -43,11 +43,15 @@ def plain_file():
     assert pathlib.Path("file").read_text() == "mine"
 
 
-def interrupted():
-    with running("--data", "interrupted", ending=SIGINT):
-        Client().work(["start j", "report j 1 4"])
-    with running("--data", "interrupted"):
-        assert Client().ask("watch j 0 1") == ["task j lost 25.00% failed=0 lost=0", "ok"]
+def stopped():
+    """A report that has yet to be saved outlasts either signal."""
+    for ending in [SIGINT, SIGTERM]:
+        with running("--data", ending.name, ending=ending):
+            worker = Client()
+            worker.work(["start j"])
+            worker.work(["report j 1 4"])
+        with running("--data", ending.name):
+            assert Client().ask("watch j 0 1") == ["task j lost 25.00% failed=0 lost=0", "ok"]
 
 
 def saved_files(ending):
@@ -97,4 +101,4 @@ def cut_short():
         assert Client().ask("watch j 0 100") == ["task j lost 50.00% failed=0 lost=1", "ok"]
 
 
-run_each([in_use, plain_file, interrupted, cut_short, damage])
+run_each([in_use, plain_file, stopped, cut_short, damage])
