@@ -38,9 +38,9 @@ None.
 - Announcing a departed worker's job as lost waits up to a second if that could take a watcher of it near its limit, or if memory is short and watchers are behind. Any that still stand in its way are then cut off. Jobs that expire together are spaced out in the same way for a watcher that's near its limit.
 - If there still isn't the memory to announce a loss, the tasks keep their status, and it's tried again each second. A shutdown announces no losses.
 - A watcher that reads nothing for a minute while the broker is waiting to write is disconnected, with no `bye`.
-- With `--data`, a refusal or an empty picture can give a change away too. So every line that's sent waits until the changes before it are saved, even those of other jobs. It doesn't wait for reports that are short of their total, and the `ok` for one of those waits only if the disk has fallen far behind.
+- With `--data`, a refusal or an empty picture can give a change away too. So every line that's sent waits until the changes before it are saved, even those of other jobs. It doesn't wait for reports that are short of their total, and the `ok` for one of those waits only for the connection's earlier lines.
 - A loss that leaves a job with no holder is saved before it's announced, since `--keep` counts from it.
 - A job that counts `--keep` from a startup goes on counting from that one after the next restart. A job that had run out at a startup stays gone, even if `--keep` is then raised.
 - The calendar clock only matters at startup. Setting it while the broker runs doesn't hasten or delay an expiry in that run.
 - Each startup writes the jobs out afresh, so it fails if the disk has no room for a copy of them.
-- A save that the disk hasn't finished in 30 seconds has failed.
+- A save that the disk hasn't finished in 30 seconds has failed. A rewrite of the folder that fails after startup is only logged, since every change is still being saved.

@@ -1,11 +1,11 @@
 # Nested job progress broker
 
-A TCP server that rolls workers' progress up a tree of tasks, and sends each watcher only the depth and fineness that it asked for. It keeps everything in memory, so jobs don't survive a restart. It has no sign-in and no quota for each client, so one client can fill it. Listen only where you trust everyone who can connect.
+A TCP server that rolls workers' progress up a tree of tasks, and sends each watcher only the depth and fineness that it asked for. Jobs survive a restart only if you give it a folder with `--data`. It has no sign-in and no quota for each client, so one client can fill it. Listen only where you trust everyone who can connect.
 
     stet build
     tmp/main --listen 127.0.0.1:9000
 
-`--worker-timeout 60s` is how long a worker may be silent. `--keep 24h` is how long a job is kept once no worker holds any of its tasks.
+`--worker-timeout 60s` is how long a worker may be silent. `--keep 24h` is how long a job is kept once no worker holds any of its tasks. `--data DIR` is where to keep jobs across a restart.
 
 ## An example
 Three clients connect, with any tool that sends lines. Each command is answered with `ok`, which is left out here.
@@ -84,6 +84,60 @@ Lines that the network throws away can't be recovered. Closing with replies unre
 
 Replies come in order, one for each line. A script that sends many thousands of lines should read as it goes, since the broker waits while its replies are backed up.
 
+## Keeping jobs across a restart
+With `--data DIR`, the broker keeps its jobs in that folder, which it makes if it's missing. Without it, nothing is written. A broker that's started on the same folder has every job again before it prints `listening on`. Each task has its children, weight, exact progress, status and reason, except that those that were `running` or `waiting` are now `lost`.
+
+A crash is a kill or a loss of power, at any moment.
+- A `start`, `split`, `take`, `fail`, `forget`, finishing `report` or expiry is safe from a crash before any client learns of it. Pipelined commands share a sync of the disk.
+- A `report` short of its total may be answered and announced first. It's safe within a second, if a sync takes less than about 0.4 s. Commands wait while saving is behind.
+- A job comes back as it stood at some moment. SIGTERM and SIGINT lose no accepted command.
+
+A restart doesn't renew `--keep`. A job that nobody held goes on counting by the calendar, even while the broker is down. One that was still held counts from startup, and so does one whose date seems to be in the future. The `--keep` that's now given applies.
+
+### Carrying on
+Connections and watches don't come back. A watcher connects and watches again, and its picture says what's left. A worker connects, takes its task again, and reports where it really is. If it doesn't know whether its finish was heard, `error already_done` says that it was.
+
+    the broker restarts while a worker is running import/orders
+    watcher> watch import 1 25
+    watcher< task import lost 58.33% failed=0 lost=1
+    watcher< task import/users done 100.00% failed=0 lost=0
+    watcher< task import/orders lost 44.44% failed=0 lost=0
+    worker>  take import/orders
+    watcher< task import/orders running 44.44% failed=0 lost=0
+    watcher< task import lost 58.33% failed=0 lost=0
+    worker>  report import/orders 90 90
+    watcher< task import/orders done 100.00% failed=0 lost=0
+    watcher< task import done 100.00% failed=0 lost=0
+
+### Trouble
+The broker says why on standard error, and exits with code 1, if the folder can't be made or used, if another broker is using it, or if what was saved is damaged. It leaves a damaged folder as it was. It also exits with 1 if saving fails while it runs, and then nobody is told of a change that had to be saved first. Copy or restore the folder only as a whole, and while the broker is stopped.
+
+Everything that's saved has a checksum. But some damage can't be told from a write that a crash cut short. The broker then starts with the jobs as they stood before the damaged part, and keeps the start of any bytes that it drops in `jobs.torn`:
+- After a crash, damage to the changes of the very last sync, unless the broker had then been quiet for 0.1 s.
+- After a crash, the loss of the log's end, back as far as the point where it was last rewritten.
+
+Nor can it tell an emptied folder from a new one, or an old copy from the latest. It ignores damage to bytes that it doesn't need, such as the zeros that pad the log.
+
+### Cost
+The folder holds one copy of the jobs, and a log of the changes since. It's rewritten at each start and stop, when the log outgrows both the copy and 1 MB, and when half of the tasks have gone. So it stays within about twice the size of the copy, plus 1 MB, and needs room for one more copy during a rewrite.
+
+These are for one job of 100,000 tasks, after a kill, on a 4-core virtual machine whose disk syncs in 0.1 ms:
+
+| The job | One copy | Time to start |
+|-|-:|-:|
+| Short names, all waiting or all done | 2.6 MB | 0.1 s |
+| The longest names, each failed with the longest reason | 35 MB | 0.4 s |
+| Each partly done, with unrelated totals of 15 digits | 3.9 MB | 3.8 s |
+| The same, one level further down | 3.9 MB | 11 s |
+
+The last two are the time that it takes to add up exact fractions, and each further level above such a job adds to it. A broker with 2,000,000 tasks started in 1.6 s as 20 jobs, and in 4.8 s as 2,000,000 jobs. Starting briefly takes up to half as much memory again as running does.
+
+| Pipelined reports short of their total, each second | Without `--data` | With it |
+|-|-:|-:|
+| A job of one task | 520,000 | 360,000 |
+| A job of 99,100 tasks | 30,000 | 26,000 |
+| The longest path | 64,000 | 41,000 |
+
 ## What's proved, and what's only tested
 The proofs are about one line, or one job's tree and one change to it, and cover the calls that don't panic or run out of memory.
 
@@ -114,7 +168,13 @@ Proved, of writing one message to a watcher (src/outbox.stet and src/unwritten.s
 - A picture is written as one line for each task of its branch down to its depth, parents first.
 - Writing stops only when a chunk is full, and goes on from there with no line lost or repeated. The queue that takes an outbox from one message to the next is only tested, and so is the wording of a line.
 
+Proved, of one job's tree and what's saved of it (src/saved_task.stet and src/restoring.stet):
+- Replaying an accepted action on the saved tree always works, and keeps it in step with the live one. A worker's loss leaves the two in step.
+- A tree that's restored from one that's in step has the same children in the same order, with the same weights, exact progress, statuses and reasons, except that whatever was held is lost. So a task that was saved as done comes back done.
+
 The proofs stop there, and the rest is only tested:
+- That every change reaches the disk before anyone is told of it, and is read back, and that a rewrite of the folder keeps every job. Crashes, power failures, a failing disk and `--keep` across restarts are simulated (src/restarts.tests), and random sessions go on across restarts beside the model (src/talk.tests).
+- Damage, a second broker and signals (test/folder.py). Kills at random moments, the largest job, full memory, the folder's size and the cost of reports (test/restarts.py).
 - The rest of reading a command, looking up its job and that job's watchers, remembering which jobs a worker is in, and queuing each watcher's messages. Random sessions are compared with a plain model (src/model.tests), line for line and error for error, with amounts up to 10^15. Their trees are small, so the limits have tests of their own, and src/outbox.tests draws jobs of every depth and of the greatest width.
 - Noticing that a worker has gone, trying its loss again, timeouts, expiry, shutdown, a watcher that stalls in its picture, and clients that race. These run on a simulated network (src/main.tests).
 - That a client's last lines are run however it leaves, and not once the broker has cut it off. Random sessions on real sockets are compared with ones that read every reply (test/leaving.py).

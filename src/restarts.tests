@@ -339,3 +339,25 @@ test "when memory has run out, work can still end and be saved" {
     expect picture("own") == "task own {shown} failed=0 lost=0\n" and picture("spare") == ""
   })
 }
+
+test "the README's example of carrying on" {
+  with_data(() => {
+    work("worker", ["start import", "split import users:1 orders:3", "take import/users"])
+    work("worker", ["report import/users 1 1", "take import/orders", "report import/orders 40 90"])
+    start([])
+    expect send("watcher", ["watch import 1 25"]) == lines([
+      "task import lost 58.33% failed=0 lost=1",
+      "task import/users done 100.00% failed=0 lost=0",
+      "task import/orders lost 44.44% failed=0 lost=0",
+      "ok",
+    ])
+
+    work("returning", ["take import/orders", "report import/orders 90 90"])
+    expect send("watcher", []) == lines([
+      "task import/orders running 44.44% failed=0 lost=0",
+      "task import lost 58.33% failed=0 lost=0",
+      "task import/orders done 100.00% failed=0 lost=0",
+      "task import done 100.00% failed=0 lost=0",
+    ])
+  })
+}
