@@ -46,7 +46,6 @@ pub proof fn accepted_actions_replay(
   claim can_replay(saved, names, action)
 
   if names.size > 0 and task.children.find_where(child => child.name == names[0]) is some(at) {
-    prove every i in 0..task.children.size { saved.children[i].row.name == task.children[i].name }
     accepted_actions_replay(task.children[at].value, saved.children[at], names[1..], worker, action)
   }
 }
@@ -106,7 +105,6 @@ pub proof fn replay_keeps_step(
     } by {
       prove is_saved_as(before.children[i].value, saved_before.children[i])
       if before.children[i].name == names[0] {
-        prove task_at(before, names) == task_at(before.children[i].value, names[1..])
         replay_keeps_step(
           after.children[i].value,
           before.children[i].value,

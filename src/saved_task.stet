@@ -106,7 +106,6 @@ fn weighted_sum_of(children: [Frozen<Task>]) -> Fraction {
 
     share = child.progress.scaled(child.weight, total_weight)
     next = sum.add(share)
-    prove children[..at + 1][..at] == children[..at]
     proof share_adds_up(
       sum_top(children[..at]),
       sum_bottom(children[..at]),
