@@ -127,10 +127,10 @@ These are for one job of 100,000 tasks, after a kill, on a 4-core virtual machin
 |-|-:|-:|
 | Short names, all waiting or all done | 2.6 MB | 0.1 s |
 | The longest names, each failed with the longest reason | 35 MB | 0.4 s |
-| Each partly done, with unrelated totals of 15 digits | 3.9 MB | 3.8 s |
-| The same, one level further down | 3.9 MB | 11 s |
+| Each partly done, with unrelated totals of 15 digits | 3.9 MB | 3.6 s |
+| The same, 16 levels deep | 3.9 MB | 4.0 s |
 
-The last two are the time that it takes to add up exact fractions, and each further level above such a job adds to it. A broker with 2,000,000 tasks started in 1.6 s as 20 jobs, and in 4.8 s as 2,000,000 jobs. Starting briefly takes up to half as much memory again as running does.
+The last two are the time that it takes to add up exact fractions. A broker with 2,000,000 tasks started in 1.6 s as 20 jobs, and in 4.8 s as 2,000,000 jobs. Starting briefly takes up to half as much memory again as running does.
 
 | Pipelined reports short of their total, each second | Without `--data` | With it |
 |-|-:|-:|

@@ -46,6 +46,22 @@ pub fn Fraction.scaled(self, part: Int, whole: Int) -> Fraction {
   reduced(@numerator.mul_int(part), @denominator.mul_int(whole))
 }
 
+// Does the same in linear time, since it never takes the gcd of two long numbers. On a short
+// fraction, it's slower.
+pub fn Fraction.scaled_long(self, part: Int, whole: Int) -> Fraction {
+  require whole > 0
+  claim result.numerator.value() * (@denominator.value() * whole)
+    == @numerator.value() * part * result.denominator.value()
+
+  ratio = Fraction.of(part, whole)
+  first = reduced(@numerator, ratio.denominator)
+  second = reduced(ratio.numerator, @denominator)
+  Fraction {
+    numerator: first.numerator.mul(second.numerator),
+    denominator: first.denominator.mul(second.denominator),
+  }
+}
+
 // Returns this fraction times `scale`, rounded down, or none if that doesn't fit in an Int.
 pub fn Fraction.floor_times(self, scale: Int) -> Int? {
   claim if result is some(n) {

@@ -25,3 +25,14 @@ test "a long sum shrinks again as its terms are taken away" {
   for term in terms { sum = sum.add(term.negated()) }
   expect sum == Fraction.of(0, 1)
 }
+
+test "scaling a long fraction keeps it in lowest terms" {
+  for numerator in -12..=12 {
+    for denominator in 1..=12 {
+      for (part, whole) in [(0, 3), (1, 1), (5, 5), (3, 4), (4, 6), (6, 10), (12, 35)] {
+        expect Fraction.of(numerator, denominator).scaled_long(part, whole)
+          == Fraction.of(numerator * part, denominator * whole)
+      }
+    }
+  }
+}

@@ -104,7 +104,7 @@ fn weighted_sum_of(children: [Frozen<Task>]) -> Fraction {
     invariant top(sum) * sum_bottom(children[..at]) * total_weight
       == sum_top(children[..at]) * bottom(sum)
 
-    share = child.progress.scaled(child.weight, total_weight)
+    share = child.progress.scaled_long(child.weight, total_weight)
     next = sum.add(share)
     proof share_adds_up(
       sum_top(children[..at]),
