@@ -1,7 +1,7 @@
 # Notes
 
 ## Open questions
-None.
+- Should `skip` of a lost task that has been split also skip the tasks below it? The ticket allows a skip of any lost task, but making this one done alone would break rules 1 and 2. Skipping its whole branch can't be undone, and wasn't asked for. So for now it gets `error already_split`, and it's done once each of its children is finished or skipped.
 
 ## Rules that must always hold
 1. A task is shown as complete, or at 100%, only when every one of its children is complete.
@@ -16,13 +16,17 @@ None.
 10. A task whose finish reached the broker is never announced as lost because its worker left without reading the replies.
 11. With `--data`, once anyone has been told that a task is done, no crash or restart undoes that. Only forgetting its job, or its expiry, removes it.
 12. With `--data`, after a restart each job is exactly as it once stood, except that whatever was held is lost.
+13. A task that was skipped is never shown as done without the word `skipped`, even after a restart.
+14. A task that its worker finished is never shown as skipped.
 
 ## Other rules that a user would notice
 - A task is split once, so work that's found later goes under a child that was set aside for it.
 - One failure doesn't fail its job. A failed or lost task can be taken again, so the tasks above it keep their own status, and count it.
 - A report replaces the last one, so progress can go down and a total can change. Splitting a task that has reported puts it back to 0%.
 - Taking a task that you're already running is accepted, and changes nothing.
-- A parent whose worker left stays `lost` while others work on its children, until it's taken again or they all finish.
+- A parent whose worker left stays `lost` while others work on its children, until it's taken again or they're all done.
+- A skipped task has a reason only if it was `failed` at that moment. Taking a failed task drops its reason, even if it's then lost and skipped.
+- A parent is plain `done` even if every one of its children was skipped.
 - A worker that reconnects is a new worker. It can take back the tasks that it was running only once the broker has seen the old connection end or time out.
 - A picture lists a parent before its children. A change lists children first, so a parent is never shown as complete ahead of them.
 - Watching a branch again replaces the earlier watch, and sends a new picture. A change that several of a connection's watches want is sent once.
@@ -34,7 +38,7 @@ None.
 - A connection that has never started or taken a task may stay silent for ever.
 - A new client isn't turned away for having waited while the broker was busy.
 - A stalled watcher's backlog counts as memory in use, so it too can fill the broker.
-- A full broker refuses `start`, `split` and `watch`, so that work that's under way can finish. If it's memory that's full, a failure is announced without its reason. If that work then uses up the spare memory too, `take` and any report short of its total are refused as `full`.
+- A full broker refuses `start`, `split` and `watch`, so that work that's under way can finish. If it's memory that's full, a failure is announced without its reason. If that work then uses up the spare memory too, `take` and any report short of its total are refused as `full`. A skip never is, and it keeps its reason.
 - Announcing a departed worker's job as lost waits up to a second if that could take a watcher of it near its limit, or if memory is short and watchers are behind. Any that still stand in its way are then cut off. Jobs that expire together are spaced out in the same way for a watcher that's near its limit.
 - If there still isn't the memory to announce a loss, the tasks keep their status, and it's tried again each second. A shutdown announces no losses.
 - A watcher that reads nothing for a minute while the broker is waiting to write is disconnected, with no `bye`.
