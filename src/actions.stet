@@ -13,9 +13,14 @@ pub spec fn task_at(task: Task, names: [Name]) -> Task? {
 // The error that an action on `target` has to get, or none if it has to be accepted.
 spec fn error_for(target: Task?, worker: Worker, action: Action) -> Refusal? {
   task = target else return :no_such_task
-  if task.status is :done { return :already_done }
+  if task.status is :done | :skipped(_) { return :already_done }
   if action is :take_on {
     return if task.status is :running(holder) and holder != worker { :taken } else { none }
+  }
+
+  if action is :skip {
+    if task.status is :running(_) { return :taken }
+    return if task.children.size > 0 { :already_split } else { none }
   }
 
   if task.status != :running(worker) { return :not_yours }
@@ -68,6 +73,12 @@ spec fn has_effect(after: Task, before: Task, worker: Worker, action: Action) ->
           is_declared(after.children[i].value, children[i], worker)
         }
     }
+    :skip => {
+      after.status is :skipped(kept)
+        and (if before.status is :failed(reason) { kept == reason } else { kept.size == 0 })
+        and top(after.progress) == bottom(after.progress)
+        and after.children.size == 0
+    }
   }
 }
 
@@ -79,7 +90,7 @@ spec fn is_declared(task: Task, child: Child, worker: Worker) -> Bool {
     and task.children.size == 0
 }
 
-// How many tasks without children are complete.
+// How many tasks without children are done, and weren't skipped.
 spec fn finished_leaves(task: Task) -> Int {
   if task.children.size > 0 {
     return task.children.sum(child => finished_leaves(child.value))

@@ -145,19 +145,27 @@ pub fn between(before: Task, after: Task) -> Change {
 pub fn line(names: [Name], shown: View?) -> Text {
   target = names.join("/")
   View { status, percent: progress, failed, lost } = shown else return "gone {target}\n"
-  (word, reason) = match status {
+  (word, ending) = match status {
     :waiting(_) => ("waiting", "")
     :running(_) => ("running", "")
     :done => ("done", "")
-    :failed(why) => ("failed", if why.is_empty() { "" } else { " {why}" })
+    :skipped(why) => ("done", " skipped{reason_text(why)}")
+    :failed(why) => ("failed", reason_text(why))
     :lost => ("lost", "")
   }
 
-  "task {target} {word} {percent.text(progress)} failed={failed} lost={lost}{reason}\n"
+  "task {target} {word} {percent.text(progress)} failed={failed} lost={lost}{ending}\n"
+}
+
+fn reason_text(reason: Str) -> Text {
+  if reason.is_empty() { "" } else { " {reason}" }
 }
 
 expect line(["a", "b"], View { status: :failed("disk full"), percent: 50, failed: 0, lost: 0 })
   == "task a/b failed 0.50% failed=0 lost=0 disk full\n"
+
+expect line(["a"], View { status: :skipped("bad header"), percent: 10_000, failed: 0, lost: 0 })
+  == "task a done 100.00% failed=0 lost=0 skipped bad header\n"
 
 expect line(["a"], View { status: :running(7), percent: 1250, failed: 1, lost: 2 })
   == "task a running 12.50% failed=1 lost=2\n"

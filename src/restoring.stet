@@ -11,6 +11,7 @@ spec fn is_saved_as(task: Task, saved: SavedTask) -> Bool {
 spec fn is_row_of(task: Task, row: Row) -> Bool {
   has_its_failure = match task.status {
     :failed(reason) => row.failure == reason
+    :skipped(reason) => (row.failure else "") == reason
     :done => true
     else => row.failure is none
   }
@@ -18,6 +19,7 @@ spec fn is_row_of(task: Task, row: Row) -> Bool {
   row.name == task.name
     and row.weight == task.weight
     and has_its_failure
+    and row.is_skipped == (task.status is :skipped(_))
     and (task.children.size > 0
       or top(task.progress) * row.units.total == row.units.done * bottom(task.progress))
 }
@@ -26,6 +28,7 @@ spec fn can_replay(saved: SavedTask, names: [Name], action: Action) -> Bool {
   decreases names.size
 
   if names.size == 0 {
+    if saved.row.is_skipped or (action is :skip and saved.children.size > 0) { return false }
     return not (action is :split(children) and not children.all_distinct(child => child.name))
   }
 
@@ -78,6 +81,10 @@ spec fn is_replayed(after: SavedTask, before: SavedTask, names: [Name], action: 
           after.children[i].row == Row { name: children[i].name, weight: children[i].weight }
             and after.children[i].children.size == 0
         }
+    }
+    :skip => {
+      after.row == Row { ..before.row, units: Units { done: 1, total: 1 }, is_skipped: true }
+        and keeps_children
     }
   }
 }

@@ -9,29 +9,33 @@ pub data Row {
   name: Name,
   weight: Amount,
   units: Units = Units { done: 0, total: 1 },
-  failure: Text? = none,
+  failure: Text? = none,  // A task that's skipped keeps this.
+  is_skipped: Bool = false,
 }
 
 pub type SavedTask { pub readonly row: Row, children: List<SavedTask> }
   claim @children.all_distinct(child => child.row.name)
+  claim if @row.is_skipped { @children.size == 0 and @row.units.done == @row.units.total }
 
 pub fn Task.row(self) -> Row {
   claim is_row_of(self, result)
 
-  failure: Text? = if @status is :failed(reason) { reason } else { none }
+  failure: Text? = if @status is :failed(reason) | :skipped(reason) { reason } else { none }
   if not @children.is_empty() { return Row { name: @name, weight: @weight, failure } }
   done = @progress.numerator.to_int() else panic("a leaf's progress came from a report")
   total = @progress.denominator.to_int() else panic("a leaf's progress came from a report")
-  Row { name: @name, weight: @weight, units: Units { done, total }, failure }
+  is_skipped = @status is :skipped(_)
+  Row { name: @name, weight: @weight, units: Units { done, total }, failure, is_skipped }
 }
 
 pub fn SavedTask.leaf(name: Name, weight: Amount) -> SavedTask {
   SavedTask { row: Row { name, weight }, children: [] }
 }
 
-// Returns none if two of the children share a name.
+// Returns none if two of the children share a name, or if a skipped task is split or unfinished.
 pub fn SavedTask.of(take row: Row, take children: List<SavedTask>) -> SavedTask? {
   if Set.of(children.map(child => child.row.name)).size < children.size { return none }
+  if row.is_skipped and (children.size > 0 or row.units.done < row.units.total) { return none }
   SavedTask { row, children }
 }
 
@@ -46,6 +50,7 @@ pub fn SavedTask.replay(edit self, names: [Name], action: Action) -> Bool {
     return @children[at].replay(names[1..], action)
   }
 
+  if @row.is_skipped { return false }
   match action {
     :take_on => @row.failure = none
     :give_up(reason) => @row.failure = reason
@@ -53,6 +58,11 @@ pub fn SavedTask.replay(edit self, names: [Name], action: Action) -> Bool {
     :split(children) => {
       if has_duplicate_name(children) { return false }
       @children = children.map(child => SavedTask.leaf(child.name, child.weight))
+    }
+    :skip => {
+      if not @children.is_empty() { return false }
+      @row.units = Units { done: 1, total: 1 }
+      @row.is_skipped = true
     }
   }
 
@@ -78,6 +88,7 @@ pub fn SavedTask.restored(self) -> Task {
   proof if children.size > 0 { whole_only_if_all_done(progress, children) }
   shown = percent.of(progress)
   status: Status = match @row.failure {
+    _ if @row.is_skipped => :skipped(@row.failure else "")
     _ if shown == percent.whole => :done
     some(reason) => :failed(reason)
     none => :lost

@@ -42,7 +42,7 @@ pub fn Selections.news_for(edit self, watches: Frozen<List<Watch>>) -> Message? 
   // Those are the lines that its outbox goes on to write.
   claim if result is some(news) { news.entries_from([]) == owed_from(@whole, watches.value) }
 
-  // Only a report or a split moves a percentage, and neither leaves much to copy.
+  // Only a report, a skip or a split moves a percentage, and none leaves much to copy.
   if @whole.has_mere_progress or @whole.lines <= path.max_levels {
     return :news(try watch.select(@whole, watches.value))
   }

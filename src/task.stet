@@ -19,9 +19,15 @@ pub data Child { name: Name, weight: Amount }
 pub type Children = List<Child> where 1 <= it.size <= max_children
 
 // A waiting task is held by the worker that declared it, until some worker takes it.
-pub type Status = waiting(Worker) | running(Worker) | done | failed(reason: Text) | lost
+pub type Status =
+  | waiting(Worker)
+  | running(Worker)
+  | done
+  | skipped(reason: Text)  // It's complete too. The reason is why it had failed, if it had.
+  | failed(reason: Text)
+  | lost
 
-pub type Action = take_on | split(Children) | report(Units) | give_up(reason: Text)
+pub type Action = take_on | split(Children) | report(Units) | give_up(reason: Text) | skip
 pub type Refusal = no_such_task | taken | not_yours | already_done | already_split | duplicate_name
 
 pub fn Action.is_partial_report(self) -> Bool {
@@ -42,7 +48,7 @@ pub type Task {
   progress: Fraction,
   marks_below: u64 = 0,  // See Task.marks.
 }
-  // A parent is complete exactly when every child is.
+  // A parent is complete exactly when every child is, and is never skipped itself.
   claim agrees_on_completion(@status, @children)
   // A parent's progress is the exact weighted sum of its children's.
   claim is_weighted_sum(@progress, @children)
@@ -50,7 +56,7 @@ pub type Task {
   claim percent.is_rounded_down(@percent, @progress)
   // Only a complete task has all of its progress, or is shown at 100%.
   claim agrees_with_progress(@status, @progress)
-  claim (@percent == percent.whole) == (@status is :done)
+  claim (@percent == percent.whole) == (@status is :done | :skipped(_))
   // A failure or a loss at any depth is counted in every task above it.
   claim @below.failed == @children.sum(child => failures(child.value))
   claim @below.lost == @children.sum(child => losses(child.value))
@@ -63,12 +69,14 @@ pub type Task {
   claim @children.all_distinct(child => child.name)
 
 spec fn agrees_on_completion(status: Status, children: [Frozen<Task>]) -> Bool {
-  children.size == 0 or (status is :done) == every child in children { child.status is :done }
+  if children.size == 0 { return true }
+  status is not :skipped(_)
+    and status.is_complete() == every child in children { child.status.is_complete() }
 }
 
 spec fn agrees_with_progress(status: Status, progress: Fraction) -> Bool {
   0 <= progress.numerator.value() <= progress.denominator.value()
-    and (status is :done) == (progress.numerator.value() == progress.denominator.value())
+    and status.is_complete() == (progress.numerator.value() == progress.denominator.value())
 }
 
 spec fn failures(task: Task) -> Int {
@@ -86,10 +94,12 @@ pub fn Task.new_job(name: Name, worker: Worker) -> Task {
   Task { name, status: :running(worker), weight: 1, progress: Fraction.of(0, 1) }
 }
 
+fn Status.is_complete(self) -> Bool { self is :done | :skipped(_) }
+
 fn Status.holder(self) -> Worker? {
   match self {
     :waiting(worker) | :running(worker) => worker
-    :done | :failed(_) | :lost => none
+    :done | :skipped(_) | :failed(_) | :lost => none
   }
 }
 
@@ -170,7 +180,7 @@ pub fn Task.apply(self, names: [Name], worker: Worker, action: Action) -> Outcom
       == finished_leaves(self) + if is_final_report(action) { 1 } else { 0 }
   }
 
-  claim if succeeds { @status is not :done and follows(result, self) }
+  claim if succeeds { not @status.is_complete() and follows(result, self) }
   claim if succeeds { respects_others(result.task, self, worker) }
   claim if succeeds { is_later_version(result.task, self) }
 
@@ -187,7 +197,7 @@ pub fn Task.apply(self, names: [Name], worker: Worker, action: Action) -> Outcom
 // Adding the child's gain is much cheaper than summing all the children again, and since fractions
 // are exact, it gives the same answer.
 fn Task.with_child(self, at: Int, take outcome: Outcome) -> Outcome {
-  proved require @status is not :done and 0 <= at < @children.size
+  proved require not @status.is_complete() and 0 <= at < @children.size
   proved require follows(outcome, @children[at].value)
   claim follows(result, self) and result.task.revision > @revision
   claim result.task.status == @status or result.task.status is :done
@@ -204,7 +214,7 @@ fn Task.with_child(self, at: Int, take outcome: Outcome) -> Outcome {
   children[at] = Frozen.of(take outcome.task)
   proof gain_rolls_up(@children, children, at, child_gain, gain, @progress, progress)
   proof whole_only_if_all_done(progress, children)
-  status = if children.all(child => child.status is :done) { Status.done } else { @status }
+  status = if children.all(child => child.status.is_complete()) { Status.done } else { @status }
   Outcome { task: @next(status, progress, children), gain }
 }
 
@@ -222,7 +232,7 @@ fn Task.apply_here(self, worker: Worker, action: Action) -> Outcome fails Refusa
       == finished_leaves(self) + if is_final_report(action) { 1 } else { 0 }
   }
 
-  claim if succeeds { @status is not :done and follows(result, self) }
+  claim if succeeds { not @status.is_complete() and follows(result, self) }
   claim if succeeds { respects_others(result.task, self, worker) }
   claim if succeeds { is_later_version(result.task, self) }
 
@@ -244,6 +254,10 @@ fn Task.apply_here(self, worker: Worker, action: Action) -> Outcome fails Refusa
       status = if units.done == units.total { Status.done } else { @status }
       @next(status, Fraction.of(units.done, units.total), [])
     }
+    :skip => {
+      reason: Text = if @status is :failed(why) { why } else { "" }
+      @next(:skipped(reason), Fraction.of(1, 1), [])
+    }
   }
 
   gain = task.progress.add(@progress.negated())
@@ -251,13 +265,17 @@ fn Task.apply_here(self, worker: Worker, action: Action) -> Outcome fails Refusa
 }
 
 fn Task.refusal(self, worker: Worker, action: Action) -> Refusal? {
-  if @status is :done { return :already_done }
+  if @status.is_complete() { return :already_done }
   is_mine = @status == :running(worker)
   if action is :take_on {
     return if @status is :running(_) and not is_mine { :taken } else { none }
   }
 
-  if not is_mine { return :not_yours }
+  if action is :skip {
+    if @status is :running(_) { return :taken }
+  } else if not is_mine {
+    return :not_yours
+  }
 
   // All of a split task's work is in its children.
   if not @children.is_empty() { return :already_split }
@@ -282,7 +300,7 @@ fn declared(child: Child, worker: Worker) -> Frozen<Task> {
 // there. Progress stays as it was.
 pub fn Task.without(self, worker: Worker) -> Task? {
   claim loses_just_its_own(result else self, self, worker)
-  claim if result is some(next) { (next.status is :done) == (@status is :done) }
+  claim if result is some(next) { next.status.is_complete() == @status.is_complete() }
   claim if result is some(next) { is_later_version(next, self) }
 
   proof no_change_is_later_version(self)
@@ -309,7 +327,7 @@ pub fn Task.without(self, worker: Worker) -> Task? {
 }
 
 fn Task.with_status(self, take status: Status) -> Task {
-  proved require @status is not :done and status is not :done
+  proved require not @status.is_complete() and not status.is_complete()
 
   @next(status, copy @progress, copy @children)
 }
@@ -352,7 +370,7 @@ fn tally(children: [Frozen<Task>]) -> Tally {
       :waiting(_) | :running(_) => total.held += 1
       :failed(_) => total.failed += 1
       :lost => total.lost += 1
-      :done => {}
+      :done | :skipped(_) => {}
     }
   }
 

@@ -124,6 +124,48 @@ test "a lost parent is complete once its children are" {
   expect job.status == :done and not job.is_held()
 }
 
+test "a waiting, failed or lost task can be skipped by anyone, and keeps only a standing reason" {
+  var job = job_with([1, 1, 1, 1])
+  for name in [Name("1"), Name("2")] {
+    job.report([name], 1, 2)
+    job.act([name], ann, :give_up("no disk"))
+  }
+
+  job.act(["2"], bo, :take_on)
+  job.lose(bo)
+  anyone = each(ann, bo)
+  for i in 0..3 { job.act(["{i}"], anyone, :skip) }
+
+  expect job.children.map(child => child.status)
+    == [:skipped(""), :skipped("no disk"), :skipped(""), :waiting(ann)]
+  expect job.percent == 7500 and job.below == Tally { tasks: 4, held: 1 }
+
+  job.act(["3"], anyone, :skip)
+  expect job.status == :done and not job.is_held()
+}
+
+test "a running or complete task can't be skipped, and a skipped one stays so" {
+  var job = job_with([1, 1, 1])
+  job.report(["0"], 1, 2)
+  job.report(["1"], 1, 1)
+  job.act(["2"], bo, :skip)
+  anyone = each(ann, bo)
+  expect job.apply([], anyone, :skip) fails :taken
+  expect job.apply(["0"], anyone, :skip) fails :taken
+  expect job.apply(["1"], anyone, :skip) fails :already_done
+  expect job.apply(["2"], anyone, each(Action.skip, :take_on, :give_up(""))) fails :already_done
+}
+
+test "a lost parent can't be skipped ahead of its children" {
+  var job = job_with([1, 1])
+  job.lose(ann)
+  job.act(["0"], bo, :skip)
+  expect job.apply([], bo, :skip) fails :already_split
+
+  job.act(["1"], bo, :skip)
+  expect job.status == :done
+}
+
 fn Task.saved(self) -> SavedTask {
   SavedTask.of(@row(), @children.map(child => child.saved())) else panic("names are distinct")
 }
@@ -141,10 +183,11 @@ test "a task comes back as it was, except that whatever was held is lost" (seed:
   for _ in 0..200 {
     names = List.filled_by(rng.below(4), _ => Name("{rng.below(3)}"))
     amounts = List.filled_by(3, _ => Amount(1 + rng.below(rng.choice([3, max_amount]) else 1)))
-    action: Action = match rng.below(8) {
+    action: Action = match rng.below(9) {
       0..=2 => :take_on
       3 | 4 => :split(List.filled_by(3, i => Child { name: "{2 - i}", weight: amounts[i] }))
       5 => :give_up("x".repeat(rng.below(3)))
+      6 if names.size > 0 => :skip
       else => :report(Units { done: rng.below(amounts[0] + 1), total: amounts[0] })
     }
 
@@ -163,4 +206,14 @@ test "a saved task can't be given twins, or an action on a task that it lacks" {
   expect not saved.replay([], :split([twin, twin]))
   expect not saved.replay(["twin"], :take_on)
   expect SavedTask.of(saved.row, [saved, saved]) is none
+}
+
+test "a saved task that's skipped is whole, has no children, and takes no more actions" {
+  var saved = SavedTask.leaf("job", 1), parent = job_with([1]).saved()
+  expect SavedTask.of(Row { ..saved.row, is_skipped: true }, []) is none
+  expect not parent.replay([], :skip)
+
+  expect saved.replay([], :skip)
+  expect SavedTask.of(saved.row, [parent]) is none
+  expect not saved.replay([], each(Action.skip, :take_on))
 }

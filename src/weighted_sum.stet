@@ -59,7 +59,7 @@ proof fn sums_are_bounded(children: [Frozen<Task>]) {
   claim sum_of_weights(children) >= children.size
   claim 0 <= sum_top(children) <= sum_of_weights(children) * sum_bottom(children)
   claim (sum_top(children) == sum_of_weights(children) * sum_bottom(children))
-    == every child in children { child.status is :done }
+    == every child in children { child.status.is_complete() }
 
   if children.last() is some(last) {
     rest = children[..children.size - 1]
@@ -85,7 +85,8 @@ proof fn term_is_bounded(t: Int, b: Int, total: Int, n: Int, d: Int, weight: Int
 proof fn whole_only_if_all_done(progress: Fraction, children: [Frozen<Task>]) {
   require children.size > 0, is_weighted_sum(progress, children)
   claim 0 <= top(progress) <= bottom(progress)
-  claim (top(progress) == bottom(progress)) == every child in children { child.status is :done }
+  claim (top(progress) == bottom(progress))
+    == every child in children { child.status.is_complete() }
 
   sums_are_bounded(children)
   equal_fractions_are_alike(
