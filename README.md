@@ -36,10 +36,11 @@ A path such as `import/orders/part-1` is a job's name and then a child's at each
 | Command | What it does |
 |-|-|
 | `start JOB` | Makes a job, whose top task you're now running. |
-| `split PATH NAME:WEIGHT …` | Gives a task that you're running all of its children, which are then `waiting`. From here on its progress is theirs, so it can't be reported on, failed or split again. |
+| `split PATH NAME:WEIGHT …` | Gives a task that you're running all of its children, which are then `waiting`. From here on its progress is theirs, so it can't be reported on, failed, skipped or split again. |
 | `take PATH` | Starts running a task that's waiting, failed or lost, whoever declared it. It keeps the progress that it had. |
 | `report PATH DONE TOTAL` | Says how many units of a task that you're running are finished, in all. When `DONE` equals `TOTAL`, the task is `done` for good. For a task with nothing to count, send `1 1`. |
 | `fail PATH [REASON]` | Marks a task that you're running as `failed`, and lets go of it. It's never refused for its reason. |
+| `skip PATH` | Gives up on a task that's waiting, failed or lost, which becomes `done` for good, at 100%, and is shown as `skipped`. Any client may send it, and doesn't become a worker by that. A task that's running gets `error taken`, even from its own worker. A lost task that's split gets `error already_split`, so skip its unfinished children instead. It's never refused as `full`. |
 | `forget JOB` | Removes a job, unless another worker holds part of it. |
 | `ping` | Does nothing. Once you've started or taken a task, you have to send some line within each worker timeout. |
 | `watch PATH DEPTH STEP` | Sends the branch as it is now, and after the `ok`, its changes. Depth 0 is the task alone, 1 adds its children, and so on. `STEP` is a percentage from 0.01 to 100. The task needn't exist yet. |
@@ -53,16 +54,16 @@ A reason may be whatever a tool printed, on one line. Each run of ASCII white sp
 
 Watchers are sent these lines:
 
-    task PATH STATUS PERCENT% failed=N lost=N [REASON]
+    task PATH STATUS PERCENT% failed=N lost=N [skipped] [REASON]
     gone PATH
 
-`STATUS` is `waiting`, `running`, `done`, `failed` or `lost`. `PERCENT` is rounded down to two places. The two counts are of tasks below this one at any depth, so a shallow watcher still hears of deep trouble. A line is sent when a task appears or is forgotten, when its status or a count changes, and when its percentage crosses a multiple of the step.
+`STATUS` is `waiting`, `running`, `done`, `failed` or `lost`. `PERCENT` is rounded down to two places. The two counts are of tasks below this one at any depth, so a shallow watcher still hears of deep trouble. A task that was skipped is `done`, with the word `skipped` after its counts, and then its reason if it was `failed` with one. The tasks above it don't get the word. A line is sent when a task appears or is forgotten, when its status or a count changes, and when its percentage crosses a multiple of the step.
 
 | `error` | Because |
 |-|-|
 | `bad_arguments`, `bad_path`, `bad_children`, `bad_units`, `bad_depth`, `bad_step`, `duplicate_name` | The command is malformed, or a value is out of range |
 | `no_such_task`, `job_exists`, `not_watching` | The name is unknown, or already in use |
-| `taken`, `not_yours`, `job_in_use` | Another worker has the task, or you haven't taken it |
+| `taken`, `not_yours`, `job_in_use` | Another worker has the task, or you haven't taken it. For a `skip`, anyone is running it |
 | `already_done`, `already_split` | It's too late for that command |
 | `too_deep`, `job_too_large`, `too_many_watches`, `full` | A limit was reached |
 

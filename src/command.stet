@@ -51,6 +51,7 @@ pub fn parse(line: [u8]) -> Command fails Mistake {
     ["start", job] => :start(Name.of(job) else fail Mistake.bad_path)
     ["forget", job] => :forget(Name.of(job) else fail Mistake.bad_path)
     ["take", target] => :act(parse_path(target), :take_on)
+    ["skip", target] => :act(parse_path(target), :skip)
     ["report", target, done, total] => {
       :act(parse_path(target), :report(parse_units(done, total) else fail Mistake.bad_units))
     }
@@ -68,7 +69,10 @@ pub fn parse(line: [u8]) -> Command fails Mistake {
     }
     ["unwatch", target] => :unwatch(parse_path(target))
     ["ping"] => :ping
-    ["start" | "forget" | "take" | "report" | "split" | "watch" | "unwatch" | "ping", ..] => {
+    [
+      "start" | "forget" | "take" | "skip" | "report" | "split" | "watch" | "unwatch" | "ping",
+      ..,
+    ] => {
       fail Mistake.bad_arguments
     }
     else => fail Mistake.bad_command

@@ -1,6 +1,7 @@
 test "a worker's commands are read" {
   expect parse("start job") == :start("job")
   expect parse(" take  job/a ") == :act(["job", "a"], :take_on)
+  expect parse("skip job/a") == :act(["job", "a"], :skip)
   expect parse("report job 0 1000000000000000")
     == :act(["job"], :report(Units { done: 0, total: 1_000_000_000_000_000 }))
   expect parse("split job a:1 b:30")
@@ -78,6 +79,6 @@ test "other mistakes are told apart" {
 }
 
 test "no line causes a panic" (verb: Int, rest: List<u8>) {
-  verbs = ["", "start ", "take ", "report a ", "split a ", "fail a ", "watch a 1 "]
+  verbs = ["", "start ", "take ", "skip ", "report a ", "split a ", "fail a ", "watch a 1 "]
   _ = parse(concat([verbs[verb.floor_mod(verbs.size)].bytes, rest])) catch _ { return }
 }

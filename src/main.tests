@@ -464,6 +464,97 @@ test "of the workers that take a task at once, only one gets it" {
   })
 }
 
+test "a failed task that's skipped is done for good, and keeps its reason" {
+  with_server(() => {
+    work("worker", ["start s", "split s a:3 b:1", "take s/a", "report s/a 1 1", "take s/b"])
+    work("worker", ["report s/b 1 2", "fail s/b bad header"])
+    expect send("watcher", "watch s 1 100\n").starts_with("task s running 87.50% failed=1 lost=0\n")
+    work("other", ["skip s/b"])
+    expect receive("watcher") == lines([
+      "task s/b done 100.00% failed=0 lost=0 skipped bad header",
+      "task s done 100.00% failed=0 lost=0",
+    ])
+
+    for (command, error) in [
+      ("skip s/b", "already_done"),
+      ("skip s/a", "already_done"),
+      ("take s/b", "already_done"),
+      ("skip s/c", "no_such_task"),
+      ("skip s/", "bad_path"),
+      ("skip", "bad_arguments"),
+      ("skip s/b now", "bad_arguments"),
+    ] {
+      expect send("other", "{command}\n") == "error {error}\n"
+    }
+  })
+}
+
+test "a lost parent can't be skipped, and is plain done once its children have been" {
+  with_server(() => {
+    work("lead", ["start j", "split j a:1 b:1"])
+    work("helper", ["take j/b"])
+    close("lead")
+    wait(1s)
+    expect send("other", "skip j\nskip j/a\nskip j\n")
+      == lines(["error already_split", "ok", "error already_split"])
+
+    work("helper", ["fail j/b", "skip j/b"])
+    expect send("watcher", "watch j 1 100\n") == lines([
+      "task j done 100.00% failed=0 lost=0",
+      "task j/a done 100.00% failed=0 lost=0 skipped",
+      "task j/b done 100.00% failed=0 lost=0 skipped",
+      "ok",
+    ])
+  })
+}
+
+test "a skip starts no timeout, and --keep counts from it" {
+  settings: List<Str> = ["--listen", "127.0.0.1:8090", "--keep", "4s", "--worker-timeout", "1s"]
+  scenarios.run(main, settings: settings, () => {
+    work("worker", ["start v"])
+    close("worker")
+    wait(2s)
+    sent_at = checkpoint().at
+    expect send("other", "watch v 0 100\nskip v\n") == lines([
+      "task v lost 0.00% failed=0 lost=0",
+      "ok",
+      "task v done 100.00% failed=0 lost=0 skipped",
+      "ok",
+    ])
+
+    heard = scenarios.write_bytes_until("other", "", 10s, so_far => so_far.bytes().size > 0)
+    expect heard.bytes() == "gone v\n" and 4000 <= checkpoint().at - sent_at <= 6000
+  })
+}
+
+test "when a worker and two skips race for a task, one wins, and the task says which" {
+  with_server(() => {
+    work("lead", ["start j", "split j a:1"])
+    commands = ["take j/a\nreport j/a 1 1\n", "skip j/a\n", "skip j/a\n"]
+    replies = simulate(only: [], () => tasks.map_index(3, i => send("client-{i}", commands[i])))
+    shown = send("watcher", "watch j/a 0 1\n")
+    late = "error already_done\n"
+    if replies[0] == "ok\nok\n" {
+      expect replies[1..].all(reply => reply == late or reply == "error taken\n")
+      expect shown == "task j/a done 100.00% failed=0 lost=0\nok\n"
+    } else {
+      expect replies[0] == late + late and replies[1..].sorted() == [late, "ok\n"]
+      expect shown == "task j/a done 100.00% failed=0 lost=0 skipped\nok\n"
+    }
+  })
+}
+
+test "a skip is accepted when memory has run out, and keeps its reason" {
+  with_server(() => {
+    work("worker", ["start j", "split j a:1 b:1", "take j/a", "fail j/a no disk"])
+    runtime.simulate_memory_shortage(true)
+    work("other", ["skip j/a", "skip j/b"])
+    runtime.simulate_memory_shortage(false)
+    expect send("watcher", "watch j/a 0 1\n")
+      == "task j/a done 100.00% failed=0 lost=0 skipped no disk\nok\n"
+  })
+}
+
 test "a mistake in a command is refused, and the connection stays open" {
   with_server(() => {
     expect send("worker", "take job\nstart job\nreport job 3 2\nreport job 2 2\r\n")

@@ -11,11 +11,12 @@ data Row {
   reason: Text = "",
   done: Int = 0,
   total: Int = 1,
+  is_skipped: Bool = false,
 }
 
 // A step or a percentage is in hundredths of a percent.
 data Wish { client: Int, branch: Text, depth: Int, step: Int }
-pub data Sight { path: Text, status: Text, percent: Int, counts: Text, reason: Text }
+pub data Sight { path: Text, status: Text, percent: Int, counts: Text, remark: Text }
 
 pub type Model { rows: List<Row> = [], wishes: List<Wish> = [] }
 
@@ -73,14 +74,15 @@ pub fn Model.sights(self) -> List<Sight> {
     (top, bottom) = @progress(row)
     percent = top.mul_int(10_000).div_rem_floor(bottom)?.quotient.to_int() else panic("no percent")
     counts = "failed={failed} lost={lost}"
-    Sight { path: row.path, status: @status(row), percent, counts, reason: row.reason }
+    remark = (if row.is_skipped { " skipped" } else { "" })
+      + if row.reason.is_empty() { "" } else { " {row.reason}" }
+    Sight { path: row.path, status: @status(row), percent, counts, remark }
   })
 }
 
 fn Sight.line(self) -> Text {
   shown = "{@percent / 100}.{@percent / 10 % 10}{@percent % 10}%"
-  reason = if @reason.is_empty() { "" } else { " {@reason}" }
-  "task {@path} {@status} {shown} {@counts}{reason}"
+  "task {@path} {@status} {shown} {@counts}{@remark}"
 }
 
 type Refused { word: Text }
@@ -135,7 +137,7 @@ fn Model.obey(edit self, client: Int, words: [Str]) {
   verb = words[0]
   has_its_arguments = match verb {
     "ping" => words.size == 1
-    "start" | "forget" | "take" | "unwatch" => words.size == 2
+    "start" | "forget" | "take" | "skip" | "unwatch" => words.size == 2
     "report" | "watch" => words.size == 4
     else => words.size >= 2
   }
@@ -148,6 +150,7 @@ fn Model.obey(edit self, client: Int, words: [Str]) {
     "start" => @start(client, path)
     "forget" => @forget(client, path)
     "take" => @take_on(client, path)
+    "skip" => @skip(path)
     "split" => @split(client, path, words[2..])
     "report" => @report(client, path, words[2], words[3])
     "fail" => @give_up(client, path, words[2..])
@@ -196,6 +199,13 @@ fn Model.take_on(edit self, client: Int, path: Str) {
   at = @find_unfinished(path)
   insist(@rows[at].status != "running" or @rows[at].holder == client, "taken")
   @rows[at] = Row { ..@rows[at], status: "running", holder: client, reason: "" }
+}
+
+fn Model.skip(edit self, path: Str) {
+  at = @find_unfinished(path)
+  insist(@rows[at].status is "waiting" | "failed" | "lost", "taken")
+  insist(@children(@rows[at]).is_empty(), "already_split")
+  @rows[at] = Row { ..@rows[at], done: 1, total: 1, is_skipped: true }
 }
 
 fn Model.split(edit self, client: Int, path: Str, words: [Str]) {

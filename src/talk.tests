@@ -44,7 +44,7 @@ fn random_step(edit rng: random.Rng) -> Text {
 
 fn random_command(edit rng: random.Rng, target: Str) -> Text {
   job = pick(edit rng, ["a", "ab"])
-  match rng.below(20) {
+  match rng.below(21) {
     0 => "start {job}"
     1 if rng.below(4) == 0 => "forget {job}"
     1 | 2 => "fail {target}{pick(edit rng, ["", " disk full", "  café \t closed ", " lost=9"])}"
@@ -60,6 +60,7 @@ fn random_command(edit rng: random.Rng, target: Str) -> Text {
       "split {target} {children.join(" ")}"
     }
     6..=15 => "take {target}"
+    16 => "skip {target}"
     else => {
       total = random_amount(edit rng)
       done = if rng.below(3) == 0 { total - rng.below(2) } else { rng.below(total + 1) }
