@@ -92,6 +92,46 @@ test "a forgotten job stays forgotten, and its name's next job comes back" {
   })
 }
 
+test "skips of failed, lost and waiting tasks outlast a crash, and then a shutdown" {
+  with_data(() => {
+    work("worker", ["start s", "split s a:3 b:1", "take s/a", "report s/a 1 1", "take s/b"])
+    work("worker", ["report s/b 1 2", "fail s/b bad header"])
+    work("other", ["skip s/b"])
+
+    work("lead", ["start t", "split t a:1 b:1 c:2"])
+    work("helper", ["take t/a", "report t/a 1 2"])
+    for client in ["lead", "helper"] { expect send(client, ["skip t/a"]) == "error taken\n" }
+
+    close("helper")
+    wait(1s)
+    expect send("watcher", ["watch t 0 100"]) == "task t running 12.50% failed=0 lost=1\nok\n"
+    work("lead", ["skip t/a"])
+    expect send("watcher", []) == "task t running 25.00% failed=0 lost=0\n"
+    work("lead", ["skip t/b"])
+    expect send("watcher", []) == ""
+    work("lead", ["take t/c", "fail t/c no disk", "take t/c", "report t/c 1 1"])
+    expect send("watcher", []).ends_with("task t done 100.00% failed=0 lost=0\n")
+
+    last = lines(["start u", "fail u no disk", "skip u"])
+    reply = scenarios.write_bytes_until("worker", last, 1s, so_far => so_far.bytes().size >= 9)
+    expect reply.bytes() == "ok\nok\nok\n"
+    crash()
+    for _ in 0..2 {
+      expect picture("s/b") == "task s/b done 100.00% failed=0 lost=0 skipped bad header\n"
+      expect picture("u") == "task u done 100.00% failed=0 lost=0 skipped no disk\n"
+      expect picture("t", 1) == lines([
+        "task t done 100.00% failed=0 lost=0",
+        "task t/a done 100.00% failed=0 lost=0 skipped",
+        "task t/b done 100.00% failed=0 lost=0 skipped",
+        "task t/c done 100.00% failed=0 lost=0",
+      ])
+
+      send_sigterm()
+      start([])
+    }
+  })
+}
+
 test "without --data, nothing is written and nothing comes back" {
   scenarios.run(main.main, settings: ["--listen", "127.0.0.1:8090"], () => {
     work("worker", ["start j", "report j 1 1"])
@@ -142,6 +182,22 @@ test "a job counts from when its worker left, or from the first startup after it
     expect picture("left") == "" and picture("held") == lost("held")
     wait(40s)
     expect picture("held") == ""
+  })
+}
+
+test "a job that nobody holds counts from its last skip, even after a restart" {
+  with_data(keep: "100s", () => {
+    work("worker", ["start j", "split j a:1 b:1"])
+    close("worker")
+    wait(60s)
+    work("other", ["skip j/a"])
+    wait(30s)
+    stop()
+    start([])
+    wait(60s)
+    expect picture("j") == "task j lost 50.00% failed=0 lost=1\n"
+    wait(15s)
+    expect picture("j") == ""
   })
 }
 
@@ -207,6 +263,7 @@ test "no reply, update or picture gives a change away before it's saved" {
       ("report j/a 1 1", "take j/a"),
       ("fail j/a", "watch j/a 0 1"),
       ("take j/b", "take j/b"),
+      ("skip j/b", "skip j/b"),
       ("split j/a x:1", "report j/a/x 1 2"),
       ("start k", "start k"),
       ("forget j", "watch j 0 1"),
@@ -324,6 +381,27 @@ test "whatever fails, each job comes back as it once stood, and no earlier than 
       restored = picture(job)
       expect moments[safe[at]..].has(restored)
       if heard.contains("task {job} done") { expect restored == moments.last() }
+    }
+  })
+}
+
+test "whatever fails, a skip comes back whole or not at all, and whole if anyone was told" {
+  with_data(() => {
+    work("worker", ["start j", "report j 1 2", "fail j no disk"])
+    _ = send("watcher", ["watch j 0 100"])
+    heard = simulate(() => {
+      news = send("other", ["skip j"]) + send("watcher", [])
+      if each(true, false) { send_sigterm() } else { kill() }
+      start([])
+      news
+    })
+
+    power_loss()
+    start([])
+    restored = picture("j")
+    if restored != "task j done 100.00% failed=0 lost=0 skipped no disk\n" {
+      expect restored == "task j failed 50.00% failed=0 lost=0 no disk\n"
+      expect not heard.contains("ok\n") and not heard.contains("done")
     }
   })
 }
