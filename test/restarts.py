@@ -37,6 +37,27 @@ def large_job():
             time.sleep(0.1)
 
 
+def skipped_job():
+    """All 99,000 leaves of a job are skipped, some with the longest reason, and come back so."""
+    reason, done = "x" * 256, "done 100.00% failed=0 lost=0"
+    expected = [f"task big {done}"]
+    with running("--data", "skipped", ending=SIGKILL):
+        worker, other = Client(), Client()
+        grow(worker, "big")
+        for part in range(99):
+            leaves = [f"big/{part}/{name:064}" for name in range(1000)]
+            failed, waiting = leaves[:100], leaves[100:]
+            worker.work([line for leaf in failed
+                         for line in (f"take {leaf}", f"fail {leaf} {reason}")])
+            other.work([f"skip {leaf}" for leaf in leaves])
+            expected += [f"task big/{part} {done}"]
+            expected += [f"task {leaf} {done} skipped {reason}" for leaf in failed]
+            expected += [f"task {leaf} {done} skipped" for leaf in waiting]
+    for _ in range(2):  # The first start reads the skips, and the second reads a checkpoint.
+        with running("--data", "skipped"):
+            assert Client().ask("watch big 2 100") == expected + ["ok"]
+
+
 def full_memory():
     """A broker that was full can start again in the same memory, and work goes on."""
     with running("--data", "full", memory="256M", ending=SIGKILL):
@@ -109,4 +130,4 @@ def random_kills():
         jobs = {job: answered.result() for job, answered in work.items()}
 
 
-run_each([large_job, full_memory, many_reports, random_kills])
+run_each([large_job, skipped_job, full_memory, many_reports, random_kills])

@@ -9,7 +9,10 @@ def replies(client, lines):
 
 
 def takes_in_full_memory():
-    """Failed jobs fill memory, and then a worker takes all that it can. It keeps what it has."""
+    """Failed jobs fill memory, and then a worker takes all that it can. It keeps what it has.
+
+    The jobs that it couldn't take can still be skipped.
+    """
     worker, reader, batches = Client(), Client(), []
     worker.work(["start own"])
     reader.ask("watch own 0 100")
@@ -20,11 +23,12 @@ def takes_in_full_memory():
             break
         batches.append(jobs)
 
-    for jobs in batches:
+    for at, jobs in enumerate(batches):
         answers = set(replies(worker, [f"take {job}" for job in jobs]))
         if answers != {"ok"}:
             break
     assert answers - {"ok"} == {"error full"}, answers
+    worker.work([f"skip {job}" for jobs in batches[at + 1 :] for job in jobs])
     worker.work(["report own 1 1"])
     assert reader.read() == "task own done 100.00% failed=0 lost=0"
 
