@@ -102,3 +102,37 @@ spec fn finished_leaves(task: Task) -> Int {
 spec fn is_final_report(action: Action) -> Bool {
   action is :report(units) and units.done == units.total
 }
+
+// How an action may change whether the task at `other` is shown as skipped. A skipped task stays
+// so, with its reason, and a finished one never becomes so. Nor does any task but the one that a
+// skip names, and then only if nobody was running it.
+pub proof fn skipped_only_by_a_skip(
+  after: Task,
+  before: Task,
+  names: [Name],
+  worker: Worker,
+  action: Action,
+  other: [Name],
+) {
+  decreases names.size
+  require error_for(task_at(before, names), worker, action) is none
+  require is_applied(after, before, names, worker, action)
+
+  was = task_at(before, other)?.status
+  now = task_at(after, other)?.status
+  claim if was is some(:done | :skipped(_)) { now == was }
+  claim if now is some(:skipped(_)) and now != was {
+    action is :skip and other == names and was is some(:waiting(_) | :failed(_) | :lost)
+  }
+
+  if names.size > 0 and before.children.find_where(child => child.name == names[0]) is some(at) {
+    skipped_only_by_a_skip(
+      after.children[at].value,
+      before.children[at].value,
+      names[1..],
+      worker,
+      action,
+      if other.size > 0 { other[1..] } else { names[1..] },
+    )
+  }
+}

@@ -174,7 +174,8 @@ pub fn Task.apply(self, names: [Name], worker: Worker, action: Action) -> Outcom
 
   claim if succeeds { is_applied(result.task, self, names, worker, action) }
 
-  // Work counts as finished only once its worker has reported all of it, and then it stays so.
+  // Work counts as finished only once its worker has reported all of it, and then it stays so. A
+  // skip doesn't count.
   claim if succeeds {
     finished_leaves(result.task)
       == finished_leaves(self) + if is_final_report(action) { 1 } else { 0 }
