@@ -86,17 +86,17 @@ Lines that the network throws away can't be recovered. Closing with replies unre
 Replies come in order, one for each line. A script that sends many thousands of lines should read as it goes, since the broker waits while its replies are backed up.
 
 ## Keeping jobs across a restart
-With `--data DIR`, the broker keeps its jobs in that folder, which it makes if it's missing. Without it, nothing is written. A broker that's started on the same folder has every job again before it prints `listening on`. Each task has its children, weight, exact progress, status and reason, except that those that were `running` or `waiting` are now `lost`.
+With `--data DIR`, the broker keeps its jobs in that folder, which it makes if it's missing. Without it, nothing is written. A broker that's started on the same folder has every job again before it prints `listening on`. Each task has its children, weight, exact progress, status and reason, except that those that were `running` or `waiting` are now `lost`. A task that was skipped is still shown as `skipped`. A folder from before there was a `skip` opens as usual, but from then on the older broker refuses it.
 
 A crash is a kill or a loss of power, at any moment.
-- A `start`, `split`, `take`, `fail`, `forget`, finishing `report` or expiry is safe from a crash before any client learns of it. Pipelined commands share a sync of the disk.
+- A `start`, `split`, `take`, `fail`, `skip`, `forget`, finishing `report` or expiry is safe from a crash before any client learns of it. Pipelined commands share a sync of the disk.
 - A `report` short of its total may be answered and announced first. It's safe within a second, if a sync takes less than about 0.4 s. Commands wait while saving is behind.
 - A job comes back as it stood at some moment. SIGTERM and SIGINT lose no accepted command.
 
 A restart doesn't renew `--keep`. A job that nobody held goes on counting by the calendar, even while the broker is down. One that was still held counts from startup, and so does one whose date seems to be in the future. The `--keep` that's now given applies.
 
 ### Carrying on
-Connections and watches don't come back. A watcher connects and watches again, and its picture says what's left. A worker connects, takes its task again, and reports where it really is. If it doesn't know whether its finish was heard, `error already_done` says that it was.
+Connections and watches don't come back. A watcher connects and watches again, and its picture says what's left. A worker connects, takes its task again, and reports where it really is. If it doesn't know whether its finish was heard, `error already_done` says that it was, or that the task has since been finished by another worker or skipped.
 
     the broker restarts while a worker is running import/orders
     watcher> watch import 1 25
@@ -126,10 +126,10 @@ These are for one job of 100,000 tasks, after a kill, on a 4-core virtual machin
 
 | The job | One copy | Time to start |
 |-|-:|-:|
-| Short names, all waiting or all done | 2.6 MB | 0.1 s |
+| Short names, all waiting or all done | 2.9 MB | 0.1 s |
 | The longest names, each failed with the longest reason | 35 MB | 0.4 s |
-| Each partly done, with unrelated totals of 15 digits | 3.9 MB | 3.6 s |
-| The same, 16 levels deep | 3.9 MB | 4.0 s |
+| Each partly done, with unrelated totals of 15 digits | 4.2 MB | 3.6 s |
+| The same, 16 levels deep | 4.2 MB | 4.0 s |
 
 The last two are the time that it takes to add up exact fractions. A broker with 2,000,000 tasks started in 1.6 s as 20 jobs, and in 4.8 s as 2,000,000 jobs. Starting briefly takes up to half as much memory again as running does.
 
@@ -147,15 +147,15 @@ Proved, of every line that's read (src/command.stet):
 - The reason that's kept is UTF-8 of at most 256 bytes, with no control character and no line or paragraph separator. Just what's kept of it is only tested.
 
 Proved, of every task in every tree (src/task.stet):
-- A parent is complete exactly when every child is, and a task's percentage is 100 exactly when it's complete.
+- A parent is complete exactly when every child is, and a task's percentage is 100 exactly when it's complete. A skipped task counts as complete, and a parent is never skipped itself.
 - A parent's progress is the exact weighted sum of its children's, and its percentage is that, rounded down. The library's greatest common divisor, which keeps fractions short, is checked on every call.
 - Its counts of the tasks below it, and of the failed and lost ones, are right. No two of its children share a name.
 
 Proved, of what workers do to a tree (src/actions.stet and src/ownership.stet):
-- The tree accepts every valid `take`, `split`, `report` and `fail`, and gives any other its own error. The broker's limits can still refuse a `split`, and those are only tested.
-- A report sets its task to exactly `DONE`/`TOTAL`. A split makes just the children that were declared, waiting at 0%, with their weights. `take` and `fail` set the status and keep the progress. The tasks above follow their children, and no other task changes.
-- A task without children becomes complete only by a report whose `DONE` equals its `TOTAL`, and then stays so.
-- None of those four changes a task that another worker is running, except that a split task follows its children.
+- The tree accepts every valid `take`, `split`, `report`, `fail` and `skip`, and gives any other its own error. The broker's limits can still refuse a `split`, and those are only tested.
+- A report sets its task to exactly `DONE`/`TOTAL`. A split makes just the children that were declared, waiting at 0%, with their weights. `take` and `fail` set the status and keep the progress. A skip makes its task skipped, at 100%, with the reason that it had if it was failed. The tasks above follow their children, and no other task changes.
+- A task without children becomes plain `done` only by a report whose `DONE` equals its `TOTAL`. A task becomes skipped only by a skip that names it while it's waiting, failed or lost. No later action changes either, so a finished task never becomes skipped, and a skipped one never becomes plain `done`.
+- None of those five changes a task that another worker is running, except that a split task follows its children.
 - Removing a worker marks every task that it held as lost. It changes no other task's status, and no task's progress.
 - The tests of whether a job is idle, and of whether another worker holds part of it, are right. That expiry and `forget` obey them is only tested.
 
@@ -167,20 +167,20 @@ Proved, of what a watcher is told about a change (src/differences.stet, src/owed
 Proved, of writing one message to a watcher (src/outbox.stet and src/unwritten.stet):
 - News is written as one line for each task in its part, children first, at any depth and width. If many watchers want different parts of one large change, some parts are picked out only as they're sent, and those too have just the lines that are owed.
 - A picture is written as one line for each task of its branch down to its depth, parents first.
-- Writing stops only when a chunk is full, and goes on from there with no line lost or repeated. The queue that takes an outbox from one message to the next is only tested, and so is the wording of a line.
+- Writing stops only when a chunk is full, and goes on from there with no line lost or repeated. The queue that takes an outbox from one message to the next is only tested, and so is the wording of a line, including the word `skipped`.
 
 Proved, of one job's tree and what's saved of it (src/saved_task.stet and src/restoring.stet):
 - Replaying an accepted action on the saved tree always works, and keeps it in step with the live one. A worker's loss leaves the two in step.
-- A tree that's restored from one that's in step has the same children in the same order, with the same weights, exact progress, statuses and reasons, except that whatever was held is lost. So a task that was saved as done comes back done.
+- A tree that's restored from one that's in step has the same children in the same order, with the same weights, exact progress, statuses and reasons, except that whatever was held is lost. So a task that was saved as done comes back done, and it comes back skipped exactly if it was skipped.
 
 The proofs stop there, and the rest is only tested:
 - That every change reaches the disk before anyone is told of it, and is read back, and that a rewrite of the folder keeps every job. Crashes, power failures, a failing disk and `--keep` across restarts are simulated (src/restarts.tests), and random sessions go on across restarts beside the model (src/talk.tests).
-- Damage, a second broker and signals (test/folder.py). Kills at random moments, the largest job, full memory, the folder's size and the cost of reports (test/restarts.py).
+- Damage, a second broker, signals and a folder from before `skip` (test/folder.py). Kills at random moments, the largest job, skipping all of one, full memory, the folder's size and the cost of reports (test/restarts.py).
 - The rest of reading a command, looking up its job and that job's watchers, remembering which jobs a worker is in, and queuing each watcher's messages. Random sessions are compared with a plain model (src/model.tests), line for line and error for error, with amounts up to 10^15. Their trees are small, so the limits have tests of their own, and src/outbox.tests draws jobs of every depth and of the greatest width.
-- Noticing that a worker has gone, trying its loss again, timeouts, expiry, shutdown, a watcher that stalls in its picture, and clients that race. These run on a simulated network (src/main.tests).
+- Noticing that a worker has gone, trying its loss again, timeouts, expiry and what a skip does to those two, shutdown, a watcher that stalls in its picture, and clients that race. These run on a simulated network (src/main.tests).
 - That a client's last lines are run however it leaves, and not once the broker has cut it off. Random sessions on real sockets are compared with ones that read every reply (test/leaving.py).
 - The limit of 250,000 lines, to the line (src/audience.tests).
 - The largest job and lines, very long fractions, 500 watchers, stalled watchers and short-lived workers, on the built program (test/sizes.py).
 - That a watcher that keeps reading isn't cut off when several large jobs are lost or expire at once (test/bursts.py).
 - That a departed worker is still announced as lost when tasks, watches, backlogs, expired jobs or reasons have filled memory, or many watchers want different parts of its job (test/memory.py, test/selections.py and test/watches.py). The room that's kept for that is an estimate.
-- That a worker is refused, and not dropped, when its own work has used up memory (test/takes.py).
+- That a worker is refused, and not dropped, when its own work has used up memory, and that a skip is still accepted then (test/takes.py).
