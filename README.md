@@ -140,7 +140,7 @@ The last two are the time that it takes to add up exact fractions. A broker with
 | The longest path | 64,000 | 41,000 |
 
 ## What's proved, and what's only tested
-The proofs are about one line, or one job's tree and one change to it, and cover the calls that don't panic or run out of memory.
+The proofs are about one line that's read, or one job's tree and one change to it. They cover the calls that don't panic or run out of memory. What the broker does at its limits is only tested: it can refuse a valid `split`, `take` or unfinished `report`, drop a failure's reason, or cut off a watcher.
 
 Proved, of every line that's read (src/command.stet):
 - `fail` and a valid path are read as a failure of that task, whatever bytes follow.
@@ -152,26 +152,26 @@ Proved, of every task in every tree (src/task.stet):
 - Its counts of the tasks below it, and of the failed and lost ones, are right. No two of its children share a name.
 
 Proved, of what workers do to a tree (src/actions.stet and src/ownership.stet):
-- The tree accepts every valid `take`, `split`, `report`, `fail` and `skip`, and gives any other its own error. The broker's limits can still refuse a `split`, and those are only tested.
+- The tree accepts every valid `take`, `split`, `report`, `fail` and `skip`, and gives any other the right error.
 - A report sets its task to exactly `DONE`/`TOTAL`. A split makes just the children that were declared, waiting at 0%, with their weights. `take` and `fail` set the status and keep the progress. A skip makes its task skipped, at 100%, with the reason that it had if it was failed. The tasks above follow their children, and no other task changes.
 - A task without children becomes plain `done` only by a report whose `DONE` equals its `TOTAL`. A task becomes skipped only by a skip that names it while it's waiting, failed or lost. No later action changes either, so a finished task never becomes skipped, and a skipped one never becomes plain `done`.
 - None of those five changes a task that another worker is running, except that a split task follows its children.
 - Removing a worker marks every task that it held as lost. It changes no other task's status, and no task's progress.
-- The tests of whether a job is idle, and of whether another worker holds part of it, are right. That expiry and `forget` obey them is only tested.
+- The broker can rightly tell whether anyone holds part of a job, and whether another worker does. That expiry and `forget` go by those answers is only tested.
 
 Proved, of what a watcher is told about a change (src/differences.stet, src/owed.stet and src/selections.stet):
-- Every task that looks different after an action or a loss is found, although unchanged branches are skipped. So is every task of a new or forgotten job.
-- The part that's picked for a connection has each of those that its watches are owed, once, and no other. The count that its limit goes by is the number of them.
+- Every task that looks different after an action or a loss is found. So is every task of a new or forgotten job.
 - A watch is owed nothing outside its branch and depth. Within them it's owed every change of status or counts, whatever the step, so no step hides a failure, a loss or a finish. It's owed a new percentage alone just when that crosses a multiple of the step.
+- A connection's share of a change has each task that its watches are owed, once, and no other. The lines of that share are counted correctly, but adding them up toward the limit of 250,000 is only tested.
 
 Proved, of writing one message to a watcher (src/outbox.stet and src/unwritten.stet):
-- News is written as one line for each task in its part, children first, at any depth and width. If many watchers want different parts of one large change, some parts are picked out only as they're sent, and those too have just the lines that are owed.
-- A picture is written as one line for each task of its branch down to its depth, parents first.
-- Writing stops only when a chunk is full, and goes on from there with no line lost or repeated. The queue that takes an outbox from one message to the next is only tested, and so is the wording of a line, including the word `skipped`.
+- A connection's share of a change is written as one line for each task, children first, at any depth and width.
+- A picture is written as one line for each task of its branch down to its depth, parents first. That it's the current picture, with no gap before the changes that follow, is only tested.
+- A long message is written in pieces, with no line lost or repeated. Going on from one message to the next is only tested. So is the text of each line: that it shows the task's path, status, percentage, counts and reason, and the word `skipped`.
 
 Proved, of one job's tree and what's saved of it (src/saved_task.stet and src/restoring.stet):
-- Replaying an accepted action on the saved tree always works, and keeps it in step with the live one. A worker's loss leaves the two in step.
-- A tree that's restored from one that's in step has the same children in the same order, with the same weights, exact progress, statuses and reasons, except that whatever was held is lost. So a task that was saved as done comes back done, and it comes back skipped exactly if it was skipped.
+- If the saved tree matches the live one, it still does after a worker's loss, or after an accepted action is replayed on it. That replay always works. That the two match to begin with, for a new job and after each rewrite of the folder, is only tested.
+- A tree that's restored from a matching one has the same children in the same order, with the same weights, exact progress, statuses and reasons, except that whatever was held is lost. So a task that was saved as done comes back done, and it comes back skipped exactly if it was skipped.
 
 The proofs stop there, and the rest is only tested:
 - That every change reaches the disk before anyone is told of it, and is read back, and that a rewrite of the folder keeps every job. Crashes, power failures, a failing disk and `--keep` across restarts are simulated (src/restarts.tests), and random sessions go on across restarts beside the model (src/talk.tests).
