@@ -32,3 +32,33 @@ These are slow cases, and gaps that README.md or NOTES.md already names.
 - Folders reached through links or odd names. A folder that was removed, moved or overwritten while in use. Each file missing, cut short or changed at every fifth byte, apart from the gap above.
 - Pausing the broker for longer than the worker timeout, and silent workers that watch a busy job.
 - Filling 128M to 1G with jobs of several shapes, then finishing or skipping them, and restarting. The loss of a worker with 500,000 jobs.
+
+## 2027-01-07, at 6a4eef7
+A second look at the same code, in places that the review above didn't try. Its two bugs are still open. Everything here was seen on the built program.
+
+### Bugs
+**3. A start that fails can cost an unfinished job.**
+- Input: with `--data` and `--keep 4s`, a worker sends `start j`, `split j a:1 b:1`, `take j/a` and `report j/a 1 1`, and stays connected. Send SIGTERM. Start the broker while another program has its port, so that it exits with code 1 and never prints `listening on`. Wait 5 s, start it on a free port, and send `watch j 1 100` and `take j/b`. With the default `--keep`, that's a start that fails on Friday and is mended on Monday.
+- Right answer: the job, beginning `task j lost 50.00% failed=0 lost=1`, and `ok` for the `take`. README.md says that a job that was still held counts `--keep` from startup. This broker never came up, so no worker had a moment in which to carry on. A copy of the folder that didn't go through the failed start gave just that answer.
+- What it did: an empty picture and `error no_such_task`. The job was gone, with its finished task.
+
+**4. When memory is tight, other connections can keep a worker's loss from being announced, for a minute or for as long as they stay.**
+- Input: run with `STET_MEMORY=256M`. A worker makes the jobs `j0`, `j1` and `j2`, each split into 99 parts of 1,000 tasks with names of 64 bytes. A watcher sends `watch j0 0 100`, and keeps reading. 1,000 more, with receive buffers of 8 KB, each send `watch j0 2 1`, read one line and stall. The worker still gets `ok` for `start extra`, so the broker isn't full. Then it disconnects.
+- Right answer: `task j0 lost 0.00% failed=0 lost=99099` after about a second. That's rule 5 in NOTES.md, which also says that watchers that stand in the way of a loss are cut off after a second.
+- What it did: it sent the line after 59 s, and logged `couldn't finish a disconnect` each second until then. So did one such job with 2,000 stalled watchers, in two runs of two. With three jobs and 600, it took 0.1 s.
+- Nobody has to stall. In place of the 1,000, let 6,000 clients each send `watch j0 0 100`, read the reply and stay connected. About 2,600 get `ok`, and the rest `error full`. The loss still hadn't been announced after 150 s. Meanwhile `take` got `error taken` and `forget` got `error job_in_use`, even for a job of one task that the worker had started last. It was announced once those clients left. 512M with nine jobs and 9,800 clients was stuck too, for the 20 s that I waited. NOTES.md does say that a loss is tried again when memory is short, but here the tries never get anywhere.
+
+### For the owner to decide
+- **Watchers slow a job down even when they're sent almost nothing.** Taking and finishing 99,000 tasks took 27 s with no watcher. It took 161 s with 5,000 watchers of one leaf each, and 258 s with 100 watchers of 256 leaves each.
+- **Forgetting several large jobs at once cuts off a watcher that's reading at full speed.** With six jobs of 99,100 tasks, it got `bye too_slow` after 12,735 lines. That's within README.md's limit, but the same watcher heard every line when 19 such jobs were lost at once.
+- **The time to start depends on the job's shape.** 98,000 partly done tasks with totals of 15 digits took 5 to 7 s when the job was first split in two. README.md's slowest figure for one job is 4.0 s.
+
+### Tried, with nothing wrong
+- 380 runs with a kill, a SIGTERM, an I/O error or a full disk injected at a call on the folder, from startup to shutdown. Every job and every answered command came back.
+- Syncs of 3 s with `--worker-timeout 2s`, a stall of 30 s with one of 10 s, and a pause of 33 s while saving. No live worker was timed out, and the broker didn't give up.
+- One or two of SIGTERM and SIGINT under pipelined reports, with and without a stalled watcher. A SIGTERM as 9,900 workers left.
+- 3,000 scripts that send and close, in a burst, with resets, or while the broker is paused or stopping. A client that closes only its sending side.
+- Three brokers racing for a new folder, one folder inside another, and someone else's file named `jobs.0`.
+- Expiry of a job that had been idle for 30 days, far longer than the machine had been up. Losses, expiry and a reading watcher beside workers that never pause.
+- Filling 128M to 1800M with jobs of five shapes, restarting in the same memory, and then skipping and forgetting. Thousands of unfinished lines of 120 KB in full memory.
+- Names and reasons that look like HTTP or like the broker's own lines, and its output sent back to it.
