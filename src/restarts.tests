@@ -253,6 +253,46 @@ test "a job that runs out during a slow startup is never seen" {
   })
 }
 
+// Starts the broker while another program has its port.
+fn start_on_a_busy_port(keep: Str) {
+  squatter = scenarios.start_command("--listen 127.0.0.1:8090")
+  wait(100ms)
+  failed = scenarios.run_command(arguments(keep).join(" "))
+  expect failed.exit_code == 1 and failed.stdout == ""
+  squatter.signal(:term)
+  expect squatter.wait_for_exit(1s) == 0
+}
+
+test "a start that fails doesn't start --keep for a job that was held" {
+  with_data(keep: "4s", () => {
+    work("worker", ["start j", "split j a:1 b:1", "take j/a", "report j/a 1 1"])
+    work("worker", ["start k", "report k 1 1"])
+    send_sigterm()
+    start_on_a_busy_port("4s")
+    wait(5s)
+    start([])
+    expect picture("k") == ""
+    expect picture("j", 1) == lines([
+      "task j lost 50.00% failed=0 lost=1",
+      "task j/a done 100.00% failed=0 lost=0",
+      "task j/b lost 0.00% failed=0 lost=0",
+    ])
+
+    work("next", ["take j/b"])
+  })
+}
+
+test "a start that fails doesn't remove a job by its own --keep" {
+  with_data(keep: "1h", () => {
+    work("worker", ["start k", "report k 1 1"])
+    send_sigterm()
+    wait(2s)
+    start_on_a_busy_port("1s")
+    start([])
+    expect picture("k") == "task k done 100.00% failed=0 lost=0\n"
+  })
+}
+
 test "no reply, update or picture gives a change away before it's saved" {
   with_data(() => {
     work("worker", ["start j", "split j a:1 b:1", "take j/a"])
