@@ -293,6 +293,57 @@ test "a start that fails doesn't remove a job by its own --keep" {
   })
 }
 
+// Tries a start that goes wrong in one of many ways, and returns false if it came up all the same.
+fn fail_to_start(keep: Str) -> Bool {
+  way = each(0..3)
+  if way == 0 {
+    start_on_a_busy_port(keep)
+    return true
+  }
+
+  syncs = each(0..10)
+  set_disk_fault(if way == 1 { :error_after(syncs) } else { :slow(1s) }, optional: true)
+  broker = scenarios.start_command(arguments(keep).join(" "))
+  if broker.wait_for_exit(500ms + 1s * syncs) is none { broker.signal(:kill) }
+  set_disk_fault(:ok)
+  wait(1s)
+  broker.stdout().is_empty()
+}
+
+test "however a start fails, the next has every job, and keeps each for as long as it would have" {
+  set_time_limit(120s)
+  with_data(keep: "100s", () => {
+    idle_at = checkpoint().at
+    work("worker", ["start idle", "fail idle", "start held"])
+    if each(true, false) { send_sigterm() } else { kill() }
+    (keep, clock_error) = each(("100s", 0s), ("1ms", 0s), ("100s", 24h), ("100s", -24h))
+    move_clock(clock_error)
+    if not fail_to_start(keep) { return }
+    move_clock(0s - clock_error)
+    wait(50s)
+    start([])
+    started_at = checkpoint().at
+    for (job, since) in [("idle", idle_at), ("held", started_at)] {
+      wait(Duration.from_ms(since + 98_000 - checkpoint().at))
+      expect picture(job) != ""
+      wait(4s)
+      expect picture(job) == ""
+    }
+  })
+}
+
+test "a job that was held is kept for all of --keep, however slow the startup" {
+  with_data(keep: "3s", () => {
+    work("worker", ["start held"])
+    stop()
+    set_disk_fault(:slow(1s))
+    start([])
+    set_disk_fault(:ok)
+    wait(1s)
+    expect picture("held") == lost("held")
+  })
+}
+
 test "no reply, update or picture gives a change away before it's saved" {
   with_data(() => {
     work("worker", ["start j", "split j a:1 b:1", "take j/a"])
