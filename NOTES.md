@@ -18,6 +18,7 @@
 12. With `--data`, after a restart each job is exactly as it once stood, except that whatever was held is lost.
 13. A task that was skipped is never shown as done without the word `skipped`, even after a restart.
 14. A task that its worker finished is never shown as skipped.
+15. A start that fails never removes a job, or shortens the time that it's kept.
 
 ## Other rules that a user would notice
 - A task is split once, so work that's found later goes under a child that was set aside for it.
@@ -44,7 +45,7 @@
 - A watcher that reads nothing for a minute while the broker is waiting to write is disconnected, with no `bye`.
 - With `--data`, a refusal or an empty picture can give a change away too. So every line that's sent waits until the changes before it are saved, even those of other jobs. It doesn't wait for reports that are short of their total, and the `ok` for one of those waits only for the connection's earlier lines.
 - A loss that leaves a job with no holder is saved before it's announced, since `--keep` counts from it.
-- A job that counts `--keep` from a startup goes on counting from that one after the next restart. A job that had run out at a startup stays gone, even if `--keep` is then raised.
+- A job that counts `--keep` from a startup goes on counting from that one after the next restart. A job that had run out at a startup stays gone, even if `--keep` is then raised. A loss of power before any client is answered may undo both.
 - The calendar clock only matters at startup. Setting it while the broker runs doesn't hasten or delay an expiry in that run.
-- Each startup writes the jobs out afresh, so it fails if the disk has no room for a copy of them.
+- Each startup writes the jobs out afresh, so it fails if the disk has no room for a copy of them, counting those that have run out.
 - A save that the disk hasn't finished in 30 seconds has failed. A rewrite of the folder that fails after startup is only logged, since every change is still being saved.

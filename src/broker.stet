@@ -4,7 +4,7 @@ import shared_state { KeyQueue, SharedState, Table, Tx, Visitor }
 import ./audience { Audience, ClientId }
 import ./change
 import ./command { Command }
-import ./entry { Replay }
+import ./entry { Entry, Replay, SavedJob }
 import ./journal { Journal }
 import ./outbox { Chunk }
 import ./path { Name, TaskPath }
@@ -18,8 +18,20 @@ pub type Refusal = job_exists | job_in_use | job_too_large | full
 
 data Quotas { tasks_per_job: Int = 100_000, tasks: Int = 2_000_000 }
 
-// When a job was left with no holder. Only the date means anything after a restart.
-data Idle { since: MonotonicTime, date: Moment }
+// Only the date means anything after a restart.
+data Instant { time: MonotonicTime, date: Moment }
+
+fn Instant.now() -> Instant { Instant { time: Clock.monotonic(), date: Clock.now() } }
+
+// When a job was left with no holder. One that was restored has no date if it was still held.
+type Idle = since(Instant) | restored(Moment?)
+
+// The saved jobs that had been idle since `cutoff`, and so weren't restored.
+pub data RunOut { cutoff: Moment, jobs: List<SavedJob> = [], task_count: Int = 0 }
+
+// A start may fail at any point until the broker comes up. So until then, a broker that was
+// restored keeps just what was saved, and no job's time runs out.
+type Phase = new | starting(Frozen<RunOut>) | restarted(Instant)
 
 type Job {
   root: Frozen<Task>,
@@ -35,6 +47,7 @@ pub type Broker {
   idle_jobs: KeyQueue<Text> = KeyQueue(),  // The one that has been idle longest is first.
   audience: Audience = Audience.new(),
   pub readonly journal: Journal = Journal(is_on: false),
+  phase: Phase = :new,
   last_client: ClientId = 0,
   pub readonly task_count: Int = 0,
   quotas: Quotas = Quotas {},
@@ -50,36 +63,62 @@ fn Broker.visit_tables(edit self, edit visitor: Visitor) {
 
 pub fn new() -> SharedState<Broker> { shared_state.new(Broker {}, Broker.visit_tables) }
 
-// Returns a broker that keeps a journal, and has the saved jobs whose time hasn't run out.
+// Returns a broker that keeps a journal, and has the saved jobs. It has yet to come up.
 pub fn restore(take saved: Replay, keep: Duration) -> SharedState<Broker> {
   shared_state.new(Broker.restored(saved, keep), Broker.visit_tables)
 }
 
 fn Broker.restored(take saved: Replay, keep: Duration) -> Broker {
   var broker = Broker { journal: Journal(is_on: true) }, dates = List<(Moment?, Name)>()
+  var run_out = RunOut { cutoff: Clock.now() - keep }
   while saved.next_job() is some(job) {
-    if job.idle_since is some(date) and Clock.now() - date >= keep { continue }
-    root = job.root.restored()
-    broker.task_count += root.below.tasks + 1
+    size = job.root.size()
+    broker.task_count += size
+    if job.has_run_out(run_out.cutoff) {
+      run_out.task_count += size
+      run_out.jobs.push(job)
+      continue
+    }
+
+    root = Frozen.of(job.root.restored())
     dates.push((job.idle_since, root.name))
-    broker.jobs.put(job.root.row.name, Job { root: Frozen.of(root) })
+    broker.jobs.put(job.root.row.name, Job { root, idle: :restored(job.idle_since) })
   }
 
-  // Building the trees may have taken a while, and startup is only now.
-  now = Idle { since: Clock.monotonic(), date: Clock.now() }
-  dates.sort_by(((date, _)) => now.resumed(date).date)
-  for (date, name) in take dates {
-    broker.jobs.at_to_edit(name).idle = now.resumed(date)
-    broker.idle_jobs.push_back(name)
-  }
+  dates.sort_by(((date, _)) => (date is none, date else Moment.epoch()))
+  for (_, name) in take dates { broker.idle_jobs.push_back(name) }
 
+  broker.phase = :starting(Frozen.of(run_out))
   broker
 }
 
-// Goes on from a saved date. It counts from now if there's none, or if that seems to be ahead.
-fn Idle.resumed(self, saved: Moment?) -> Idle {
-  date = min(saved else @date, @date)
-  Idle { since: @since - (@date - date), date }
+// Drops the jobs that had run out, and starts the time of those that were held. Returns the entry
+// that says so. It isn't put in the journal, where adding one fails if memory is very short.
+pub fn Broker.come_up(edit self) -> Entry {
+  :starting(run_out) = @phase else panic("a broker comes up once")
+  now = Instant.now()
+  @task_count -= run_out.task_count
+  came_up = Entry.came_up(now.date, run_out.cutoff)
+  @phase = :restarted(now)
+  came_up
+}
+
+// Returns none while the job is held, or if it was restored and the broker has yet to come up.
+fn Broker.idle_since(self, job: Job) -> Instant? {
+  match try job.idle {
+    :since(instant) => instant
+    :restored(saved) => {
+      :restarted(startup) = @phase else return none
+      date = entry.counts_from(saved, startup.date)
+      Instant { time: startup.time - (startup.date - date), date }
+    }
+  }
+}
+
+// The date that's saved with a job. Until the broker has come up, it's the one that was read.
+fn Broker.idle_date(self, job: Job) -> Moment? {
+  if @phase is :starting(_) and job.idle is some(:restored(saved)) { return saved }
+  @idle_since(job)?.date
 }
 
 pub fn Broker.connect(edit self) -> ClientId {
@@ -101,8 +140,8 @@ pub fn Broker.disconnect_part(edit self, edit tx: Tx, client: ClientId) -> Bool 
   edit job = @jobs.at_to_edit(name)
   job.workers.remove(client)
   before = job.root
-  @replace_tree(edit tx, before, before.without(client) else return false)
-  if @jobs.at(name).idle is some(idle) { @journal.add(edit tx, () => :abandoned(name, idle.date)) }
+  idle_since = @replace_tree(edit tx, before, before.without(client) else return false)
+  if idle_since is some(date) { @journal.add(edit tx, () => :abandoned(name, date)) }
   false
 }
 
@@ -144,8 +183,8 @@ pub fn Broker.run(edit self, edit tx: Tx, client: ClientId, command: Command) {
 // Forgets one job that has been idle for `keep`, and returns false if there's none.
 pub fn Broker.expire_one(edit self, edit tx: Tx, keep: Duration) -> Bool {
   name = @idle_jobs.first() else return false
-  idle = @jobs.at(name).idle else panic("an idle job has its time")
-  if Clock.monotonic() - idle.since < keep { return false }
+  since = @idle_since(@jobs.at(name)) else return false
+  if Clock.monotonic() - since.time < keep { return false }
   @remove_job(edit tx, name)
   true
 }
@@ -173,8 +212,13 @@ pub fn Broker.take_record(edit self, size: Int) -> List<u8> { @journal.take_reco
 pub fn Broker.every_job(self) -> List<(Frozen<Task>, Moment?)> {
   var jobs = List<(Frozen<Task>, Moment?)>()
   jobs.reserve(@jobs.size())
-  @jobs.each((_, job) => jobs.push((job.root, job.idle?.date)))
+  @jobs.each((_, job) => jobs.push((job.root, @idle_date(job))))
   jobs
+}
+
+// The jobs that have to stay in the folder besides those, in case this start fails.
+pub fn Broker.run_out(self) -> Frozen<RunOut>? {
+  if @phase is :starting(run_out) { run_out } else { none }
 }
 
 fn Broker.find(self, target: TaskPath) -> Frozen<Task>? {
@@ -212,9 +256,9 @@ fn Broker.act(edit self, edit tx: Tx, client: ClientId, target: TaskPath, action
   outcome = before.apply(target[1..], client, action)
   if outcome.task.below.tasks + 1 > @quotas.tasks_per_job { fail Refusal.job_too_large }
   @make_room(outcome.task.below.tasks - before.below.tasks)
-  @replace_tree(edit tx, before, take outcome.task)
+  idle_since = @replace_tree(edit tx, before, take outcome.task)
   if action is :take_on { @add_worker(client, target[0]) }
-  @journal.add(edit tx, () => :acted(target, action, @jobs.at(target[0]).idle?.date))
+  @journal.add(edit tx, () => :acted(target, action, idle_since))
 }
 
 fn Broker.make_room(edit self, new_tasks: Int) {
@@ -233,8 +277,9 @@ fn Broker.remove_workers(edit self, name: Str) {
   while job.workers.pop_front() is some(client) { @jobs_by_worker.at_to_edit(client).remove(name) }
 }
 
-// Every change to a job's tree goes through here, so that its watchers hear of it.
-fn Broker.replace_tree(edit self, edit tx: Tx, before: Frozen<Task>, take root: Task) {
+// Every change to a job's tree goes through here, so that its watchers hear of it. Returns the date
+// if it leaves the job idle.
+fn Broker.replace_tree(edit self, edit tx: Tx, before: Frozen<Task>, take root: Task) -> Moment? {
   proved require task.is_later_version(root, before.value)
 
   name = copy root.name
@@ -244,9 +289,12 @@ fn Broker.replace_tree(edit self, edit tx: Tx, before: Frozen<Task>, take root: 
   @idle_jobs.remove(name)
   if job.root.is_held() {
     job.idle = none
-  } else {
-    job.idle = Idle { since: Clock.monotonic(), date: Clock.now() }
-    @idle_jobs.push_back(name)
-    @remove_workers(name)  // Or a long-lived worker would stay linked to every job it worked on.
+    return none
   }
+
+  now = Instant.now()
+  job.idle = Idle.since(now)
+  @idle_jobs.push_back(name)
+  @remove_workers(name)  // Or a long-lived worker would stay linked to every job it worked on.
+  now.date
 }

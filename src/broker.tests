@@ -83,6 +83,7 @@ test "restored jobs expire in the order that they became idle, and none counts f
   })
 
   var broker = Broker.restored(saved([:started("held")] + entries), 1h), tx = Tx.for_test()
+  _ = broker.come_up()
   for (time, left) in [(0s, 4), (1m, 3), (57m, 3), (1m, 2), (59s, 2), (1s, 0)] {
     _ = tasks.sleep(time)
     while broker.expire_one(edit tx, 1h) {}

@@ -15,6 +15,9 @@ pub type Entry is Bytes =
   // A checkpoint lists each task after its children, and ends each job with `job`.
   | task(Row, child_count: Int)
   | job(idle_since: Moment?)
+  // A broker began to listen. Jobs that had been idle since `cutoff` are gone, and the rest count
+  // from `date` at the latest. It's one entry, so that a start does all of that or none.
+  | came_up(date: Moment, cutoff: Moment)
 
 pub fn Entry.add_to(self, edit record: List<u8>) { bytes.encode_to(self, edit record) }
 
@@ -31,6 +34,28 @@ fn list_tasks<E>(branch: Task, add: fn(take Entry) fails E) fails E {
 }
 
 pub data SavedJob { root: SavedTask, idle_since: Moment? = none }
+
+pub fn SavedJob.has_run_out(self, cutoff: Moment) -> Bool {
+  @idle_since is some(date) and date <= cutoff
+}
+
+// Does as `list_job` does, for a job that hasn't been restored.
+pub fn SavedJob.list<E>(self, add: fn(take Entry) fails E) fails E {
+  list_saved_tasks(@root, add)
+  add(:job(@idle_since))
+}
+
+fn list_saved_tasks<E>(branch: SavedTask, add: fn(take Entry) fails E) fails E {
+  for child in branch.children { list_saved_tasks(child, add) }
+
+  add(:task(branch.row, branch.children.size))
+}
+
+// The date that a job counts from once a broker has come up. That's the startup's own if the job
+// has none, or if its date seems to be ahead.
+pub fn counts_from(idle_since: Moment?, startup: Moment) -> Moment {
+  min(idle_since else startup, startup)
+}
 
 // The jobs that the records so far come to.
 pub type Replay {
@@ -80,6 +105,12 @@ fn Replay.apply(edit self, take entry: Entry) -> Bool {
     :job(idle_since) => {
       root = @orphans.pop() else return false
       @orphans.is_empty() and @add_job(SavedJob { root, idle_since })
+    }
+    :came_up(date, cutoff) => {
+      @jobs.retain((_, job) => not job.has_run_out(cutoff))
+      for _, edit job in @jobs { job.idle_since = counts_from(job.idle_since, date) }
+
+      true
     }
   }
 }

@@ -38,10 +38,25 @@ test "a job that's taken up again is no longer idle" {
   expect job.idle_since is none
 }
 
+test "a startup removes the jobs that had run out, and dates those that have no earlier date" {
+  (saved, expected): (Moment?, Moment) =
+    each((none, noon), (noon + 1h, noon), (noon - 59m, noon - 59m))
+  job = only_job([
+    [:started("old"), :abandoned("old", noon - 1h)],
+    [:started("j"), :acted(["j"], :take_on, saved), :came_up(noon, noon - 1h)],
+  ])
+  expect job.idle_since == expected
+}
+
 test "a checkpoint gives the same job, however it's cut into records" {
   root = half_done_job().root.restored()
   var entries = List<Entry>()
-  list_job(root, noon, entry => entries.push(entry))
+  if each(true, false) {
+    list_job(root, noon, entry => entries.push(entry))
+  } else {
+    half_done_job().list(entry => entries.push(entry))
+  }
+
   job = only_job(entries.chunks(each(1, 2, 100)).map(chunk => copy chunk))
   expect job.root.restored() == root and job.idle_since == noon
 }

@@ -8,6 +8,7 @@ import net
 import shared_state
 import tasks
 import server/listener
+import server/wal
 import ./broker { Shared }
 import ./entry { Replay }
 import ./memory
@@ -31,24 +32,29 @@ fn main() {
   if options.folder is some(folder) {
     var jobs = Replay()
     var log = storage.open(folder.path(), edit jobs)
-    with Shared = broker.restore(jobs, options.keep) {
-      storage.save_during(edit log, () => {
+    with Shared = broker.restore(jobs, options.keep), wal.Wal = edit log {
+      storage.save_during(() => serve(options, port => {
+        storage.come_up(() => announce(options.listen, port))
         expire_due_jobs(options.keep)  // Some may have run out while they were being restored.
-        serve(options)
-      })
+      }))
     }
   } else {
-    with Shared = broker.new() { serve(options) }
+    with Shared = broker.new() { serve(options, port => announce(options.listen, port)) }
   }
 }
 
-fn serve(options: Options) {
+fn announce(address: net.Address, port: Int) {
+  Console.line("listening on {address.line_with_port(port)}")
+}
+
+// `on_ready` is called once the port is open, and before any client is served.
+fn serve(options: Options, on_ready: concurrent fn(Int)) {
   Options { listen: address, worker_timeout, keep, .. } = options
   has_listened = listener.serve(
     address.host,
     address.port,
     talk.options,
-    port => Console.line("listening on {address.line_with_port(port)}"),
+    on_ready,
     connection => talk.handle_connection(edit connection, worker_timeout),
     talk.send_goodbye,
     background: () => expire_jobs(keep),

@@ -234,6 +234,22 @@ test "the --keep that's now given counts, but it doesn't bring back a job that h
   })
 }
 
+test "what a startup decided outlasts a kill straight after it" {
+  with_data(keep: "1h", () => {
+    work("worker", ["start old", "fail old", "start held"])
+    kill()
+    wait(1m)
+    start(arguments("30s"))
+    kill()
+    wait(50s)
+    start(arguments("1h"))
+    expect picture("old") == "" and picture("held") == lost("held")
+
+    start(arguments("45s"))
+    expect picture("held") == ""
+  })
+}
+
 test "a job that runs out during a slow startup is never seen" {
   with_data(keep: "20s", () => {
     deadlines = List.filled_by(15, job => {

@@ -13,7 +13,7 @@ pub data Row {
   is_skipped: Bool = false,
 }
 
-pub type SavedTask { pub readonly row: Row, children: List<SavedTask> }
+pub type SavedTask { pub readonly row: Row, pub readonly children: List<SavedTask> }
   claim @children.all_distinct(child => child.row.name)
   claim if @row.is_skipped { @children.size == 0 and @row.units.done == @row.units.total }
 
@@ -38,6 +38,9 @@ pub fn SavedTask.of(take row: Row, take children: List<SavedTask>) -> SavedTask?
   if row.is_skipped and (children.size > 0 or row.units.done < row.units.total) { return none }
   SavedTask { row, children }
 }
+
+// How many tasks there are, counting this one.
+pub fn SavedTask.size(self) -> Int { @children.sum(child => child.size()) + 1 }
 
 // Repeats an action that was accepted. Returns false if it can't have been.
 pub fn SavedTask.replay(edit self, names: [Name], action: Action) -> Bool {

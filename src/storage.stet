@@ -5,7 +5,7 @@ import shared_state
 import tasks
 import server/wal
 import ./broker { Shared }
-import ./entry { Replay }
+import ./entry { Entry, Replay }
 import ./journal
 
 const log_name = "jobs"
@@ -58,7 +58,7 @@ pub fn open(folder: Path, edit jobs: Replay) -> wal.Writer {
     give_up("can't use the data folder: {e}")
   }
 
-  wal.open(folder, log_name, record => jobs.add(record)) catch e {
+  var log = wal.open(folder, log_name, record => jobs.add(record)) catch e {
     // It makes any file that's missing before it looks for damage.
     if e.cause is :damaged {
       for name in absent {
@@ -68,23 +68,35 @@ pub fn open(folder: Path, edit jobs: Replay) -> wal.Writer {
 
     give_up("can't use the data folder: {e.detail()}")
   }
+
+  log.set_checkpoint_size(min_growth)
+  log
 }
 
 // Saves the broker's changes for as long as `serve` runs, and then any that are left.
-pub fn save_during(edit log: wal.Writer, serve: fn()) {
-  log.set_checkpoint_size(min_growth)
-  with wal.Wal = edit log {
-    tasks.cancel_when(
-      () => {
-        // This records what startup decided, which is when jobs count from and which have run out.
-        if not wal.checkpoint_now() { give_up("can't save the jobs in the data folder") }
-        tasks.cancel_when(serve, () => _ = tasks.all(keep_saving, keep_shrinking))
-        save()
-        _ = wal.checkpoint_now()  // This only saves space and the next startup's time.
-      },
-      () => wal.run_writer(write_checkpoint, _ => true),
-    )
-  }
+pub fn save_during(serve: fn()) {
+  tasks.cancel_when(
+    () => {
+      if not wal.checkpoint_now() { give_up("can't save the jobs in the data folder") }
+      saved_tasks = task_count()
+      tasks.cancel_when(serve, () => _ = tasks.all(keep_saving, () => keep_shrinking(saved_tasks)))
+      save()
+      _ = wal.checkpoint_now()  // This only saves space and the next startup's time.
+    },
+    () => wal.run_writer(write_checkpoint, _ => true),
+  )
+}
+
+// Records that the broker is listening, and calls `announce` to say so. Nothing that could fail
+// may come between the two, since a write that's refused has done nothing, but one whose sync
+// fails may have.
+pub fn come_up(announce: fn()) {
+  has_jobs = task_count() > 0
+  var record = List<u8>()
+  shared_state.change(Shared, (state, _) => state.come_up()).add_to(edit record)
+  if has_jobs { write(record) }
+  announce()
+  save()
 }
 
 fn keep_saving() {
@@ -98,8 +110,8 @@ fn keep_saving() {
 }
 
 // The log knows when it has grown, but not when the jobs that it holds have gone.
-fn keep_shrinking() {
-  var peak = task_count()
+fn keep_shrinking(saved_tasks: Int) {
+  var peak = saved_tasks
   while tasks.sleep(1s) is :woke {
     count = task_count()
     peak = max(peak, count)
@@ -146,21 +158,29 @@ fn write_checkpoint(checkpoint: wal.Checkpoint) -> Bool {
   write_entries()
   checkpoint.set_last_seq(wal.last_seq())
   var jobs = shared_state.read(Shared, state => state.every_job()), record = List<u8>()
-  while jobs.pop() is some((root, idle_since)) {
-    entry.list_job(root.value, idle_since, next => {
-      next.add_to(edit record)
-      if record.size >= record_size {
-        checkpoint.put(record)
-        record.clear()
-        if not checkpoint.yield_now() { fail Canceled {} }
-      }
-    }) catch Canceled(_) {
-      return false
+  run_out = shared_state.read(Shared, state => state.run_out())
+  {
+    while jobs.pop() is some((root, idle_since)) {
+      entry.list_job(root.value, idle_since, next => add_entry(checkpoint, edit record, next))
     }
+
+    if run_out is some(unrestored) {
+      for job in unrestored.jobs { job.list(next => add_entry(checkpoint, edit record, next)) }
+    }
+  } catch Canceled(_) {
+    return false
   }
 
   checkpoint.put(record)
   true
+}
+
+fn add_entry(checkpoint: wal.Checkpoint, edit record: List<u8>, next: Entry) {
+  next.add_to(edit record)
+  if record.size < record_size { return }
+  checkpoint.put(record)
+  record.clear()
+  if not checkpoint.yield_now() { fail Canceled {} }
 }
 
 type Canceled {}

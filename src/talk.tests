@@ -175,6 +175,9 @@ test "a broker that's restored from its journal goes on as if every client had l
   var rng = random.new(seed), model = Model.new(), saved = Replay()
   for _ in 0..4 {
     with Shared = broker.restore(saved, forever) {
+      expect saved.add(entry.record_of([
+        shared_state.change(Shared, (state, _) => state.come_up()),
+      ]))
       for job in ["a", "ab"] {
         line = "watch {job} 15 100"
         expect model.run(0, line) == "ok" and answer(0, line)?.text == "ok\n"

@@ -37,6 +37,21 @@ def large_job():
             time.sleep(0.1)
 
 
+def run_out_job():
+    """A large job that ran out while the broker was down gives its space back once it's up."""
+    with running("--data", "old"):
+        worker, watcher = Client(), Client()
+        grow(worker, "big", name_size=1)
+        watcher.ask("watch big 0 100")
+        worker.close()
+        assert watcher.read().split()[2] == "lost"
+    with running("--data", "old", "--keep", "1ms", ending=SIGKILL):
+        began = time.monotonic()
+        while size_of("old") > MEGABYTE // 10:
+            assert time.monotonic() - began < 30
+            time.sleep(0.1)
+
+
 def skipped_job():
     """All 99,000 leaves of a job are skipped, some with the longest reason, and come back so."""
     reason, done = "x" * 256, "done 100.00% failed=0 lost=0"
@@ -130,4 +145,4 @@ def random_kills():
         jobs = {job: answered.result() for job, answered in work.items()}
 
 
-run_each([large_job, skipped_job, full_memory, many_reports, random_kills])
+run_each([large_job, run_out_job, skipped_job, full_memory, many_reports, random_kills])
