@@ -1,6 +1,7 @@
 """What the scripts here share. PROGRAM is the broker's path, and PORT is a free port."""
 import contextlib
 import os
+import resource
 import signal
 import socket
 import subprocess
@@ -11,10 +12,10 @@ broker = None  # The process that the checks are running against.
 
 
 class Client:
-    def __init__(self, will_stall=False):
+    def __init__(self, will_stall=False, receive_buffer=32 << 10):
         self.socket = socket.socket()
         if will_stall:  # Or the system would take megabytes off the broker's hands.
-            self.socket.setsockopt(socket.SOL_SOCKET, socket.SO_RCVBUF, 32 << 10)
+            self.socket.setsockopt(socket.SOL_SOCKET, socket.SO_RCVBUF, receive_buffer)
         self.socket.settimeout(60)
         self.socket.connect(("127.0.0.1", PORT))
         self.input = self.socket.makefile("r")
@@ -67,6 +68,21 @@ def grow(worker, job, name_size=64):
             assert reply == ["error full"]
             return 100 + part * 1000
     return 99_100
+
+
+def large_job(worker, job, name_size=1):
+    """Makes a job of 99 parts of 1,000 tasks each, and returns the paths of those tasks."""
+    names = [f"{name:0{name_size}}" for name in range(1000)]
+    worker.work([f"start {job}"] + split(job, dict.fromkeys(names[:99], 1)))
+    for part in names[:99]:
+        worker.work(split(f"{job}/{part}", dict.fromkeys(names, 1)))
+    return [f"{job}/{part}/{name}" for part in names[:99] for name in names]
+
+
+def allow_many_clients():
+    """Raises the limit on open files, for this script and the brokers that it starts."""
+    most = resource.getrlimit(resource.RLIMIT_NOFILE)[1]
+    resource.setrlimit(resource.RLIMIT_NOFILE, (most, most))
 
 
 def command(*options, port=PORT):

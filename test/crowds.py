@@ -1,0 +1,55 @@
+#!/usr/bin/env python3
+"""A worker leaves the built broker while memory is tight and thousands of others are connected."""
+import contextlib
+import time
+
+from harness import Client, allow_many_clients, large_job, run
+
+LOST = "task j0 lost 0.00% failed=0 lost=99099"
+
+
+def worker_and_reader():
+    worker, reader = Client(), Client()
+    for job in ["j0", "j1", "j2"]:
+        large_job(worker, job, name_size=64)
+    reader.ask("watch j0 0 100")
+    return worker, reader
+
+
+def join(line):
+    """Returns a client that has sent a line, and read no more than the start of the answer."""
+    client = Client(will_stall=True, receive_buffer=8 << 10)
+    client.socket.sendall(f"{line}\n".encode())
+    answer = client.read()
+    assert answer.startswith("task ") or answer in ["ok", "error full", "bye full"], answer
+    return client
+
+
+@contextlib.contextmanager
+def within_5_seconds(client):
+    began = time.monotonic()
+    client.socket.settimeout(5)
+    yield
+    assert time.monotonic() - began < 5
+
+
+def stalled_watchers():
+    worker, reader = worker_and_reader()
+    _crowd = [join("watch j0 2 1") for _ in range(2000)]
+    with within_5_seconds(reader):
+        worker.close()
+        assert reader.read() == LOST
+
+
+def idle_clients():
+    worker, reader = worker_and_reader()
+    _crowd = [join("watch j0 0 100") for _ in range(6000)]
+    with within_5_seconds(reader):
+        worker.close()
+        assert reader.read() == LOST
+        assert reader.ask("forget j1") == ["ok"]
+
+
+allow_many_clients()
+for check in [stalled_watchers, idle_clients]:
+    run([check], "256M", "--worker-timeout", "1h")
