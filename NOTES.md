@@ -19,6 +19,7 @@
 13. A task that was skipped is never shown as done without the word `skipped`, even after a restart.
 14. A task that its worker finished is never shown as skipped.
 15. A start that fails never removes a job, or shortens the time that it's kept.
+16. However many other clients are connected, a departed worker's tasks are announced as lost without waiting for those clients to leave.
 
 ## Other rules that a user would notice
 - A task is split once, so work that's found later goes under a child that was set aside for it.
@@ -38,9 +39,10 @@
 - If several errors apply, a mistake in the line comes first, and then a lack of memory. Then come `no_such_task`, `already_done`, `taken` or `not_yours`, `already_split` and `duplicate_name`, in that order.
 - A connection that has never started or taken a task may stay silent for ever.
 - A new client isn't turned away for having waited while the broker was busy.
-- A stalled watcher's backlog counts as memory in use, so it too can fill the broker.
+- Connections, their buffers and a stalled watcher's backlog count as memory in use, so they too can fill the broker.
+- A client that has been let in is never cut off for being idle. One whose write has stalled can be cut off for memory, even if it's a worker or watches nothing. Those that have stalled longest go first, and the rule for a client that's dropped for not reading applies.
 - A full broker refuses `start`, `split` and `watch`, so that work that's under way can finish. If it's memory that's full, a failure is announced without its reason. If that work then uses up the spare memory too, `take` and any report short of its total are refused as `full`. A skip never is, and it keeps its reason.
-- Announcing a departed worker's job as lost waits up to a second if that could take a watcher of it near its limit, or if memory is short and watchers are behind. Any that still stand in its way are then cut off. Jobs that expire together are spaced out in the same way for a watcher that's near its limit.
+- Announcing a departed worker's job as lost waits up to a second if that could take a watcher of it near its limit, or if memory is short and clients are behind. Any that still stand in its way are then cut off. Jobs that expire together are spaced out in the same way for a watcher that's near its limit.
 - If there still isn't the memory to announce a loss, the tasks keep their status, and it's tried again each second. A shutdown announces no losses.
 - A watcher that reads nothing for a minute while the broker is waiting to write is disconnected, with no `bye`.
 - With `--data`, a refusal or an empty picture can give a change away too. So every line that's sent waits until the changes before it are saved, even those of other jobs. It doesn't wait for reports that are short of their total, and the `ok` for one of those waits only for the connection's earlier lines.

@@ -71,6 +71,8 @@ When the broker closes a connection, it tries to say why: `bye` and then `bad_co
 
 **Limits.** Weights and totals go from 1 to 10^15. A task has up to 1,000 children, a job 16 levels and 100,000 tasks, and the broker 2,000,000 tasks if memory allows. A line has up to 128 KB, even a `fail`. A connection has up to 256 watches, and is cut off as `too_slow` if a change arrives while 250,000 lines are waiting for it. Only the lines that it asked for count, until they're handed to the network, and a picture doesn't. If memory runs short, the watchers whose backlogs take the most are cut off sooner, as `full`.
 
+**Memory.** The limit is `STET_MEMORY`, such as `2G`, or else the container's or the machine's. The broker keeps room to announce a loss, which is 64 MB once it has 100,000 tasks. It's `full` when what it holds and that room come to 70% of the limit. An idle connection takes about 13 KB. If connections would use that room, new ones get `bye full`, though one for each MB of the limit is always let in. Clients that have stopped reading are disconnected if their buffers are in the way, with no `bye`.
+
 ## Leaving, and being heard
 When a client closes, the broker runs every whole line that reached it, in order, even though the replies can't be delivered. Only then does it announce what the client still holds as lost. It never runs an unfinished last line, or anything after it has itself ended the connection.
 
@@ -182,5 +184,5 @@ The proofs stop there, and the rest is only tested:
 - The limit of 250,000 lines, to the line (src/audience.tests).
 - The largest job and lines, very long fractions, 500 watchers, stalled watchers and short-lived workers, on the built program (test/sizes.py).
 - That a watcher that keeps reading isn't cut off when several large jobs are lost or expire at once (test/bursts.py).
-- That a departed worker is still announced as lost when tasks, watches, backlogs, expired jobs or reasons have filled memory, or many watchers want different parts of its job (test/memory.py, test/selections.py and test/watches.py). The room that's kept for that is an estimate.
+- That a departed worker is still announced as lost when tasks, watches, backlogs, expired jobs or reasons have filled memory, or many watchers want different parts of its job (test/memory.py, test/selections.py and test/watches.py). So it is beside thousands of clients that are idle, stalled or in the middle of a line (test/crowds.py and test/mixed_crowds.py). The room that's kept for that is an estimate.
 - That a worker is refused, and not dropped, when its own work has used up memory, and that a skip is still accepted then (test/takes.py).

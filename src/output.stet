@@ -1,16 +1,26 @@
 // All that's sent to a client goes through here, and is held until the changes that it could give
 // away are saved. The connection runs more of its commands meanwhile, so that they share a sync.
 import server/listener
+import ./audience { ClientId }
+import ./stalls
 import ./storage
 
 const max_held_size = 32 << 10
 
+// While it has more input, a connection keeps at least this much output without waiting.
+const max_unflushed_size = 32 << 10
+
+// A shorter write that stalls holds too little to be worth keeping track of.
+const min_stall_size = 1 << 10
+
 pub type Output {
+  client: ClientId,
+  unflushed: Int = 0,  // How many bytes the connection has been given, and has yet to write.
   held: Text = "",
   due: Int = 0,  // How many of the journal's entries have to be saved before that's sent.
 }
 
-pub fn Output.new() -> Output { Output {} }
+pub fn Output.new(client: ClientId) -> Output { Output { client } }
 
 pub fn Output.is_holding(self) -> Bool { not @held.is_empty() }
 
@@ -18,15 +28,36 @@ pub fn Output.is_holding(self) -> Bool { not @held.is_empty() }
 pub fn Output.send(edit self, edit connection: listener.Connection, text: Str, due: Int) {
   @due = max(@due, due)
   is_saved = storage.has_saved(@due)
-  if is_saved and not @is_holding() { return connection.send(text) }
+  if is_saved and not @is_holding() { return @write(edit connection, text) }
   @held += text
   if is_saved or @held.size >= max_held_size { @release(edit connection) }
 }
 
-// Waits until what's held may be sent, and sends it.
+// Waits until what's held may be sent, and writes all that there is.
 pub fn Output.release(edit self, edit connection: listener.Connection) {
+  if @unflushed > 0 { @flush(edit connection, "") }
   if not @is_holding() { return }
-  connection.flush()
   if not storage.wait_until_saved(@due) { fail listener.EndReason.draining }
-  connection.send(replace(edit @held, ""))
+  text = replace(edit @held, "")
+  @flush(edit connection, text)
+}
+
+fn Output.write(edit self, edit connection: listener.Connection, text: Str) {
+  @unflushed += text.size
+  has_input = connection.buffered_size() > 0
+  if @unflushed >= if has_input { max_unflushed_size } else { min_stall_size } {
+    return @flush(edit connection, text)
+  }
+
+  connection.send(text)
+  if not has_input { @unflushed = 0 }
+}
+
+// Every write that could stall with much memory goes through here.
+fn Output.flush(edit self, edit connection: listener.Connection, text: Str) {
+  @unflushed = 0
+  stalls.while_writing(@client, () => {
+    connection.send(text)
+    connection.flush()
+  })
 }

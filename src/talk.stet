@@ -13,6 +13,7 @@ import ./storage
 import ./task
 
 const chunk_size = 32 << 10
+const tight_chunk_size = 2 << 10  // For a full broker, since a watcher that stalls keeps its chunk.
 
 // A watcher may only listen, so it has no idle timeout. TCP keepalive drops a dead one.
 pub const options: listener.Options = listener.Options {
@@ -66,8 +67,14 @@ fn prepare_for_loss(worker: ClientId) {
 }
 
 pub fn handle_connection(edit connection: listener.Connection, worker_timeout: Duration) {
+  if memory.is_too_full_for_client() {
+    // After `:full`, the listener would keep the connection for two more seconds.
+    send_goodbye(connection.socket, :full)
+    fail listener.EndReason.closed
+  }
+
   session = Session { client: shared_state.change(Shared, (state, _) => state.connect()) }
-  var output = Output()
+  var output = Output(session.client)
   goodbye = converse(edit connection, edit output, session.client, worker_timeout) catch :aborted {
     // An aborted Connection reads no more, but its socket still has what had arrived.
     if has_left(connection.socket, session.client) {
@@ -77,8 +84,8 @@ pub fn handle_connection(edit connection: listener.Connection, worker_timeout: D
     fail listener.EndReason.aborted
   }
 
+  if goodbye is some(text) { output.send(edit connection, text, 0) }
   output.release(edit connection)
-  if goodbye is some(text) { connection.send(text) }
 }
 
 // Answers lines until the broker ends the connection. Returns any goodbye that has yet to be sent.
@@ -90,10 +97,10 @@ fn converse(
 ) -> Text? {
   loop {
     if not send_messages(edit connection, edit output, client) { return none }
-    if not (output.is_holding() and has_next_line(connection)) {
-      output.release(edit connection)
-      connection.mark_idle()  // A shutdown doesn't wait for a connection that is between requests.
-    }
+    if not has_next_line(connection) { output.release(edit connection) }
+
+    // A shutdown doesn't wait for a connection that is between requests.
+    if not output.is_holding() { connection.mark_idle() }
 
     line = connection.read_line_or(
       max_line_size,
@@ -175,9 +182,9 @@ fn answer(client: ClientId, line: [u8]) -> Reply? {
 
 // Returns how many of the journal's entries its `ok` has to wait for.
 fn run_line(client: ClientId, line: [u8]) -> Int {
+  memory.avoid_running_out()
   var parsed = command.parse(line)
   storage.wait_if_behind()
-  memory.avoid_running_out()
   if parsed.adds_data() and memory.is_full() { fail broker.Refusal.full }
   if parsed.adds_a_little() and memory.has_run_out() { fail broker.Refusal.full }
 
@@ -208,7 +215,8 @@ fn send_messages(
   // They're older than any later change, so they wait for one sync at most.
   due = storage.due()
   while left > 0 {
-    chunk = shared_state.change(Shared, (state, _) => state.take_chunk(client, left, chunk_size))
+    size = if memory.is_full() { tight_chunk_size } else { chunk_size }
+    chunk = shared_state.change(Shared, (state, _) => state.take_chunk(client, left, size))
     output.send(edit connection, chunk.text, due)
     if chunk.is_last { return false }
     left -= chunk.finished
