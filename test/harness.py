@@ -79,6 +79,17 @@ def large_job(worker, job, name_size=1):
     return [f"{job}/{part}/{name}" for part in names[:99] for name in names]
 
 
+def dashboards(count, paths, rng):
+    """Returns clients that each watch 256 of the paths, picked at random."""
+    clients = [Client() for _ in range(count)]
+    for client in clients:
+        lines = [f"watch {path} 0 1\n" for path in rng.sample(paths, 256)]
+        client.socket.sendall("".join(lines).encode())
+    for client in clients:
+        assert [client.reply()[-1] for _ in range(256)] == ["ok"] * 256
+    return clients
+
+
 def allow_many_clients():
     """Raises the limit on open files, for this script and the brokers that it starts."""
     most = resource.getrlimit(resource.RLIMIT_NOFILE)[1]
