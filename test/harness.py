@@ -114,6 +114,16 @@ def running(*options, memory="1G", ending=signal.SIGTERM):
     assert broker.returncode == (-ending if ending == signal.SIGKILL else 0)
 
 
+@contextlib.contextmanager
+def paused():
+    """Stops the broker for the length of a block, so that all that's sent reaches it at once."""
+    broker.send_signal(signal.SIGSTOP)
+    try:
+        yield
+    finally:
+        broker.send_signal(signal.SIGCONT)
+
+
 def run_each(checks):
     for check in checks:
         began = time.monotonic()
