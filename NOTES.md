@@ -20,6 +20,7 @@
 14. A task that its worker finished is never shown as skipped.
 15. A start that fails never removes a job, or shortens the time that it's kept.
 16. However many other clients are connected, a departed worker's tasks are announced as lost without waiting for those clients to leave.
+17. With `--data` and a prompt disk, a report that was answered more than a second before a crash survives it, however busy other jobs are.
 
 ## Other rules that a user would notice
 - A task is split once, so work that's found later goes under a child that was set aside for it.
@@ -45,7 +46,8 @@
 - Announcing a departed worker's job as lost waits up to a second if that could take a watcher of it near its limit, or if memory is short and clients are behind. Any that still stand in its way are then cut off. Jobs that expire together are spaced out in the same way for a watcher that's near its limit.
 - If there still isn't the memory to announce a loss, the tasks keep their status, and it's tried again each second. A shutdown announces no losses.
 - A watcher that reads nothing for a minute while the broker is waiting to write is disconnected, with no `bye`.
-- With `--data`, a refusal or an empty picture can give a change away too. So every line that's sent waits until the changes before it are saved, even those of other jobs. It doesn't wait for reports that are short of their total, and the `ok` for one of those waits only for the connection's earlier lines.
+- With `--data`, a refusal or an empty picture can give a change away too. So every line that's sent waits until the changes before it are saved, even those of other jobs. It doesn't wait for reports that are short of their total, and the `ok` for one of those waits only for the connection's earlier lines. The exception is just before a change that's slow to announce, when those reports are saved first too.
+- Once a change has gone unsaved for 0.3 s, commands, losses, expiry and the sending of updates all wait until it's saved.
 - A loss that leaves a job with no holder is saved before it's announced, since `--keep` counts from it.
 - A job that counts `--keep` from a startup goes on counting from that one after the next restart. A job that had run out at a startup stays gone, even if `--keep` is then raised. A loss of power before any client is answered may undo both.
 - The calendar clock only matters at startup. Setting it while the broker runs doesn't hasten or delay an expiry in that run.

@@ -92,7 +92,7 @@ With `--data DIR`, the broker keeps its jobs in that folder, which it makes if i
 
 A crash is a kill or a loss of power, at any moment.
 - A `start`, `split`, `take`, `fail`, `skip`, `forget`, finishing `report` or expiry is safe from a crash before any client learns of it. Pipelined commands share a sync of the disk.
-- A `report` short of its total may be answered and announced first. It's safe within a second, if a sync takes less than about 0.4 s. Commands wait while saving is behind.
+- A `report` short of its total may be answered and announced first. It's safe within a second, however busy other jobs are, if a sync takes less than about 0.4 s. All other work waits while saving is behind.
 - A job comes back as it stood at some moment. SIGTERM and SIGINT lose no accepted command.
 
 A restart doesn't renew `--keep`. A job that nobody held goes on counting by the calendar, even while the broker is down. One that was still held counts from startup, and so does one whose date seems to be in the future. The `--keep` that's now given applies. Startup is the moment of `listening on`, so a start that fails before that leaves every job, and the time that it counts from, as it was.
@@ -178,6 +178,7 @@ Proved, of one job's tree and what's saved of it (src/saved_task.stet and src/re
 The proofs stop there, and the rest is only tested:
 - That every change reaches the disk before anyone is told of it, and is read back, and that a rewrite of the folder keeps every job. Crashes, power failures, a failing disk, starts that fail and `--keep` across restarts are simulated (src/restarts.tests), and random sessions go on across restarts beside the model (src/talk.tests).
 - Damage, a second broker, signals and a folder from before `skip` (test/folder.py). Kills at random moments, the largest job, skipping all of one, full memory, the folder's size and the cost of reports (test/restarts.py).
+- That a report is saved within a second while other jobs keep the broker busy (test/busy_crash.py and test/busy_crashes.py). Those kill it, so that the report is also synced by then is tested only in src/storage.tests.
 - The rest of reading a command, looking up its job and that job's watchers, remembering which jobs a worker is in, and queuing each watcher's messages. Random sessions are compared with a plain model (src/model.tests), line for line and error for error, with amounts up to 10^15. Their trees are small, so the limits have tests of their own, and src/outbox.tests draws jobs of every depth and of the greatest width.
 - Noticing that a worker has gone, trying its loss again, timeouts, expiry and what a skip does to those two, shutdown, a watcher that stalls in its picture, and clients that race. These run on a simulated network (src/main.tests).
 - That a client's last lines are run however it leaves, and not once the broker has cut it off. Random sessions on real sockets are compared with ones that read every reply (test/leaving.py).

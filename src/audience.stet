@@ -15,10 +15,16 @@ const max_watches = 256
 // changes would keep it connected, but could hide a failure that was retried.
 const default_max_backlog = 250_000
 
+// How often to read the clock while publishing, in lines that are each tried against one watch.
+const work_between_checks = 1_000
+
 const message_added = tasks.Notify.new()
 
 pub type ClientId = Int
 pub type Refusal = too_many_watches | not_watching
+
+// A change was still being passed to its watchers at the deadline.
+pub data OutOfTime {}
 
 type Watcher { watches: Frozen<List<Watch>> = Frozen.of([]), outbox: Outbox = Outbox() }
 
@@ -26,7 +32,8 @@ pub type Audience {
   watchers: Table<ClientId, Watcher> = Table(),
   by_job: Table<Text, KeyQueue<ClientId>> = Table(),  // A job may be watched before it exists.
   max_backlog: Int = default_max_backlog,
-  pub readonly burden: Int = 0,  // The total of the outboxes' burdens.
+  pub deadline: MonotonicTime? = none,  // See storage.change.
+  pub readonly burden: Int = 0,         // The total of the outboxes' burdens.
 }
 
 pub fn Audience.new() -> Audience { Audience {} }
@@ -79,9 +86,17 @@ fn Audience.unlink(edit self, client: ClientId, job: Name) {
 // Passes a change of a whole job to each watcher that wants some of it.
 pub fn Audience.publish(edit self, edit tx: Tx, take job_change: Change) {
   clients = @by_job.get(job_change.name)?.keys() else return
-  var selections = Selections(Frozen.of(job_change))
+  lines = job_change.lines
+  var selections = Selections(Frozen.of(job_change)), work_left = 0
   for client in clients {
-    news = selections.news_for(@watchers.at(client).watches) else continue
+    if work_left <= 0 {
+      if @deadline is some(time) and Clock.monotonic() > time { fail OutOfTime {} }
+      work_left = work_between_checks
+    }
+
+    watches = @watchers.at(client).watches
+    work_left -= lines * watches.value.size
+    news = selections.news_for(watches) else continue
     if @watchers.at(client).outbox.lines >= @max_backlog {
       @cut_off(edit tx, client, :too_slow)
     } else {

@@ -121,6 +121,8 @@ fn Broker.idle_date(self, job: Job) -> Moment? {
   @idle_since(job)?.date
 }
 
+pub fn Broker.set_deadline(edit self, time: MonotonicTime?) { @audience.deadline = time }
+
 pub fn Broker.connect(edit self) -> ClientId {
   @last_client += 1
   @last_client

@@ -107,3 +107,9 @@ test "only a report that's short of its total may be shown before it's saved" {
   if each(true, false) { broker.obey(2, ["forget j"]) } else { _ = broker.expire_one(edit tx, 0s) }
   expect broker.journal.due == 10
 }
+
+// Stands for a change that takes too long for any deadline.
+pub fn run_slowly(edit state: Broker, line: Str) {
+  if state.audience.deadline is not none { state.set_deadline(Clock.monotonic() - 1s) }
+  state.obey(2, [line])
+}

@@ -68,7 +68,7 @@ fn expire_jobs(keep: Duration) {
 
 fn expire_due_jobs(keep: Duration) {
   tasks.isolated(() => {
-    while shared_state.change(Shared, (state, tx) => state.expire_one(edit tx, keep)) {
+    while storage.change((state, tx) => state.expire_one(edit tx, keep)) {
       if not tasks.yield_now() { break }
       memory.avoid_running_out()  // A stalled watcher keeps the job alive, and the news of it.
 

@@ -11,6 +11,7 @@ import tasks
 import server/config
 import ./broker { Shared }
 import ./stalls { Stalls }
+import ./storage
 
 // Backlogs that come to less than this in all aren't worth cutting anyone off for.
 const min_burden = 1_000
@@ -102,4 +103,7 @@ fn shed_one() {
   shared_state.change(Shared, (_, _) => fail Abandoned {}) catch Abandoned(_) {}
   Stalls.note_freeing()
   _ = tasks.yield_now()
+
+  // Waiting first, as `storage.change` does, could cut someone off after the need had passed.
+  storage.wait_if_behind()
 }

@@ -1,10 +1,12 @@
 // Keeps the journal in the folder of --data. One task writes it for all the connections, so that
 // the changes that arrive together share a sync.
+import clock
 import io
-import shared_state
+import shared_state { Tx }
 import tasks
 import server/wal
-import ./broker { Shared }
+import ./audience { OutOfTime }
+import ./broker { Broker, Shared }
 import ./entry { Entry, Replay }
 import ./journal
 
@@ -20,36 +22,111 @@ const min_tasks_gone = 1_000
 // How long to gather reports that nobody is waiting for.
 const pause = 100ms
 
-// How long an entry may go unwritten before commands have to wait for it.
+// How long an entry may go unsaved before all other work has to wait for it.
 const max_lag = 300ms
 
 const more_saved = tasks.Notify.new()
 
-// How many of the journal's entries are safe from a crash. It's outside the broker's state, where a
-// change can fail if memory is short.
-pub shared port Saved = Counter { count, raise }
+// How far saving has got. It's outside the broker's state, where a change can fail if memory is
+// short.
+pub shared port Saved = Progress {
+  count,
+  syncing_since,
+  is_holding_reports,
+  note_written,
+  note_synced,
+  add_holds,
+}
 
-default Saved = Counter {}
+default Saved = Progress {}
 
-type Counter { value: Int = 0 }
+// The entries that are in the log and have yet to be synced.
+data Syncing { last: Int, since: MonotonicTime }
 
-fn Counter.count(self) -> Int { @value }
+type Progress {
+  synced: Int = 0,  // How many of the journal's entries are safe from a crash.
+  syncing: Syncing? = none,
+  holds: Int = 0,  // See Hold.
+}
 
-fn Counter.raise(edit self, value: Int) { @value = value }
+fn Progress.count(self) -> Int { @synced }
+
+fn Progress.syncing_since(self) -> MonotonicTime? { @syncing?.since }
+
+fn Progress.is_holding_reports(self) -> Bool { @holds > 0 }
+
+fn Progress.note_written(edit self, last: Int, since: MonotonicTime) {
+  @syncing = Syncing { last, since: @syncing?.since else since }
+}
+
+fn Progress.note_synced(edit self, count: Int) {
+  @synced = count
+  if @syncing is some(entries) and entries.last <= count { @syncing = none }
+}
+
+fn Progress.add_holds(edit self, count: Int) { @holds += count }
+
+// While there's one of these, even a report is saved before anyone is told of it.
+unique type Hold {} cleanup Saved.add_holds(-1)
+
+fn Hold.new() -> Hold {
+  Saved.add_holds(1)
+  journal.has_work.wake_all()
+  Hold {}
+}
 
 // Returns how many entries have to be saved before anyone is told of the state as it is now.
-pub fn due() -> Int { shared_state.read(Shared, state => state.journal.due) }
+pub fn due() -> Int {
+  if Saved.is_holding_reports() { return entry_count() }
+  shared_state.read(Shared, state => state.journal.due)
+}
+
+// The same for the `ok` of a report that's short of its total, which gives nothing else away.
+pub fn due_for_report() -> Int {
+  if Saved.is_holding_reports() { entry_count() } else { 0 }
+}
 
 pub fn has_saved(count: Int) -> Bool { Saved.count() >= count }
 
 // Returns false if the task was canceled first.
 pub fn wait_until_saved(count: Int) -> Bool { more_saved.wait_until(() => has_saved(count)) }
 
-// Reports don't wait for their own save. So without this, a slow disk would let them fill memory,
-// and many busy workers could keep the saving task from its turn for over a second.
+// When saving will be behind, or none if everything is saved.
+fn deadline() -> MonotonicTime? {
+  (try (Saved.syncing_since() else unwritten_since())) + max_lag
+}
+
+fn is_behind() -> Bool { deadline() is some(time) and Clock.monotonic() > time }
+
+// Reports don't wait for their own save, and saving needs the same core as everything else. So all
+// work begins here, or enough of it would keep a report from the disk for over a second. This also
+// stops a slow disk from letting reports fill memory.
 pub fn wait_if_behind() {
-  since = unwritten_since() else return
-  if Clock.monotonic() - since > max_lag { _ = wait_until_saved(entry_count()) }
+  while is_behind() and wait_until_saved(entry_count()) {}
+}
+
+// Makes a change to the broker's state, without keeping earlier ones from the disk. Nothing can be
+// saved during a change, so one that's still being announced at the deadline is dropped. It's made
+// again, for as long as it takes, once nobody has been told of anything that's unsaved.
+pub fn change<R: Owned, E>(
+  f: pure fn(edit Broker, edit Tx) -> R fails E | OutOfTime allowing clock.Rerunnable,
+) -> R fails E {
+  wait_if_behind()
+  change_by(deadline(), f) catch OutOfTime(_) {
+    _hold = Hold()
+    _ = wait_until_saved(entry_count())
+    change_by(none, f) catch OutOfTime(_) { panic("there was no deadline") }
+  }
+}
+
+fn change_by<R: Owned, E>(
+  time: MonotonicTime?,
+  f: pure fn(edit Broker, edit Tx) -> R fails E allowing clock.Rerunnable,
+) -> R fails E {
+  shared_state.change(Shared, (state, tx) => {
+    state.set_deadline(time)
+    f(edit state, edit tx)
+  })
 }
 
 // Locks the folder, and replays what it holds into `jobs`.
@@ -101,7 +178,7 @@ pub fn come_up(announce: fn()) {
 
 fn keep_saving() {
   while journal.has_work.wait_until(has_unsaved) and tasks.may_wait() {
-    _ = journal.has_work.wait_until(pause, () => not has_saved(due()))
+    _ = journal.has_work.wait_until(pause, () => not has_saved(due()) or is_behind())
     save()
 
     // Damage to the last sync's records looks like a crash, so follow them with an empty one.
@@ -133,12 +210,14 @@ fn save() {
     give_up("can't save a change: the disk didn't confirm it")
   }
 
-  Saved.raise(count)
+  Saved.note_synced(count)
   more_saved.wake_all()
 }
 
 // This doesn't wait, so when it returns, the log has every change so far.
 fn write_entries() {
+  Saved.note_written(entry_count(), unwritten_since() else return)
+
   // When memory is very short, a change that removes nothing panics. So this looks first.
   while unwritten_since() is not none {
     write(shared_state.change(Shared, (state, _) => state.take_record(record_size)))

@@ -28,3 +28,43 @@ test "a change that's unwritten when a checkpoint begins isn't saved twice" {
   names = List.filled_by(3, _ => saved.next_job()?.root.row.name)
   expect names == ["after", "before", none]
 }
+
+fn race_slow_change() {
+  for line in ["start j", "watch slow 0 1"] { obey(line) }
+
+  save()
+  obey("report j 1 3")
+  expect due_for_report() == 0
+  tasks.all(
+    () => {
+      change((state, _) => broker.run_slowly(edit state, "start slow"))
+      expect has_saved(3)
+    },
+    () => {
+      _ = tasks.sleep(10ms)
+      obey("report j 2 3")
+      expect due_for_report() == 3 and due() == 3
+      save()
+    },
+  )
+
+  expect entry_count() == 4 and due_for_report() == 0
+}
+
+test "a slow change is made once, and only when every report that was answered is saved" {
+  var jobs = Replay()
+  var log = open("data", edit jobs)
+  with Shared = broker.restore(jobs, forever), wal.Wal = edit log {
+    tasks.cancel_when(race_slow_change, () => wal.run_writer(write_checkpoint, _ => true))
+  }
+}
+
+test "no change is made while an earlier one is overdue, even if it's only waiting for its sync" {
+  var jobs = Replay()
+  with Shared = broker.restore(jobs, forever), wal.Wal = open("data", edit jobs) {
+    obey("start j")
+    if each(true, false) { write_entries() }
+    _ = tasks.sleep(400ms)
+    expect tasks.within(1m, () => change((state, _) => state.connect())) is :cut_short(_)
+  }
+}

@@ -47,7 +47,7 @@ fn disconnect(client: ClientId) {
 fn leave_every_job(client: ClientId) {
   while not listener.is_stopping() {
     if shared_state.read(Shared, state => state.has_jobs(client)) { prepare_for_loss(client) }
-    if shared_state.change(Shared, (state, tx) => state.disconnect_part(edit tx, client)) { return }
+    if storage.change((state, tx) => state.disconnect_part(edit tx, client)) { return }
 
     // Watchers collect each job's news, or several large jobs together would overflow an outbox.
     _ = tasks.sleep(0s)
@@ -58,6 +58,7 @@ fn leave_every_job(client: ClientId) {
 // behind. They get a second first, so that those who are reading can catch up.
 fn prepare_for_loss(worker: ClientId) {
   for _ in 0..100 {
+    storage.wait_if_behind()
     is_near_limit = shared_state.read(Shared, state => state.next_loss_may_cut_off(worker))
     if not is_near_limit and not memory.is_crowded() { return }
     _ = tasks.sleep(10ms)
@@ -73,7 +74,7 @@ pub fn handle_connection(edit connection: listener.Connection, worker_timeout: D
     fail listener.EndReason.closed
   }
 
-  session = Session { client: shared_state.change(Shared, (state, _) => state.connect()) }
+  session = Session { client: storage.change((state, _) => state.connect()) }
   var output = Output(session.client)
   goodbye = converse(edit connection, edit output, session.client, worker_timeout) catch :aborted {
     // An aborted Connection reads no more, but its socket still has what had arrived.
@@ -152,7 +153,7 @@ fn run_last_lines(client: ClientId, take input: List<u8>, read_more: fn() -> Lis
       if lines.line().size > max_line_size { return }
 
       // Nobody will read its updates, so they mustn't use up the memory that its work needs.
-      shared_state.change(Shared, (state, _) => state.stop_watching(client))
+      storage.change((state, _) => state.stop_watching(client))
       if answer(client, lines.line()) is none or not tasks.yield_now() { return }
     } else {
       input.append(read_more() else return)
@@ -182,9 +183,9 @@ fn answer(client: ClientId, line: [u8]) -> Reply? {
 
 // Returns how many of the journal's entries its `ok` has to wait for.
 fn run_line(client: ClientId, line: [u8]) -> Int {
+  storage.wait_if_behind()
   memory.avoid_running_out()
   var parsed = command.parse(line)
-  storage.wait_if_behind()
   if parsed.adds_data() and memory.is_full() { fail broker.Refusal.full }
   if parsed.adds_a_little() and memory.has_run_out() { fail broker.Refusal.full }
 
@@ -194,8 +195,9 @@ fn run_line(client: ClientId, line: [u8]) -> Int {
     parsed = :act(target, :give_up(""))
   }
 
-  shared_state.change(Shared, (state, tx) => state.run(edit tx, client, parsed))
-  if parsed is :act(_, action) and action.is_partial_report() { 0 } else { storage.due() }
+  storage.change((state, tx) => state.run(edit tx, client, parsed))
+  is_partial_report = parsed is :act(_, action) and action.is_partial_report()
+  if is_partial_report { storage.due_for_report() } else { storage.due() }
 }
 
 fn message_count(client: ClientId) -> Int {
@@ -216,7 +218,7 @@ fn send_messages(
   due = storage.due()
   while left > 0 {
     size = if memory.is_full() { tight_chunk_size } else { chunk_size }
-    chunk = shared_state.change(Shared, (state, _) => state.take_chunk(client, left, size))
+    chunk = storage.change((state, _) => state.take_chunk(client, left, size))
     output.send(edit connection, chunk.text, due)
     if chunk.is_last { return false }
     left -= chunk.finished
