@@ -44,6 +44,8 @@
 - A client that has been let in is never cut off for being idle. One whose write has stalled can be cut off for memory, even if it's a worker or watches nothing. Those that have stalled longest go first, and the rule for a client that's dropped for not reading applies.
 - A full broker refuses `start`, `split` and `watch`, so that work that's under way can finish. If it's memory that's full, a failure is announced without its reason. If that work then uses up the spare memory too, `take` and any report short of its total are refused as `full`. A skip never is, and it keeps its reason.
 - Announcing a departed worker's job as lost waits up to a second if that could take a watcher of it near its limit, or if memory is short and clients are behind. Any that still stand in its way are then cut off. Jobs that expire together are spaced out in the same way for a watcher that's near its limit.
+- Workers that leave one job together are announced one at a time, between other clients' commands. Each still holds its tasks until its turn, which is several seconds for the last of 10,000.
+- `forget` waits up to two seconds for the losses of workers that have left its job, and only then gets `error job_in_use`.
 - If there still isn't the memory to announce a loss, the tasks keep their status, and it's tried again each second. A shutdown announces no losses.
 - A watcher that reads nothing for a minute while the broker is waiting to write is disconnected, with no `bye`.
 - With `--data`, a refusal or an empty picture can give a change away too. So every line that's sent waits until the changes before it are saved, even those of other jobs. It doesn't wait for reports that are short of their total, and the `ok` for one of those waits only for the connection's earlier lines. The exception is just before a change that's slow to announce, when those reports are saved first too.

@@ -147,8 +147,6 @@ pub fn Broker.disconnect_part(edit self, edit tx: Tx, client: ClientId) -> Bool 
   false
 }
 
-pub fn Broker.has_jobs(self, client: ClientId) -> Bool { @next_job(client) is not none }
-
 pub fn Broker.next_loss_may_cut_off(self, client: ClientId) -> Bool {
   @next_job(client) is some(name) and @may_cut_off(name)
 }
@@ -163,7 +161,13 @@ fn Broker.may_cut_off(self, name: Str) -> Bool {
   @audience.is_short_of_room(name, 2 * (@jobs.at(name).root.below.tasks + 1))
 }
 
-fn Broker.next_job(self, client: ClientId) -> Text? { (try @jobs_by_worker.get(client)).first() }
+pub fn Broker.next_job(self, client: ClientId) -> Text? {
+  (try @jobs_by_worker.get(client)).first()
+}
+
+pub fn Broker.workers_in(self, job: Str) -> List<ClientId> {
+  @jobs.get(job)?.workers.keys() else []
+}
 
 // How much memory has to stay free for the largest job's tasks to be announced as lost.
 pub fn Broker.spare_bytes(self) -> Int {

@@ -355,6 +355,25 @@ test "a loss that can't be announced at first is announced once it can be" {
   })
 }
 
+test "forgetting a departed worker's job waits two seconds for its loss" {
+  sim.allow_panics(1000)
+  with_server(() => {
+    work("worker", ["start job"])
+    for i in 0..9 { _ = send("watcher-{i}", "watch job 0 100\n") }
+
+    runtime.simulate_memory_shortage(true)
+    close("worker")
+    wait(100ms)
+    expect write_bytes("other", "forget job\n", 500ms).bytes().is_empty()
+
+    is_mended = each(true, false)
+    if is_mended { runtime.simulate_memory_shortage(false) }
+    expect write_bytes("other", "", 2s).bytes()
+      == if is_mended { "ok\n" } else { "error job_in_use\n" }
+    runtime.simulate_memory_shortage(false)
+  })
+}
+
 test "when memory has run out, a command that needs more is refused, and work can still end" {
   with_server(() => {
     work("lead", ["start other", "split other a:1"])

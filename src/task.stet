@@ -308,21 +308,31 @@ pub fn Task.without(self, worker: Worker) -> Task? {
   proof unmarked_loses_nothing(self, worker)
   if @marks() & mark(worker) == 0 { return none }
   is_lost = @status.holder() == worker
-  var children = copy @children, has_changed = is_lost
+
+  // With many workers, most branches have every mark. So one is only copied once it has a loss.
+  var children = List<Frozen<Task>>()
   for at, child in @children {
-    invariant every i in 0..at {
-      loses_just_its_own(children[i].value, @children[i].value, worker)
-        and is_later_version(children[i].value, @children[i].value)
+    invariant children.size == 0 or children.size == @children.size
+    invariant if children.size == 0 {
+      every i in 0..at {
+        loses_just_its_own(@children[i].value, @children[i].value, worker)
+      }
+    } else {
+      every i in 0..at {
+        loses_just_its_own(children[i].value, @children[i].value, worker)
+          and is_later_version(children[i].value, @children[i].value)
+      } and every i in at..children.size { children[i] == @children[i] }
     }
 
-    invariant every i in at..children.size { children[i] == @children[i] }
-    invariant has_changed or (not is_lost and children == @children)
-
-    children[at] = Frozen.of(child.without(worker) else continue)
-    has_changed = true
+    next = child.without(worker) else continue
+    if children.is_empty() { children = copy @children }
+    children[at] = Frozen.of(next)
   }
 
-  if not has_changed { return none }
+  if children.is_empty() {
+    return if is_lost { @with_status(:lost) } else { none }
+  }
+
   proof same_terms_same_sum(children, @children)
   @next(if is_lost { Status.lost } else { @status }, copy @progress, children)
 }

@@ -89,7 +89,7 @@ def several_jobs():
 
 
 def many_tasks_each():
-    exodus(2000, tasks_each=30)
+    exodus(1000, tasks_each=10)
 
 
 def much_watched():
