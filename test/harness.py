@@ -34,6 +34,10 @@ class Client:
         self.socket.sendall(f"{line}\n".encode())
         return self.reply()
 
+    def replies(self, lines):
+        self.socket.sendall("".join(f"{line}\n" for line in lines).encode())
+        return [self.read() for _ in lines]
+
     def work(self, lines):
         for at in range(0, len(lines), 500):
             batch = lines[at : at + 500]

@@ -3,11 +3,6 @@
 from harness import Client, run
 
 
-def replies(client, lines):
-    client.socket.sendall("".join(f"{line}\n" for line in lines).encode())
-    return [client.read() for _ in lines]
-
-
 def takes_in_full_memory():
     """Failed jobs fill memory, and then a worker takes all that it can. It keeps what it has.
 
@@ -19,12 +14,12 @@ def takes_in_full_memory():
     while True:
         jobs = [f"{len(batches)}.{name}" for name in range(250)]
         lines = [line for job in jobs for line in (f"start {job}", f"fail {job}")]
-        if "error full" in replies(worker, lines):
+        if "error full" in worker.replies(lines):
             break
         batches.append(jobs)
 
     for at, jobs in enumerate(batches):
-        answers = set(replies(worker, [f"take {job}" for job in jobs]))
+        answers = set(worker.replies([f"take {job}" for job in jobs]))
         if answers != {"ok"}:
             break
     assert answers - {"ok"} == {"error full"}, answers
