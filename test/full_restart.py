@@ -9,8 +9,8 @@ def finished_jobs():
     with running(*OPTIONS, memory="1500M"):
         worker = Client()
         worker.work(["start own", "report own 1 3"])
-        for first in range(0, 1_650_000, 500):
-            jobs = range(first, first + 500)
+        for first in range(0, 1_650_000, 5000):
+            jobs = range(first, first + 5000)
             lines = [line for job in jobs for line in (f"start {job}", f"report {job} 1 1")]
             if "error full" in worker.replies(lines):
                 break
