@@ -42,7 +42,7 @@
 - A new client isn't turned away for having waited while the broker was busy.
 - Connections, their buffers and a stalled watcher's backlog count as memory in use, so they too can fill the broker.
 - A client that has been let in is never cut off for being idle. One whose write has stalled can be cut off for memory, even if it's a worker or watches nothing. Those that have stalled longest go first, and the rule for a client that's dropped for not reading applies.
-- A full broker refuses `start`, `split` and `watch`, so that work that's under way can finish. If it's memory that's full, a failure is announced without its reason. If that work then uses up the spare memory too, `take` and any report short of its total are refused as `full`. A skip never is, and it keeps its reason.
+- A full broker refuses `start`, `split` and `watch`, so that work that's under way can finish. With `--data`, it refuses the first two sooner. If they're refused for memory, a failure is announced without its reason. If that work then uses up the spare memory too, `take` and any report short of its total are refused as `full`. A skip never is, and it keeps its reason.
 - Announcing a departed worker's job as lost waits up to a second if that could take a watcher of it near its limit, or if memory is short and clients are behind. Any that still stand in its way are then cut off. Jobs that expire together are spaced out in the same way for a watcher that's near its limit.
 - Workers that leave one job together are announced one at a time, between other clients' commands. Each still holds its tasks until its turn, which is several seconds for the last of 10,000.
 - `forget` waits up to two seconds for the losses of workers that have left its job, and only then gets `error job_in_use`.
@@ -53,5 +53,6 @@
 - A loss that leaves a job with no holder is saved before it's announced, since `--keep` counts from it.
 - A job that counts `--keep` from a startup goes on counting from that one after the next restart. A job that had run out at a startup stays gone, even if `--keep` is then raised. A loss of power before any client is answered may undo both.
 - The calendar clock only matters at startup. Setting it while the broker runs doesn't hasten or delay an expiry in that run.
+- The room for a restart is for the clients that the broker had room for when a task was last added. If more watches fill it after a restart, the last of them may not fit after the next.
 - Each startup writes the jobs out afresh, so it fails if the disk has no room for a copy of them, counting those that have run out.
 - A save that the disk hasn't finished in 30 seconds has failed. A rewrite of the folder that fails after startup is only logged, since every change is still being saved.

@@ -73,6 +73,14 @@ When the broker closes a connection, it tries to say why: `bye` and then `bad_co
 
 **Memory.** The limit is `STET_MEMORY`, such as `2G`, or else the container's or the machine's. The broker keeps room to announce a loss, which is 64 MB once it has 100,000 tasks. It's `full` when what it holds and that room come to 70% of the limit. An idle connection takes about 13 KB. If connections would use that room, new ones get `bye full`, though one for each MB of the limit is always let in. Clients that have stopped reading are disconnected if their buffers are in the way, with no `bye`.
 
+With `--data`, it also keeps room for a restart in the same memory, so that workers can take their tasks again and watchers can watch. That's 40 bytes for each task and 64 to 300 for each job. `start` and `split` are refused sooner still, to leave 1% of the limit for watchers, and room for the tables of jobs to grow. Near that point, a restart may be enough to have those two refused. These are about the most that it then holds, with short names:
+
+| With `--data` and | Jobs of 99,100 tasks | Finished jobs of one task | Running jobs of one task |
+|-|-:|-:|-:|
+| `STET_MEMORY=256M` | 3 | 160,000 | 100,000 |
+| `STET_MEMORY=1G` | 20 | 1,040,000 | 520,000 |
+| `STET_MEMORY=1500M` | 20 | 1,450,000 | 940,000 |
+
 ## Leaving, and being heard
 When a client closes, the broker runs every whole line that reached it, in order, even though the replies can't be delivered. Only then does it announce what the client still holds as lost. It never runs an unfinished last line, or anything after it has itself ended the connection.
 
@@ -178,6 +186,7 @@ Proved, of one job's tree and what's saved of it (src/saved_task.stet and src/re
 The proofs stop there, and the rest is only tested:
 - That every change reaches the disk before anyone is told of it, and is read back, and that a rewrite of the folder keeps every job. Crashes, power failures, a failing disk, starts that fail and `--keep` across restarts are simulated (src/restarts.tests), and random sessions go on across restarts beside the model (src/talk.tests).
 - Damage, a second broker, signals and a folder from before `skip` (test/folder.py). Kills at random moments, the largest job, skipping all of one, full memory, the folder's size and the cost of reports (test/restarts.py).
+- That tasks can be taken and watched again after a restart in full memory (test/full_restart.py and test/full_restarts.py). The room that's kept for that is an estimate.
 - That a report is saved within a second while other jobs keep the broker busy (test/busy_crash.py and test/busy_crashes.py). Those kill it, so that the report is also synced by then is tested only in src/storage.tests.
 - The rest of reading a command, looking up its job and that job's watchers, remembering which jobs a worker is in, and queuing each watcher's messages. Random sessions are compared with a plain model (src/model.tests), line for line and error for error, with amounts up to 10^15. Their trees are small, so the limits have tests of their own, and src/outbox.tests draws jobs of every depth and of the greatest width.
 - Noticing that a worker has gone, trying its loss again, timeouts, expiry and what a skip does to those two, shutdown, a watcher that stalls in its picture, and clients that race. These run on a simulated network (src/main.tests).

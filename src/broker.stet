@@ -5,6 +5,7 @@ import ./audience { Audience, ClientId }
 import ./change
 import ./command { Command }
 import ./entry { Entry, Replay, SavedJob }
+import ./footprint { Footprint }
 import ./journal { Journal }
 import ./outbox { Chunk }
 import ./path { Name, TaskPath }
@@ -33,28 +34,27 @@ pub data RunOut { cutoff: Moment, jobs: List<SavedJob> = [], task_count: Int = 0
 // restored keeps just what was saved, and no job's time runs out.
 type Phase = new | starting(Frozen<RunOut>) | restarted(Instant)
 
-type Job {
-  root: Frozen<Task>,
-  workers: KeyQueue<ClientId> = KeyQueue(),  // Everyone who may hold one of its tasks.
-  idle: Idle? = none,                        // This is set while nobody holds any.
-}
-
-fn Job.visit_tables(edit self, edit visitor: Visitor) { @workers.visit(edit visitor) }
+// `idle` is set while nobody holds any of its tasks.
+type Job { root: Frozen<Task>, idle: Idle? = none }
 
 pub type Broker {
   jobs: Table<Text, Job> = Table(),
-  jobs_by_worker: Table<ClientId, KeyQueue<Text>> = Table(),  // The inverse of Job.workers.
+  // Everyone who may hold one of a job's tasks. In Job, it would double the size of an idle one.
+  workers_by_job: Table<Text, KeyQueue<ClientId>> = Table(),
+  jobs_by_worker: Table<ClientId, KeyQueue<Text>> = Table(),  // The inverse of that.
   idle_jobs: KeyQueue<Text> = KeyQueue(),  // The one that has been idle longest is first.
   audience: Audience = Audience.new(),
   pub readonly journal: Journal = Journal(is_on: false),
   phase: Phase = :new,
   last_client: ClientId = 0,
   pub readonly task_count: Int = 0,
+  has_grown: Bool = false,  // Whether a task has been added since startup.
   quotas: Quotas = Quotas {},
 }
 
 fn Broker.visit_tables(edit self, edit visitor: Visitor) {
-  @jobs.visit_with_rows(edit visitor, Job.visit_tables)
+  @jobs.visit(edit visitor)
+  @workers_by_job.visit_with_rows(edit visitor, KeyQueue.visit)
   @jobs_by_worker.visit_with_rows(edit visitor, KeyQueue.visit)
   @idle_jobs.visit(edit visitor)
   @audience.visit_tables(edit visitor)
@@ -69,7 +69,7 @@ pub fn restore(take saved: Replay, keep: Duration) -> SharedState<Broker> {
 }
 
 fn Broker.restored(take saved: Replay, keep: Duration) -> Broker {
-  var broker = Broker { journal: Journal(is_on: true) }, dates = List<(Moment?, Name)>()
+  var broker = Broker { journal: Journal(is_on: true) }, trees = List<(Moment?, Frozen<Task>)>()
   var run_out = RunOut { cutoff: Clock.now() - keep }
   while saved.next_job() is some(job) {
     size = job.root.size()
@@ -80,13 +80,15 @@ fn Broker.restored(take saved: Replay, keep: Duration) -> Broker {
       continue
     }
 
-    root = Frozen.of(job.root.restored())
-    dates.push((job.idle_since, root.name))
-    broker.jobs.put(job.root.row.name, Job { root, idle: :restored(job.idle_since) })
+    trees.push((job.idle_since, Frozen.of(job.root.restored())))
   }
 
-  dates.sort_by(((date, _)) => (date is none, date else Moment.epoch()))
-  for (_, name) in take dates { broker.idle_jobs.push_back(name) }
+  // The tables are filled last, or they could double where they had only grown by an eighth.
+  trees.sort_by(((date, _)) => (date is none, date else Moment.epoch()))
+  for (date, root) in trees {
+    broker.jobs.put(root.name, Job { root, idle: :restored(date) })
+    broker.idle_jobs.push_back(root.name)
+  }
 
   broker.phase = :starting(Frozen.of(run_out))
   broker
@@ -139,9 +141,8 @@ pub fn Broker.disconnect_part(edit self, edit tx: Tx, client: ClientId) -> Bool 
     return true
   }
 
-  edit job = @jobs.at_to_edit(name)
-  job.workers.remove(client)
-  before = job.root
+  @workers_by_job.at_to_edit(name).remove(client)
+  before = @jobs.at(name).root
   idle_since = @replace_tree(edit tx, before, before.without(client) else return false)
   if idle_since is some(date) { @journal.add(edit tx, () => :abandoned(name, date)) }
   false
@@ -166,12 +167,24 @@ pub fn Broker.next_job(self, client: ClientId) -> Text? {
 }
 
 pub fn Broker.workers_in(self, job: Str) -> List<ClientId> {
-  @jobs.get(job)?.workers.keys() else []
+  @workers_by_job.get(job)?.keys() else []
 }
 
 // How much memory has to stay free for the largest job's tasks to be announced as lost.
 pub fn Broker.spare_bytes(self) -> Int {
   min(@task_count, @quotas.tasks_per_job) * bytes_to_lose_task
+}
+
+// Returns none if the jobs aren't saved.
+pub fn Broker.footprint(self) -> Footprint? {
+  if @phase is :new { return none }
+  Footprint { jobs: @jobs.size(), held_jobs: @jobs.size() - @idle_jobs.size(), tasks: @task_count }
+}
+
+// How much more memory the jobs may need after a restart. Until a task is added, they're the ones
+// that were restored, and the room that was kept is for their clients to come back to.
+pub fn Broker.restart_bytes(self) -> Int {
+  if @has_grown { @footprint()?.restart_bytes() else 0 } else { 0 }
 }
 
 pub fn Broker.run(edit self, edit tx: Tx, client: ClientId, command: Command) {
@@ -270,17 +283,19 @@ fn Broker.act(edit self, edit tx: Tx, client: ClientId, target: TaskPath, action
 fn Broker.make_room(edit self, new_tasks: Int) {
   if @task_count + new_tasks > @quotas.tasks { fail Refusal.full }
   @task_count += new_tasks
+  if new_tasks > 0 { @has_grown = true }
 }
 
 fn Broker.add_worker(edit self, client: ClientId, name: Name) {
-  if @jobs.at(name).workers.has(client) { return }
-  @jobs.at_to_edit(name).workers.push_back(client)
+  if @workers_by_job.get(name) is some(workers) and workers.has(client) { return }
+  @workers_by_job.get_or_insert(name, KeyQueue()).push_back(client)
   @jobs_by_worker.get_or_insert(client, KeyQueue()).push_back(name)
 }
 
 fn Broker.remove_workers(edit self, name: Str) {
-  edit job = @jobs.at_to_edit(name)
-  while job.workers.pop_front() is some(client) { @jobs_by_worker.at_to_edit(client).remove(name) }
+  for client in @workers_in(name) { @jobs_by_worker.at_to_edit(client).remove(name) }
+
+  @workers_by_job.remove(name)
 }
 
 // Every change to a job's tree goes through here, so that its watchers hear of it. Returns the date

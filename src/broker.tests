@@ -39,7 +39,7 @@ test "nothing is left of a job and its workers once it expires" {
 
   broker.disconnect(2)
   expect broker.jobs.is_empty() and broker.jobs_by_worker.is_empty() and broker.idle_jobs.is_empty()
-  expect broker.task_count == 0
+  expect broker.workers_by_job.is_empty() and broker.task_count == 0
 }
 
 test "a worker can forget its own unfinished job, unless another holds part of it" {

@@ -26,7 +26,7 @@ pub type Mistake =
   | bad_step
   | too_deep
 
-pub fn Command.adds_data(self) -> Bool { self is :start(_) | :act(_, :split(_)) | :watch(_) }
+pub fn Command.adds_tasks(self) -> Bool { self is :start(_) | :act(_, :split(_)) }
 
 // A take may link its worker to a job, and part of a task's work lengthens the fractions above it.
 pub fn Command.adds_a_little(self) -> Bool {

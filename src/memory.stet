@@ -21,6 +21,7 @@ const long_lived_for_clients = 72
 const all_for_growth = 73
 const all_for_clients = 76
 const all_for_stalls = 79
+const kept_for_watchers = 1
 
 const bytes_per_stall = 48 << 10
 
@@ -28,18 +29,26 @@ const bytes_per_stall = 48 << 10
 // still be given room.
 const bytes_per_sure_client = 1 << 20
 
-// Returns whether more data would use the room that's kept for announcing a loss.
-pub fn is_full() -> Bool {
-  spare = spare_bytes()
+// Returns whether more data would use the room that's kept for announcing a loss, or for a restart.
+pub fn is_full() -> Bool { lacks_room_for(spare_bytes() + restart_bytes()) }
+
+// Jobs that are saved have to stop sooner, or a restart could leave their watchers no room.
+pub fn is_full_of_jobs() -> Bool {
+  saved = shared_state.read(Shared, state => state.footprint()) else return is_full()
+  watchers = reading(:memory_limit) / 100 * kept_for_watchers
+  lacks_room_for(spare_bytes() + saved.restart_bytes() + saved.table_growth() + watchers)
+}
+
+fn lacks_room_for(spare: Int) -> Bool {
   not config.has_memory_for_growth(spare) or excess(:memory, all_for_growth, spare) > 0
 }
 
-// Returns whether all of that room is gone, so that changes will soon begin to fail.
-pub fn has_run_out() -> Bool { not config.has_memory_for_growth() }
+// Returns whether all of the room for a loss is gone, so that changes will soon begin to fail.
+pub fn has_run_out() -> Bool { not config.has_memory_for_growth(restart_bytes()) }
 
 // Returns whether another connection would use that room. An idle one is never cut off.
 pub fn is_too_full_for_client() -> Bool {
-  spare = spare_bytes()
+  spare = spare_bytes() + restart_bytes()
   is_short = excess(:memory_long_lived, long_lived_for_clients, spare) > 0
     or excess(:memory, all_for_clients, spare) > 0
   is_short and reading(:handles_open) > reading(:memory_limit) / bytes_per_sure_client
@@ -72,6 +81,8 @@ pub fn avoid_running_out() {
 }
 
 fn spare_bytes() -> Int { shared_state.read(Shared, state => state.spare_bytes()) }
+
+fn restart_bytes() -> Int { shared_state.read(Shared, state => state.restart_bytes()) }
 
 // By how much the metric and `spare` more bytes are over that percentage of any memory limit.
 fn excess(metric: net.Metric, percentage: Int, spare: Int) -> Int {

@@ -228,12 +228,13 @@ fn run_line(client: ClientId, line: [u8]) -> Int {
   memory.avoid_running_out()
   var parsed = command.parse(line)
   if parsed is :forget(job) { wait_for_departures(job) }
-  if parsed.adds_data() and memory.is_full() { fail broker.Refusal.full }
+  if parsed.adds_tasks() and memory.is_full_of_jobs() { fail broker.Refusal.full }
+  if parsed is :watch(_) and memory.is_full() { fail broker.Refusal.full }
   if parsed.adds_a_little() and memory.has_run_out() { fail broker.Refusal.full }
 
   // A failure can't be refused, but reasons could use up the room that's kept for announcing a
   // loss.
-  if parsed is :act(target, :give_up(_)) and memory.is_full() {
+  if parsed is :act(target, :give_up(_)) and memory.is_full_of_jobs() {
     parsed = :act(target, :give_up(""))
   }
 

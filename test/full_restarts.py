@@ -46,15 +46,16 @@ def mixed(job):
 
 
 def fill(worker, shape, names):
-    """Makes jobs until one is refused, and returns the tasks that the worker is running."""
-    tasks = []
+    """Makes jobs until one is refused. Returns each one's name, and the tasks that are running."""
+    made = []
     while True:
         jobs = [shape(next(names)) for _ in range(1000)]
         answers = iter(worker.replies([line for lines, _ in jobs for line in lines]))
-        made = [paths for lines, paths in jobs if {next(answers) for _ in lines} == {"ok"}]
-        tasks += [path for paths in made for path in paths]
-        if len(made) < len(jobs):
-            return tasks
+        whole = [(lines[0].split()[1], paths) for lines, paths in jobs
+                 if {next(answers) for _ in lines} == {"ok"}]
+        made += whole
+        if len(whole) < len(jobs):
+            return made
 
 
 def watch_until_full(most):
@@ -68,25 +69,28 @@ def watch_until_full(most):
 
 
 def restarts(shape, memory):
-    """The second run fills any room that the first restart left, and is restarted in its turn."""
-    names, tasks, watches = itertools.count(), [], 0
+    """The second run replaces half of the jobs with all that fit, and is restarted in its turn."""
+    names, jobs, watches = itertools.count(), [], 0
     for run in range(3):
         ending = rng.choice([SIGTERM, SIGKILL])
         with running("--data", shape.__name__, "--worker-timeout", "1h", memory=memory, ending=ending):
             worker = Client()
-            worker.work([f"take {task}" for task in tasks])
+            worker.work([f"take {task}" for _, tasks in jobs for task in tasks])
             watchers, count = watch_until_full(watches)
             assert count == watches, (run, count, watches)
             if run < 2:
                 for watcher in watchers:
                     watcher.close()
-                tasks += fill(worker, shape, names)
+                kept = len(jobs) // 2
+                worker.work([f"forget {name}" for name, _ in jobs[kept:]])
+                jobs = jobs[:kept] + fill(worker, shape, names)
+                assert len(jobs) > kept
                 watchers, watches = watch_until_full(10**9)
                 assert watches > 0
                 watches -= watches // 10  # Memory isn't counted to the byte.
 
 
 for shape in [finished, held, failed, narrow, wide, partly_done, mixed]:
-    memory = f"{rng.randrange(128, 256)}M"
+    memory = f"{rng.randrange(128, 192)}M"
     print(shape.__name__, memory, flush=True)
     restarts(shape, memory)
