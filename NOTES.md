@@ -1,7 +1,7 @@
 # Notes
 
 ## Open questions
-- Should `skip` of a lost task that has been split also skip the tasks below it? The ticket allows a skip of any lost task, but making this one done alone would break rules 1 and 2. Skipping its whole branch can't be undone, and wasn't asked for. So for now it gets `error already_split`, and it's done once each of its children is finished or skipped.
+None.
 
 ## Rules that must always hold
 1. A task is shown as complete, or at 100%, only when every one of its children is complete.

@@ -40,13 +40,15 @@ A path such as `import/orders/part-1` is a job's name and then a child's at each
 | `take PATH` | Starts running a task that's waiting, failed or lost, whoever declared it. It keeps the progress that it had. |
 | `report PATH DONE TOTAL` | Says how many units of a task that you're running are finished, in all. When `DONE` equals `TOTAL`, the task is `done` for good. For a task with nothing to count, send `1 1`. |
 | `fail PATH [REASON]` | Marks a task that you're running as `failed`, and lets go of it. It's never refused for its reason. |
-| `skip PATH` | Gives up on a task that's waiting, failed or lost, which becomes `done` for good, at 100%, and is shown as `skipped`. Any client may send it, and doesn't become a worker by that. A task that's running gets `error taken`, even from its own worker. A lost task that's split gets `error already_split`, so skip its unfinished children instead. It's never refused as `full`. |
+| `skip PATH` | Gives up on a task that's waiting, failed or lost, which becomes `done` for good, at 100%, and is shown as `skipped`. Any client may send it, and doesn't become a worker by that. A task that's running gets `error taken`, even from its own worker. A lost task that's split gets `error already_split`, since others may be running its children, so skip the unfinished ones instead. It's never refused as `full`. |
 | `forget JOB` | Removes a job, unless another worker holds part of it. |
-| `ping` | Does nothing. Once you've started or taken a task, you have to send some line within each worker timeout. |
+| `ping` | Does nothing. Once you've started or taken a task, you have to send something within each worker timeout. |
 | `watch PATH DEPTH STEP` | Sends the branch as it is now, and after the `ok`, its changes. Depth 0 is the task alone, 1 adds its children, and so on. `STEP` is a percentage from 0.01 to 100. The task needn't exist yet. |
 | `unwatch PATH` | Ends that watch. |
 
 A worker *holds* the tasks that it's running, and those that it declared and nobody has taken yet. When its connection ends, for any reason, they become `lost`.
+
+A worker that's still sending bytes isn't silent, even if its line is unfinished, since a long line may be slow to arrive.
 
 Being sent updates can make a worker's timeout late, since its silence is only checked between writes. One that's still reading a backlog isn't timed out until that ends, and one that hangs with updates waiting can take two timeouts or a little more to be lost. So a worker that wants to watch should do it on a second connection.
 

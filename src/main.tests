@@ -425,6 +425,18 @@ test "--worker-timeout holds between lines, within a line, and while the broker 
   })
 }
 
+test "a worker isn't silent while its line is still arriving" {
+  with_server(() => {
+    work("worker", ["start job"])
+    for part in ["rep", "ort ", "job ", "1 "] {
+      expect send("worker", part) == ""
+      wait(50s)
+    }
+
+    expect send("worker", "2\n") == "ok\n"
+  })
+}
+
 test "being sent updates doesn't keep a silent worker alive" {
   with_server(() => {
     work("busy", ["start other"])
