@@ -5,6 +5,7 @@ import resource
 import signal
 import socket
 import subprocess
+import threading
 import time
 
 PORT = int(os.environ["PORT"])
@@ -126,6 +127,28 @@ def paused():
         yield
     finally:
         broker.send_signal(signal.SIGCONT)
+
+
+@contextlib.contextmanager
+def no_reply_taking_over_2_seconds():
+    worker, waits, is_over = Client(), [], threading.Event()
+    worker.work(["start o"])
+
+    def report():
+        while not is_over.wait(0.001):
+            began = time.monotonic()
+            waits.append(60)  # This stands if the reply never comes.
+            worker.work(["report o 1 2"])
+            waits[-1] = time.monotonic() - began
+
+    thread = threading.Thread(target=report)
+    thread.start()
+    try:
+        yield
+    finally:
+        is_over.set()
+        thread.join()
+    assert max(waits) <= 2, max(waits)
 
 
 def run_each(checks):
