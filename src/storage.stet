@@ -96,7 +96,9 @@ fn deadline() -> MonotonicTime? {
   (try (Saved.syncing_since() else unwritten_since())) + max_lag
 }
 
-fn is_behind() -> Bool { deadline() is some(time) and Clock.monotonic() > time }
+fn has_passed(time: MonotonicTime?) -> Bool { time is some(past) and Clock.monotonic() > past }
+
+fn is_behind() -> Bool { has_passed(deadline()) }
 
 // Reports don't wait for their own save, and saving needs the same core as everything else. So all
 // work begins here, or enough of it would keep a report from the disk for over a second. This also
@@ -111,8 +113,13 @@ pub fn wait_if_behind() {
 pub fn change<R: Owned, E>(
   f: pure fn(edit Broker, edit Tx) -> R fails E | OutOfTime allowing clock.Rerunnable,
 ) -> R fails E {
-  wait_if_behind()
-  change_by(deadline(), f) catch OutOfTime(_) {
+  var time = deadline()
+  if has_passed(time) {
+    wait_if_behind()
+    time = deadline()
+  }
+
+  change_by(time, f) catch OutOfTime(_) {
     _hold = Hold()
     _ = wait_until_saved(entry_count())
     change_by(none, f) catch OutOfTime(_) { panic("there was no deadline") }

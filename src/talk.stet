@@ -137,6 +137,7 @@ fn converse(
   client: ClientId,
   worker_timeout: Duration,
 ) -> Text? {
+  var is_worker = false
   loop {
     if not send_messages(edit connection, edit output, client) { return none }
     if not has_next_line(connection) { output.release(edit connection) }
@@ -154,7 +155,8 @@ fn converse(
     reply = answer(client, line) else return "bye bad_command\n"
 
     // A machine that hangs or loses power doesn't close its connection, so silence has to count.
-    if shared_state.read(Shared, state => state.is_worker(client)) {
+    if not is_worker and shared_state.read(Shared, state => state.is_worker(client)) {
+      is_worker = true
       connection.idle_timeout = worker_timeout
       connection.read_timeout = worker_timeout
       connection.write_timeout = worker_timeout
