@@ -4,25 +4,12 @@ import runtime
 import sim
 import tasks
 import server/scenarios { checkpoint, close, send_sigterm, wait, write_bytes }
+import ./clients { lines, receive, send, work }
 
 with scenarios
 
 fn with_server(scenario: fn()) {
   scenarios.run(main, settings: ["--listen", "127.0.0.1:8090", "--keep", "2m"], scenario)
-}
-
-// Sends text on the named connection, which stays open, and returns what arrives within a second.
-fn send(connection: Str, text: [u8]) -> Text {
-  write_bytes(connection, text, 1s).bytes().utf8_lossy()
-}
-
-fn receive(connection: Str) -> Text { send(connection, "") }
-
-fn lines(texts: [Str]) -> Text { texts.map(text => "{text}\n").join("") }
-
-// Sends commands, and expects each to be accepted.
-fn work(connection: Str, commands: [Str]) {
-  expect send(connection, lines(commands)) == "ok\n".repeat(commands.size)
 }
 
 test "the README's example" {

@@ -5,6 +5,7 @@ import server/scenarios {
 }
 import runtime
 import tasks
+import ./clients { ask, lines, receive, work }
 import ./main
 
 with scenarios
@@ -17,20 +18,9 @@ fn with_data(keep: Str = "24h", scenario: fn()) {
   scenarios.run(main.main, settings: arguments(keep).map(word => word[..]), scenario)
 }
 
-fn lines(texts: [Str]) -> Text { texts.map(text => "{text}\n").join("") }
-
-// Sends commands on the named connection, and returns what arrives within a second.
-fn send(connection: Str, commands: [Str]) -> Text {
-  write_bytes(connection, lines(commands), 1s).bytes().utf8_lossy()
-}
-
-fn work(connection: Str, commands: [Str]) {
-  expect send(connection, commands) == "ok\n".repeat(commands.size)
-}
-
 // What a new watcher is sent about a branch, without the `ok`.
 fn picture(branch: Str, depth: Int = 0) -> Text {
-  reply = send("onlooker", ["watch {branch} {depth} 100"])
+  reply = ask("onlooker", ["watch {branch} {depth} 100"])
   close("onlooker")
   reply.strip_suffix("ok\n") else panic("the watch wasn't accepted")
 }
@@ -53,13 +43,13 @@ test "a job comes back after a crash with what was held lost, and can then be fi
       "task j/d lost 0.00% failed=0 lost=0",
     ])
 
-    expect send("next", ["start j", "take j/a", "report j/b 2 3"])
+    expect ask("next", ["start j", "take j/a", "report j/b 2 3"])
       == lines(["error job_exists", "error already_done", "error not_yours"])
-    _ = send("watcher", ["watch j 0 100"])
+    _ = ask("watcher", ["watch j 0 100"])
     for name in ["b", "c", "d"] { work("next", ["take j/{name}", "report j/{name} 1 1"]) }
 
     done = "task j done 100.00% failed=0 lost=0\n"
-    expect send("watcher", []).ends_with(done)
+    expect receive("watcher").ends_with(done)
     crash()
     expect picture("j") == done
   })
@@ -100,17 +90,17 @@ test "skips of failed, lost and waiting tasks outlast a crash, and then a shutdo
 
     work("lead", ["start t", "split t a:1 b:1 c:2"])
     work("helper", ["take t/a", "report t/a 1 2"])
-    for client in ["lead", "helper"] { expect send(client, ["skip t/a"]) == "error taken\n" }
+    for client in ["lead", "helper"] { expect ask(client, ["skip t/a"]) == "error taken\n" }
 
     close("helper")
     wait(1s)
-    expect send("watcher", ["watch t 0 100"]) == "task t running 12.50% failed=0 lost=1\nok\n"
+    expect ask("watcher", ["watch t 0 100"]) == "task t running 12.50% failed=0 lost=1\nok\n"
     work("lead", ["skip t/a"])
-    expect send("watcher", []) == "task t running 25.00% failed=0 lost=0\n"
+    expect receive("watcher") == "task t running 25.00% failed=0 lost=0\n"
     work("lead", ["skip t/b"])
-    expect send("watcher", []) == ""
+    expect receive("watcher") == ""
     work("lead", ["take t/c", "fail t/c no disk", "take t/c", "report t/c 1 1"])
-    expect send("watcher", []).ends_with("task t done 100.00% failed=0 lost=0\n")
+    expect receive("watcher").ends_with("task t done 100.00% failed=0 lost=0\n")
 
     last = lines(["start u", "fail u no disk", "skip u"])
     reply = scenarios.write_bytes_until("worker", last, 1s, so_far => so_far.bytes().size >= 9)
@@ -157,11 +147,11 @@ test "the time that the broker was down counts, except for a job that was still 
     stop()
     wait(4s)
     start([])
-    expect send("watcher", ["watch old 0 100", "watch live 0 100"]) == "ok\n{lost("live")}ok\n"
+    expect ask("watcher", ["watch old 0 100", "watch live 0 100"]) == "ok\n{lost("live")}ok\n"
     wait(1.5s)
-    expect send("watcher", []) == ""
+    expect receive("watcher") == ""
     wait(500ms)
-    expect send("watcher", []) == "gone live\n"
+    expect receive("watcher") == "gone live\n"
   })
 }
 
@@ -363,7 +353,7 @@ test "a job that was held is kept for all of --keep, however slow the startup" {
 test "no reply, update or picture gives a change away before it's saved" {
   with_data(() => {
     work("worker", ["start j", "split j a:1 b:1", "take j/a"])
-    _ = send("watcher", ["watch j 1 100"])
+    _ = ask("watcher", ["watch j 1 100"])
     set_disk_fault(each(:full, :error))
     since = checkpoint()
     (command, probe) = each(
@@ -375,7 +365,7 @@ test "no reply, update or picture gives a change away before it's saved" {
       ("start k", "start k"),
       ("forget j", "watch j 0 1"),
     )
-    heard = send("worker", [command]) + send("other", [probe]) + send("watcher", [])
+    heard = ask("worker", [command]) + ask("other", [probe]) + receive("watcher")
     expect heard == ""
     wait(30s)
     expect since.exit_codes() == [1] and since.was_logged("can't save")
@@ -394,11 +384,11 @@ test "no reply, update or picture gives a change away before it's saved" {
 test "an expiry that can't be saved isn't announced" {
   with_data(keep: "5s", () => {
     work("worker", ["start j", "fail j"])
-    _ = send("watcher", ["watch j 0 100"])
+    _ = ask("watcher", ["watch j 0 100"])
     since = checkpoint()
     set_disk_fault(each(:full, :error))
     wait(40s)
-    expect send("watcher", []) == "" and since.exit_codes() == [1]
+    expect receive("watcher") == "" and since.exit_codes() == [1]
   })
 }
 
@@ -416,7 +406,7 @@ test "a broker that can't save a report that it has answered exits with 1, even 
 test "replies that are waiting for a save come before a goodbye" {
   with_data(() => {
     (line, goodbye) = each(("hello", "bad_command"), ("x".repeat(200_000), "line_too_long"))
-    expect send("worker", ["start j", "ping", line]) == "ok\nok\nbye {goodbye}\n"
+    expect ask("worker", ["start j", "ping", line]) == "ok\nok\nbye {goodbye}\n"
   })
 }
 
@@ -453,7 +443,7 @@ fn script(job: Str) -> List<(Text, Text)> {
 fn follow_script(job: Str) -> Int {
   var safe = 0
   for at, (commands, _) in script(job) {
-    if send(job, [commands]) != "ok\n".repeat(commands.lines().size) { break }
+    if ask(job, [commands]) != "ok\n".repeat(commands.lines().size) { break }
     if not commands.ends_with("1 2") { safe = at + 1 }
   }
 
@@ -473,7 +463,7 @@ test "whatever fails, each job comes back as it once stood, and no earlier than 
     wait(each(350ms, 450ms))
     (safe, heard) = simulate(() => {
       steps = tasks.map(jobs, job => follow_script(job))
-      news = send("watcher", [])
+      news = receive("watcher")
       if each(true, false) { send_sigterm() } else { kill() }
       start([])
       (steps, news)
@@ -495,9 +485,9 @@ test "whatever fails, each job comes back as it once stood, and no earlier than 
 test "whatever fails, a skip comes back whole or not at all, and whole if anyone was told" {
   with_data(() => {
     work("worker", ["start j", "report j 1 2", "fail j no disk"])
-    _ = send("watcher", ["watch j 0 100"])
+    _ = ask("watcher", ["watch j 0 100"])
     heard = simulate(() => {
-      news = send("other", ["skip j"]) + send("watcher", [])
+      news = ask("other", ["skip j"]) + receive("watcher")
       if each(true, false) { send_sigterm() } else { kill() }
       start([])
       news
@@ -530,7 +520,7 @@ test "the README's example of carrying on" {
     work("worker", ["start import", "split import users:1 orders:3", "take import/users"])
     work("worker", ["report import/users 1 1", "take import/orders", "report import/orders 40 90"])
     start([])
-    expect send("watcher", ["watch import 1 25"]) == lines([
+    expect ask("watcher", ["watch import 1 25"]) == lines([
       "task import lost 58.33% failed=0 lost=1",
       "task import/users done 100.00% failed=0 lost=0",
       "task import/orders lost 44.44% failed=0 lost=0",
@@ -538,7 +528,7 @@ test "the README's example of carrying on" {
     ])
 
     work("returning", ["take import/orders", "report import/orders 90 90"])
-    expect send("watcher", []) == lines([
+    expect receive("watcher") == lines([
       "task import/orders running 44.44% failed=0 lost=0",
       "task import lost 58.33% failed=0 lost=0",
       "task import/orders done 100.00% failed=0 lost=0",
