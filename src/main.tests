@@ -4,7 +4,7 @@ import runtime
 import sim
 import tasks
 import server/scenarios { checkpoint, close, send_sigterm, wait, write_bytes }
-import ./clients { lines, receive, send, work }
+import ./clients { ask, lines, receive, send, work }
 
 with scenarios
 
@@ -143,6 +143,22 @@ test "a late watcher starts with the current picture, and can stop watching" {
 
     work("lead", ["take job/b"])
     expect receive("watcher") == ""
+  })
+}
+
+test "a connection has at most 256 watches, and can still replace or end one" {
+  with_server(() => {
+    for job in 0..256 { work("watcher", ["watch j{job} 0 1"]) }
+
+    for (command, reply) in [
+      ("watch extra 0 1", "error too_many_watches"),
+      ("watch j0 1 5", "ok"),
+      ("unwatch extra", "error not_watching"),
+      ("unwatch j0", "ok"),
+      ("watch extra 0 1", "ok"),
+    ] {
+      expect ask("watcher", [command]) == "{reply}\n"
+    }
   })
 }
 
@@ -412,6 +428,17 @@ test "--worker-timeout holds between lines, within a line, and while the broker 
   })
 }
 
+test "a worker that holds nothing is still timed out, but a client that was refused isn't one" {
+  scenarios.run(main, settings: ["--listen", "127.0.0.1:8090", "--worker-timeout", "1s"], () => {
+    _ = write_bytes("worker", "start j\nreport j 1 1\n", 0s)
+    wait(100ms)
+    expect ask("other", ["start j", "take j"]) == "error job_exists\nerror already_done\n"
+    wait(3s)
+    expect receive("worker") == "ok\nok\nbye timed_out\n"
+    expect ask("other", ["watch j 0 100"]) == "task j done 100.00% failed=0 lost=0\nok\n"
+  })
+}
+
 test "a worker isn't silent while its line is still arriving" {
   with_server(() => {
     work("worker", ["start job"])
@@ -585,6 +612,18 @@ test "a line that isn't a command closes the connection" {
     reply = write_bytes("worker", "hello\nstart job\n", 1s)
     expect reply.bytes() == "bye bad_command\n"
     expect reply.is_closed()
+  })
+}
+
+test "a missing or bad option is explained, and the exit code is 2" {
+  with_server(() => {
+    (arguments, option) = each(
+      ("", "--listen"),
+      ("--listen 127.0.0.1:8091 --keep 0s", "--keep"),
+      ("--listen 127.0.0.1:8091 --worker-timeout 0s", "--worker-timeout"),
+    )
+    ended = scenarios.run_command(arguments)
+    expect ended.exit_code == 2 and ended.stderr.contains(option) and ended.stdout == ""
   })
 }
 

@@ -122,6 +122,15 @@ test "skips of failed, lost and waiting tasks outlast a crash, and then a shutdo
   })
 }
 
+test "a failure whose reason is the word skipped comes back failed, and can then be skipped" {
+  with_data(() => {
+    work("worker", ["start q", "fail q skipped"])
+    crash()
+    expect ask("other", ["watch q 0 100"]) == "task q failed 0.00% failed=0 lost=0 skipped\nok\n"
+    expect ask("other", ["skip q"]) == "task q done 100.00% failed=0 lost=0 skipped skipped\nok\n"
+  })
+}
+
 test "without --data, nothing is written and nothing comes back" {
   scenarios.run(main.main, settings: ["--listen", "127.0.0.1:8090"], () => {
     work("worker", ["start j", "report j 1 1"])
