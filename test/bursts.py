@@ -1,30 +1,15 @@
 #!/usr/bin/env python3
 """The built broker announces several large jobs at once, to a watcher that keeps reading."""
-import contextlib
-import threading
-
-from harness import Client, grow, run
+from harness import Client, large_job, reporting, run
 
 JOBS = range(6)
 
 
-@contextlib.contextmanager
 def also_watching_a_busy_job(watcher):
-    worker, is_over = Client(), threading.Event()
+    worker = Client()
     worker.work(["start busy"])
     watcher.ask("watch busy 0 1")
-
-    def report():
-        while not is_over.wait(0.01):
-            worker.work(["report busy 1 2", "report busy 0 2"])
-
-    thread = threading.Thread(target=report)
-    thread.start()
-    try:
-        yield
-    finally:
-        is_over.set()
-        thread.join()
+    return reporting(worker, ["report busy 1 2", "report busy 0 2"], pause=0.01)
 
 
 def hears_of_every_task(watcher, last_line):
@@ -37,7 +22,7 @@ def hears_of_every_task(watcher, last_line):
 def losses_beside_other_news():
     worker, watcher = Client(), Client()
     for job in JOBS:
-        grow(worker, job, name_size=1)
+        large_job(worker, job)
         watcher.ask(f"watch {job} 2 100")
     with also_watching_a_busy_job(watcher):
         worker.close()
@@ -47,7 +32,7 @@ def losses_beside_other_news():
 def expiries_beside_other_news():
     worker, watcher = Client(), Client()
     for job in JOBS:
-        grow(worker, job, name_size=1)
+        large_job(worker, job)
     watcher.ask(f"watch {JOBS[-1]} 0 100")
     worker.close()
     assert watcher.read().split()[2] == "lost"

@@ -6,7 +6,9 @@ import threading
 import time
 from signal import SIGKILL
 
-from harness import Client, allow_many_clients, dashboards, large_job, paused, running
+from harness import (
+    Client, allow_many_clients, dashboards, large_job, paused, running, stalling_client,
+)
 
 TOTAL = 10_000  # So each unit is 0.01%.
 rng = random.Random(1)
@@ -59,7 +61,7 @@ def many_departures():
 
 
 def many_long_pictures():
-    lead, watchers = Client(), [Client(will_stall=True) for _ in range(3000)]
+    lead, watchers = Client(), [stalling_client() for _ in range(3000)]
     large_job(lead, "j")
     for watcher in watchers:
         watcher.work(["ping"])

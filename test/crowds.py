@@ -3,7 +3,7 @@
 import contextlib
 import time
 
-from harness import Client, allow_many_clients, large_job, run
+from harness import Client, allow_many_clients, large_job, run, stalling_client
 
 LOST = "task j0 lost 0.00% failed=0 lost=99099"
 
@@ -11,18 +11,14 @@ LOST = "task j0 lost 0.00% failed=0 lost=99099"
 def worker_and_reader():
     worker, reader = Client(), Client()
     for job in ["j0", "j1", "j2"]:
-        large_job(worker, job, name_size=64)
+        large_job(worker, job, name_size=64, part_name_size=64)
     reader.ask("watch j0 0 100")
     return worker, reader
 
 
-def join(line):
-    """Returns a client that has sent a line, and read no more than the start of the answer."""
-    client = Client(will_stall=True, receive_buffer=8 << 10)
-    client.socket.sendall(f"{line}\n".encode())
-    answer = client.read()
-    assert answer.startswith("task ") or answer in ["ok", "error full", "bye full"], answer
-    return client
+def crowd(count, line):
+    answer = "task .*|ok|error full|bye full"
+    return [stalling_client(line, answer, receive_buffer=8 << 10) for _ in range(count)]
 
 
 @contextlib.contextmanager
@@ -35,7 +31,7 @@ def within_5_seconds(client):
 
 def stalled_watchers():
     worker, reader = worker_and_reader()
-    _crowd = [join("watch j0 2 1") for _ in range(2000)]
+    _crowd = crowd(2000, "watch j0 2 1")
     with within_5_seconds(reader):
         worker.close()
         assert reader.read() == LOST
@@ -43,7 +39,7 @@ def stalled_watchers():
 
 def idle_clients():
     worker, reader = worker_and_reader()
-    _crowd = [join("watch j0 0 100") for _ in range(6000)]
+    _crowd = crowd(6000, "watch j0 0 100")
     with within_5_seconds(reader):
         worker.close()
         assert reader.read() == LOST

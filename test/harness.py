@@ -1,6 +1,7 @@
 """What the scripts here share. PROGRAM is the broker's path, and PORT is a free port."""
 import contextlib
 import os
+import re
 import resource
 import signal
 import socket
@@ -13,9 +14,9 @@ broker = None  # The process that the checks are running against.
 
 
 class Client:
-    def __init__(self, will_stall=False, receive_buffer=32 << 10):
+    def __init__(self, receive_buffer=None):
         self.socket = socket.socket()
-        if will_stall:  # Or the system would take megabytes off the broker's hands.
+        if receive_buffer:
             self.socket.setsockopt(socket.SOL_SOCKET, socket.SO_RCVBUF, receive_buffer)
         self.socket.settimeout(60)
         self.socket.connect(("127.0.0.1", PORT))
@@ -52,6 +53,20 @@ class Client:
         self.socket.close()
 
 
+def stalling_client(line=None, answer="task .*", receive_buffer=32 << 10):
+    """Returns a client that stalls the broker's writes whenever it stops reading.
+
+    Its buffer is small, or the system would take megabytes off the broker's hands. It sends any
+    `line`, and reads only the first line that comes back, which has to match `answer`.
+    """
+    client = Client(receive_buffer)
+    if line:
+        client.socket.sendall(f"{line}\n".encode())
+        first = client.read()
+        assert re.fullmatch(answer, first), first
+    return client
+
+
 def split(path, weights):
     children = " ".join(f"{name}:{weight}" for name, weight in weights.items())
     return [f"take {path}", f"split {path} {children}"]
@@ -61,27 +76,23 @@ def equal(count):
     return {name: 1 for name in range(count)}
 
 
-def grow(worker, job, name_size=64):
-    """Makes a job of 99,100 tasks, or as many as memory allows, and returns how many it has."""
-    worker.work([f"start {job}"] + split(job, equal(99)))
-    children = {f"{name:0{name_size}}": 1 for name in range(1000)}
-    for part in range(99):
-        take, declare = split(f"{job}/{part}", children)
+def large_job(worker, job, name_size=1, part_name_size=1, may_fill=False):
+    """Makes a job of 99,100 tasks, as 99 parts of 1,000 leaves, and returns the leaves' paths.
+
+    With `may_fill`, it stops at the first part that's refused for memory.
+    """
+    parts = [f"{part:0{part_name_size}}" for part in range(99)]
+    names, leaves = [f"{name:0{name_size}}" for name in range(1000)], []
+    worker.work([f"start {job}"] + split(job, dict.fromkeys(parts, 1)))
+    for part in parts:
+        take, declare = split(f"{job}/{part}", dict.fromkeys(names, 1))
         worker.work([take])
         reply = worker.ask(declare)
-        if reply != ["ok"]:
-            assert reply == ["error full"]
-            return 100 + part * 1000
-    return 99_100
-
-
-def large_job(worker, job, name_size=1):
-    """Makes a job of 99 parts of 1,000 tasks each, and returns the paths of those tasks."""
-    names = [f"{name:0{name_size}}" for name in range(1000)]
-    worker.work([f"start {job}"] + split(job, dict.fromkeys(names[:99], 1)))
-    for part in names[:99]:
-        worker.work(split(f"{job}/{part}", dict.fromkeys(names, 1)))
-    return [f"{job}/{part}/{name}" for part in names[:99] for name in names]
+        if may_fill and reply == ["error full"]:
+            break
+        assert reply == ["ok"], reply
+        leaves += [f"{job}/{part}/{name}" for name in names]
+    return leaves
 
 
 def dashboards(count, paths, rng):
@@ -130,24 +141,32 @@ def paused():
 
 
 @contextlib.contextmanager
-def no_reply_taking_over_2_seconds():
-    worker, waits, is_over = Client(), [], threading.Event()
-    worker.work(["start o"])
+def reporting(worker, reports, pause):
+    """Has the worker repeat the reports for the length of a block. Yields the time of each round."""
+    waits, is_over = [], threading.Event()
 
     def report():
-        while not is_over.wait(0.001):
+        while not is_over.wait(pause):
             began = time.monotonic()
-            waits.append(60)  # This stands if the reply never comes.
-            worker.work(["report o 1 2"])
+            waits.append(60)  # This stands if a reply never comes.
+            worker.work(reports)
             waits[-1] = time.monotonic() - began
 
     thread = threading.Thread(target=report)
     thread.start()
     try:
-        yield
+        yield waits
     finally:
         is_over.set()
         thread.join()
+
+
+@contextlib.contextmanager
+def no_reply_taking_over_2_seconds():
+    worker = Client()
+    worker.work(["start o"])
+    with reporting(worker, ["report o 1 2"], pause=0.001) as waits:
+        yield
     assert max(waits) <= 2, max(waits)
 
 

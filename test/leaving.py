@@ -2,14 +2,12 @@
 """Runs the built broker with workers that leave without reading, which resets a real socket."""
 import fcntl
 import random
-import signal
 import socket
 import struct
 import termios
 import time
 
-import harness
-from harness import Client, grow, run
+from harness import Client, large_job, paused, run, stalling_client
 
 REPORTS = "start j\n" + "".join(f"report j {done} 1000\n" for done in range(1, 1001))
 
@@ -82,7 +80,7 @@ def random_session(rng):
 
 def news_of(watcher, data, leave):
     """Returns all that the watcher is told about a worker that sends data and leaves."""
-    worker = Client(will_stall=True)
+    worker = stalling_client()
     worker.work(["start j", "start last"])  # Its loss comes last, and so marks the end.
     deliver(worker, data)
     leave(worker)
@@ -98,7 +96,7 @@ def news_of(watcher, data, leave):
 def any_way_of_leaving():
     """However a worker leaves, watchers are told just what they would be if it had read on."""
     rng, lead, watcher = random.Random(1), Client(), Client()
-    grow(lead, "wide")  # Its picture is more than the network holds.
+    large_job(lead, "wide", name_size=64)  # Its picture is more than the network holds.
     lead.close()
     watcher.work(["watch j 1 0.01", "watch last 0 100"])
     for _ in range(40):
@@ -111,11 +109,11 @@ def any_way_of_leaving():
 
 def cut_off_before_leaving():
     """A worker is cut off as too slow, and then sends its finish and leaves. That isn't run."""
-    worker, lead, watcher = Client(will_stall=True), Client(), Client()
+    worker, lead, watcher = stalling_client(), Client(), Client()
     worker.work(["start slow", "watch churn 2 1"])
     watcher.ask("watch slow 0 100")
     for _ in range(2):
-        grow(lead, "churn")
+        large_job(lead, "churn", name_size=64)
         lead.work(["forget churn"])
     deliver(worker, b"report slow 1 1\n")
     worker.close()
@@ -126,15 +124,12 @@ def leaving_before_being_accepted():
     """Scripts come and go for seven seconds while the broker is held up. Each one is heard."""
     watcher, jobs = Client(), [f"script-{at}" for at in range(200)]
     watcher.work([f"watch {job} 0 100" for job in jobs])
-    harness.broker.send_signal(signal.SIGSTOP)
-    try:
+    with paused():
         for job in jobs:
             worker = Client()
             deliver(worker, (f"start {job}\n" + "ping\n" * 2000 + f"report {job} 1 1\n").encode())
             worker.close()
             time.sleep(0.035)
-    finally:
-        harness.broker.send_signal(signal.SIGCONT)
     watcher.socket.settimeout(20)
     statuses = [watcher.read().split()[2] for _ in range(2 * len(jobs))]
     assert statuses.count("done") == len(jobs)

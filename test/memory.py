@@ -2,7 +2,7 @@
 """Runs the built broker out of memory in several ways. It still has to announce each loss."""
 import itertools
 
-from harness import Client, equal, grow, run, split
+from harness import Client, equal, large_job, run, split, stalling_client
 
 
 def full_memory():
@@ -28,18 +28,10 @@ def fill():
     """Fills memory with jobs named 0, 1 and so on. Yields each one's worker and size."""
     for job in itertools.count():
         worker = Client()
-        size = grow(worker, job)
+        size = 100 + len(large_job(worker, job, name_size=64, may_fill=True))
         yield worker, size
         if size < 99_100:
             return
-
-
-def stall(command):
-    """Returns a watcher that has read one line of its picture, and reads no more."""
-    watcher = Client(will_stall=True)
-    watcher.socket.sendall(f"{command}\n".encode())
-    assert watcher.read().startswith("task ")
-    return watcher
 
 
 def is_cut_off(watcher, job):
@@ -60,7 +52,7 @@ def stalled_watchers_in_full_memory():
     reader.work([f"watch {job} 0 100" for job in range(20)])
     for worker, size in fill():
         if size == 99_100:
-            stalled.append(stall(f"watch {len(jobs)} 2 100"))
+            stalled.append(stalling_client(f"watch {len(jobs)} 2 100"))
         jobs.append((worker, size))
     reader.ask("ping")
     for worker, _ in jobs:
@@ -76,7 +68,7 @@ def backlogs_in_full_memory():
     worker, reader, job = Client(), Client(), "j" * 64
     worker.work(["start quiet", f"start {job}"] + split(job, {job: 1}))
     reader.ask("watch quiet 0 100")
-    stalled = [Client(will_stall=True) for _ in range(20)]
+    stalled = [stalling_client() for _ in range(20)]
     for watcher in stalled:
         watcher.ask(f"watch {job} 0 100")
     worker.work([f"take {job}/{job}", f"fail {job}/{job}"] * 110_000)
@@ -90,13 +82,13 @@ def expiry_in_full_memory():
     quiet, worker, reader = Client(), Client(), Client()
     quiet.work(["start quiet"])
     for job in range(9):
-        assert grow(worker, job) == 99_100
+        large_job(worker, job, name_size=64)
     reader.ask("watch quiet 0 100")
     reader.ask("watch 8 0 100")
     worker.close()
     assert reader.read() == "task 8 lost 0.00% failed=0 lost=99099"
 
-    stalled = [Client(will_stall=True) for _ in range(9)]
+    stalled = [stalling_client() for _ in range(9)]
     for job, watcher in enumerate(stalled):
         watcher.socket.sendall(f"watch {job} 2 100\n".encode())
     reader.socket.settimeout(40)  # After a minute, the stalled watchers would time out anyway.

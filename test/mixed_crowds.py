@@ -7,7 +7,7 @@ import random
 import time
 
 import harness
-from harness import Client, allow_many_clients, grow, run, split
+from harness import Client, allow_many_clients, large_job, run, split, stalling_client
 
 JOBS = range(2)
 LONG = "x" * 64
@@ -21,10 +21,6 @@ KINDS = {
     "in the middle of a long line": (1900, b"ping\nfail " + b"x" * 100_000),
     "not reading replies": (1600, b"take\n" * 20_000),
 }
-
-
-def connect(count):
-    return [Client(will_stall=True, receive_buffer=8 << 10) for _ in range(count)]
 
 
 def send(client, text):
@@ -43,7 +39,8 @@ def wait_until_quiet():
 def loss_beside(kinds):
     """The whole crowd connects before any of it takes up memory, so turning it away isn't enough."""
     worker, lead, reader = Client(), Client(), Client()
-    assert [grow(worker, job) for job in JOBS] == [99_100] * len(JOBS)
+    for job in JOBS:
+        large_job(worker, job, name_size=64)
     for job in JOBS:
         reader.ask(f"watch {job} 0 100")
     lead.work(["start later"])
@@ -51,8 +48,8 @@ def loss_beside(kinds):
     for _ in range(6):
         lead.work(split(deep, {LONG: 1}))
         deep += f"/{LONG}"
-    crowd = [(client, KINDS[kind][1]) for kind in kinds
-             for client in connect(KINDS[kind][0] // len(kinds))]
+    crowd = [(stalling_client(receive_buffer=8 << 10), KINDS[kind][1]) for kind in kinds
+             for _ in range(KINDS[kind][0] // len(kinds))]
     for client, text in crowd:
         send(client, text)
     wait_until_quiet()

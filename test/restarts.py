@@ -10,7 +10,7 @@ from concurrent.futures import ThreadPoolExecutor
 from signal import SIGKILL
 
 import harness
-from harness import Client, command, equal, grow, run_each, running, split
+from harness import Client, command, equal, large_job, run_each, running, split
 
 MEGABYTE = 1 << 20
 
@@ -19,11 +19,11 @@ def size_of(folder):
     return sum(file.stat().st_size for file in os.scandir(folder))
 
 
-def large_job():
+def large_job_comes_back_quickly():
     """A job of 99,100 tasks is back within 10 seconds, and its space is freed once it's gone."""
     with running("--data", "large", ending=SIGKILL):
         worker = Client()
-        grow(worker, "big", name_size=1)
+        large_job(worker, "big")
         worker.work([f"{verb} big/0/{name}{units}" for name in range(1000)
                      for verb, units in [("take", ""), ("report", " 1 1")]])
     began = time.monotonic()
@@ -41,7 +41,7 @@ def run_out_job():
     """A large job that ran out while the broker was down gives its space back once it's up."""
     with running("--data", "old"):
         worker, watcher = Client(), Client()
-        grow(worker, "big", name_size=1)
+        large_job(worker, "big")
         watcher.ask("watch big 0 100")
         worker.close()
         assert watcher.read().split()[2] == "lost"
@@ -58,7 +58,7 @@ def skipped_job():
     expected = [f"task big {done}"]
     with running("--data", "skipped", ending=SIGKILL):
         worker, other = Client(), Client()
-        grow(worker, "big")
+        large_job(worker, "big", name_size=64)
         for part in range(99):
             leaves = [f"big/{part}/{name:064}" for name in range(1000)]
             failed, waiting = leaves[:100], leaves[100:]
@@ -77,8 +77,8 @@ def full_memory():
     """A broker that was full can start again in the same memory, and work goes on."""
     with running("--data", "full", memory="256M", ending=SIGKILL):
         worker, sizes = Client(), []
-        while not sizes or sizes[-1] == 99_100:
-            sizes.append(grow(worker, len(sizes)))
+        while not sizes or sizes[-1] == 99_000:
+            sizes.append(len(large_job(worker, len(sizes), name_size=64, may_fill=True)))
     with running("--data", "full", memory="256M"):
         worker = Client()
         worker.work([f"take 0/0/{0:064}", f"report 0/0/{0:064} 1 2"])
@@ -145,4 +145,6 @@ def random_kills():
         jobs = {job: answered.result() for job, answered in work.items()}
 
 
-run_each([large_job, run_out_job, skipped_job, full_memory, many_reports, random_kills])
+run_each([
+    large_job_comes_back_quickly, run_out_job, skipped_job, full_memory, many_reports, random_kills,
+])

@@ -3,7 +3,7 @@
 import threading
 import time
 
-from harness import Client, equal, grow, run, split
+from harness import Client, equal, large_job, run, split, stalling_client
 
 
 def many_different_selections():
@@ -60,13 +60,14 @@ def stall_with_nothing_waiting(watcher):
 
 def small_parts_of_large_losses():
     """A stalled watcher is owed only 100 lines of each of the large jobs that one worker leaves."""
-    worker, busy, reader, stalled, jobs = Client(), Client(), Client(), Client(will_stall=True), 9
+    worker, busy, reader, stalled, jobs = Client(), Client(), Client(), stalling_client(), 9
     for job in range(jobs):
         busy.work([f"watch {job}/{part} 1 100" for part in range(21)])
         stalled.work([f"watch {job} 1 100"])
         reader.work([f"watch {job} 0 100"])
     threading.Thread(target=lambda: sum(1 for _ in busy.input), daemon=True).start()
-    assert [grow(worker, job) for job in range(jobs)] == [99_100] * jobs
+    for job in range(jobs):
+        large_job(worker, job, name_size=64)
     reader.ask("ping")
     stall_with_nothing_waiting(stalled)
 

@@ -4,7 +4,7 @@ import random
 import time
 from fractions import Fraction
 
-from harness import Client, equal, grow, run, split
+from harness import Client, equal, large_job, run, split, stalling_client
 
 MAX_AMOUNT = 10**15
 
@@ -87,7 +87,7 @@ def stalled_watcher():
 def backlog_limit():
     """A watcher that's owed 250,000 lines gets them all, and one that's owed 280,000 is cut off."""
     worker, job = Client(), "b" * 64
-    within, beyond = Client(will_stall=True), Client(will_stall=True)
+    within, beyond = stalling_client(), stalling_client()
     path = "/".join([job] * 8)  # The sockets' own buffers hold fewer than 30,000 such lines.
     levels = [line for at in range(1, 8) for line in split("/".join([job] * at), {job: 1})]
     churn = [f"start {job}"] + levels + split(path, equal(999)) + [f"forget {job}"]
@@ -102,7 +102,7 @@ def backlog_limit():
 
 def paused_shallow_watcher():
     """A watcher at depth 0 pauses while 99,000 lost tasks two levels down are redone."""
-    lead, helper, watcher, job = Client(), Client(), Client(will_stall=True), "r" * 64
+    lead, helper, watcher, job = Client(), Client(), stalling_client(), "r" * 64
     lead.work([f"start {job}"] + split(job, equal(99)))
     for part in range(99):
         lead.work(split(f"{job}/{part}", equal(1000)))
@@ -126,7 +126,7 @@ def several_large_losses():
     """A watcher that keeps reading hears of every task in six large jobs that are lost at once."""
     worker, watcher = Client(), Client()
     for job in range(6):
-        grow(worker, job, name_size=1)
+        large_job(worker, job)
         watcher.ask(f"watch {job} 2 100")
     worker.close()
     for job in range(6):
@@ -145,7 +145,7 @@ def visit(path, ending):
 def short_lived_workers():
     """A worker that does one task costs about as much in a large job as in a small one."""
     lead, seconds = Client(), {}
-    grow(lead, "large", name_size=1)
+    large_job(lead, "large")
     endings = ["report {} 1 1", "report {} 1 2", "fail {}", "split {} a:1"]
     lead.work(["start small"] + split("small", equal(len(endings))))
     for part, ending in enumerate(endings):

@@ -2,13 +2,13 @@
 """Runs the built broker with many watchers that each have all the watches that they may."""
 import random
 
-from harness import Client, grow, run
+from harness import Client, dashboards, large_job, run
 
 
 def scattered_watches():
     """A large job is lost while 40 dashboards each follow 256 tasks from all over it."""
     rng, worker, reader = random.Random(1), Client(), Client()
-    grow(worker, "job", name_size=1)
+    large_job(worker, "job")
     reader.ask("watch job 0 100")
     dashboards = []
     for _ in range(40):
