@@ -196,6 +196,6 @@ The proofs stop there, and the rest is only tested:
 - The limit of 250,000 lines, to the line (src/audience.tests).
 - The largest job and lines, very long fractions, 500 watchers, stalled watchers and short-lived workers, on the built program (test/sizes.py).
 - That a watcher that keeps reading isn't cut off when several large jobs are lost or expire at once (test/bursts.py).
-- That other clients wait two seconds at most while thousands of workers leave, and that each loss is announced (test/departures.py and test/mixed_departures.py).
-- That a departed worker is still announced as lost when tasks, watches, backlogs, expired jobs or reasons have filled memory, or many watchers want different parts of its job (test/memory.py, test/selections.py and test/watches.py). So it is beside thousands of clients that are idle, stalled or in the middle of a line (test/crowds.py and test/mixed_crowds.py). The room that's kept for that is an estimate.
-- That a worker is refused, and not dropped, when its own work has used up memory, and that a skip is still accepted then (test/takes.py).
+- That other clients wait two seconds at most while thousands of workers leave, and that each loss is announced (test/no_delay_from_many_departures.py and test/no_delay_from_costly_departures.py).
+- That a departed worker is still announced as lost when tasks, watches, backlogs, expired jobs or reasons have filled memory, or many watchers want different parts of its job (test/loss_in_full_memory.py and test/loss_reaches_each_watcher.py). So it is beside thousands of clients that are idle, stalled or in the middle of a line (test/loss_beside_arriving_crowd.py and test/loss_beside_connected_crowd.py). The room that's kept for that is an estimate.
+- That a worker is refused, and not dropped, when its own work has used up memory, and that a skip is still accepted then (test/work_ends_in_full_memory.py).

@@ -1,9 +1,9 @@
 #!/usr/bin/env python3
-"""Runs the built broker out of memory with work on tasks that it already has."""
+"""When the built broker's memory is full, a worker keeps its tasks, and work can still end."""
 from harness import Client, run
 
 
-def takes_in_full_memory():
+def take_is_refused_but_skip_and_finish_are_not():
     """Failed jobs fill memory, and then a worker takes all that it can. It keeps what it has.
 
     The jobs that it couldn't take can still be skipped.
@@ -28,4 +28,4 @@ def takes_in_full_memory():
     assert reader.read() == "task own done 100.00% failed=0 lost=0"
 
 
-run([takes_in_full_memory], "512M")
+run([take_is_refused_but_skip_and_finish_are_not], "512M")

@@ -1,11 +1,12 @@
 #!/usr/bin/env python3
-"""Runs the built broker out of memory in several ways. It still has to announce each loss."""
+"""Whatever has filled the built broker's memory, a departed worker's loss is announced."""
 import itertools
+import threading
 
 from harness import Client, equal, large_job, run, split, stalling_client
 
 
-def full_memory():
+def full_of_tasks():
     """A broker that has run out of room still takes reports, and announces a worker as lost."""
     worker, watcher, parts = Client(), Client(), itertools.product(range(20), range(99))
     watcher.work([f"watch {job} 0 100" for job in range(20)])
@@ -46,7 +47,7 @@ def is_cut_off(watcher, job):
     return False
 
 
-def stalled_watchers_in_full_memory():
+def full_of_tasks_with_stalled_watchers():
     """Every worker leaves at once, while stalled watchers keep old trees and news alive."""
     reader, jobs, stalled = Client(), [], []
     reader.work([f"watch {job} 0 100" for job in range(20)])
@@ -63,7 +64,7 @@ def stalled_watchers_in_full_memory():
     assert any([is_cut_off(watcher, job) for job, watcher in enumerate(stalled)])
 
 
-def backlogs_in_full_memory():
+def full_of_backlogs():
     """Stalled watchers' backlogs would outgrow memory, but the worker carries on, and leaves."""
     worker, reader, job = Client(), Client(), "j" * 64
     worker.work(["start quiet", f"start {job}"] + split(job, {job: 1}))
@@ -77,7 +78,7 @@ def backlogs_in_full_memory():
     assert any([is_cut_off(watcher, job) for watcher in stalled])
 
 
-def expiry_in_full_memory():
+def full_of_expired_jobs():
     """Nine large jobs expire while stalled watchers keep them alive, and then a worker leaves."""
     quiet, worker, reader = Client(), Client(), Client()
     quiet.work(["start quiet"])
@@ -97,7 +98,7 @@ def expiry_in_full_memory():
     assert reader.read() == "task quiet lost 0.00% failed=0 lost=0"
 
 
-def reasons_in_full_memory():
+def full_of_reasons():
     """Every task fails with the longest reason, which would nearly double the memory in use."""
     worker, reader, leaves = Client(), Client(), []
     worker.work(["start quiet"])
@@ -115,8 +116,56 @@ def reasons_in_full_memory():
     assert reader.read() == "task quiet lost 0.00% failed=0 lost=0"
 
 
-run([full_memory], "256M")
-run([stalled_watchers_in_full_memory], "256M")
-run([backlogs_in_full_memory], "128M")
-run([expiry_in_full_memory], "512M", "--keep", "3s")
-run([reasons_in_full_memory], "256M")
+def full_of_watches():
+    """Memory is full of watches on a small job, no two of them alike, and its worker leaves."""
+    worker, reader, watchers = Client(), Client(), []
+    worker.work(["start job", "split job " + " ".join(f"{name}:1" for name in range(100))])
+    reader.ask("watch job 0 100")
+    branch, reply = "job" + f"/{'x' * 64}" * 13, ["ok"]
+    while reply == ["ok"]:
+        watchers.append(Client())
+        for name in range(256):
+            reply = watchers[-1].ask(f"watch {branch}/{len(watchers)}/{name} 0 1")
+    assert reply == ["error full"]
+
+    worker.close()
+    reader.socket.settimeout(10)
+    assert reader.read() == "task job lost 0.00% failed=0 lost=100"
+
+
+def stall_with_nothing_waiting(watcher):
+    """Sends commands and reads none of the replies, until the broker stops reading too."""
+    watcher.socket.settimeout(1)
+    try:
+        while True:
+            watcher.socket.sendall(b"unwatch none\n" * 1000)
+    except TimeoutError:
+        pass
+
+
+def full_of_earlier_losses():
+    """A stalled watcher is owed only 100 lines of each of the large jobs that one worker leaves."""
+    worker, busy, reader, stalled, jobs = Client(), Client(), Client(), stalling_client(), 9
+    for job in range(jobs):
+        busy.work([f"watch {job}/{part} 1 100" for part in range(21)])
+        stalled.work([f"watch {job} 1 100"])
+        reader.work([f"watch {job} 0 100"])
+    threading.Thread(target=lambda: sum(1 for _ in busy.input), daemon=True).start()
+    for job in range(jobs):
+        large_job(worker, job, name_size=64)
+    reader.ask("ping")
+    stall_with_nothing_waiting(stalled)
+
+    worker.close()
+    reader.socket.settimeout(20)  # After a minute, the stalled watcher would time out anyway.
+    for job in range(jobs):
+        assert reader.read() == f"task {job} lost 0.00% failed=0 lost=99099"
+
+
+run([full_of_tasks], "256M")
+run([full_of_tasks_with_stalled_watchers], "256M")
+run([full_of_backlogs], "128M")
+run([full_of_expired_jobs], "512M", "--keep", "3s")
+run([full_of_reasons], "256M")
+run([full_of_watches], "64M")
+run([full_of_earlier_losses], "512M")

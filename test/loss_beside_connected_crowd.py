@@ -1,5 +1,5 @@
 #!/usr/bin/env python3
-"""Whatever a crowd of clients holds of the built broker's memory, a worker's loss is announced."""
+"""A worker's loss is announced, whatever memory a crowd takes up once it has all been let in."""
 import contextlib
 import functools
 import pathlib

@@ -1,5 +1,5 @@
 #!/usr/bin/env python3
-"""A worker leaves the built broker while memory is tight and thousands of others are connected."""
+"""A worker's loss is announced after thousands of clients have come to a nearly full broker."""
 import contextlib
 import time
 

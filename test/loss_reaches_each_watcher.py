@@ -1,12 +1,33 @@
 #!/usr/bin/env python3
-"""Runs the built broker with too little memory to keep a copy of a change for each watcher."""
-import threading
+"""Each watcher gets its own part of a large loss, even with no memory for a copy for each."""
+import random
 import time
 
-from harness import Client, equal, large_job, run, split, stalling_client
+from harness import Client, equal, large_job, run, split
 
 
-def many_different_selections():
+def scattered_watches():
+    """A large job is lost while 40 dashboards each follow 256 tasks from all over it."""
+    rng, worker, reader = random.Random(1), Client(), Client()
+    large_job(worker, "job")
+    reader.ask("watch job 0 100")
+    watchers = []
+    for _ in range(40):
+        client = Client()
+        paths = [f"job/{at // 1000}/{at % 1000}" for at in sorted(rng.sample(range(99_000), 256))]
+        for path in paths:
+            client.ask(f"watch {path} 0 10")
+        watchers.append((client, paths))
+
+    worker.close()
+    reader.socket.settimeout(10)
+    assert reader.read() == "task job lost 0.00% failed=0 lost=99099"
+    for client, paths in watchers:
+        lost = [f"task {path} lost 0.00% failed=0 lost=0" for path in paths]
+        assert client.ask("ping") == lost + ["ok"]
+
+
+def different_halves():
     """A job is lost and forgotten, and 12 watchers each want a different half of it."""
     worker, watchers = Client(), [Client() for _ in range(12)]
     worker.work(["start job"] + split("job", equal(490)))
@@ -33,7 +54,7 @@ def many_different_selections():
         watcher.close()
 
 
-def deep_selections():
+def different_deep_parts():
     """30 watchers each want their own deep part of a loss, so the last ten parts are postponed."""
     worker, watchers = Client(), [Client() for _ in range(30)]
     worker.work(["start j"] + split("j", {"a": 1}) + split("j/a", {"b": 1}))
@@ -48,35 +69,6 @@ def deep_selections():
         assert [watcher.read()] + watcher.ask("ping") == lost + ["ok"], part
 
 
-def stall_with_nothing_waiting(watcher):
-    """Sends commands and reads none of the replies, until the broker stops reading too."""
-    watcher.socket.settimeout(1)
-    try:
-        while True:
-            watcher.socket.sendall(b"unwatch none\n" * 1000)
-    except TimeoutError:
-        pass
-
-
-def small_parts_of_large_losses():
-    """A stalled watcher is owed only 100 lines of each of the large jobs that one worker leaves."""
-    worker, busy, reader, stalled, jobs = Client(), Client(), Client(), stalling_client(), 9
-    for job in range(jobs):
-        busy.work([f"watch {job}/{part} 1 100" for part in range(21)])
-        stalled.work([f"watch {job} 1 100"])
-        reader.work([f"watch {job} 0 100"])
-    threading.Thread(target=lambda: sum(1 for _ in busy.input), daemon=True).start()
-    for job in range(jobs):
-        large_job(worker, job, name_size=64)
-    reader.ask("ping")
-    stall_with_nothing_waiting(stalled)
-
-    worker.close()
-    reader.socket.settimeout(20)  # After a minute, the stalled watcher would time out anyway.
-    for job in range(jobs):
-        assert reader.read() == f"task {job} lost 0.00% failed=0 lost=99099"
-
-
-run([small_parts_of_large_losses], "512M")
-run([many_different_selections], "160M")
-run([deep_selections], "160M")
+run([scattered_watches], "1G")
+run([different_halves], "160M")
+run([different_deep_parts], "160M")
