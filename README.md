@@ -187,9 +187,9 @@ Proved, of one job's tree and what's saved of it (src/saved_task.stet and src/re
 
 The proofs stop there, and the rest is only tested:
 - That every change reaches the disk before anyone is told of it, and is read back, and that a rewrite of the folder keeps every job. Crashes, power failures, a failing disk, starts that fail and `--keep` across restarts are simulated (src/restarts.tests), and random sessions go on across restarts beside the model (src/talk.tests).
-- Damage, a second broker, signals and a folder from before `skip` (test/folder.py). Kills at random moments, the largest job, skipping all of one, full memory, the folder's size and the cost of reports (test/restarts.py).
-- That tasks can be taken and watched again after a restart in full memory (test/full_restart.py and test/full_restarts.py). The room that's kept for that is an estimate.
-- That a report is saved within a second while other jobs keep the broker busy (test/busy_crash.py and test/busy_crashes.py). Those only kill it. That other work also waits for the sync, as a loss of power needs, is tested in src/storage.tests.
+- Damage, a second broker, signals and a folder from before `skip` (test/bad_folder_is_refused.py, test/restart_keeps_jobs.py and test/old_folders_open.py). Kills at random moments, the largest job, skipping all of one, full memory, the folder's size and the cost of reports (test/restart_keeps_jobs.py, test/restart_when_full_at_largest_sizes.py and test/saving_costs_little.py).
+- That tasks can be taken and watched again after a restart in full memory (test/restart_when_full_at_largest_sizes.py and test/restart_when_full_of_any_shape.py). The room that's kept for that is an estimate.
+- That a report is saved within a second while other jobs keep the broker busy (test/report_is_saved_while_busy.py). Those only kill it. That other work also waits for the sync, as a loss of power needs, is tested in src/storage.tests.
 - The rest of reading a command, looking up its job and that job's watchers, remembering which jobs a worker is in, and queuing each watcher's messages. Random sessions are compared with a plain model (src/model.tests), line for line and error for error, with amounts up to 10^15. Their trees are small, so the limits have tests of their own, and src/outbox.tests draws jobs of every depth and of the greatest width.
 - Noticing that a worker has gone, trying its loss again, timeouts, expiry and what a skip does to those two, shutdown, a watcher that stalls in its picture, and clients that race. These run on a simulated network (src/main.tests).
 - That a client's last lines are run however it leaves, and not once the broker has cut it off. Random sessions on real sockets are compared with ones that read every reply (test/leaving.py).

@@ -1,5 +1,5 @@
 // Estimates how much more memory the same jobs may take after a restart. The sizes were measured,
-// and test/full_restarts.py checks that they're enough.
+// and test/restart_when_full_of_any_shape.py checks that they're enough.
 
 // Restoring leaves gaps in the heap.
 const gaps_per_job = 64

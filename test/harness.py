@@ -1,8 +1,10 @@
 """What the scripts here share. PROGRAM is the broker's path, and PORT is a free port."""
 import contextlib
 import os
+import pathlib
 import re
 import resource
+import shutil
 import signal
 import socket
 import subprocess
@@ -10,6 +12,7 @@ import threading
 import time
 
 PORT = int(os.environ["PORT"])
+MEGABYTE = 1 << 20
 broker = None  # The process that the checks are running against.
 
 
@@ -110,6 +113,18 @@ def allow_many_clients():
     """Raises the limit on open files, for this script and the brokers that it starts."""
     most = resource.getrlimit(resource.RLIMIT_NOFILE)[1]
     resource.setrlimit(resource.RLIMIT_NOFILE, (most, most))
+
+
+def size_of(folder):
+    return sum(file.stat().st_size for file in os.scandir(folder))
+
+
+def write_folder(folder, files):
+    """Makes a folder that has just these files."""
+    shutil.rmtree(folder, ignore_errors=True)
+    pathlib.Path(folder).mkdir()
+    for name, data in files.items():
+        pathlib.Path(folder, name).write_bytes(data)
 
 
 def command(*options, port=PORT):

@@ -1,22 +1,24 @@
 #!/usr/bin/env python3
-"""Restarts the built broker at its largest sizes and at random moments, and measures the cost."""
-import os
+"""The built broker's jobs come back after a signal or a kill at any moment, at the largest size."""
 import random
-import resource
-import shutil
 import subprocess
 import time
 from concurrent.futures import ThreadPoolExecutor
-from signal import SIGKILL
+from signal import SIGINT, SIGKILL, SIGTERM
 
 import harness
-from harness import Client, command, equal, large_job, run_each, running, split
-
-MEGABYTE = 1 << 20
+from harness import MEGABYTE, Client, command, equal, large_job, run_each, running, size_of, split
 
 
-def size_of(folder):
-    return sum(file.stat().st_size for file in os.scandir(folder))
+def report_before_a_signal():
+    """A report that has yet to be saved outlasts either signal."""
+    for ending in [SIGINT, SIGTERM]:
+        with running("--data", ending.name, ending=ending):
+            worker = Client()
+            worker.work(["start j"])
+            worker.work(["report j 1 4"])
+        with running("--data", ending.name):
+            assert Client().ask("watch j 0 1") == ["task j lost 25.00% failed=0 lost=0", "ok"]
 
 
 def large_job_comes_back_quickly():
@@ -33,21 +35,6 @@ def large_job_comes_back_quickly():
 
         Client().work(["forget big"])
         while size_of("large") > MEGABYTE // 10:
-            assert time.monotonic() - began < 30
-            time.sleep(0.1)
-
-
-def run_out_job():
-    """A large job that ran out while the broker was down gives its space back once it's up."""
-    with running("--data", "old"):
-        worker, watcher = Client(), Client()
-        large_job(worker, "big")
-        watcher.ask("watch big 0 100")
-        worker.close()
-        assert watcher.read().split()[2] == "lost"
-    with running("--data", "old", "--keep", "1ms", ending=SIGKILL):
-        began = time.monotonic()
-        while size_of("old") > MEGABYTE // 10:
             assert time.monotonic() - began < 30
             time.sleep(0.1)
 
@@ -71,42 +58,6 @@ def skipped_job():
     for _ in range(2):  # The first start reads the skips, and the second reads a checkpoint.
         with running("--data", "skipped"):
             assert Client().ask("watch big 2 100") == expected + ["ok"]
-
-
-def full_memory():
-    """A broker that was full can start again in the same memory, and work goes on."""
-    with running("--data", "full", memory="256M", ending=SIGKILL):
-        worker, sizes = Client(), []
-        while not sizes or sizes[-1] == 99_000:
-            sizes.append(len(large_job(worker, len(sizes), name_size=64, may_fill=True)))
-    with running("--data", "full", memory="256M"):
-        worker = Client()
-        worker.work([f"take 0/0/{0:064}", f"report 0/0/{0:064} 1 2"])
-        worker.work([f"forget {len(sizes) - 1}", "forget 1"])  # A full broker refuses a watch.
-        worker.work(["ping"])  # What a change drops is freed by the next one.
-        for job, lost in [(0, 99_098), (2, 99_099)]:
-            assert worker.ask(f"watch {job} 0 1")[0].endswith(f" lost={lost}")
-
-
-def cost_of_reports(*options):
-    """Returns the broker's processor time for 300,000 reports, which other tests don't add to."""
-    before = resource.getrusage(resource.RUSAGE_CHILDREN)
-    with running(*options):
-        Client().work(["start j"] + [f"report j {done} 300000" for done in range(300_000)])
-        assert not options or size_of("busy") < 4 * MEGABYTE
-    after = resource.getrusage(resource.RUSAGE_CHILDREN)
-    return after.ru_utime + after.ru_stime - before.ru_utime - before.ru_stime
-
-
-def many_reports():
-    """Saving reports takes less time than running them, and they don't pile up in the folder."""
-    plain, saved = [], []
-    for _ in range(3):
-        plain.append(cost_of_reports())
-        saved.append(cost_of_reports("--data", "busy"))
-        assert size_of("busy") < MEGABYTE // 10
-        shutil.rmtree("busy")
-    assert min(saved) < 2 * min(plain), (saved, plain)
 
 
 def finish_in_order(job, first):
@@ -145,6 +96,4 @@ def random_kills():
         jobs = {job: answered.result() for job, answered in work.items()}
 
 
-run_each([
-    large_job_comes_back_quickly, run_out_job, skipped_job, full_memory, many_reports, random_kills,
-])
+run_each([report_before_a_signal, large_job_comes_back_quickly, skipped_job, random_kills])

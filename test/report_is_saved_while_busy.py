@@ -7,11 +7,26 @@ import time
 from signal import SIGKILL
 
 from harness import (
-    Client, allow_many_clients, dashboards, large_job, paused, running, stalling_client,
+    Client, allow_many_clients, dashboards, large_job, paused, run_each, running, stalling_client,
 )
 
 TOTAL = 10_000  # So each unit is 0.01%.
 rng = random.Random(1)
+
+
+def much_watched_loss():
+    """The broker is killed two seconds into a loss that takes longer to announce."""
+    options = ["--data", "jobs", "--worker-timeout", "1h"]
+    with running(*options, ending=SIGKILL):
+        lead, worker = Client(), Client()
+        _watchers = dashboards(1000, large_job(lead, "j"), random.Random(1))
+        worker.work(["start o"])
+        time.sleep(1)
+        worker.work(["report o 1 2"])
+        lead.close()
+        time.sleep(2)
+    with running(*options):
+        assert Client().ask("watch o 0 1") == ["task o lost 50.00% failed=0 lost=0", "ok"]
 
 
 def report_until_killed(worker, answered_at):
@@ -82,6 +97,7 @@ def many_mistakes():
 
 
 allow_many_clients()
+run_each([much_watched_loss])
 for prepare in [one_long_change, many_departures, many_long_pictures, many_mistakes]:
     print(prepare.__name__, flush=True)
     crash_during(prepare)

@@ -1,5 +1,5 @@
 #!/usr/bin/env python3
-"""Whatever fills the built broker, what clients held and watched is theirs again after a restart."""
+"""Whatever fills the built broker, clients get their tasks and watches back after a restart."""
 import itertools
 import random
 from signal import SIGKILL, SIGTERM
@@ -71,9 +71,10 @@ def watch_until_full(most):
 def restarts(shape, memory):
     """The second run replaces half of the jobs with all that fit, and is restarted in its turn."""
     names, jobs, watches = itertools.count(), [], 0
+    options = ["--data", shape.__name__, "--worker-timeout", "1h"]
     for run in range(3):
         ending = rng.choice([SIGTERM, SIGKILL])
-        with running("--data", shape.__name__, "--worker-timeout", "1h", memory=memory, ending=ending):
+        with running(*options, memory=memory, ending=ending):
             worker = Client()
             worker.work([f"take {task}" for _, tasks in jobs for task in tasks])
             watchers, count = watch_until_full(watches)
