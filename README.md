@@ -192,10 +192,10 @@ The proofs stop there, and the rest is only tested:
 - That a report is saved within a second while other jobs keep the broker busy (test/report_is_saved_while_busy.py). Those only kill it. That other work also waits for the sync, as a loss of power needs, is tested in src/storage.tests.
 - The rest of reading a command, looking up its job and that job's watchers, remembering which jobs a worker is in, and queuing each watcher's messages. Random sessions are compared with a plain model (src/model.tests), line for line and error for error, with amounts up to 10^15. Their trees are small, so the limits have tests of their own, and src/outbox.tests draws jobs of every depth and of the greatest width.
 - Noticing that a worker has gone, trying its loss again, timeouts, expiry and what a skip does to those two, shutdown, a watcher that stalls in its picture, and clients that race. These run on a simulated network (src/main.tests).
-- That a client's last lines are run however it leaves, and not once the broker has cut it off. Random sessions on real sockets are compared with ones that read every reply (test/leaving.py).
+- That a client's last lines are run however it leaves, and not once the broker has cut it off. Random sessions on real sockets are compared with ones that read every reply (test/last_lines_are_run.py).
 - The limit of 250,000 lines, to the line (src/audience.tests).
-- The largest job and lines, very long fractions, 500 watchers, stalled watchers and short-lived workers, on the built program (test/sizes.py).
-- That a watcher that keeps reading isn't cut off when several large jobs are lost or expire at once (test/bursts.py).
+- The largest job and lines, very long fractions, 500 watchers, stalled watchers and short-lived workers, on the built program (test/largest_sizes.py and test/slow_watcher_is_cut_off.py).
+- That a watcher that keeps reading isn't cut off when several large jobs are lost or expire at once (test/reading_watcher_is_not_cut_off.py).
 - That other clients wait two seconds at most while thousands of workers leave, and that each loss is announced (test/no_delay_from_many_departures.py and test/no_delay_from_costly_departures.py).
 - That a departed worker is still announced as lost when tasks, watches, backlogs, expired jobs or reasons have filled memory, or many watchers want different parts of its job (test/loss_in_full_memory.py and test/loss_reaches_each_watcher.py). So it is beside thousands of clients that are idle, stalled or in the middle of a line (test/loss_beside_arriving_crowd.py and test/loss_beside_connected_crowd.py). The room that's kept for that is an estimate.
 - That a worker is refused, and not dropped, when its own work has used up memory, and that a skip is still accepted then (test/work_ends_in_full_memory.py).

@@ -1,5 +1,5 @@
 #!/usr/bin/env python3
-"""Runs the built broker with workers that leave without reading, which resets a real socket."""
+"""A worker's last lines are run even if it leaves without reading, which resets a real socket."""
 import fcntl
 import random
 import socket

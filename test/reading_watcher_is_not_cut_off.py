@@ -19,6 +19,19 @@ def hears_of_every_task(watcher, last_line):
         assert news[-1] == last_line.format(job), [line for line in news if line][-1:]
 
 
+def several_large_losses():
+    """A watcher that keeps reading hears of every task in six large jobs that are lost at once."""
+    worker, watcher = Client(), Client()
+    for job in range(6):
+        large_job(worker, job)
+        watcher.ask(f"watch {job} 2 100")
+    worker.close()
+    for job in range(6):
+        lines = [watcher.read() for _ in range(99_100)]
+        assert all(line.split()[2:3] == ["lost"] for line in lines), lines[-1]
+        assert lines[-1] == f"task {job} lost 0.00% failed=0 lost=99099"
+
+
 def losses_beside_other_news():
     worker, watcher = Client(), Client()
     for job in JOBS:
@@ -42,5 +55,6 @@ def expiries_beside_other_news():
         hears_of_every_task(watcher, "gone {}")
 
 
+run([several_large_losses], "1G")
 run([expiries_beside_other_news], "1G", "--keep", "15s")
 run([losses_beside_other_news], "1G")
