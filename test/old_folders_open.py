@@ -16,6 +16,16 @@ LOG_BEFORE_SKIP = base64.b64decode(
     "IDQwMyAKCjIxMjc5MTI4MzYgPTQyMAo="
 )
 
+# A later broker wrote this one. It has a skip in its checkpoint, and then a startup and a report.
+LOG_WITH_SKIP = base64.b64decode(
+    "CgoKCgoKCgoKCgoKCgoKCgoKCgoKCgoKCgoKCgoKCgoKCgoKCgoKCgoKCgoKCjM5NDg4MjEzMTIgIzQgMjEzCgoyNzI0"
+    "MTExMDk0IDAgwiR8hd8wajGEbRnOh+pBYUdubyBkaXNrgi2WgqYBAQEBAMIkfIXfMGoxhG0ZzofqQWLggi2WgqYBAAEA"
+    "AMIkfIXfMGoxhG0ZzofqQWPggi2WgqYBAAIAAMIkfIXfMGoxhG0ZzofqQWrggi2WgqYBAAEAA8EI8uAKCjIxODQyMTM0"
+    "OTYgMSAKCjIwMDQ3NDc0OTkgMjEzIMKTWh5lOzrneGQGHtRUc26nRQUKCjE4MDM1NTYyNjQgMjQ5IMPsr2JBakFiwGNU"
+    "4AoKMTUxMzQ4ODk3OCAyNzggw+yvYkFqQWLBUC2CLZaCpgMB4AoKMjQ5MjA0MjY1IDMxNCAKCjQyODMxOTY0MiA9MzMw"
+    "Cg=="
+)
+
 
 def restore_folder(folder, log):
     """Puts back the padding and the unused second file, which are left out of the logs above."""
@@ -42,4 +52,16 @@ def from_before_skip():
         assert Client().ask("watch j/b 0 100") == [skipped, "ok"]
 
 
-run_each([from_before_skip])
+def with_a_skip_and_a_startup():
+    restore_folder("later", LOG_WITH_SKIP)
+    with running("--data", "later", "--keep", "87600h"):
+        assert Client().ask("watch j 1 100") == [
+            "task j lost 33.33% failed=0 lost=2",
+            "task j/a done 100.00% failed=0 lost=0 skipped no disk",
+            "task j/b lost 33.33% failed=0 lost=0",
+            "task j/c lost 0.00% failed=0 lost=0",
+            "ok",
+        ]
+
+
+run_each([from_before_skip, with_a_skip_and_a_startup])

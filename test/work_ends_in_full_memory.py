@@ -28,4 +28,21 @@ def take_is_refused_but_skip_and_finish_are_not():
     assert reader.read() == "task own done 100.00% failed=0 lost=0"
 
 
+def failure_loses_its_reason():
+    """In a broker that's full of jobs, a task can fail, and a new client can then skip it."""
+    worker, watcher = Client(), Client()
+    worker.work(["start own", "start other"])
+    watcher.ask("watch own 0 100")
+    for first in range(0, 100_000, 500):
+        answers = worker.replies([f"start {job}" for job in range(first, first + 500)])
+    assert answers[-1] == "error full"
+
+    worker.work(["fail own no disk"])
+    assert watcher.read() == "task own failed 0.00% failed=0 lost=0"
+    Client().work(["skip own"])
+    assert watcher.read() == "task own done 100.00% failed=0 lost=0 skipped"
+    worker.work(["report other 1 1"])
+
+
+run([failure_loses_its_reason], "128M", "--worker-timeout", "1h")
 run([take_is_refused_but_skip_and_finish_are_not], "512M")
