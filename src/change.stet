@@ -71,16 +71,16 @@ pub fn view(task: Task) -> View {
 
 pub fn added(task: Task) -> Change {
   claim result.name == task.name
-  claim every at: Place { entries(result, at.names) == arrivals(task, at.names) }
+  claim every at: Place { notices(result, at.names) == arrivals(task, at.names) }
 
   children = task.children.map(child => Frozen.of(added(child.value)))
   prove every at: Place {
-    entries_below(children, at.names)
+    notices_below(children, at.names)
       == task.children.flat_map(child => arrivals(child.value, at.names + [child.name]))
   } by {
     flat_map_same(
       children,
-      child => entries(child.value, at.names + [child.name]),
+      child => notices(child.value, at.names + [child.name]),
       task.children,
       child => arrivals(child.value, at.names + [child.name]),
     )
@@ -91,18 +91,18 @@ pub fn added(task: Task) -> Change {
 
 pub fn removed(task: Task) -> Change {
   claim result.name == task.name
-  claim every at: Place { entries(result, at.names) == departures(task, at.names) }
+  claim every at: Place { notices(result, at.names) == removals(task, at.names) }
 
   children = task.children.map(child => Frozen.of(removed(child.value)))
   prove every at: Place {
-    entries_below(children, at.names)
-      == task.children.flat_map(child => departures(child.value, at.names + [child.name]))
+    notices_below(children, at.names)
+      == task.children.flat_map(child => removals(child.value, at.names + [child.name]))
   } by {
     flat_map_same(
       children,
-      child => entries(child.value, at.names + [child.name]),
+      child => notices(child.value, at.names + [child.name]),
       task.children,
-      child => departures(child.value, at.names + [child.name]),
+      child => removals(child.value, at.names + [child.name]),
     )
   }
 
@@ -116,13 +116,13 @@ pub fn between(before: Task, after: Task) -> Change {
 
   // Skipping the branches whose revision is the same loses nothing.
   claim every top: Place {
-    entries(result, top.names) == differences(before, after, top.names)
+    notices(result, top.names) == differences(before, after, top.names)
   }
 
   var children = List<Frozen<Change>>()
   for at, child in after.children {
     invariant every top: Place {
-      entries_below(children, top.names) == differences_below(before, after, top.names, at)
+      notices_below(children, top.names) == differences_below(before, after, top.names, at)
     }
 
     prove every top: Place {

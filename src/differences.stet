@@ -6,39 +6,39 @@ part of change
 pub spec data Place { names: [Name] }
 
 // What one line is about: the task at `names`, as it was and as it is.
-pub spec data Entry { names: [Name], before: View?, after: View? }
+pub spec data Notice { names: [Name], before: View?, after: View? }
 
-pub spec fn entry_if_different(names: [Name], before: View?, after: View?) -> [Entry] {
-  if before == after { [] } else { [Entry { names, before, after }] }
+pub spec fn notice_if_different(names: [Name], before: View?, after: View?) -> [Notice] {
+  if before == after { [] } else { [Notice { names, before, after }] }
 }
 
 // All that a change says, children first. Here and below, `names` is the path of the top task.
-pub spec fn entries(change: Change, names: [Name]) -> [Entry] {
-  change.children.flat_map(child => entries(child.value, names + [child.name]))
-    + entry_if_different(names, change.before, change.after)
+pub spec fn notices(change: Change, names: [Name]) -> [Notice] {
+  change.children.flat_map(child => notices(child.value, names + [child.name]))
+    + notice_if_different(names, change.before, change.after)
 }
 
-pub spec fn entries_below(children: [Frozen<Change>], names: [Name]) -> [Entry] {
-  children.flat_map(child => entries(child.value, names + [child.name]))
+pub spec fn notices_below(children: [Frozen<Change>], names: [Name]) -> [Notice] {
+  children.flat_map(child => notices(child.value, names + [child.name]))
 }
 
-spec fn arrivals(task: Task, names: [Name]) -> [Entry] {
+spec fn arrivals(task: Task, names: [Name]) -> [Notice] {
   task.children.flat_map(child => arrivals(child.value, names + [child.name]))
-    + [Entry { names, before: none, after: view(task) }]
+    + [Notice { names, before: none, after: view(task) }]
 }
 
-spec fn departures(task: Task, names: [Name]) -> [Entry] {
-  task.children.flat_map(child => departures(child.value, names + [child.name]))
-    + [Entry { names, before: view(task), after: none }]
+spec fn removals(task: Task, names: [Name]) -> [Notice] {
+  task.children.flat_map(child => removals(child.value, names + [child.name]))
+    + [Notice { names, before: view(task), after: none }]
 }
 
-pub spec fn differences(before: Task, after: Task, names: [Name]) -> [Entry] {
+pub spec fn differences(before: Task, after: Task, names: [Name]) -> [Notice] {
   differences_below(before, after, names, after.children.size)
-    + entry_if_different(names, view(before), view(after))
+    + notice_if_different(names, view(before), view(after))
 }
 
 // The differences in the first `count` children.
-spec fn differences_below(before: Task, after: Task, names: [Name], count: Int) -> [Entry] {
+spec fn differences_below(before: Task, after: Task, names: [Name], count: Int) -> [Notice] {
   if count <= 0 or count > after.children.size { return [] }
   child = after.children[count - 1].value
   in_child = if count <= before.children.size {
@@ -71,12 +71,15 @@ pub spec fn view_at(tree: Task, names: [Name]) -> View? { view(try task.task_at(
 pub proof fn no_difference_is_missed(before: Task, after: Task, top: [Name], names: [Name]) {
   require is_later_version(after, before), view_at(before, names) != view_at(after, names)
   decreases names.size
-  claim differences(before, after, top)
-    .has(Entry { names: top + names, before: view_at(before, names), after: view_at(after, names) })
+  claim differences(before, after, top).has(Notice {
+    names: top + names,
+    before: view_at(before, names),
+    after: view_at(after, names),
+  })
 
   if names.size > 0 and after.children.find_where(child => child.name == names[0]) is some(at) {
     child = after.children[at].value
-    entry = Entry {
+    notice = Notice {
       names: top + names,
       before: view_at(before, names),
       after: view_at(after, names),
@@ -91,7 +94,7 @@ pub proof fn no_difference_is_missed(before: Task, after: Task, top: [Name], nam
     }
 
     prove every count in at + 1..=after.children.size {
-      differences_below(before, after, top, count).has(entry)
+      differences_below(before, after, top, count).has(notice)
     }
   }
 }
@@ -100,7 +103,7 @@ proof fn no_arrival_is_missed(tree: Task, top: [Name], names: [Name]) {
   require view_at(tree, names) is not none
   decreases names.size
   claim arrivals(tree, top)
-    .has(Entry { names: top + names, before: none, after: view_at(tree, names) })
+    .has(Notice { names: top + names, before: none, after: view_at(tree, names) })
 
   if names.size > 0 and tree.children.find_where(child => child.name == names[0]) is some(at) {
     child = tree.children[at].value
@@ -110,29 +113,29 @@ proof fn no_arrival_is_missed(tree: Task, top: [Name], names: [Name]) {
 }
 
 // A change's summary fields are true of its lines.
-pub proof fn entries_fit(news: Change, names: [Name]) {
-  claim entries(news, names).size == news.lines
-  claim every entry in entries(news, names) {
-    names.is_prefix_of(entry.names)
-      and entry.names.size <= names.size + news.depth
-      and entry.before != entry.after
-      and (news.has_mere_progress or not is_mere_progress(entry.before, entry.after))
+pub proof fn notices_fit(news: Change, names: [Name]) {
+  claim notices(news, names).size == news.lines
+  claim every notice in notices(news, names) {
+    names.is_prefix_of(notice.names)
+      and notice.names.size <= names.size + news.depth
+      and notice.before != notice.after
+      and (news.has_mere_progress or not is_mere_progress(notice.before, notice.after))
   }
 
-  claim every entry in entries_below(news.children, names) {
-    names.is_prefix_of(entry.names) and entry.names.size > names.size
+  claim every notice in notices_below(news.children, names) {
+    names.is_prefix_of(notice.names) and notice.names.size > names.size
   }
 
   prove every child in news.children {
-    entries(child.value, names + [child.name]).size == child.lines
-      and every entry in entries(child.value, names + [child.name]) {
-        names.is_prefix_of(entry.names)
-          and names.size < entry.names.size <= names.size + news.depth
-          and entry.before != entry.after
-          and (news.has_mere_progress or not is_mere_progress(entry.before, entry.after))
+    notices(child.value, names + [child.name]).size == child.lines
+      and every notice in notices(child.value, names + [child.name]) {
+        names.is_prefix_of(notice.names)
+          and names.size < notice.names.size <= names.size + news.depth
+          and notice.before != notice.after
+          and (news.has_mere_progress or not is_mere_progress(notice.before, notice.after))
       }
   } by {
-    entries_fit(child.value, names + [child.name])
+    notices_fit(child.value, names + [child.name])
   }
 
   lines_add_up(news.children, names)
@@ -140,10 +143,10 @@ pub proof fn entries_fit(news: Change, names: [Name]) {
 
 proof fn lines_add_up(children: [Frozen<Change>], names: [Name]) {
   require every child in children {
-    entries(child.value, names + [child.name]).size == child.lines
+    notices(child.value, names + [child.name]).size == child.lines
   }
 
-  claim entries_below(children, names).size == children.sum(child => child.lines)
+  claim notices_below(children, names).size == children.sum(child => child.lines)
 
   if children.size > 0 { lines_add_up(children[..children.size - 1], names) }
 }

@@ -4,7 +4,7 @@
 part unwritten
 
 import shared_state { Queue, Visitor }
-import ./change { Change, Entry, View, entries, entries_below, entry_if_different }
+import ./change { Change, Notice, View, notices, notices_below, notice_if_different }
 import ./path { Name }
 import ./task { Task }
 import ./watch { Watch, owed }
@@ -67,7 +67,7 @@ pub fn Outbox.add(edit self, take message: Message) {
   // Every task that a message holds on to is counted, whether or not it will be sent.
   claim match old message {
     :picture(_, tree) => @burden() > old @burden() + tree.below.tasks
-    :news(held) | :news_within(held, _, _) => @burden() >= old @burden() + held.lines
+    :news(news) | :news_within(news, _, _) => @burden() >= old @burden() + news.lines
   }
 
   @lines += message.lines()
@@ -79,13 +79,13 @@ pub fn Outbox.add(edit self, take message: Message) {
 pub fn Outbox.take_chunk(edit self, count: Int, size: Int) -> Chunk {
   // It goes on from where the last chunk stopped, and drops no message that it hasn't finished.
   claim if old @goodbye is none and (old @messages).first() is some(message) {
-    due = text_of(message.entries_from(old @place))
+    unsent = text_of(message.notices_from(old @place))
     if result.finished == 0 {
-      result.text.bytes + text_of(message.entries_from(@place)) == due
+      result.text.bytes + text_of(message.notices_from(@place)) == unsent
         and identical(@messages, old @messages)
         and (count <= 0 or result.text.size >= size)
     } else {
-      due.is_prefix_of(result.text.bytes)
+      unsent.is_prefix_of(result.text.bytes)
     }
   }
 
@@ -97,7 +97,7 @@ pub fn Outbox.take_chunk(edit self, count: Int, size: Int) -> Chunk {
     }
 
     invariant if finished > 0 and (old @messages).first() is some(first) {
-      text_of(first.entries_from(old @place)).is_prefix_of(pen.text.bytes)
+      text_of(first.notices_from(old @place)).is_prefix_of(pen.text.bytes)
     }
 
     if not pen.write(message) { break }
@@ -229,9 +229,9 @@ fn Pen.tell_wanted(edit self, news: Change, watches: [Watch], level: Int) -> Boo
 
   proof only_the_top_is_left(news, @names, @place[level..], watches)
   is_wanted = watches.any(asked => asked.wants(@names, news.before, news.after))
-  prove owed(entry_if_different(@names, news.before, news.after), watches)
+  prove owed(notice_if_different(@names, news.before, news.after), watches)
     == if is_wanted {
-      [Entry { names: @names, before: news.before, after: news.after }]
+      [Notice { names: @names, before: news.before, after: news.after }]
     } else {
       []
     }

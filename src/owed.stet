@@ -2,13 +2,13 @@
 // of this is run.
 part of watch
 
-pub spec fn owed(changes: [Entry], watches: [Watch]) -> [Entry] {
-  changes.filter(entry => is_owed(entry, watches))
+pub spec fn owed(changes: [Notice], watches: [Watch]) -> [Notice] {
+  changes.filter(notice => is_owed(notice, watches))
 }
 
-spec fn is_owed(entry: Entry, watches: [Watch]) -> Bool {
+spec fn is_owed(notice: Notice, watches: [Watch]) -> Bool {
   any watch in watches {
-    watch.covers(entry.names) and passes_step(entry.before, entry.after, watch.step)
+    watch.covers(notice.names) and passes_step(notice.before, notice.after, watch.step)
   }
 }
 
@@ -21,8 +21,8 @@ spec fn passes_step(before: View?, after: View?, step: Step) -> Bool {
 }
 
 // The lines that a selection makes the broker send.
-pub spec fn told(selection: Frozen<Change>?, names: [Name]) -> [Entry] {
-  if selection is some(part) { entries(part.value, names) } else { [] }
+pub spec fn told(selection: Frozen<Change>?, names: [Name]) -> [Notice] {
+  if selection is some(part) { notices(part.value, names) } else { [] }
 }
 
 // Whatever its step, a watch is owed a line for any task that it covers whose status or counts
@@ -41,7 +41,7 @@ pub proof fn no_step_hides_trouble(
   now = change.view_at(after, names)
   claim if was?.status != now?.status or was?.failed != now?.failed or was?.lost != now?.lost {
     owed(change.differences(before, after, [after.name]), watches)
-      .has(Entry { names: [after.name] + names, before: was, after: now })
+      .has(Notice { names: [after.name] + names, before: was, after: now })
   }
 
   if was != now {
@@ -55,15 +55,15 @@ pub proof fn only_branches_matter(news: Change, watches: [Watch], key: [Watch]) 
   require key == watches
     .filter(watch => watch.branch[0] == news.name)
     .map(watch => Watch { ..watch, step: 1 })
-  claim owed(entries(news, [news.name]), watches) == owed(entries(news, [news.name]), key)
+  claim owed(notices(news, [news.name]), watches) == owed(notices(news, [news.name]), key)
 
-  change.entries_fit(news, [news.name])
-  prove every entry in entries(news, [news.name]) {
-    is_owed(entry, watches) == is_owed(entry, key)
+  change.notices_fit(news, [news.name])
+  prove every notice in notices(news, [news.name]) {
+    is_owed(notice, watches) == is_owed(notice, key)
   } by {
-    prove entry.names[0] == news.name and not differ_only_in_percent(entry.before, entry.after)
-    prove if is_owed(entry, watches) { is_owed(entry, key) }
-    prove if is_owed(entry, key) { is_owed(entry, watches) }
+    prove notice.names[0] == news.name and not differ_only_in_percent(notice.before, notice.after)
+    prove if is_owed(notice, watches) { is_owed(notice, key) }
+    prove if is_owed(notice, key) { is_owed(notice, watches) }
   }
 }
 
@@ -73,11 +73,11 @@ proof fn all_is_owed(news: Change, names: [Name], watches: [Watch]) {
     watch.covers(names) and names.size + news.depth <= watch.branch.size + watch.depth
   }
 
-  claim owed(entries(news, names), watches) == entries(news, names)
+  claim owed(notices(news, names), watches) == notices(news, names)
 
   // Every line is within the change's depth, and is more than a new percentage.
-  change.entries_fit(news, names)
-  prove every entry in entries(news, names) { is_owed(entry, watches) }
+  change.notices_fit(news, names)
+  prove every notice in notices(news, names) { is_owed(notice, watches) }
 }
 
 proof fn only_nearer_watches_matter(
@@ -87,49 +87,49 @@ proof fn only_nearer_watches_matter(
   nearer: [Watch],
 ) {
   require nearer == watches.filter(watch => watch.reaches(names, 0))
-  claim owed(entries(news, names), watches) == owed(entries(news, names), nearer)
+  claim owed(notices(news, names), watches) == owed(notices(news, names), nearer)
 
-  change.entries_fit(news, names)
-  prove every entry in entries(news, names) {
-    is_owed(entry, watches) == is_owed(entry, nearer)
+  change.notices_fit(news, names)
+  prove every notice in notices(news, names) {
+    is_owed(notice, watches) == is_owed(notice, nearer)
   } by {
     prove every watch in watches {
-      if watch.covers(entry.names) { watch.reaches(names, 0) }
+      if watch.covers(notice.names) { watch.reaches(names, 0) }
     }
 
-    prove if is_owed(entry, watches) { is_owed(entry, nearer) }
-    prove if is_owed(entry, nearer) { is_owed(entry, watches) }
+    prove if is_owed(notice, watches) { is_owed(notice, nearer) }
+    prove if is_owed(notice, nearer) { is_owed(notice, watches) }
   }
 }
 
 pub proof fn only_deeper_watches_matter(
-  changes: [Entry],
+  changes: [Notice],
   names: [Name],
   watches: [Watch],
   deeper: [Watch],
 ) {
   require deeper == watches.filter(watch => watch.reaches(names, 1))
-  require every entry in changes {
-    names.is_prefix_of(entry.names) and entry.names.size > names.size
+  require every notice in changes {
+    names.is_prefix_of(notice.names) and notice.names.size > names.size
   }
 
   claim owed(changes, watches) == owed(changes, deeper)
 
-  prove every entry in changes { is_owed(entry, watches) == is_owed(entry, deeper) } by {
+  prove every notice in changes { is_owed(notice, watches) == is_owed(notice, deeper) } by {
     prove every watch in watches {
-      if watch.covers(entry.names) { watch.reaches(names, 1) }
+      if watch.covers(notice.names) { watch.reaches(names, 1) }
     }
 
-    prove if is_owed(entry, watches) { is_owed(entry, deeper) }
-    prove if is_owed(entry, deeper) { is_owed(entry, watches) }
+    prove if is_owed(notice, watches) { is_owed(notice, deeper) }
+    prove if is_owed(notice, deeper) { is_owed(notice, watches) }
   }
 }
 
 proof fn nothing_below_is_owed(news: Change, names: [Name], watches: [Watch]) {
   require every watch in watches { not watch.goes_below(names) }
-  claim owed(entries_below(news.children, names), watches).size == 0
+  claim owed(notices_below(news.children, names), watches).size == 0
 
-  change.entries_fit(news, names)
+  change.notices_fit(news, names)
 }
 
 spec fn Watch.goes_below(self, names: [Name]) -> Bool {

@@ -1,6 +1,6 @@
 // Picks each watcher's part of one change. A part that isn't a whole branch is a copy, so this
 // bounds the memory that those take, however many watchers there are.
-import ./change { Change, Entry }
+import ./change { Change, Notice }
 import ./outbox { Message }
 import ./path
 import ./watch { Watch }
@@ -17,8 +17,8 @@ pub type Selections {
   // What's kept for a list of watches is right for that list.
   claim every key, news in @made { is_right(news, @whole, key.value) }
 
-spec fn owed_from(whole: Frozen<Change>, watches: [Watch]) -> [Entry] {
-  watch.owed(change.entries(whole.value, [whole.name]), watches)
+spec fn owed_from(whole: Frozen<Change>, watches: [Watch]) -> [Notice] {
+  watch.owed(change.notices(whole.value, [whole.name]), watches)
 }
 
 // The message tells just what the watches are owed, and has the right count of lines.
@@ -26,7 +26,7 @@ spec fn is_right(news: Message?, whole: Frozen<Change>, watches: [Watch]) -> Boo
   owed = owed_from(whole, watches)
   match news {
     none => owed.size == 0
-    some(:news(part)) => change.entries(part.value, [part.name]) == owed and part.lines == owed.size
+    some(:news(part)) => change.notices(part.value, [part.name]) == owed and part.lines == owed.size
     some(:news_within(source, asked, lines)) =>
       owed_from(source, asked.value) == owed and lines == owed.size > 0
     some(:picture(_, _)) => false
@@ -40,7 +40,7 @@ pub fn Selections.news_for(edit self, watches: Frozen<List<Watch>>) -> Message? 
   claim is_right(result, @whole, watches.value) and @whole == old @whole
 
   // Those are the lines that its outbox goes on to write.
-  claim if result is some(news) { news.entries_from([]) == owed_from(@whole, watches.value) }
+  claim if result is some(news) { news.notices_from([]) == owed_from(@whole, watches.value) }
 
   // Only a report, a skip or a split moves a percentage, and none leaves much to copy.
   if @whole.has_mere_progress or @whole.lines <= path.max_levels {

@@ -1,8 +1,8 @@
 // What's left to write of a message, once a Pen has reached some place in it. None of this is run.
 part of outbox
 
-spec fn text_of(entries: [Entry]) -> [u8] {
-  entries.flat_map(entry => line_of(entry.names, entry.after))
+spec fn text_of(notices: [Notice]) -> [u8] {
+  notices.flat_map(notice => line_of(notice.names, notice.after))
 }
 
 // Code can't be given a list that's longer than any it could hold.
@@ -15,19 +15,19 @@ spec fn line_of(names: [Name], shown: View?) -> [u8] {
 spec data Page { text: [u8], news_lines: Int }
 
 // What the pen would hold if it went on to write these lines of news.
-spec fn Pen.with_news(self, more: [Entry]) -> Page {
+spec fn Pen.with_news(self, more: [Notice]) -> Page {
   Page { text: @text.bytes + text_of(more), news_lines: @news_lines + more.size }
 }
 
 // The same for lines of a picture, which aren't counted.
-spec fn Pen.with_picture(self, more: [Entry]) -> Page {
+spec fn Pen.with_picture(self, more: [Notice]) -> Page {
   Page { text: @text.bytes + text_of(more), news_lines: @news_lines }
 }
 
 spec fn Pen.page(self) -> Page { Page { text: @text.bytes, news_lines: @news_lines } }
 
 spec fn Pen.with_rest_of(self, message: Message) -> Page {
-  rest = message.entries_from(@place)
+  rest = message.notices_from(@place)
   if message is :picture(_, _) { @with_picture(rest) } else { @with_news(rest) }
 }
 
@@ -54,7 +54,7 @@ spec fn Pen.is_among_children(self, before: Pen, level: Int) -> Bool {
 }
 
 // A message's lines from `place` on. An empty place is its start.
-pub spec fn Message.entries_from(self, place: [Int]) -> [Entry] {
+pub spec fn Message.notices_from(self, place: [Int]) -> [Notice] {
   match self {
     :picture(asked, branch) => picture_from(branch.value, asked.branch, asked.depth, place)
     :news(news) => news_from(news.value, [news.name], place)
@@ -64,17 +64,17 @@ pub spec fn Message.entries_from(self, place: [Int]) -> [Entry] {
 }
 
 // Every task of a branch down to `depth`, parents first.
-spec fn picture_of(branch: Task, names: [Name], depth: Int) -> [Entry] {
-  own = [Entry { names, before: none, after: change.view(branch) }]
+spec fn picture_of(branch: Task, names: [Name], depth: Int) -> [Notice] {
+  own = [Notice { names, before: none, after: change.view(branch) }]
   if depth <= 0 { return own }
   own + branch.children.flat_map(child => picture_of(child.value, names + [child.name], depth - 1))
 }
 
-spec fn pictures_of(children: [Frozen<Task>], names: [Name], depth: Int) -> [Entry] {
+spec fn pictures_of(children: [Frozen<Task>], names: [Name], depth: Int) -> [Notice] {
   children.flat_map(child => picture_of(child.value, names + [child.name], depth - 1))
 }
 
-spec fn picture_from(branch: Task, names: [Name], depth: Int, place: [Int]) -> [Entry] {
+spec fn picture_from(branch: Task, names: [Name], depth: Int, place: [Int]) -> [Notice] {
   decreases place.size
 
   if place.size == 0 { return picture_of(branch, names, depth) }
@@ -91,30 +91,30 @@ proof fn picture_from_child(branch: Task, names: [Name], depth: Int, at: Int) {
   }
 }
 
-// The change's entries from `place` on.
-spec fn news_from(news: Change, names: [Name], place: [Int]) -> [Entry] {
+// The change's notices from `place` on.
+spec fn news_from(news: Change, names: [Name], place: [Int]) -> [Notice] {
   decreases place.size
 
-  if place.size == 0 { return entries(news, names) }
-  own = entry_if_different(names, news.before, news.after)
+  if place.size == 0 { return notices(news, names) }
+  own = notice_if_different(names, news.before, news.after)
   child = news.children.get(place[0]) else return own
   news_from(child.value, names + [child.name], place[1..])
-    + entries_below(news.children[place[0] + 1..], names)
+    + notices_below(news.children[place[0] + 1..], names)
     + own
 }
 
 proof fn news_from_child(news: Change, names: [Name], at: Int) {
   require 0 <= at <= news.children.size
   claim news_from(news, names, [at])
-    == entries_below(news.children[at..], names)
-      + entry_if_different(names, news.before, news.after)
+    == notices_below(news.children[at..], names)
+      + notice_if_different(names, news.before, news.after)
 }
 
 proof fn news_stays_in_branch(news: Change, names: [Name], place: [Int]) {
   decreases place.size
-  claim every entry in news_from(news, names, place) { names.is_prefix_of(entry.names) }
+  claim every notice in news_from(news, names, place) { names.is_prefix_of(notice.names) }
 
-  change.entries_fit(news, names)
+  change.notices_fit(news, names)
   if place.size > 0 and news.children.get(place[0]) is some(child) {
     news_stays_in_branch(child.value, names + [child.name], place[1..])
   }
@@ -166,14 +166,14 @@ proof fn only_the_top_is_left(news: Change, names: [Name], place: [Int], watches
   require news.children.get(place[0]) is none
     or watches.filter(asked => asked.reaches(names, 1)).size == 0
   claim owed(news_from(news, names, place), watches)
-    == owed(entry_if_different(names, news.before, news.after), watches)
+    == owed(notice_if_different(names, news.before, news.after), watches)
 
   if news.children.get(place[0]) is some(child) {
     deeper = watches.filter(asked => asked.reaches(names, 1))
     deeper_watches_decide(child.value, names, place[1..], watches, deeper)
-    change.entries_fit(news, names)
+    change.notices_fit(news, names)
     watch.only_deeper_watches_matter(
-      entries_below(news.children[place[0] + 1..], names),
+      notices_below(news.children[place[0] + 1..], names),
       names,
       watches,
       deeper,

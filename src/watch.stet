@@ -1,7 +1,7 @@
 // Decides which changes a watcher is told about.
 part owed
 
-import ./change { Change, Entry, View, entries, entries_below }
+import ./change { Change, Notice, View, notices, notices_below }
 import ./path { Name, TaskPath }
 import ./percent { Percent }
 import ./task { Task }
@@ -67,7 +67,7 @@ fn is_news(before: View?, after: View?, step: Step) -> Bool {
 // Each branch that's wanted in full is shared, and not copied.
 pub fn select(news: Frozen<Change>, watches: [Watch]) -> Frozen<Change>? {
   // It has every line that's owed and no other, once each and in order.
-  claim told(result, [news.name]) == owed(entries(news.value, [news.name]), watches)
+  claim told(result, [news.name]) == owed(notices(news.value, [news.name]), watches)
 
   // The count that a watcher's limit goes by is the number of those lines.
   claim if result is some(part) {
@@ -81,12 +81,12 @@ pub fn select(news: Frozen<Change>, watches: [Watch]) -> Frozen<Change>? {
 // `names` is the path of the change's task.
 fn select_at(news: Frozen<Change>, watches: [Watch], edit names: List<Name>) -> Frozen<Change>? {
   claim names == old names
-  claim told(result, names) == owed(entries(news.value, names), watches)
+  claim told(result, names) == owed(notices(news.value, names), watches)
   claim if result is some(part) {
     part.name == news.name and part.lines == told(result, names).size > 0
   }
 
-  proof change.entries_fit(news.value, names)
+  proof change.notices_fit(news.value, names)
   if news.lines == 0 { return none }
   if watches.any(watch => watch.wants_all(names, news.value)) {
     proof all_is_owed(news.value, names, watches)
@@ -106,9 +106,9 @@ fn select_at(news: Frozen<Change>, watches: [Watch], edit names: List<Name>) -> 
   if watches.any(watch => watch.reaches(names, 1)) {
     for at, child in news.children {
       invariant names == old names
-      invariant entries_below(children, names)
-        == owed(entries_below(news.children[..at], names), watches)
-      invariant children.sum(part => part.lines) == entries_below(children, names).size
+      invariant notices_below(children, names)
+        == owed(notices_below(news.children[..at], names), watches)
+      invariant children.sum(part => part.lines) == notices_below(children, names).size
 
       names.push(child.name)
       if select_at(child, watches, edit names) is some(part) { children.push(part) }
@@ -118,9 +118,9 @@ fn select_at(news: Frozen<Change>, watches: [Watch], edit names: List<Name>) -> 
     proof nothing_below_is_owed(news.value, names, watches)
   }
 
-  prove entries_below(children, names) == owed(entries_below(news.children, names), watches)
+  prove notices_below(children, names) == owed(notices_below(news.children, names), watches)
   is_wanted = watches.any(watch => watch.wants(names, news.before, news.after))
-  prove is_wanted == is_owed(Entry { names, before: news.before, after: news.after }, watches)
+  prove is_wanted == is_owed(Notice { names, before: news.before, after: news.after }, watches)
   lines = children.sum(child => child.lines) + if is_wanted { 1 } else { 0 }
   if lines == 0 { return none }
   if lines == news.lines { return news }
