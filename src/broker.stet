@@ -28,11 +28,11 @@ fn Instant.now() -> Instant { Instant { time: Clock.monotonic(), date: Clock.now
 type Idle = since(Instant) | restored(Moment?)
 
 // The saved jobs that had been idle since `cutoff`, and so weren't restored.
-pub data RunOut { cutoff: Moment, jobs: List<SavedJob> = [], task_count: Int = 0 }
+pub data Expired { cutoff: Moment, jobs: List<SavedJob> = [], task_count: Int = 0 }
 
 // A start may fail at any point until the broker comes up. So until then, a broker that was
-// restored keeps just what was saved, and no job's time runs out.
-type Phase = new | starting(Frozen<RunOut>) | restarted(Instant)
+// restored keeps just what was saved, and no job expires.
+type Phase = new | starting(Frozen<Expired>) | restarted(Instant)
 
 // `idle` is set while nobody holds any of its tasks.
 type Job { root: Frozen<Task>, idle: Idle? = none }
@@ -70,13 +70,13 @@ pub fn restore(take saved: Replay, keep: Duration) -> SharedState<Broker> {
 
 fn Broker.restored(take saved: Replay, keep: Duration) -> Broker {
   var broker = Broker { journal: Journal(is_on: true) }, trees = List<(Moment?, Frozen<Task>)>()
-  var run_out = RunOut { cutoff: Clock.now() - keep }
+  var expired = Expired { cutoff: Clock.now() - keep }
   while saved.next_job() is some(job) {
     size = job.root.size()
     broker.task_count += size
-    if job.has_run_out(run_out.cutoff) {
-      run_out.task_count += size
-      run_out.jobs.push(job)
+    if job.has_expired(expired.cutoff) {
+      expired.task_count += size
+      expired.jobs.push(job)
       continue
     }
 
@@ -90,17 +90,17 @@ fn Broker.restored(take saved: Replay, keep: Duration) -> Broker {
     broker.idle_jobs.push_back(root.name)
   }
 
-  broker.phase = :starting(Frozen.of(run_out))
+  broker.phase = :starting(Frozen.of(expired))
   broker
 }
 
-// Drops the jobs that had run out, and starts the time of those that were held. Returns the entry
+// Drops the jobs that had expired, and starts the time of those that were held. Returns the entry
 // that says so. It isn't put in the journal, where adding one fails if memory is very short.
 pub fn Broker.come_up(edit self) -> Entry {
-  :starting(run_out) = @phase else panic("a broker comes up once")
+  :starting(expired) = @phase else panic("a broker comes up once")
   now = Instant.now()
-  @task_count -= run_out.task_count
-  came_up = Entry.came_up(now.date, run_out.cutoff)
+  @task_count -= expired.task_count
+  came_up = Entry.came_up(now.date, expired.cutoff)
   @phase = :restarted(now)
   came_up
 }
@@ -236,8 +236,8 @@ pub fn Broker.every_job(self) -> List<(Frozen<Task>, Moment?)> {
 }
 
 // The jobs that have to stay in the folder besides those, in case this start fails.
-pub fn Broker.run_out(self) -> Frozen<RunOut>? {
-  if @phase is :starting(run_out) { run_out } else { none }
+pub fn Broker.expired(self) -> Frozen<Expired>? {
+  if @phase is :starting(expired) { expired } else { none }
 }
 
 fn Broker.find(self, target: TaskPath) -> Frozen<Task>? {

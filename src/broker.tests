@@ -95,17 +95,17 @@ test "only a report that's short of its total may be shown before it's saved" {
   var broker = Broker { journal: Journal(is_on: true) }, tx = Tx.for_test()
   for line in ["start j", "split j a:1 b:1", "take j/a", "fail j/a", "take j/b", "report j/b 2 2"] {
     broker.obey(1, [line, "watch j 0 1", "ping"])
-    expect broker.journal.due == broker.journal.count
+    expect broker.journal.last_urgent == broker.journal.count
   }
 
   broker.obey(1, ["take j/a", "report j/a 1 2"])
-  expect broker.journal.due == 7 and broker.journal.count == 8
+  expect broker.journal.last_urgent == 7 and broker.journal.count == 8
 
   broker.disconnect(1)
-  expect broker.journal.due == 9
+  expect broker.journal.last_urgent == 9
 
   if each(true, false) { broker.obey(2, ["forget j"]) } else { _ = broker.expire_one(edit tx, 0s) }
-  expect broker.journal.due == 10
+  expect broker.journal.last_urgent == 10
 }
 
 // Stands for a change that takes too long for any deadline.

@@ -35,7 +35,7 @@ fn list_tasks<E>(branch: Task, add: fn(take Entry) fails E) fails E {
 
 pub data SavedJob { root: SavedTask, idle_since: Moment? = none }
 
-pub fn SavedJob.has_run_out(self, cutoff: Moment) -> Bool {
+pub fn SavedJob.has_expired(self, cutoff: Moment) -> Bool {
   @idle_since is some(date) and date <= cutoff
 }
 
@@ -107,7 +107,7 @@ fn Replay.apply(edit self, take entry: Entry) -> Bool {
       @orphans.is_empty() and @add_job(SavedJob { root, idle_since })
     }
     :came_up(date, cutoff) => {
-      @jobs.retain((_, job) => not job.has_run_out(cutoff))
+      @jobs.retain((_, job) => not job.has_expired(cutoff))
       for _, edit job in @jobs { job.idle_since = counts_from(job.idle_since, date) }
 
       true

@@ -38,7 +38,7 @@ test "a job that's taken up again is no longer idle" {
   expect job.idle_since is none
 }
 
-test "a startup removes the jobs that had run out, and dates those that have no earlier date" {
+test "a startup removes the jobs that had expired, and dates those that have no earlier date" {
   (saved, expected): (Moment?, Moment) =
     each((none, noon), (noon + 1h, noon), (noon - 59m, noon - 59m))
   job = only_job([

@@ -12,7 +12,7 @@ pub type Journal {
   unwritten: Queue<List<u8>> = Queue(),
   oldest: MonotonicTime = MonotonicTime.distant_past(),  // When the first of those was added.
   pub readonly count: Int = 0,  // How many entries there have been.
-  pub readonly due: Int = 0,  // How many have to be saved before the state may be shown.
+  pub readonly last_urgent: Int = 0,  // The state mustn't be shown until this one is saved.
 }
 
 // One that isn't on drops every entry.
@@ -30,7 +30,7 @@ pub fn Journal.add(edit self, edit tx: Tx, entry: fn() -> Entry) {
   added.add_to(edit encoded)
   @unwritten.push_back(encoded)
   @count += 1
-  if is_urgent { @due = @count }
+  if is_urgent { @last_urgent = @count }
 }
 
 pub fn Journal.unwritten_since(self) -> MonotonicTime? {

@@ -35,7 +35,7 @@ fn main() {
     with Shared = broker.restore(jobs, options.keep), wal.Wal = edit log {
       storage.save_during(() => serve(options, port => {
         storage.come_up(() => announce(options.listen, port))
-        expire_due_jobs(options.keep)  // Some may have run out while they were being restored.
+        expire_old_jobs(options.keep)  // Some may have expired while they were being restored.
       }))
     }
   } else {
@@ -57,16 +57,16 @@ fn serve(options: Options, on_ready: concurrent fn(Int)) {
     on_ready,
     connection => talk.handle_connection(edit connection, worker_timeout),
     talk.send_goodbye,
-    background: () => expire_jobs(keep),
+    background: () => expire_jobs_each_second(keep),
   )
   if not has_listened { tasks.quit(1) }
 }
 
-fn expire_jobs(keep: Duration) {
-  while tasks.sleep(1s) is :woke { expire_due_jobs(keep) }
+fn expire_jobs_each_second(keep: Duration) {
+  while tasks.sleep(1s) is :woke { expire_old_jobs(keep) }
 }
 
-fn expire_due_jobs(keep: Duration) {
+fn expire_old_jobs(keep: Duration) {
   tasks.isolated(() => {
     while storage.change((state, tx) => state.expire_one(edit tx, keep)) {
       if not tasks.yield_now() { break }

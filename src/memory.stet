@@ -104,14 +104,14 @@ fn stalls_to_end(spare: Int) -> Size {
   max(excess(:memory, all_for_stalls, spare), 0).ceil_div(bytes_per_stall)
 }
 
-type Abandoned {}
+type Rollback {}
 
 fn shed_one() {
   shared_state.change(Shared, (state, tx) => state.cut_off_heaviest(edit tx))
 
   // What a change drops is freed by the next one. This one fails, since committing even an empty
   // change panics if memory is still very short.
-  shared_state.change(Shared, (_, _) => fail Abandoned {}) catch Abandoned(_) {}
+  shared_state.change(Shared, (_, _) => fail Rollback {}) catch Rollback(_) {}
   Stalls.note_freeing()
   _ = tasks.yield_now()
 

@@ -1,11 +1,11 @@
-// All that's sent to a client goes through here, and is held until the changes that it could give
-// away are saved. The connection runs more of its commands meanwhile, so that they share a sync.
+// All that's sent to a client goes through here, and is delayed until the changes that it could
+// give away are saved. The connection runs more commands meanwhile, so that they share a sync.
 import server/listener
 import ./audience { ClientId }
 import ./stalls
 import ./storage
 
-const max_held_size = 32 << 10
+const max_delayed_size = 32 << 10
 
 // While it has more input, a connection keeps at least this much output without waiting.
 const max_unflushed_size = 32 << 10
@@ -16,29 +16,35 @@ const min_stall_size = 1 << 10
 pub type Output {
   client: ClientId,
   unflushed: Int = 0,  // How many bytes the connection has been given, and has yet to write.
-  held: Text = "",
-  due: Int = 0,  // How many of the journal's entries have to be saved before that's sent.
+  delayed: Text = "",
+  // How many of the journal's entries have to be saved before that's sent.
+  entries_needed: Int = 0,
 }
 
 pub fn Output.new(client: ClientId) -> Output { Output { client } }
 
-pub fn Output.is_holding(self) -> Bool { not @held.is_empty() }
+pub fn Output.has_delayed_text(self) -> Bool { not @delayed.is_empty() }
 
-// Sends `text` after any that's held, once `due` entries are saved.
-pub fn Output.send(edit self, edit connection: listener.Connection, text: Str, due: Int) {
-  @due = max(@due, due)
-  is_saved = storage.has_saved(@due)
-  if is_saved and not @is_holding() { return @write(edit connection, text) }
-  @held += text
-  if is_saved or @held.size >= max_held_size { @release(edit connection) }
+// Sends `text` after any that's delayed, once `entries_needed` entries are saved.
+pub fn Output.send(
+  edit self,
+  edit connection: listener.Connection,
+  text: Str,
+  entries_needed: Int,
+) {
+  @entries_needed = max(@entries_needed, entries_needed)
+  is_saved = storage.has_saved(@entries_needed)
+  if is_saved and not @has_delayed_text() { return @write(edit connection, text) }
+  @delayed += text
+  if is_saved or @delayed.size >= max_delayed_size { @release(edit connection) }
 }
 
-// Waits until what's held may be sent, and writes all that there is.
+// Waits until what's delayed may be sent, and writes all that there is.
 pub fn Output.release(edit self, edit connection: listener.Connection) {
   if @unflushed > 0 { @flush(edit connection, "") }
-  if not @is_holding() { return }
-  if not storage.wait_until_saved(@due) { fail listener.EndReason.draining }
-  text = replace(edit @held, "")
+  if not @has_delayed_text() { return }
+  if not storage.wait_until_saved(@entries_needed) { fail listener.EndReason.draining }
+  text = replace(edit @delayed, "")
   @flush(edit connection, text)
 }
 

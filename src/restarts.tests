@@ -249,7 +249,7 @@ test "what a startup decided outlasts a kill straight after it" {
   })
 }
 
-test "a job that runs out during a slow startup is never seen" {
+test "a job that expires during a slow startup is never seen" {
   with_data(keep: "20s", () => {
     deadlines = List.filled_by(15, job => {
       wait(900ms)

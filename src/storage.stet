@@ -32,10 +32,10 @@ const more_saved = tasks.Notify.new()
 pub shared port Saved = Progress {
   count,
   syncing_since,
-  is_holding_reports,
+  is_delaying_reports,
   note_written,
   note_synced,
-  add_holds,
+  add_report_delays,
 }
 
 default Saved = Progress {}
@@ -46,14 +46,14 @@ data Syncing { last: Int, since: MonotonicTime }
 type Progress {
   synced: Int = 0,  // How many of the journal's entries are safe from a crash.
   syncing: Syncing? = none,
-  holds: Int = 0,  // See Hold.
+  report_delays: Int = 0,  // See ReportDelay.
 }
 
 fn Progress.count(self) -> Int { @synced }
 
 fn Progress.syncing_since(self) -> MonotonicTime? { @syncing?.since }
 
-fn Progress.is_holding_reports(self) -> Bool { @holds > 0 }
+fn Progress.is_delaying_reports(self) -> Bool { @report_delays > 0 }
 
 fn Progress.note_written(edit self, last: Int, since: MonotonicTime) {
   @syncing = Syncing { last, since: @syncing?.since else since }
@@ -64,26 +64,26 @@ fn Progress.note_synced(edit self, count: Int) {
   if @syncing is some(entries) and entries.last <= count { @syncing = none }
 }
 
-fn Progress.add_holds(edit self, count: Int) { @holds += count }
+fn Progress.add_report_delays(edit self, count: Int) { @report_delays += count }
 
 // While there's one of these, even a report is saved before anyone is told of it.
-unique type Hold {} cleanup Saved.add_holds(-1)
+unique type ReportDelay {} cleanup Saved.add_report_delays(-1)
 
-fn Hold.new() -> Hold {
-  Saved.add_holds(1)
+fn ReportDelay.new() -> ReportDelay {
+  Saved.add_report_delays(1)
   journal.has_work.wake_all()
-  Hold {}
+  ReportDelay {}
 }
 
 // Returns how many entries have to be saved before anyone is told of the state as it is now.
-pub fn due() -> Int {
-  if Saved.is_holding_reports() { return entry_count() }
-  shared_state.read(Shared, state => state.journal.due)
+pub fn needed_for_state() -> Int {
+  if Saved.is_delaying_reports() { return entry_count() }
+  shared_state.read(Shared, state => state.journal.last_urgent)
 }
 
 // The same for the `ok` of a report that's short of its total, which gives nothing else away.
-pub fn due_for_report() -> Int {
-  if Saved.is_holding_reports() { entry_count() } else { 0 }
+pub fn needed_for_report() -> Int {
+  if Saved.is_delaying_reports() { entry_count() } else { 0 }
 }
 
 pub fn has_saved(count: Int) -> Bool { Saved.count() >= count }
@@ -120,7 +120,7 @@ pub fn change<R: Owned, E>(
   }
 
   change_by(time, f) catch OutOfTime(_) {
-    _hold = Hold()
+    _delay = ReportDelay()
     _ = wait_until_saved(entry_count())
     change_by(none, f) catch OutOfTime(_) { panic("there was no deadline") }
   }
@@ -185,7 +185,7 @@ pub fn come_up(announce: fn()) {
 
 fn keep_saving() {
   while journal.has_work.wait_until(has_unsaved) and tasks.may_wait() {
-    _ = journal.has_work.wait_until(pause, () => not has_saved(due()) or is_behind())
+    _ = journal.has_work.wait_until(pause, () => not has_saved(needed_for_state()) or is_behind())
     save()
 
     // Damage to the last sync's records looks like a crash, so follow them with an empty one.
@@ -244,13 +244,13 @@ fn write_checkpoint(checkpoint: wal.Checkpoint) -> Bool {
   write_entries()
   checkpoint.set_last_seq(wal.last_seq())
   var jobs = shared_state.read(Shared, state => state.every_job()), record = List<u8>()
-  run_out = shared_state.read(Shared, state => state.run_out())
+  expired = shared_state.read(Shared, state => state.expired())
   {
     while jobs.pop() is some((root, idle_since)) {
       entry.list_job(root.value, idle_since, next => add_entry(checkpoint, edit record, next))
     }
 
-    if run_out is some(unrestored) {
+    if expired is some(unrestored) {
       for job in unrestored.jobs { job.list(next => add_entry(checkpoint, edit record, next)) }
     }
   } catch Canceled(_) {

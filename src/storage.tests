@@ -34,7 +34,7 @@ fn race_slow_change() {
 
   save()
   obey("report j 1 3")
-  expect due_for_report() == 0
+  expect needed_for_report() == 0
   tasks.all(
     () => {
       change((state, _) => broker.run_slowly(edit state, "start slow"))
@@ -43,12 +43,12 @@ fn race_slow_change() {
     () => {
       _ = tasks.sleep(10ms)
       obey("report j 2 3")
-      expect due_for_report() == 3 and due() == 3
+      expect needed_for_report() == 3 and needed_for_state() == 3
       save()
     },
   )
 
-  expect entry_count() == 4 and due_for_report() == 0
+  expect entry_count() == 4 and needed_for_report() == 0
 }
 
 test "a slow change is made once, and only when every report that was answered is saved" {

@@ -143,7 +143,7 @@ fn converse(
     if not has_next_line(connection) { output.release(edit connection) }
 
     // A shutdown doesn't wait for a connection that is between requests.
-    if not output.is_holding() { connection.mark_idle() }
+    if not output.has_delayed_text() { connection.mark_idle() }
 
     line = connection.read_line_or(
       max_line_size,
@@ -164,7 +164,7 @@ fn converse(
 
     // The reply comes after the updates that its command caused, so it marks the end of a picture.
     if not send_messages(edit connection, edit output, client) { return none }
-    output.send(edit connection, reply.text, reply.due)
+    output.send(edit connection, reply.text, reply.entries_needed)
   }
 }
 
@@ -204,12 +204,12 @@ fn run_last_lines(client: ClientId, take input: List<u8>, read_more: fn() -> Lis
   }
 }
 
-// `due` is how many of the journal's entries have to be saved before it's sent.
-data Reply { text: Text, due: Int }
+// `entries_needed` is how many of the journal's entries have to be saved before it's sent.
+data Reply { text: Text, entries_needed: Int }
 
 // Runs a line and returns its reply, or none if it isn't a command.
 fn answer(client: ClientId, line: [u8]) -> Reply? {
-  due = run_line(client, line) catch e {
+  entries_needed = run_line(client, line) catch e {
     word = match e {
       command.Mistake(:bad_command) => return none
       command.Mistake(mistake) => mistake.name
@@ -218,10 +218,10 @@ fn answer(client: ClientId, line: [u8]) -> Reply? {
       task.Refusal(refusal) => refusal.name
     }
 
-    return Reply { text: "error {word}\n", due: storage.due() }
+    return Reply { text: "error {word}\n", entries_needed: storage.needed_for_state() }
   }
 
-  Reply { text: "ok\n", due }
+  Reply { text: "ok\n", entries_needed }
 }
 
 // Returns how many of the journal's entries its `ok` has to wait for.
@@ -242,7 +242,7 @@ fn run_line(client: ClientId, line: [u8]) -> Int {
 
   storage.change((state, tx) => state.run(edit tx, client, parsed))
   is_partial_report = parsed is :act(_, action) and action.is_partial_report()
-  if is_partial_report { storage.due_for_report() } else { storage.due() }
+  if is_partial_report { storage.needed_for_report() } else { storage.needed_for_state() }
 }
 
 fn message_count(client: ClientId) -> Int {
@@ -260,11 +260,11 @@ fn send_messages(
   if left == 0 { return true }
 
   // They're older than any later change, so they wait for one sync at most.
-  due = storage.due()
+  entries_needed = storage.needed_for_state()
   while left > 0 {
     size = if memory.is_full() { tight_chunk_size } else { chunk_size }
     chunk = storage.change((state, _) => state.take_chunk(client, left, size))
-    output.send(edit connection, chunk.text, due)
+    output.send(edit connection, chunk.text, entries_needed)
     if chunk.is_last { return false }
     left -= chunk.finished
     if left > 0 { _ = tasks.yield_now() }

@@ -214,9 +214,9 @@ test "no updates are kept for a client that has left" with Shared = broker.new()
 
 test "a report is answered ahead of its save, unless saving has fallen behind"
     with Shared = broker.restore(Replay(), forever) {
-  expect answer(1, "start j")?.due == 1
-  expect answer(1, "report j 1 3")?.due == 0
-  expect answer(2, "report j 1 3")?.due == 1
+  expect answer(1, "start j")?.entries_needed == 1
+  expect answer(1, "report j 1 3")?.entries_needed == 0
+  expect answer(2, "report j 1 3")?.entries_needed == 1
 
   _ = tasks.sleep(400ms)
   expect tasks.within(1m, () => answer(1, "report j 2 3")) is :cut_short(_)
