@@ -32,7 +32,7 @@ pub type Audience {
   watchers: Table<ClientId, Watcher> = Table(),
   by_job: Table<Text, KeyQueue<ClientId>> = Table(),  // A job may be watched before it exists.
   max_backlog: Int = default_max_backlog,
-  pub deadline: MonotonicTime? = none,  // See storage.change.
+  pub deadline: MonotonicTime? = none,  // See gate.change.
   pub readonly burden: Int = 0,         // The total of the outboxes' burdens.
 }
 

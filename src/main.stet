@@ -11,6 +11,7 @@ import server/listener
 import server/wal
 import ./broker { Shared }
 import ./entry { Replay }
+import ./gate
 import ./memory
 import ./storage
 import ./talk
@@ -68,7 +69,7 @@ fn expire_jobs_each_second(keep: Duration) {
 
 fn expire_old_jobs(keep: Duration) {
   tasks.isolated(() => {
-    while storage.change((state, tx) => state.expire_one(edit tx, keep)) {
+    while gate.change((state, tx) => state.expire_one(edit tx, keep)) {
       if not tasks.yield_now() { break }
       memory.avoid_running_out()  // A stalled watcher keeps the job alive, and the news of it.
 

@@ -10,8 +10,8 @@ import shared_state
 import tasks
 import server/config
 import ./broker { Shared }
+import ./saving
 import ./stalls { Stalls }
-import ./storage
 
 // Backlogs that come to less than this in all aren't worth cutting anyone off for.
 const min_burden = 1_000
@@ -115,6 +115,6 @@ fn shed_one() {
   Stalls.note_freeing()
   _ = tasks.yield_now()
 
-  // Waiting first, as `storage.change` does, could cut someone off after the need had passed.
-  storage.wait_if_behind()
+  // Waiting first, as `gate.change` does, could cut someone off after the need had passed.
+  saving.wait_if_behind()
 }

@@ -2,8 +2,8 @@
 // give away are saved. The connection runs more commands meanwhile, so that they share a sync.
 import server/listener
 import ./audience { ClientId }
+import ./saving
 import ./stalls
-import ./storage
 
 const max_delayed_size = 32 << 10
 
@@ -33,7 +33,7 @@ pub fn Output.send(
   entries_needed: Int,
 ) {
   @entries_needed = max(@entries_needed, entries_needed)
-  is_saved = storage.has_saved(@entries_needed)
+  is_saved = saving.has_saved(@entries_needed)
   if is_saved and not @has_delayed_text() { return @write(edit connection, text) }
   @delayed += text
   if is_saved or @delayed.size >= max_delayed_size { @release(edit connection) }
@@ -43,7 +43,7 @@ pub fn Output.send(
 pub fn Output.release(edit self, edit connection: listener.Connection) {
   if @unflushed > 0 { @flush(edit connection, "") }
   if not @has_delayed_text() { return }
-  if not storage.wait_until_saved(@entries_needed) { fail listener.EndReason.draining }
+  if not saving.wait_until_saved(@entries_needed) { fail listener.EndReason.draining }
   text = replace(edit @delayed, "")
   @flush(edit connection, text)
 }

@@ -1,14 +1,13 @@
 // Keeps the journal in the folder of --data. One task writes it for all the connections, so that
 // the changes that arrive together share a sync.
-import clock
 import io
-import shared_state { Tx }
+import shared_state
 import tasks
 import server/wal
-import ./audience { OutOfTime }
-import ./broker { Broker, Shared }
+import ./broker { Shared }
 import ./entry { Entry, Replay }
 import ./journal
+import ./saving { Saved, entry_count, has_saved, unwritten_since }
 
 const log_name = "jobs"
 const log_files: List<Text> = ["{log_name}.0", "{log_name}.1"]
@@ -21,120 +20,6 @@ const min_tasks_gone = 1_000
 
 // How long to gather reports that nobody is waiting for.
 const pause = 100ms
-
-// How long an entry may go unsaved before all other work has to wait for it.
-const max_lag = 300ms
-
-const more_saved = tasks.Notify.new()
-
-// How far saving has got. It's outside the broker's state, where a change can fail if memory is
-// short.
-pub shared port Saved = Progress {
-  count,
-  syncing_since,
-  is_delaying_reports,
-  note_written,
-  note_synced,
-  add_report_delays,
-}
-
-default Saved = Progress {}
-
-// The entries that are in the log and have yet to be synced.
-data Syncing { last: Int, since: MonotonicTime }
-
-type Progress {
-  synced: Int = 0,  // How many of the journal's entries are safe from a crash.
-  syncing: Syncing? = none,
-  report_delays: Int = 0,  // See ReportDelay.
-}
-
-fn Progress.count(self) -> Int { @synced }
-
-fn Progress.syncing_since(self) -> MonotonicTime? { @syncing?.since }
-
-fn Progress.is_delaying_reports(self) -> Bool { @report_delays > 0 }
-
-fn Progress.note_written(edit self, last: Int, since: MonotonicTime) {
-  @syncing = Syncing { last, since: @syncing?.since else since }
-}
-
-fn Progress.note_synced(edit self, count: Int) {
-  @synced = count
-  if @syncing is some(entries) and entries.last <= count { @syncing = none }
-}
-
-fn Progress.add_report_delays(edit self, count: Int) { @report_delays += count }
-
-// While there's one of these, even a report is saved before anyone is told of it.
-unique type ReportDelay {} cleanup Saved.add_report_delays(-1)
-
-fn ReportDelay.new() -> ReportDelay {
-  Saved.add_report_delays(1)
-  journal.has_work.wake_all()
-  ReportDelay {}
-}
-
-// Returns how many entries have to be saved before anyone is told of the state as it is now.
-pub fn needed_for_state() -> Int {
-  if Saved.is_delaying_reports() { return entry_count() }
-  shared_state.read(Shared, state => state.journal.last_urgent)
-}
-
-// The same for the `ok` of a report that's short of its total, which gives nothing else away.
-pub fn needed_for_report() -> Int {
-  if Saved.is_delaying_reports() { entry_count() } else { 0 }
-}
-
-pub fn has_saved(count: Int) -> Bool { Saved.count() >= count }
-
-// Returns false if the task was canceled first.
-pub fn wait_until_saved(count: Int) -> Bool { more_saved.wait_until(() => has_saved(count)) }
-
-// When saving will be behind, or none if everything is saved.
-fn deadline() -> MonotonicTime? {
-  (try (Saved.syncing_since() else unwritten_since())) + max_lag
-}
-
-fn has_passed(time: MonotonicTime?) -> Bool { time is some(past) and Clock.monotonic() > past }
-
-fn is_behind() -> Bool { has_passed(deadline()) }
-
-// Reports don't wait for their own save, and saving needs the same core as everything else. So all
-// work begins here, or enough of it would keep a report from the disk for over a second. This also
-// stops a slow disk from letting reports fill memory.
-pub fn wait_if_behind() {
-  while is_behind() and wait_until_saved(entry_count()) {}
-}
-
-// Makes a change to the broker's state, without keeping earlier ones from the disk. Nothing can be
-// saved during a change, so one that's still being announced at the deadline is dropped. It's made
-// again, for as long as it takes, once nobody has been told of anything that's unsaved.
-pub fn change<R: Owned, E>(
-  f: pure fn(edit Broker, edit Tx) -> R fails E | OutOfTime allowing clock.Rerunnable,
-) -> R fails E {
-  var time = deadline()
-  if has_passed(time) {
-    wait_if_behind()
-    time = deadline()
-  }
-
-  change_by(time, f) catch OutOfTime(_) {
-    _delay = ReportDelay()
-    _ = wait_until_saved(entry_count())
-    change_by(none, f) catch OutOfTime(_) { panic("there was no deadline") }
-  }
-}
-
-fn change_by<R: Owned, E>(
-  time: MonotonicTime?,
-  f: pure fn(edit Broker, edit Tx) -> R fails E allowing clock.Rerunnable,
-) -> R fails E {
-  shared_state.change(Shared, (state, tx) => {
-    state.set_deadline(time)
-    f(edit state, edit tx)
-  })
-}
 
 // Locks the folder, and replays what it holds into `jobs`.
 pub fn open(folder: Path, edit jobs: Replay) -> wal.Writer {
@@ -185,7 +70,7 @@ pub fn come_up(announce: fn()) {
 
 fn keep_saving() {
   while journal.has_work.wait_until(has_unsaved) and tasks.may_wait() {
-    _ = journal.has_work.wait_until(pause, () => not has_saved(needed_for_state()) or is_behind())
+    _ = journal.has_work.wait_until(pause, is_waited_for)
     save()
 
     // Damage to the last sync's records looks like a crash, so follow them with an empty one.
@@ -207,7 +92,9 @@ fn task_count() -> Int { shared_state.read(Shared, state => state.task_count) }
 
 fn has_unsaved() -> Bool { not has_saved(entry_count()) }
 
-fn entry_count() -> Int { shared_state.read(Shared, state => state.journal.count) }
+fn is_waited_for() -> Bool {
+  not has_saved(saving.needed_for_state()) or saving.is_behind()
+}
 
 fn save() {
   write_entries()
@@ -218,7 +105,6 @@ fn save() {
   }
 
   Saved.note_synced(count)
-  more_saved.wake_all()
 }
 
 // This doesn't wait, so when it returns, the log has every change so far.
@@ -229,10 +115,6 @@ fn write_entries() {
   while unwritten_since() is not none {
     write(shared_state.change(Shared, (state, _) => state.take_record(record_size)))
   }
-}
-
-fn unwritten_since() -> MonotonicTime? {
-  shared_state.read(Shared, state => state.journal.unwritten_since())
 }
 
 fn write(record: [u8]) {

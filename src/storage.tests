@@ -1,5 +1,7 @@
 import system { FakeDisk }
 import ./command
+import ./gate
+import ./saving { needed_for_report, needed_for_state }
 
 with Fs, Disk, FileInfo, FileControl = FakeDisk.new()
 
@@ -37,7 +39,7 @@ fn race_slow_change() {
   expect needed_for_report() == 0
   tasks.all(
     () => {
-      change((state, _) => broker.run_slowly(edit state, "start slow"))
+      gate.change((state, _) => broker.run_slowly(edit state, "start slow"))
       expect has_saved(3)
     },
     () => {
@@ -65,6 +67,6 @@ test "no change is made while an earlier one is overdue, even if it's only waiti
     obey("start j")
     if each(true, false) { write_entries() }
     _ = tasks.sleep(400ms)
-    expect tasks.within(1m, () => change((state, _) => state.connect())) is :cut_short(_)
+    expect tasks.within(1m, () => gate.change((state, _) => state.connect())) is :cut_short(_)
   }
 }

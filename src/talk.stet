@@ -7,9 +7,10 @@ import server/listener
 import ./audience { ClientId }
 import ./broker { Shared }
 import ./command { max_line_size }
+import ./gate
 import ./memory
 import ./output { Output }
-import ./storage
+import ./saving
 import ./task
 import ./turns
 
@@ -80,12 +81,12 @@ fn leave_every_job(client: ClientId) {
     }
   }
 
-  _ = storage.change((state, tx) => state.disconnect_part(edit tx, client))
+  _ = gate.change((state, tx) => state.disconnect_part(edit tx, client))
 }
 
 // Returns false if that has to wait for clients that are behind, or the broker is stopping.
 fn leave_next_job(worker: ClientId, may_cut_off: Bool) -> Bool {
-  storage.wait_if_behind()
+  saving.wait_if_behind()
   if listener.is_stopping() { return false }
   is_near_limit = shared_state.read(Shared, state => state.next_loss_may_cut_off(worker))
   if is_near_limit or memory.is_crowded() {
@@ -93,7 +94,7 @@ fn leave_next_job(worker: ClientId, may_cut_off: Bool) -> Bool {
     memory.restore_room()
   }
 
-  _ = storage.change((state, tx) => state.disconnect_part(edit tx, worker))
+  _ = gate.change((state, tx) => state.disconnect_part(edit tx, worker))
   true
 }
 
@@ -104,7 +105,7 @@ fn wait_for_departures(job: Str) {
   while Leaving.has_any(shared_state.read(Shared, state => state.workers_in(job)))
       and Clock.monotonic() < ends
       and tasks.sleep(10ms) is :woke {
-    storage.wait_if_behind()
+    saving.wait_if_behind()
   }
 }
 
@@ -115,7 +116,7 @@ pub fn handle_connection(edit connection: listener.Connection, worker_timeout: D
     fail listener.EndReason.closed
   }
 
-  session = Session { client: storage.change((state, _) => state.connect()) }
+  session = Session { client: gate.change((state, _) => state.connect()) }
   var output = Output(session.client)
   goodbye = converse(edit connection, edit output, session.client, worker_timeout) catch :aborted {
     // An aborted Connection reads no more, but its socket still has what had arrived.
@@ -196,7 +197,7 @@ fn run_last_lines(client: ClientId, take input: List<u8>, read_more: fn() -> Lis
       if lines.line().size > max_line_size { return }
 
       // Nobody will read its updates, so they mustn't use up the memory that its work needs.
-      storage.change((state, _) => state.stop_watching(client))
+      gate.change((state, _) => state.stop_watching(client))
       if answer(client, lines.line()) is none or not tasks.yield_now() { return }
     } else {
       input.append(read_more() else return)
@@ -218,7 +219,7 @@ fn answer(client: ClientId, line: [u8]) -> Reply? {
       task.Refusal(refusal) => refusal.name
     }
 
-    return Reply { text: "error {word}\n", entries_needed: storage.needed_for_state() }
+    return Reply { text: "error {word}\n", entries_needed: saving.needed_for_state() }
   }
 
   Reply { text: "ok\n", entries_needed }
@@ -226,7 +227,7 @@ fn answer(client: ClientId, line: [u8]) -> Reply? {
 
 // Returns how many of the journal's entries its `ok` has to wait for.
 fn run_line(client: ClientId, line: [u8]) -> Int {
-  storage.wait_if_behind()
+  saving.wait_if_behind()
   memory.avoid_running_out()
   var parsed = command.parse(line)
   if parsed is :forget(job) { wait_for_departures(job) }
@@ -240,9 +241,9 @@ fn run_line(client: ClientId, line: [u8]) -> Int {
     parsed = :act(target, :give_up(""))
   }
 
-  storage.change((state, tx) => state.run(edit tx, client, parsed))
+  gate.change((state, tx) => state.run(edit tx, client, parsed))
   is_partial_report = parsed is :act(_, action) and action.is_partial_report()
-  if is_partial_report { storage.needed_for_report() } else { storage.needed_for_state() }
+  if is_partial_report { saving.needed_for_report() } else { saving.needed_for_state() }
 }
 
 fn message_count(client: ClientId) -> Int {
@@ -260,10 +261,10 @@ fn send_messages(
   if left == 0 { return true }
 
   // They're older than any later change, so they wait for one sync at most.
-  entries_needed = storage.needed_for_state()
+  entries_needed = saving.needed_for_state()
   while left > 0 {
     size = if memory.is_full() { tight_chunk_size } else { chunk_size }
-    chunk = storage.change((state, _) => state.take_chunk(client, left, size))
+    chunk = gate.change((state, _) => state.take_chunk(client, left, size))
     output.send(edit connection, chunk.text, entries_needed)
     if chunk.is_last { return false }
     left -= chunk.finished
