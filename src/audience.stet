@@ -23,6 +23,9 @@ const message_added = tasks.Notify.new()
 pub type ClientId = Int
 pub type Refusal = too_many_watches | not_watching
 
+// When to give up on passing a change to its watchers, so that earlier changes can be saved.
+pub type Deadline = MonotonicTime?
+
 // A change was still being passed to its watchers at the deadline.
 pub data OutOfTime {}
 
@@ -32,8 +35,7 @@ pub type Audience {
   watchers: Table<ClientId, Watcher> = Table(),
   by_job: Table<Text, KeyQueue<ClientId>> = Table(),  // A job may be watched before it exists.
   max_backlog: Int = default_max_backlog,
-  pub deadline: MonotonicTime? = none,  // See gate.change.
-  pub readonly burden: Int = 0,         // The total of the outboxes' burdens.
+  pub readonly burden: Int = 0,  // The total of the outboxes' burdens.
 }
 
 pub fn Audience.new() -> Audience { Audience {} }
@@ -84,13 +86,13 @@ fn Audience.unlink(edit self, client: ClientId, job: Name) {
 }
 
 // Passes a change of a whole job to each watcher that wants some of it.
-pub fn Audience.publish(edit self, edit tx: Tx, take job_change: Change) {
+pub fn Audience.publish(edit self, edit tx: Tx, deadline: Deadline, take job_change: Change) {
   clients = @by_job.get(job_change.name)?.keys() else return
   lines = job_change.lines
   var selections = Selections(Frozen.of(job_change)), work_left = 0
   for client in clients {
     if work_left <= 0 {
-      if @deadline is some(time) and Clock.monotonic() > time { fail OutOfTime {} }
+      if deadline is some(time) and Clock.monotonic() > time { fail OutOfTime {} }
       work_left = work_between_checks
     }
 

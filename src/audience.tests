@@ -20,11 +20,11 @@ test "a job is watched until a client's last watch on it ends" {
   audience.watch(1, watch_on(["job"]), none)
   audience.watch(1, watch_on(["job", "a"]), none)
   audience.unwatch(1, ["job", "a"])
-  audience.publish(edit tx, started)
+  audience.publish(edit tx, none, started)
   expect audience.take_all(1) == started_line
 
   audience.unwatch(1, ["job"])
-  audience.publish(edit tx, started)
+  audience.publish(edit tx, none, started)
   expect audience.message_count(1) == 0 and audience.by_job.is_empty()
   expect audience.unwatch(1, ["job"]) fails :not_watching
 }
@@ -42,7 +42,7 @@ test "a watcher that falls behind is cut off, and one that keeps up isn't" {
   for client in [1, 2] { audience.watch(client, watch_on(["job"]), none) }
 
   for _ in 0..each(4, 9) {
-    audience.publish(edit tx, change.added(Task.new_job("job", 9)))
+    audience.publish(edit tx, none, change.added(Task.new_job("job", 9)))
     expect audience.take_all(1) == started_line
   }
 
@@ -64,16 +64,16 @@ test "the limit is 250,000 lines, and only those that a watcher asked for count"
 
   audience.watch(3, Watch { branch: ["job"], depth: 0, step: 1 }, none)
   news = large_change()
-  for _ in 0..250 { audience.publish(edit tx, news) }
+  for _ in 0..250 { audience.publish(edit tx, none, news) }
 
   // With one line sent, the first has 249,999 waiting, and the second has 250,000.
   expect audience.take_chunk(1, 1, 1).text == "task job/0 waiting 0.00% failed=0 lost=0\n"
   started = change.added(Task.new_job("job", 9))
-  audience.publish(edit tx, started)
+  audience.publish(edit tx, none, started)
   expect audience.message_count(1) == 251
   expect audience.take_all(2) == "bye too_slow\n"
 
-  audience.publish(edit tx, started)
+  audience.publish(edit tx, none, started)
   expect audience.take_all(1) == "bye too_slow\n"
   expect audience.take_all(3) == started_line.repeat(252)
 }
@@ -82,7 +82,7 @@ test "the watcher with the most waiting is the first to be cut off for memory" {
   var audience = Audience.new(), tx = Tx.for_test()
   audience.watch(1, Watch { branch: ["job"], depth: 0, step: 1 }, none)
   audience.watch(2, watch_on(["job"]), none)
-  audience.publish(edit tx, large_change())
+  audience.publish(edit tx, none, large_change())
   audience.watch(3, watch_on(["other"]), Frozen.of(Task.new_job("other", 9)))
   expect audience.burden == 1002
 
@@ -103,7 +103,7 @@ test "watchers share a selection from a large change only if they want the same 
   audience.watch(2, watch_on(["job", "8"]), none)
   audience.watch(3, Watch { branch: ["job", "8"], depth: 1, step: 5000 }, none)
   audience.watch(3, watch_on(["other"]), none)
-  audience.publish(edit tx, large_change())
+  audience.publish(edit tx, none, large_change())
   for (client, name) in [(1, 7), (2, 8), (3, 8)] {
     expect audience.take_all(client) == "task job/{name} waiting 0.00% failed=0 lost=0\n"
   }
@@ -115,7 +115,7 @@ test "a step still counts in a large change that moves a percentage" {
   audience.watch(2, Watch { branch: ["job"], depth: 0, step: 10_000 }, none)
   half = Task.new_job("job", 9).apply([], 9, :report(task.Units { done: 1, total: 2 })).task
   split = half.apply([], 9, :split(many_children())).task
-  audience.publish(edit tx, change.between(half, split))
+  audience.publish(edit tx, none, change.between(half, split))
   expect audience.take_all(1) == started_line and audience.message_count(2) == 0
 }
 
@@ -128,7 +128,7 @@ test "more watchers than there's room to keep selections for still get just thei
 
   first = Task.new_job("job", 9).apply([], 9, :split(many_children())).task
   second = first.apply(["0"], 9, :take_on).task.apply(["0"], 9, :split(many_children())).task
-  audience.publish(edit tx, change.removed(second))
+  audience.publish(edit tx, none, change.removed(second))
   expect audience.burden == 20 * 1001 + 5 * 1999  // The last five keep the whole change alive.
 
   rest = List.filled_by(999, i => "gone job/{i}\n").join("") + "gone job\n"

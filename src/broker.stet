@@ -1,7 +1,7 @@
 // The state that all connections share. A change runs on a draft, so if it fails or panics, the
 // state stays as it was and the other connections carry on.
 import shared_state { KeyQueue, SharedState, Table, Tx, Visitor }
-import ./audience { Audience, ClientId }
+import ./audience { Audience, ClientId, Deadline }
 import ./change
 import ./command { Command }
 import ./entry { Entry, Replay, SavedJob }
@@ -123,8 +123,6 @@ fn Broker.idle_date(self, job: Job) -> Moment? {
   @idle_since(job)?.date
 }
 
-pub fn Broker.set_deadline(edit self, time: MonotonicTime?) { @audience.deadline = time }
-
 pub fn Broker.connect(edit self) -> ClientId {
   @last_client += 1
   @last_client
@@ -133,7 +131,12 @@ pub fn Broker.connect(edit self) -> ClientId {
 // Does the next part of a disconnect, and returns true once nothing is left. Each call marks the
 // client's unfinished tasks in one job as lost, since a draft of all its jobs might not fit in
 // memory.
-pub fn Broker.disconnect_part(edit self, edit tx: Tx, client: ClientId) -> Bool {
+pub fn Broker.disconnect_part(
+  edit self,
+  edit tx: Tx,
+  deadline: Deadline,
+  client: ClientId,
+) -> Bool {
   @audience.remove(client)
   edit names = @jobs_by_worker.get_to_edit(client) else return true
   name = names.pop_front() else {
@@ -143,7 +146,7 @@ pub fn Broker.disconnect_part(edit self, edit tx: Tx, client: ClientId) -> Bool 
 
   @workers_by_job.at_to_edit(name).remove(client)
   before = @jobs.at(name).root
-  idle_since = @replace_tree(edit tx, before, before.without(client) else return false)
+  idle_since = @replace_tree(edit tx, deadline, before, before.without(client) else return false)
   if idle_since is some(date) { @journal.add(edit tx, () => :abandoned(name, date)) }
   false
 }
@@ -187,11 +190,11 @@ pub fn Broker.restart_bytes(self) -> Int {
   if @has_grown { @footprint()?.restart_bytes() else 0 } else { 0 }
 }
 
-pub fn Broker.run(edit self, edit tx: Tx, client: ClientId, command: Command) {
+pub fn Broker.run(edit self, edit tx: Tx, deadline: Deadline, client: ClientId, command: Command) {
   match command {
-    :start(name) => @start(edit tx, client, name)
-    :forget(name) => @forget(edit tx, client, name)
-    :act(target, action) => @act(edit tx, client, target, action)
+    :start(name) => @start(edit tx, deadline, client, name)
+    :forget(name) => @forget(edit tx, deadline, client, name)
+    :act(target, action) => @act(edit tx, deadline, client, target, action)
     // The picture is taken in the same change that adds the watch, so nothing falls between them.
     :watch(watch) => @audience.watch(client, watch, @find(watch.branch))
     :unwatch(branch) => @audience.unwatch(client, branch)
@@ -200,11 +203,11 @@ pub fn Broker.run(edit self, edit tx: Tx, client: ClientId, command: Command) {
 }
 
 // Forgets one job that has been idle for `keep`, and returns false if there's none.
-pub fn Broker.expire_one(edit self, edit tx: Tx, keep: Duration) -> Bool {
+pub fn Broker.expire_one(edit self, edit tx: Tx, deadline: Deadline, keep: Duration) -> Bool {
   name = @idle_jobs.first() else return false
   since = @idle_since(@jobs.at(name)) else return false
   if Clock.monotonic() - since.time < keep { return false }
-  @remove_job(edit tx, name)
+  @remove_job(edit tx, deadline, name)
   true
 }
 
@@ -244,38 +247,45 @@ fn Broker.find(self, target: TaskPath) -> Frozen<Task>? {
   task.find((try @jobs.get(target[0])).root, target[1..])
 }
 
-fn Broker.start(edit self, edit tx: Tx, client: ClientId, name: Name) {
+fn Broker.start(edit self, edit tx: Tx, deadline: Deadline, client: ClientId, name: Name) {
   if @jobs.has(name) { fail Refusal.job_exists }
   @make_room(1)
   root = Task.new_job(name, client)
-  @audience.publish(edit tx, change.added(root))
+  @audience.publish(edit tx, deadline, change.added(root))
   @jobs.put(name, Job { root: Frozen.of(root) })
   @add_worker(client, name)
   @journal.add(edit tx, () => :started(name))
 }
 
-fn Broker.forget(edit self, edit tx: Tx, client: ClientId, name: Name) {
+fn Broker.forget(edit self, edit tx: Tx, deadline: Deadline, client: ClientId, name: Name) {
   job = @jobs.get(name) else fail task.Refusal.no_such_task
   if job.root.is_held_by_others(client) { fail Refusal.job_in_use }
-  @remove_job(edit tx, name)
+  @remove_job(edit tx, deadline, name)
 }
 
-fn Broker.remove_job(edit self, edit tx: Tx, name: Str) {
+fn Broker.remove_job(edit self, edit tx: Tx, deadline: Deadline, name: Str) {
   root = @jobs.at(name).root
   @task_count -= root.below.tasks + 1
-  @audience.publish(edit tx, change.removed(root.value))
+  @audience.publish(edit tx, deadline, change.removed(root.value))
   @remove_workers(name)
   @jobs.remove(name)
   @idle_jobs.remove(name)
   @journal.add(edit tx, () => :removed(root.name))
 }
 
-fn Broker.act(edit self, edit tx: Tx, client: ClientId, target: TaskPath, action: Action) {
+fn Broker.act(
+  edit self,
+  edit tx: Tx,
+  deadline: Deadline,
+  client: ClientId,
+  target: TaskPath,
+  action: Action,
+) {
   before = @jobs.get(target[0])?.root else fail task.Refusal.no_such_task
   outcome = before.apply(target[1..], client, action)
   if outcome.task.below.tasks + 1 > @quotas.tasks_per_job { fail Refusal.job_too_large }
   @make_room(outcome.task.below.tasks - before.below.tasks)
-  idle_since = @replace_tree(edit tx, before, take outcome.task)
+  idle_since = @replace_tree(edit tx, deadline, before, take outcome.task)
   if action is :take_on { @add_worker(client, target[0]) }
   @journal.add(edit tx, () => :acted(target, action, idle_since))
 }
@@ -300,12 +310,18 @@ fn Broker.remove_workers(edit self, name: Str) {
 
 // Every change to a job's tree goes through here, so that its watchers hear of it. Returns the date
 // if it leaves the job idle.
-fn Broker.replace_tree(edit self, edit tx: Tx, before: Frozen<Task>, take root: Task) -> Moment? {
+fn Broker.replace_tree(
+  edit self,
+  edit tx: Tx,
+  deadline: Deadline,
+  before: Frozen<Task>,
+  take root: Task,
+) -> Moment? {
   proved require task.is_later_version(root, before.value)
 
   name = copy root.name
   edit job = @jobs.at_to_edit(name)
-  @audience.publish(edit tx, change.between(before.value, root))
+  @audience.publish(edit tx, deadline, change.between(before.value, root))
   job.root = Frozen.of(root)
   @idle_jobs.remove(name)
   if job.root.is_held() {

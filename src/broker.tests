@@ -2,12 +2,12 @@ import tasks
 
 fn Broker.obey(edit self, client: ClientId, lines: [Str]) {
   var tx = Tx.for_test()
-  for line in lines { @run(edit tx, client, command.parse(line)) }
+  for line in lines { @run(edit tx, none, client, command.parse(line)) }
 }
 
 fn Broker.disconnect(edit self, client: ClientId) {
   var tx = Tx.for_test()
-  while not @disconnect_part(edit tx, client) {}
+  while not @disconnect_part(edit tx, none, client) {}
 }
 
 test "a job and the broker each hold only so many tasks" {
@@ -30,12 +30,12 @@ test "nothing is left of a job and its workers once it expires" {
   var broker = Broker {}, tx = Tx.for_test()
   broker.obey(1, ["start job", "split job a:1 b:1"])
   broker.obey(2, ["take job/a", "report job/a 1 1"])
-  expect not broker.expire_one(edit tx, 0s)
+  expect not broker.expire_one(edit tx, none, 0s)
 
   broker.disconnect(1)
   broker.disconnect(1)
   expect broker.jobs_by_worker.at(2).is_empty()
-  expect broker.expire_one(edit tx, 0s)
+  expect broker.expire_one(edit tx, none, 0s)
 
   broker.disconnect(2)
   expect broker.jobs.is_empty() and broker.jobs_by_worker.is_empty() and broker.idle_jobs.is_empty()
@@ -86,7 +86,7 @@ test "restored jobs expire in the order that they became idle, and none counts f
   _ = broker.come_up()
   for (time, left) in [(0s, 4), (1m, 3), (57m, 3), (1m, 2), (59s, 2), (1s, 0)] {
     _ = tasks.sleep(time)
-    while broker.expire_one(edit tx, 1h) {}
+    while broker.expire_one(edit tx, none, 1h) {}
     expect broker.jobs.size() == left
   }
 }
@@ -104,12 +104,11 @@ test "only a report that's short of its total may be shown before it's saved" {
   broker.disconnect(1)
   expect broker.journal.last_urgent == 9
 
-  if each(true, false) { broker.obey(2, ["forget j"]) } else { _ = broker.expire_one(edit tx, 0s) }
-  expect broker.journal.last_urgent == 10
-}
+  if each(true, false) {
+    broker.obey(2, ["forget j"])
+  } else {
+    _ = broker.expire_one(edit tx, none, 0s)
+  }
 
-// Stands for a change that takes too long for any deadline.
-pub fn run_slowly(edit state: Broker, line: Str) {
-  if state.audience.deadline is not none { state.set_deadline(Clock.monotonic() - 1s) }
-  state.obey(2, [line])
+  expect broker.journal.last_urgent == 10
 }

@@ -8,15 +8,15 @@
 // - Cutting off a watcher for memory, since after a wait there may be no need (memory.stet).
 import clock
 import shared_state { Tx }
-import ./audience { OutOfTime }
+import ./audience { Deadline, OutOfTime }
 import ./broker { Broker, Shared }
 import ./saving { ReportDelay }
 
 // Waits if saving is behind, and then makes the change. Nothing can be saved during a change, so
-// one that's still being announced at the deadline is dropped. It's made again, for as long as it
-// takes, once nobody has been told of anything that's unsaved.
+// `f` is given a deadline, and is dropped if it's still publishing then. It's run again, for as
+// long as it takes, once nobody has been told of anything that's unsaved.
 pub fn change<R: Owned, E>(
-  f: pure fn(edit Broker, edit Tx) -> R fails E | OutOfTime allowing clock.Rerunnable,
+  f: pure fn(edit Broker, edit Tx, Deadline) -> R fails E | OutOfTime allowing clock.Rerunnable,
 ) -> R fails E {
   var deadline = saving.deadline()
   if saving.has_passed(deadline) {
@@ -24,19 +24,11 @@ pub fn change<R: Owned, E>(
     deadline = saving.deadline()
   }
 
-  change_by(deadline, f) catch OutOfTime(_) {
+  shared_state.change(Shared, (state, tx) => f(edit state, edit tx, deadline)) catch OutOfTime(_) {
     _delay = ReportDelay()
     _ = saving.wait_until_saved(saving.entry_count())
-    change_by(none, f) catch OutOfTime(_) { panic("there was no deadline") }
+    shared_state.change(Shared, (state, tx) => f(edit state, edit tx, none)) catch OutOfTime(_) {
+      panic("there was no deadline")
+    }
   }
-}
-
-fn change_by<R: Owned, E>(
-  deadline: MonotonicTime?,
-  f: pure fn(edit Broker, edit Tx) -> R fails E allowing clock.Rerunnable,
-) -> R fails E {
-  shared_state.change(Shared, (state, tx) => {
-    state.set_deadline(deadline)
-    f(edit state, edit tx)
-  })
 }

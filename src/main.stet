@@ -69,7 +69,7 @@ fn expire_jobs_each_second(keep: Duration) {
 
 fn expire_old_jobs(keep: Duration) {
   tasks.isolated(() => {
-    while gate.change((state, tx) => state.expire_one(edit tx, keep)) {
+    while gate.change((state, tx, deadline) => state.expire_one(edit tx, deadline, keep)) {
       if not tasks.yield_now() { break }
       memory.avoid_running_out()  // A stalled watcher keeps the job alive, and the news of it.
 

@@ -7,7 +7,7 @@ with Fs, Disk, FileInfo, FileControl = FakeDisk.new()
 
 fn obey(line: Str) {
   parsed = command.parse(line)
-  shared_state.change(Shared, (state, tx) => state.run(edit tx, 1, parsed))
+  shared_state.change(Shared, (state, tx) => state.run(edit tx, none, 1, parsed))
 }
 
 test "a change that's unwritten when a checkpoint begins isn't saved twice" {
@@ -31,6 +31,14 @@ test "a change that's unwritten when a checkpoint begins isn't saved twice" {
   expect names == ["after", "before", none]
 }
 
+// Stands for a change that takes too long for any deadline.
+fn run_slowly(line: Str) {
+  parsed = command.parse(line)
+  gate.change((state, tx, deadline) => {
+    state.run(edit tx, deadline.map(_ => Clock.monotonic() - 1s), 2, parsed)
+  })
+}
+
 fn race_slow_change() {
   for line in ["start j", "watch slow 0 1"] { obey(line) }
 
@@ -39,7 +47,7 @@ fn race_slow_change() {
   expect needed_for_report() == 0
   tasks.all(
     () => {
-      gate.change((state, _) => broker.run_slowly(edit state, "start slow"))
+      run_slowly("start slow")
       expect has_saved(3)
     },
     () => {
@@ -67,6 +75,6 @@ test "no change is made while an earlier one is overdue, even if it's only waiti
     obey("start j")
     if each(true, false) { write_entries() }
     _ = tasks.sleep(400ms)
-    expect tasks.within(1m, () => gate.change((state, _) => state.connect())) is :cut_short(_)
+    expect tasks.within(1m, () => gate.change((state, _, _) => state.connect())) is :cut_short(_)
   }
 }

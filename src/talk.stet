@@ -81,7 +81,7 @@ fn leave_every_job(client: ClientId) {
     }
   }
 
-  _ = gate.change((state, tx) => state.disconnect_part(edit tx, client))
+  _ = gate.change((state, tx, deadline) => state.disconnect_part(edit tx, deadline, client))
 }
 
 // Returns false if that has to wait for clients that are behind, or the broker is stopping.
@@ -94,7 +94,7 @@ fn leave_next_job(worker: ClientId, may_cut_off: Bool) -> Bool {
     memory.restore_room()
   }
 
-  _ = gate.change((state, tx) => state.disconnect_part(edit tx, worker))
+  _ = gate.change((state, tx, deadline) => state.disconnect_part(edit tx, deadline, worker))
   true
 }
 
@@ -116,7 +116,7 @@ pub fn handle_connection(edit connection: listener.Connection, worker_timeout: D
     fail listener.EndReason.closed
   }
 
-  session = Session { client: gate.change((state, _) => state.connect()) }
+  session = Session { client: gate.change((state, _, _) => state.connect()) }
   var output = Output(session.client)
   goodbye = converse(edit connection, edit output, session.client, worker_timeout) catch :aborted {
     // An aborted Connection reads no more, but its socket still has what had arrived.
@@ -197,7 +197,7 @@ fn run_last_lines(client: ClientId, take input: List<u8>, read_more: fn() -> Lis
       if lines.line().size > max_line_size { return }
 
       // Nobody will read its updates, so they mustn't use up the memory that its work needs.
-      gate.change((state, _) => state.stop_watching(client))
+      gate.change((state, _, _) => state.stop_watching(client))
       if answer(client, lines.line()) is none or not tasks.yield_now() { return }
     } else {
       input.append(read_more() else return)
@@ -241,7 +241,7 @@ fn run_line(client: ClientId, line: [u8]) -> Int {
     parsed = :act(target, :give_up(""))
   }
 
-  gate.change((state, tx) => state.run(edit tx, client, parsed))
+  gate.change((state, tx, deadline) => state.run(edit tx, deadline, client, parsed))
   is_partial_report = parsed is :act(_, action) and action.is_partial_report()
   if is_partial_report { saving.needed_for_report() } else { saving.needed_for_state() }
 }
@@ -264,7 +264,7 @@ fn send_messages(
   entries_needed = saving.needed_for_state()
   while left > 0 {
     size = if memory.is_full() { tight_chunk_size } else { chunk_size }
-    chunk = gate.change((state, _) => state.take_chunk(client, left, size))
+    chunk = gate.change((state, _, _) => state.take_chunk(client, left, size))
     output.send(edit connection, chunk.text, entries_needed)
     if chunk.is_last { return false }
     left -= chunk.finished

@@ -130,7 +130,7 @@ fn compare_session(edit rng: random.Rng, edit model: Model, steps: Int) {
     client = if rng.below(3) == 0 { anyone } else { model.holder(target) else anyone }
     match rng.below(90) {
       0 => {
-        while shared_state.change(Shared, (state, tx) => state.expire_one(edit tx, 0s)) {}
+        while shared_state.change(Shared, (state, tx) => state.expire_one(edit tx, none, 0s)) {}
         model.expire()
       }
       1..=3 => {
