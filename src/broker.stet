@@ -128,27 +128,22 @@ pub fn Broker.connect(edit self) -> ClientId {
   @last_client
 }
 
-// Does the next part of a disconnect, and returns true once nothing is left. Each call marks the
-// client's unfinished tasks in one job as lost, since a draft of all its jobs might not fit in
-// memory.
-pub fn Broker.disconnect_part(
-  edit self,
-  edit tx: Tx,
-  deadline: Deadline,
-  client: ClientId,
-) -> Bool {
-  @audience.remove(client)
-  edit names = @jobs_by_worker.get_to_edit(client) else return true
-  name = names.pop_front() else {
-    @jobs_by_worker.remove(client)
-    return true
-  }
-
-  @workers_by_job.at_to_edit(name).remove(client)
+// Ends a departed worker's watches, and marks what it holds in its next job as lost. It does just
+// one job, since a draft of them all might not fit in memory.
+pub fn Broker.leave_next_job(edit self, edit tx: Tx, deadline: Deadline, worker: ClientId) {
+  @audience.remove(worker)
+  edit names = @jobs_by_worker.get_to_edit(worker) else return
+  name = names.pop_front() else return
+  @workers_by_job.at_to_edit(name).remove(worker)
   before = @jobs.at(name).root
-  idle_since = @replace_tree(edit tx, deadline, before, before.without(client) else return false)
+  idle_since = @replace_tree(edit tx, deadline, before, before.without(worker) else return)
   if idle_since is some(date) { @journal.add(edit tx, () => :abandoned(name, date)) }
-  false
+}
+
+// Removes all that's left of a client, which has to have left every job.
+pub fn Broker.remove_client(edit self, client: ClientId) {
+  @audience.remove(client)
+  @jobs_by_worker.remove(client)
 }
 
 pub fn Broker.next_loss_may_cut_off(self, client: ClientId) -> Bool {

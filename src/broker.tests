@@ -7,7 +7,9 @@ fn Broker.obey(edit self, client: ClientId, lines: [Str]) {
 
 fn Broker.disconnect(edit self, client: ClientId) {
   var tx = Tx.for_test()
-  while not @disconnect_part(edit tx, none, client) {}
+  while @next_job(client) is not none { @leave_next_job(edit tx, none, client) }
+
+  @remove_client(client)
 }
 
 test "a job and the broker each hold only so many tasks" {

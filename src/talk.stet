@@ -7,12 +7,12 @@ import server/listener
 import ./audience { ClientId }
 import ./broker { Shared }
 import ./command { max_line_size }
+import ./departure
 import ./gate
 import ./memory
 import ./output { Output }
 import ./saving
 import ./task
-import ./turns
 
 const chunk_size = 32 << 10
 const tight_chunk_size = 2 << 10  // For a full broker, since a watcher that stalls keeps its chunk.
@@ -28,86 +28,8 @@ pub const options: listener.Options = listener.Options {
   accept_queue_timeout: forever,
 }
 
-// The clients whose connections have ended, and whose losses are still being announced.
-pub shared port Leaving = Departed { add, remove, has_any }
-
-default Leaving = Departed {}
-
-type Departed { clients: Set<ClientId> = Set() }
-
-fn Departed.add(edit self, client: ClientId) { @clients.add(client) }
-
-fn Departed.remove(edit self, client: ClientId) { @clients.swap_remove(client) }
-
-fn Departed.has_any(self, clients: [ClientId]) -> Bool {
-  clients.any(client => @clients.has(client))
-}
-
 // However the connection ends, even in a panic, its Session is dropped, and that runs the cleanup.
-unique type Session { client: ClientId } cleanup disconnect(client)
-
-// Nothing else would ever release the client's tasks, so this keeps trying if it's stopped, for
-// longer than a cleanup is usually given. Only a shutdown ends it early, since a restart does the
-// same.
-fn disconnect(client: ClientId) {
-  Leaving.add(client)
-  tasks.uncanceled(forever, () => {
-    while not listener.is_stopping() {
-      return tasks.isolated(() => leave_every_job(client)) catch why {
-        Log.line("couldn't finish a disconnect, and will try again: {why}")
-        _ = tasks.sleep(1s)
-        continue
-      }
-    }
-  })
-
-  Leaving.remove(client)
-}
-
-// The loss of a job's tasks has to be announced, even if that takes cutting off clients that are
-// behind. They get a second first, so that those who are reading can catch up.
-fn leave_every_job(client: ClientId) {
-  var blocked_since: MonotonicTime? = none
-  while shared_state.read(Shared, state => state.next_job(client)) is some(job) {
-    may_cut_off = blocked_since is some(since) and Clock.monotonic() - since >= 1s
-
-    // Watchers collect each job's news, or several large jobs together would overflow an outbox.
-    if turns.run(job, () => leave_next_job(client, may_cut_off)) {
-      blocked_since = none
-    } else {
-      if listener.is_stopping() { return }
-      blocked_since = blocked_since else Clock.monotonic()
-      _ = tasks.sleep(10ms)
-    }
-  }
-
-  _ = gate.change((state, tx, deadline) => state.disconnect_part(edit tx, deadline, client))
-}
-
-// Returns false if that has to wait for clients that are behind, or the broker is stopping.
-fn leave_next_job(worker: ClientId, may_cut_off: Bool) -> Bool {
-  saving.wait_if_behind()
-  if listener.is_stopping() { return false }
-  is_near_limit = shared_state.read(Shared, state => state.next_loss_may_cut_off(worker))
-  if is_near_limit or memory.is_crowded() {
-    if not may_cut_off { return false }
-    memory.restore_room()
-  }
-
-  _ = gate.change((state, tx, deadline) => state.disconnect_part(edit tx, deadline, worker))
-  true
-}
-
-// A worker's jobs are lost one at a time. A client that has heard of one loss shouldn't be told
-// that the same worker is still using the next job, so this gives that loss two seconds to come.
-fn wait_for_departures(job: Str) {
-  ends = Clock.monotonic() + 2s
-  while Leaving.has_any(shared_state.read(Shared, state => state.workers_in(job)))
-      and Clock.monotonic() < ends
-      and tasks.sleep(10ms) is :woke {
-    saving.wait_if_behind()
-  }
-}
+unique type Session { client: ClientId } cleanup departure.disconnect(client)
 
 pub fn handle_connection(edit connection: listener.Connection, worker_timeout: Duration) {
   if memory.is_too_full_for_client() {
@@ -230,7 +152,7 @@ fn run_line(client: ClientId, line: [u8]) -> Int {
   saving.wait_if_behind()
   memory.avoid_running_out()
   var parsed = command.parse(line)
-  if parsed is :forget(job) { wait_for_departures(job) }
+  if parsed is :forget(job) { departure.wait_for_losses(job) }
   if parsed.adds_tasks() and memory.is_full_of_jobs() { fail broker.Refusal.full }
   if parsed is :watch(_) and memory.is_full() { fail broker.Refusal.full }
   if parsed.adds_a_little() and memory.has_run_out() { fail broker.Refusal.full }

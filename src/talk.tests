@@ -134,7 +134,7 @@ fn compare_session(edit rng: random.Rng, edit model: Model, steps: Int) {
         model.expire()
       }
       1..=3 => {
-        disconnect(client)
+        departure.disconnect(client)
         model.disconnect(client)
       }
       else => {
