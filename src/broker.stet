@@ -11,8 +11,6 @@ import ./outbox { Chunk }
 import ./path { Name, TaskPath }
 import ./task { Action, Task }
 
-const bytes_to_lose_task = 640  // Its next version and its Change, with a long name.
-
 pub shared port Shared = SharedState<Broker>
 
 pub type Refusal = job_exists | job_in_use | job_too_large | full
@@ -48,7 +46,7 @@ pub type Broker {
   phase: Phase = :new,
   last_client: ClientId = 0,
   pub readonly task_count: Int = 0,
-  has_grown: Bool = false,  // Whether a task has been added since startup.
+  pub readonly has_grown: Bool = false,  // Whether a task has been added since startup.
   quotas: Quotas = Quotas {},
 }
 
@@ -168,21 +166,13 @@ pub fn Broker.workers_in(self, job: Str) -> List<ClientId> {
   @workers_by_job.get(job)?.keys() else []
 }
 
-// How much memory has to stay free for the largest job's tasks to be announced as lost.
-pub fn Broker.spare_bytes(self) -> Int {
-  min(@task_count, @quotas.tasks_per_job) * bytes_to_lose_task
-}
-
-// Returns none if the jobs aren't saved.
-pub fn Broker.footprint(self) -> Footprint? {
-  if @phase is :new { return none }
-  Footprint { jobs: @jobs.size(), held_jobs: @jobs.size() - @idle_jobs.size(), tasks: @task_count }
-}
-
-// How much more memory the jobs may need after a restart. Until a task is added, they're the ones
-// that were restored, and the room that was kept is for their clients to come back to.
-pub fn Broker.restart_bytes(self) -> Int {
-  if @has_grown { @footprint()?.restart_bytes() else 0 } else { 0 }
+pub fn Broker.footprint(self) -> Footprint {
+  Footprint {
+    jobs: @jobs.size(),
+    held_jobs: @jobs.size() - @idle_jobs.size(),
+    tasks: @task_count,
+    max_job_size: @quotas.tasks_per_job,
+  }
 }
 
 pub fn Broker.run(edit self, edit tx: Tx, deadline: Deadline, client: ClientId, command: Command) {

@@ -26,13 +26,6 @@ pub type Mistake =
   | bad_step
   | too_deep
 
-pub fn Command.adds_tasks(self) -> Bool { self is :start(_) | :act(_, :split(_)) }
-
-// A take may link its worker to a job, and part of a task's work lengthens the fractions above it.
-pub fn Command.adds_a_little(self) -> Bool {
-  self is :act(_, action) and (action is :take_on or action.is_partial_report())
-}
-
 pub fn parse(line: [u8]) -> Command fails Mistake {
   // A `fail` of a path is read as that, whatever follows.
   claim if line.word_list() is ["fail", word, ..]

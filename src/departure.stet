@@ -80,9 +80,9 @@ fn try_to_leave_next_job(worker: ClientId, may_cut_off: Bool) -> Bool {
   saving.wait_if_behind()
   if listener.is_stopping() { return false }
   is_near_limit = shared_state.read(Shared, state => state.next_loss_may_cut_off(worker))
-  if is_near_limit or memory.is_crowded() {
+  if is_near_limit or memory.slow_clients_block_a_loss() {
     if not may_cut_off { return false }
-    memory.restore_room()
+    memory.make_room_for_a_loss()
   }
 
   gate.change((state, tx, deadline) => state.leave_next_job(edit tx, deadline, worker))

@@ -1,5 +1,7 @@
-// Estimates how much more memory the same jobs may take after a restart. The sizes were measured,
-// and test/restart_when_full_of_any_shape.py checks that they're enough.
+// Estimates how much more memory the jobs may come to need. The sizes were measured, and
+// test/loss_in_full_memory.py and test/restart_when_full_of_any_shape.py check that they're enough.
+
+const bytes_to_lose_task = 640  // Its next version and its Change, with a long name.
 
 // Restoring leaves gaps in the heap.
 const gaps_per_job = 64
@@ -10,8 +12,13 @@ const job_row = 112
 const idle_row = 112
 const held_rows = 320
 
-pub data Footprint { jobs: Int, held_jobs: Int, tasks: Int }
+// `max_job_size` is the most tasks that one job may have.
+pub data Footprint { jobs: Int, held_jobs: Int, tasks: Int, max_job_size: Int }
 
+// What it may take to announce the largest job's tasks as lost.
+pub fn Footprint.loss_bytes(self) -> Int { min(@tasks, @max_job_size) * bytes_to_lose_task }
+
+// How much more the same jobs may take after a restart.
 pub fn Footprint.restart_bytes(self) -> Int {
   // Every job comes back idle, so that table grows by those that are held, or doubles for them.
   idle_rows = max(@held_jobs, capacity(@jobs) - capacity(@jobs - @held_jobs))
@@ -33,5 +40,6 @@ fn capacity(size: Int) -> Int { 1 << max(size - 1, 0).bit_width() }
 expect [1, 2, 3, 4, 5].map(capacity) == [1, 2, 4, 4, 8]
 
 // One held job is enough to double the table of idle ones.
-expect Footprint { jobs: 1025, held_jobs: 1, tasks: 1025 }.restart_bytes()
-  > Footprint { jobs: 1025, held_jobs: 0, tasks: 1025 }.restart_bytes() + 1000 * idle_row
+expect Footprint { jobs: 1025, held_jobs: 1, tasks: 1025, max_job_size: 1 }.restart_bytes()
+  > Footprint { jobs: 1025, held_jobs: 0, tasks: 1025, max_job_size: 1 }.restart_bytes()
+    + 1000 * idle_row

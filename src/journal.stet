@@ -8,7 +8,7 @@ import ./entry { Entry }
 pub const has_work = tasks.Notify.new()
 
 pub type Journal {
-  is_on: Bool,
+  pub readonly is_on: Bool,  // Whether the jobs are saved.
   unwritten: Queue<List<u8>> = Queue(),
   oldest: MonotonicTime = MonotonicTime.distant_past(),  // When the first of those was added.
   pub readonly count: Int = 0,  // How many entries there have been.

@@ -32,7 +32,7 @@ pub const options: listener.Options = listener.Options {
 unique type Session { client: ClientId } cleanup departure.disconnect(client)
 
 pub fn handle_connection(edit connection: listener.Connection, worker_timeout: Duration) {
-  if memory.is_too_full_for_client() {
+  if not memory.has_room_for(:new_client) {
     // After `:full`, the listener would keep the connection for two more seconds.
     send_goodbye(connection.socket, :full)
     fail listener.EndReason.closed
@@ -151,20 +151,11 @@ fn answer(client: ClientId, line: [u8]) -> Reply? {
 fn run_line(client: ClientId, line: [u8]) -> Int {
   saving.wait_if_behind()
   memory.avoid_running_out()
-  var parsed = command.parse(line)
+  parsed = command.parse(line)
   if parsed is :forget(job) { departure.wait_for_losses(job) }
-  if parsed.adds_tasks() and memory.is_full_of_jobs() { fail broker.Refusal.full }
-  if parsed is :watch(_) and memory.is_full() { fail broker.Refusal.full }
-  if parsed.adds_a_little() and memory.has_run_out() { fail broker.Refusal.full }
-
-  // A failure can't be refused, but reasons could use up the room that's kept for announcing a
-  // loss.
-  if parsed is :act(target, :give_up(_)) and memory.is_full_of_jobs() {
-    parsed = :act(target, :give_up(""))
-  }
-
-  gate.change((state, tx, deadline) => state.run(edit tx, deadline, client, parsed))
-  is_partial_report = parsed is :act(_, action) and action.is_partial_report()
+  admitted = memory.admit(parsed)
+  gate.change((state, tx, deadline) => state.run(edit tx, deadline, client, admitted))
+  is_partial_report = admitted is :act(_, action) and action.is_partial_report()
   if is_partial_report { saving.needed_for_report() } else { saving.needed_for_state() }
 }
 
@@ -185,7 +176,7 @@ fn send_messages(
   // They're older than any later change, so they wait for one sync at most.
   entries_needed = saving.needed_for_state()
   while left > 0 {
-    size = if memory.is_full() { tight_chunk_size } else { chunk_size }
+    size = if memory.has_room_for(:watching) { chunk_size } else { tight_chunk_size }
     chunk = gate.change((state, _, _) => state.take_chunk(client, left, size))
     output.send(edit connection, chunk.text, entries_needed)
     if chunk.is_last { return false }
