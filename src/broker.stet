@@ -1,11 +1,14 @@
 // The state that all connections share. A change runs on a draft, so if it fails or panics, the
 // state stays as it was and the other connections carry on.
+part startup
+
 import shared_state { KeyQueue, SharedState, Table, Tx, Visitor }
 import ./audience { Audience, ClientId, Deadline }
 import ./change
 import ./command { Command }
 import ./entry { Entry, Replay, SavedJob }
 import ./footprint { Footprint }
+import ./idle { Idle, Instant }
 import ./journal { Journal }
 import ./outbox { Chunk }
 import ./path { Name, TaskPath }
@@ -16,21 +19,6 @@ pub shared port Shared = SharedState<Broker>
 pub type Refusal = job_exists | job_in_use | job_too_large | full
 
 data Quotas { tasks_per_job: Int = 100_000, tasks: Int = 2_000_000 }
-
-// Only the date means anything after a restart.
-data Instant { time: MonotonicTime, date: Moment }
-
-fn Instant.now() -> Instant { Instant { time: Clock.monotonic(), date: Clock.now() } }
-
-// When a job was left with no holder. One that was restored has no date if it was still held.
-type Idle = since(Instant) | restored(Moment?)
-
-// The saved jobs that had been idle since `cutoff`, and so weren't restored.
-pub data Expired { cutoff: Moment, jobs: List<SavedJob> = [], task_count: Int = 0 }
-
-// A start may fail at any point until the broker comes up. So until then, a broker that was
-// restored keeps just what was saved, and no job expires.
-type Phase = new | starting(Frozen<Expired>) | restarted(Instant)
 
 // `idle` is set while nobody holds any of its tasks.
 type Job { root: Frozen<Task>, idle: Idle? = none }
@@ -43,7 +31,8 @@ pub type Broker {
   idle_jobs: KeyQueue<Text> = KeyQueue(),  // The one that has been idle longest is first.
   audience: Audience = Audience.new(),
   pub readonly journal: Journal = Journal(is_on: false),
-  phase: Phase = :new,
+  pub readonly expired: Frozen<Expired>? = none,  // These stay in the folder until it comes up.
+  came_up: Instant? = none,  // When a broker that was restored began to listen.
   last_client: ClientId = 0,
   pub readonly task_count: Int = 0,
   pub readonly has_grown: Bool = false,  // Whether a task has been added since startup.
@@ -60,66 +49,6 @@ fn Broker.visit_tables(edit self, edit visitor: Visitor) {
 }
 
 pub fn new() -> SharedState<Broker> { shared_state.new(Broker {}, Broker.visit_tables) }
-
-// Returns a broker that keeps a journal, and has the saved jobs. It has yet to come up.
-pub fn restore(take saved: Replay, keep: Duration) -> SharedState<Broker> {
-  shared_state.new(Broker.restored(saved, keep), Broker.visit_tables)
-}
-
-fn Broker.restored(take saved: Replay, keep: Duration) -> Broker {
-  var broker = Broker { journal: Journal(is_on: true) }, trees = List<(Moment?, Frozen<Task>)>()
-  var expired = Expired { cutoff: Clock.now() - keep }
-  while saved.next_job() is some(job) {
-    size = job.root.size()
-    broker.task_count += size
-    if job.has_expired(expired.cutoff) {
-      expired.task_count += size
-      expired.jobs.push(job)
-      continue
-    }
-
-    trees.push((job.idle_since, Frozen.of(job.root.restored())))
-  }
-
-  // The tables are filled last, or they could double where they had only grown by an eighth.
-  trees.sort_by(((date, _)) => (date is none, date else Moment.epoch()))
-  for (date, root) in trees {
-    broker.jobs.put(root.name, Job { root, idle: :restored(date) })
-    broker.idle_jobs.push_back(root.name)
-  }
-
-  broker.phase = :starting(Frozen.of(expired))
-  broker
-}
-
-// Drops the jobs that had expired, and starts the time of those that were held. Returns the entry
-// that says so. It isn't put in the journal, where adding one fails if memory is very short.
-pub fn Broker.come_up(edit self) -> Entry {
-  :starting(expired) = @phase else panic("a broker comes up once")
-  now = Instant.now()
-  @task_count -= expired.task_count
-  came_up = Entry.came_up(now.date, expired.cutoff)
-  @phase = :restarted(now)
-  came_up
-}
-
-// Returns none while the job is held, or if it was restored and the broker has yet to come up.
-fn Broker.idle_since(self, job: Job) -> Instant? {
-  match try job.idle {
-    :since(instant) => instant
-    :restored(saved) => {
-      :restarted(startup) = @phase else return none
-      date = entry.counts_from(saved, startup.date)
-      Instant { time: startup.time - (startup.date - date), date }
-    }
-  }
-}
-
-// The date that's saved with a job. Until the broker has come up, it's the one that was read.
-fn Broker.idle_date(self, job: Job) -> Moment? {
-  if @phase is :starting(_) and job.idle is some(:restored(saved)) { return saved }
-  @idle_since(job)?.date
-}
 
 pub fn Broker.connect(edit self) -> ClientId {
   @last_client += 1
@@ -190,8 +119,7 @@ pub fn Broker.run(edit self, edit tx: Tx, deadline: Deadline, client: ClientId, 
 // Forgets one job that has been idle for `keep`, and returns false if there's none.
 pub fn Broker.expire_one(edit self, edit tx: Tx, deadline: Deadline, keep: Duration) -> Bool {
   name = @idle_jobs.first() else return false
-  since = @idle_since(@jobs.at(name)) else return false
-  if Clock.monotonic() - since.time < keep { return false }
+  if not (@jobs.at(name).idle?.has_lasted(keep, @came_up) else false) { return false }
   @remove_job(edit tx, deadline, name)
   true
 }
@@ -219,13 +147,8 @@ pub fn Broker.take_record(edit self, size: Int) -> List<u8> { @journal.take_reco
 pub fn Broker.every_job(self) -> List<(Frozen<Task>, Moment?)> {
   var jobs = List<(Frozen<Task>, Moment?)>()
   jobs.reserve(@jobs.size())
-  @jobs.each((_, job) => jobs.push((job.root, @idle_date(job))))
+  @jobs.each((_, job) => jobs.push((job.root, job.idle?.date_to_save(@came_up))))
   jobs
-}
-
-// The jobs that have to stay in the folder besides those, in case this start fails.
-pub fn Broker.expired(self) -> Frozen<Expired>? {
-  if @phase is :starting(expired) { expired } else { none }
 }
 
 fn Broker.find(self, target: TaskPath) -> Frozen<Task>? {

@@ -2,6 +2,7 @@
 // which has whole entries, end to end. It begins with a checkpoint of every job, and then has their
 // changes.
 import bytes { Bytes }
+import ./idle
 import ./path { Name, TaskPath }
 import ./task { Action, Row, SavedTask, Task }
 
@@ -49,12 +50,6 @@ fn list_saved_tasks<E>(branch: SavedTask, add: fn(take Entry) fails E) fails E {
   for child in branch.children { list_saved_tasks(child, add) }
 
   add(:task(branch.row, branch.children.size))
-}
-
-// The date that a job counts from once a broker has come up. That's the startup's own if the job
-// has none, or if its date seems to be ahead.
-pub fn counts_from(idle_since: Moment?, startup: Moment) -> Moment {
-  min(idle_since else startup, startup)
 }
 
 // The jobs that the records so far come to.
@@ -108,7 +103,7 @@ fn Replay.apply(edit self, take entry: Entry) -> Bool {
     }
     :came_up(date, cutoff) => {
       @jobs.retain((_, job) => not job.has_expired(cutoff))
-      for _, edit job in @jobs { job.idle_since = counts_from(job.idle_since, date) }
+      for _, edit job in @jobs { job.idle_since = idle.counts_from(job.idle_since, date) }
 
       true
     }

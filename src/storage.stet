@@ -126,7 +126,7 @@ fn write_checkpoint(checkpoint: wal.Checkpoint) -> Bool {
   write_entries()
   checkpoint.set_last_seq(wal.last_seq())
   var jobs = shared_state.read(Shared, state => state.every_job()), record = List<u8>()
-  expired = shared_state.read(Shared, state => state.expired())
+  expired = shared_state.read(Shared, state => state.expired)
   {
     while jobs.pop() is some((root, idle_since)) {
       entry.list_job(root.value, idle_since, next => add_entry(checkpoint, edit record, next))
