@@ -10,7 +10,6 @@ import ./entry { Entry, Replay, SavedJob }
 import ./footprint { Footprint }
 import ./idle { Idle, Instant }
 import ./journal { Journal }
-import ./outbox { Chunk }
 import ./path { Name, TaskPath }
 import ./task { Action, Task }
 
@@ -29,8 +28,8 @@ pub type Broker {
   workers_by_job: Table<Text, KeyQueue<ClientId>> = Table(),
   jobs_by_worker: Table<ClientId, KeyQueue<Text>> = Table(),  // The inverse of that.
   idle_jobs: KeyQueue<Text> = KeyQueue(),  // The one that has been idle longest is first.
-  audience: Audience = Audience.new(),
-  pub readonly journal: Journal = Journal(is_on: false),
+  pub audience: Audience = Audience.new(),
+  pub journal: Journal = Journal(is_on: false),
   pub readonly expired: Frozen<Expired>? = none,  // These stay in the folder until it comes up.
   came_up: Instant? = none,  // When a broker that was restored began to listen.
   last_client: ClientId = 0,
@@ -126,22 +125,6 @@ pub fn Broker.expire_one(edit self, edit tx: Tx, deadline: Deadline, keep: Durat
 
 // Returns whether the client has ever started or taken a task.
 pub fn Broker.is_worker(self, client: ClientId) -> Bool { @jobs_by_worker.has(client) }
-
-pub fn Broker.message_count(self, client: ClientId) -> Int { @audience.message_count(client) }
-
-pub fn Broker.is_cut_off(self, client: ClientId) -> Bool { @audience.is_cut_off(client) }
-
-pub fn Broker.stop_watching(edit self, client: ClientId) { @audience.remove(client) }
-
-pub fn Broker.take_chunk(edit self, client: ClientId, count: Int, size: Int) -> Chunk {
-  @audience.take_chunk(client, count, size)
-}
-
-pub fn Broker.burden(self) -> Int { @audience.burden }
-
-pub fn Broker.cut_off_heaviest(edit self, edit tx: Tx) { @audience.cut_off_heaviest(edit tx) }
-
-pub fn Broker.take_record(edit self, size: Int) -> List<u8> { @journal.take_record(size) }
 
 // Each job's tree, and the date on which it became idle.
 pub fn Broker.every_job(self) -> List<(Frozen<Task>, Moment?)> {

@@ -66,7 +66,7 @@ fn saved(entries: List<entry.Entry>) -> Replay {
 test "restored jobs count toward the limits" {
   var before = Broker { journal: Journal(is_on: true) }, replay = Replay()
   before.obey(1, ["start one", "split one a:1 b:1", "start two"])
-  expect replay.add(before.take_record(1000))
+  expect replay.add(before.journal.take_record(1000))
 
   var broker = Broker.restored(replay, 1h)
   broker.quotas = Quotas { tasks_per_job: 3, tasks: 5 }

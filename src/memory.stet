@@ -134,7 +134,7 @@ fn excess(metric: net.Metric, percentage: Int, spare: Int) -> Int {
 fn reading(metric: net.Metric) -> Int { runtime.read(metric) else 0 }
 
 fn backlogs_crowd(spare: Int) -> Bool {
-  shared_state.read(Shared, state => state.burden()) >= min_burden
+  shared_state.read(Shared, state => state.audience.burden) >= min_burden
     and not config.has_memory_for_growth(spare)
 }
 
@@ -147,7 +147,7 @@ fn stalls_to_end(spare: Int) -> Size {
 type Rollback {}
 
 fn shed_one() {
-  shared_state.change(Shared, (state, tx) => state.cut_off_heaviest(edit tx))
+  shared_state.change(Shared, (state, tx) => state.audience.cut_off_heaviest(edit tx))
 
   // What a change drops is freed by the next one. This one fails, since committing even an empty
   // change panics if memory is still very short.

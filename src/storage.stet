@@ -113,7 +113,7 @@ fn write_entries() {
 
   // When memory is very short, a change that removes nothing panics. So this looks first.
   while unwritten_since() is not none {
-    write(shared_state.change(Shared, (state, _) => state.take_record(record_size)))
+    write(shared_state.change(Shared, (state, _) => state.journal.take_record(record_size)))
   }
 }
 

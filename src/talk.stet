@@ -100,7 +100,7 @@ fn has_next_line(connection: listener.Connection) -> Bool {
 // off, or gave up waiting for it to read. A close that has arrived is seen at once, but a wait
 // with no time at all wouldn't look.
 fn has_left(socket: net.ConnId, client: ClientId) -> Bool {
-  not shared_state.read(Shared, state => state.is_cut_off(client))
+  not shared_state.read(Shared, state => state.audience.is_cut_off(client))
     and tasks.limit_waits(100ms, () => Net.wait_for_close(socket)) is :closed
 }
 
@@ -119,7 +119,7 @@ fn run_last_lines(client: ClientId, take input: List<u8>, read_more: fn() -> Lis
       if lines.line().size > max_line_size { return }
 
       // Nobody will read its updates, so they mustn't use up the memory that its work needs.
-      gate.change((state, _, _) => state.stop_watching(client))
+      gate.change((state, _, _) => state.audience.remove(client))
       if answer(client, lines.line()) is none or not tasks.yield_now() { return }
     } else {
       input.append(read_more() else return)
@@ -160,7 +160,7 @@ fn run_line(client: ClientId, line: [u8]) -> Int {
 }
 
 fn message_count(client: ClientId) -> Int {
-  shared_state.read(Shared, state => state.message_count(client))
+  shared_state.read(Shared, state => state.audience.message_count(client))
 }
 
 // Returns false if the client has been cut off. It leaves the messages that arrive meanwhile, or a
@@ -177,7 +177,7 @@ fn send_messages(
   entries_needed = saving.needed_for_state()
   while left > 0 {
     size = if memory.has_room_for(:watching) { chunk_size } else { tight_chunk_size }
-    chunk = gate.change((state, _, _) => state.take_chunk(client, left, size))
+    chunk = gate.change((state, _, _) => state.audience.take_chunk(client, left, size))
     output.send(edit connection, chunk.text, entries_needed)
     if chunk.is_last { return false }
     left -= chunk.finished

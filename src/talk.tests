@@ -104,7 +104,10 @@ fn collect(edit rng: random.Rng, client: ClientId) -> List<Text> {
   var text = ""
   while message_count(client) > 0 {
     size = 1 + rng.below(200)
-    text += shared_state.change(Shared, (state, _) => state.take_chunk(client, 1, size)).text
+    text += shared_state.change(
+      Shared,
+      (state, _) => state.audience.take_chunk(client, 1, size),
+    ).text
   }
 
   text.lines().map(line => "{line}")
@@ -186,7 +189,7 @@ test "a broker that's restored from its journal goes on as if every client had l
 
       compare_session(edit rng, edit model, 100)
       while shared_state.read(Shared, state => state.journal.unwritten_since()) is not none {
-        expect saved.add(shared_state.change(Shared, (state, _) => state.take_record(100)))
+        expect saved.add(shared_state.change(Shared, (state, _) => state.journal.take_record(100)))
       }
     }
 
