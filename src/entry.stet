@@ -22,34 +22,41 @@ pub type Entry is Bytes =
 
 pub fn Entry.add_to(self, edit record: List<u8>) { bytes.encode_to(self, edit record) }
 
+// A checkpoint lists live tasks, and also saved ones that haven't been restored.
+pub trait Listed {
+  own_row(self) -> Row
+  child_count(self) -> Int
+  child(self, at: Int) -> read Self
+}
+
+pub Task is Listed {
+  fn own_row(self) -> Row { @row() }
+  fn child_count(self) -> Int { @children.size }
+  fn child(self, at: Int) -> read Task { @children[at].value }
+}
+
+pub SavedTask is Listed {
+  fn own_row(self) -> Row { @row }
+  fn child_count(self) -> Int { @children.size }
+  fn child(self, at: Int) -> read SavedTask { @children[at] }
+}
+
 // Passes `add` the entries that stand for a job in a checkpoint.
-pub fn list_job<E>(root: Task, idle_since: Moment?, add: fn(take Entry) fails E) fails E {
+pub fn list_job<E>(root: any Listed, idle_since: Moment?, add: fn(take Entry) fails E) fails E {
   list_tasks(root, add)
   add(:job(idle_since))
 }
 
-fn list_tasks<E>(branch: Task, add: fn(take Entry) fails E) fails E {
-  for child in branch.children { list_tasks(child.value, add) }
+fn list_tasks<E>(branch: any Listed, add: fn(take Entry) fails E) fails E {
+  for at in 0..branch.child_count() { list_tasks(branch.child(at), add) }
 
-  add(:task(branch.row(), branch.children.size))
+  add(:task(branch.own_row(), branch.child_count()))
 }
 
 pub data SavedJob { root: SavedTask, idle_since: Moment? = none }
 
 pub fn SavedJob.has_expired(self, cutoff: Moment) -> Bool {
   @idle_since is some(date) and date <= cutoff
-}
-
-// Does as `list_job` does, for a job that hasn't been restored.
-pub fn SavedJob.list<E>(self, add: fn(take Entry) fails E) fails E {
-  list_saved_tasks(@root, add)
-  add(:job(@idle_since))
-}
-
-fn list_saved_tasks<E>(branch: SavedTask, add: fn(take Entry) fails E) fails E {
-  for child in branch.children { list_saved_tasks(child, add) }
-
-  add(:task(branch.row, branch.children.size))
 }
 
 // The jobs that the records so far come to.

@@ -54,7 +54,8 @@ test "a checkpoint gives the same job, however it's cut into records" {
   if each(true, false) {
     list_job(root, noon, entry => entries.push(entry))
   } else {
-    half_done_job().list(entry => entries.push(entry))
+    saved = half_done_job()
+    list_job(saved.root, saved.idle_since, entry => entries.push(entry))
   }
 
   job = only_job(entries.chunks(each(1, 2, 100)).map(chunk => copy chunk))

@@ -133,7 +133,9 @@ fn write_checkpoint(checkpoint: wal.Checkpoint) -> Bool {
     }
 
     if expired is some(unrestored) {
-      for job in unrestored.jobs { job.list(next => add_entry(checkpoint, edit record, next)) }
+      for job in unrestored.jobs {
+        entry.list_job(job.root, job.idle_since, next => add_entry(checkpoint, edit record, next))
+      }
     }
   } catch Canceled(_) {
     return false
