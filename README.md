@@ -1,32 +1,71 @@
 # Nested job progress broker
 
-A TCP server that rolls workers' progress up a tree of tasks, and sends each watcher only the depth and fineness that it asked for. Jobs survive a restart only if you give it a folder with `--data`. It has no sign-in and no quota for each client, so one client can fill it. Listen only where you trust everyone who can connect.
+A long import or build often splits into tasks that run on different machines, and it's hard to tell how far along the whole job is. This broker is a TCP server that keeps track of that. *Workers* tell it how their job is divided and how much they've finished, and it adds their progress up the tree of tasks. *Watchers* follow any branch of a job, and each is sent only as much detail as it asked for. If a worker disappears, its unfinished tasks are announced as lost, so that another can take them over.
+
+## Running it
+Build the broker and start it. It prints `listening on 127.0.0.1:9000`, and runs until you press Ctrl-C.
 
     stet build
     tmp/main --listen 127.0.0.1:9000
 
-`--worker-timeout 60s` is how long a worker may be silent. `--keep 24h` is how long a job is kept once no worker holds any of its tasks. `--data DIR` is where to keep jobs across a restart.
+| Option | What it sets |
+|-|-|
+| `--listen HOST:PORT` | This is where workers and watchers connect. It's required. |
+| `--data DIR` | This is the folder in which to keep jobs. Without it, they don't survive a restart. |
+| `--worker-timeout 60s` | This is how long a worker may be silent before its tasks are lost. |
+| `--keep 24h` | This is how long a job is kept once no worker holds any of its tasks. |
 
-## An example
-Three clients connect, with any tool that sends lines. Each command is answered with `ok`, which is left out here.
+The broker has no sign-in and no quota for each client, so one client can fill it. Listen only where you trust everyone who can connect.
 
-    watcher> watch import 0 25
-    lead>    start import
-    watcher< task import running 0.00% failed=0 lost=0
-    lead>    split import users:1 orders:3
-    lead>    take import/users
-    lead>    report import/users 500 500
-    watcher< task import running 25.00% failed=0 lost=0
-    helper>  take import/orders
-    helper>  report import/orders 10 90
-    helper>  report import/orders 40 90
-    watcher< task import running 58.33% failed=0 lost=0
-    helper disconnects
-    watcher< task import running 58.33% failed=0 lost=1
-    lead>    take import/orders
-    watcher< task import running 58.33% failed=0 lost=0
-    lead>    report import/orders 90 90
-    watcher< task import done 100.00% failed=0 lost=0
+## A first job
+A client is any program that can send lines of text over TCP. With the broker running, paste this into bash in a second terminal. It connects a watcher and two workers. The watcher follows the job `import` as a whole, in steps of 25%. The lead splits that job in two, and its helper disconnects partway through the larger part.
+
+```bash
+exec 3<>/dev/tcp/127.0.0.1/9000 4<>/dev/tcp/127.0.0.1/9000 5<>/dev/tcp/127.0.0.1/9000
+watcher=3 lead=4 helper=5
+ask() { echo "$2" >&"$1"; read -r reply <&"$1"; echo "$2: $reply"; }
+hear() { read -r line <&"$watcher"; echo "    $line"; }
+
+ask $watcher 'watch import 0 25'
+ask $lead 'start import'; hear
+ask $lead 'split import users:1 orders:3'
+ask $lead 'take import/users'
+ask $lead 'report import/users 500 500'; hear
+ask $helper 'take import/orders'
+ask $helper 'report import/orders 10 90'
+ask $helper 'report import/orders 40 90'; hear
+exec 5>&-; echo 'The helper disconnects.'; hear
+ask $lead 'take import/orders'; hear
+ask $lead 'report import/orders 90 90'; hear
+ask $lead 'forget import'; hear
+exec 3>&- 4>&-
+```
+
+It prints each command with its reply. The indented lines are what the watcher is sent.
+
+```text
+watch import 0 25: ok
+start import: ok
+    task import running 0.00% failed=0 lost=0
+split import users:1 orders:3: ok
+take import/users: ok
+report import/users 500 500: ok
+    task import running 25.00% failed=0 lost=0
+take import/orders: ok
+report import/orders 10 90: ok
+report import/orders 40 90: ok
+    task import running 58.33% failed=0 lost=0
+The helper disconnects.
+    task import running 58.33% failed=0 lost=1
+take import/orders: ok
+    task import running 58.33% failed=0 lost=0
+report import/orders 90 90: ok
+    task import done 100.00% failed=0 lost=0
+forget import: ok
+    gone import
+```
+
+`users` has a quarter of the weight, so finishing it takes the job to 25%. The watcher isn't told of the report of 10 in 90, since 33.33% doesn't reach its next step. It's told of the loss and the finish whatever its step is.
 
 ## The protocol
 A command is one line, which has to be UTF-8 apart from any reason. Its reply is `ok` or `error WORD`, and comes after any updates that it caused. A refused command changes nothing. Commands may be pipelined, but a client that stays connected has to read its replies.
@@ -46,14 +85,7 @@ A path such as `import/orders/part-1` is a job's name and then a child's at each
 | `watch PATH DEPTH STEP` | Sends the branch as it is now, and after the `ok`, its changes. Depth 0 is the task alone, 1 adds its children, and so on. `STEP` is a percentage from 0.01 to 100. The task needn't exist yet. |
 | `unwatch PATH` | Ends that watch. |
 
-A worker *holds* the tasks that it's running, and those that it declared and nobody has taken yet. When its connection ends, for any reason, they become `lost`.
-
-A worker that's still sending bytes isn't silent, even if its line is unfinished, since a long line may be slow to arrive.
-
-Being sent updates can make a worker's timeout late, since its silence is only checked between writes. One that's still reading a backlog isn't timed out until that ends, and one that hangs with updates waiting can take two timeouts or a little more to be lost. So a worker that wants to watch should do it on a second connection.
-
-A reason may be whatever a tool printed, on one line. Each run of ASCII white space in it becomes one space. Then each control character, line or paragraph separator and mark of text direction becomes a `?`, and so does each byte that isn't part of a UTF-8 character. Last, it's cut to the whole characters that fit in 256 bytes, and a space at its end is dropped.
-
+### What watchers are sent
 Watchers are sent these lines:
 
     task PATH STATUS PERCENT% failed=N lost=N [skipped] [REASON]
@@ -61,6 +93,11 @@ Watchers are sent these lines:
 
 `STATUS` is `waiting`, `running`, `done`, `failed` or `lost`. `PERCENT` is rounded down to two places. The two counts are of tasks below this one at any depth, so a shallow watcher still hears of deep trouble. A task that was skipped is `done`, with the word `skipped` after its counts, and then its reason if it was `failed` with one. The tasks above it don't get the word. A line is sent when a task appears or is forgotten, when its status or a count changes, and when its percentage crosses a multiple of the step.
 
+A watch begins with a *picture* of its branch as it is now, which lists a parent before its children. A later change lists children first, so a parent is never shown as complete ahead of them. A change that several of a connection's watches want is sent once.
+
+A reason may be whatever a tool printed, on one line. Each run of ASCII white space in it becomes one space. Then each control character, line or paragraph separator and mark of text direction becomes a `?`, and so does each byte that isn't part of a UTF-8 character. Last, it's cut to the whole characters that fit in 256 bytes, and a space at its end is dropped.
+
+### Errors
 | `error` | Because |
 |-|-|
 | `bad_arguments`, `bad_path`, `bad_children`, `bad_units`, `bad_depth`, `bad_step`, `duplicate_name` | The command is malformed, or a value is out of range |
@@ -71,19 +108,13 @@ Watchers are sent these lines:
 
 When the broker closes a connection, it tries to say why: `bye` and then `bad_command`, `line_too_long`, `timed_out`, `too_slow`, `full` or `shutting_down`.
 
-**Limits.** Weights and totals go from 1 to 10^15. A task has up to 1,000 children, a job 16 levels and 100,000 tasks, and the broker 2,000,000 tasks if memory allows. A line has up to 128 KB, even a `fail`. A connection has up to 256 watches, and is cut off as `too_slow` if a change arrives while 250,000 lines are waiting for it. Only the lines that it asked for count, until they're handed to the network, and a picture doesn't. If memory runs short, the watchers whose backlogs take the most are cut off sooner, as `full`.
+### When a worker leaves or goes silent
+A worker *holds* the tasks that it's running, and those that it declared and nobody has taken yet. When its connection ends, for any reason, they become `lost`.
 
-**Memory.** The limit is `STET_MEMORY`, such as `2G`, or else the container's or the machine's. The broker keeps room to announce a loss, which is 64 MB once it has 100,000 tasks. It's `full` when what it holds and that room come to 70% of the limit. An idle connection takes about 13 KB. If connections would use that room, new ones get `bye full`, though one for each MB of the limit is always let in. Clients that have stopped reading are disconnected if their buffers are in the way, with no `bye`.
+A worker that's still sending bytes isn't silent, even if its line is unfinished, since a long line may be slow to arrive.
 
-With `--data`, it also keeps room for a restart in the same memory, so that workers can take their tasks again and watchers can watch. That's 40 bytes for each task and 64 to 300 for each job. `start` and `split` are refused sooner still, to leave 1% of the limit for watchers, and room for the tables of jobs to grow. Near that point, a restart may be enough to have those two refused. These are about the most that it then holds, with short names:
+Being sent updates can make a worker's timeout late, since its silence is only checked between writes. One that's still reading a backlog isn't timed out until that ends, and one that hangs with updates waiting can take two timeouts or a little more to be lost. So a worker that wants to watch should do it on a second connection.
 
-| With `--data` and | Jobs of 99,100 tasks | Finished jobs of one task | Running jobs of one task |
-|-|-:|-:|-:|
-| `STET_MEMORY=256M` | 3 | 160,000 | 100,000 |
-| `STET_MEMORY=1G` | 20 | 1,040,000 | 520,000 |
-| `STET_MEMORY=1500M` | 20 | 1,450,000 | 940,000 |
-
-## Leaving, and being heard
 When a client closes, the broker runs every whole line that reached it, in order, even though the replies can't be delivered. Only then does it announce what the client still holds as lost. It never runs an unfinished last line, or anything after it has itself ended the connection.
 
 Lines that the network throws away can't be recovered. Closing with replies unread resets the connection, and then the client's system drops whatever it hadn't yet delivered. Linux keeps what had reached the broker's machine, but other systems and proxies may drop that too. So to be sure that it was heard, a script has to read the reply to its last line before it closes:
@@ -130,26 +161,6 @@ Everything that's saved has a checksum. But some damage can't be told from a wri
 - After a crash, the loss of the log's end, back as far as the point where it was last rewritten.
 
 Nor can it tell an emptied folder from a new one, or an old copy from the latest. It ignores damage to bytes that it doesn't need, such as the zeros that pad the log.
-
-### Cost
-The folder holds one copy of the jobs, and a log of the changes since. It's rewritten at each start and stop, when the log outgrows both the copy and 1 MB, and when half of the tasks have gone. So it stays within about twice the size of the copy, plus 1 MB, and needs room for one more copy during a rewrite.
-
-These are for one job of 100,000 tasks, after a kill, on a 4-core virtual machine whose disk syncs in 0.1 ms:
-
-| The job | One copy | Time to start |
-|-|-:|-:|
-| Short names, all waiting or all done | 2.9 MB | 0.1 s |
-| The longest names, each failed with the longest reason | 35 MB | 0.4 s |
-| Each partly done, with unrelated totals of 15 digits | 4.2 MB | 3.6 s |
-| The same, 16 levels deep | 4.2 MB | 4.0 s |
-
-The last two are the time that it takes to add up exact fractions. A broker with 2,000,000 tasks started in 1.6 s as 20 jobs, and in 4.8 s as 2,000,000 jobs. Starting briefly takes up to half as much memory again as running does.
-
-| Pipelined reports short of their total, each second | Without `--data` | With it |
-|-|-:|-:|
-| A job of one task | 520,000 | 360,000 |
-| A job of 99,100 tasks | 30,000 | 26,000 |
-| The longest path | 64,000 | 41,000 |
 
 ## What's proved, and what's only tested
 The proofs are about one line that's read, or one job's tree and one change to it. They cover the calls that don't panic or run out of memory. What the broker does at its limits is only tested: it can refuse a valid `split`, `take` or unfinished `report`, drop a failure's reason, or cut off a watcher.
@@ -199,3 +210,42 @@ The proofs stop there, and the rest is only tested:
 - That other clients wait two seconds at most while thousands of workers leave, and that each loss is announced (test/no_delay_from_many_departures.py and test/no_delay_from_costly_departures.py).
 - That a departed worker is still announced as lost when tasks, watches, backlogs, expired jobs or reasons have filled memory, or many watchers want different parts of its job (test/loss_in_full_memory.py and test/loss_reaches_each_watcher.py). So it is beside thousands of clients that are idle, stalled or in the middle of a line (test/loss_beside_arriving_crowd.py and test/loss_beside_connected_crowd.py). The room that's kept for that is an estimate.
 - That a worker is refused, and not dropped, when its own work has used up memory, and that a skip is still accepted then (test/work_ends_in_full_memory.py).
+
+## Limits and costs
+Weights and totals go from 1 to 10^15. A task has up to 1,000 children, a job 16 levels and 100,000 tasks, and the broker 2,000,000 tasks if memory allows. A line has up to 128 KB, even a `fail`. A connection has up to 256 watches, and is cut off as `too_slow` if a change arrives while 250,000 lines are waiting for it. Only the lines that it asked for count, until they're handed to the network, and a picture doesn't. If memory runs short, the watchers whose backlogs take the most are cut off sooner, as `full`.
+
+### Memory
+The limit is `STET_MEMORY`, such as `2G`, or else the container's or the machine's. The broker keeps room to announce a loss, which is 64 MB once it has 100,000 tasks. It's `full` when what it holds and that room come to 70% of the limit. An idle connection takes about 13 KB. If connections would use that room, new ones get `bye full`, though one for each MB of the limit is always let in. Clients that have stopped reading are disconnected if their buffers are in the way, with no `bye`.
+
+With `--data`, it also keeps room for a restart in the same memory, so that workers can take their tasks again and watchers can watch. That's 40 bytes for each task and 64 to 300 for each job. `start` and `split` are refused sooner still, to leave 1% of the limit for watchers, and room for the tables of jobs to grow. Near that point, a restart may be enough to have those two refused. These are about the most that it then holds, with short names:
+
+| With `--data` and | Jobs of 99,100 tasks | Finished jobs of one task | Running jobs of one task |
+|-|-:|-:|-:|
+| `STET_MEMORY=256M` | 3 | 160,000 | 100,000 |
+| `STET_MEMORY=1G` | 20 | 1,040,000 | 520,000 |
+| `STET_MEMORY=1500M` | 20 | 1,450,000 | 940,000 |
+
+### Disk and startup
+The folder holds one copy of the jobs, and a log of the changes since. It's rewritten at each start and stop, when the log outgrows both the copy and 1 MB, and when half of the tasks have gone. So it stays within about twice the size of the copy, plus 1 MB, and needs room for one more copy during a rewrite.
+
+These are for one job of 100,000 tasks, after a kill, on a 4-core virtual machine whose disk syncs in 0.1 ms:
+
+| The job | One copy | Time to start |
+|-|-:|-:|
+| Short names, all waiting or all done | 2.9 MB | 0.1 s |
+| The longest names, each failed with the longest reason | 35 MB | 0.4 s |
+| Each partly done, with unrelated totals of 15 digits | 4.2 MB | 3.6 s |
+| The same, 16 levels deep | 4.2 MB | 4.0 s |
+
+The last two are the time that it takes to add up exact fractions. A broker with 2,000,000 tasks started in 1.6 s as 20 jobs, and in 4.8 s as 2,000,000 jobs. Starting briefly takes up to half as much memory again as running does.
+
+### Speed
+With `--data`, the broker takes somewhat fewer reports each second.
+
+| Pipelined reports short of their total, each second | Without `--data` | With it |
+|-|-:|-:|
+| A job of one task | 520,000 | 360,000 |
+| A job of 99,100 tasks | 30,000 | 26,000 |
+| The longest path | 64,000 | 41,000 |
+
+Two cases are much slower. Many watches on single leaves slow their job down, even though they're sent almost nothing. Taking and finishing 99,000 tasks took 27 s with no watcher, 161 s with 5,000 watchers of one leaf each, and 258 s with 100 watchers of 256 leaves each. Reporting on many partly done tasks with unrelated totals is slow too, since the exact fractions grow long. Taking, partly reporting and failing 99,000 tasks took about 3 minutes with weights and totals of 9 digits, and 6 minutes with 15.
