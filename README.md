@@ -85,8 +85,10 @@ A path such as `import/orders/part-1` is a job's name and then a child's at each
 | `watch PATH DEPTH STEP` | Sends the branch as it is now, and after the `ok`, its changes. Depth 0 is the task alone, 1 adds its children, and so on. `STEP` is a percentage from 0.01 to 100. The task needn't exist yet. |
 | `unwatch PATH` | Ends that watch. |
 
+A worker *holds* the tasks that it's running, and those that it declared and nobody has taken yet. When its connection ends, for any reason, they become `lost`.
+
 ### What watchers are sent
-Watchers are sent these lines:
+There are two kinds of line:
 
     task PATH STATUS PERCENT% failed=N lost=N [skipped] [REASON]
     gone PATH
@@ -108,9 +110,7 @@ A reason may be whatever a tool printed, on one line. Each run of ASCII white sp
 
 When the broker closes a connection, it tries to say why: `bye` and then `bad_command`, `line_too_long`, `timed_out`, `too_slow`, `full` or `shutting_down`.
 
-### When a worker leaves or goes silent
-A worker *holds* the tasks that it's running, and those that it declared and nobody has taken yet. When its connection ends, for any reason, they become `lost`.
-
+### When a worker goes silent or leaves
 A worker that's still sending bytes isn't silent, even if its line is unfinished, since a long line may be slow to arrive.
 
 Being sent updates can make a worker's timeout late, since its silence is only checked between writes. One that's still reading a backlog isn't timed out until that ends, and one that hangs with updates waiting can take two timeouts or a little more to be lost. So a worker that wants to watch should do it on a second connection.
@@ -163,53 +163,68 @@ Everything that's saved has a checksum. But some damage can't be told from a wri
 Nor can it tell an emptied folder from a new one, or an old copy from the latest. It ignores damage to bytes that it doesn't need, such as the zeros that pad the log.
 
 ## What's proved, and what's only tested
-The proofs are about one line that's read, or one job's tree and one change to it. They cover the calls that don't panic or run out of memory. What the broker does at its limits is only tested: it can refuse a valid `split`, `take` or unfinished `report`, drop a failure's reason, or cut off a watcher.
+A proof holds for every input, where a test tries only some. The proofs here are about one line that's read, or one job's tree and one change to it, and they cover the calls that don't panic or run out of memory. What joins those pieces is only tested: most of reading a command, looking up its job and that job's watchers, remembering which jobs a worker is in, and queuing each watcher's messages. For that, random sessions are compared with a plain model, line for line and error for error (src/model.tests and src/talk.tests). Races, timeouts and crashes are simulated (src/main.tests and src/restarts.tests). The scripts in test/ run the built broker, and each is named for the rule that it checks.
 
-Proved, of every line that's read (src/command.stet):
-- `fail` and a valid path are read as a failure of that task, whatever bytes follow.
-- The reason that's kept is UTF-8 of at most 256 bytes, with no control character and no line or paragraph separator. Just what's kept of it is only tested.
+To run all of it, use `stet prove --thorough` and then `stet test --thorough --scripts`.
 
-Proved, of every task in every tree (src/task.stet):
-- A parent is complete exactly when every child is, and a task's percentage is 100 exactly when it's complete. A skipped task counts as complete, and a parent is never skipped itself.
-- A parent's progress is the exact weighted sum of its children's, and its percentage is that, rounded down. The library's greatest common divisor, which keeps fractions short, is checked on every call.
+### Progress is exact, and a task is complete only when its children are
+It's proved, of every task in every tree, that:
+- A parent is complete exactly when every child is, and a task's percentage is 100 exactly when it's complete. A skipped task counts as complete.
+- A parent's progress is the exact weighted sum of its children's, and its percentage is that, rounded down.
 - Its counts of the tasks below it, and of the failed and lost ones, are right. No two of its children share a name.
 
-Proved, of what workers do to a tree (src/actions.stet and src/ownership.stet):
+The library's greatest common divisor, which keeps fractions short, isn't proved, but is checked on every call. The claims are in src/task.stet.
+
+### A command does what it says, and leaves other workers' tasks alone
+It's proved that:
 - The tree accepts every valid `take`, `split`, `report`, `fail` and `skip`, and gives any other the right error.
 - A report sets its task to exactly `DONE`/`TOTAL`. A split makes just the children that were declared, waiting at 0%, with their weights. `take` and `fail` set the status and keep the progress. A skip makes its task skipped, at 100%, with the reason that it had if it was failed. The tasks above follow their children, and no other task changes.
-- A task without children becomes plain `done` only by a report whose `DONE` equals its `TOTAL`. A task becomes skipped only by a skip that names it while it's waiting, failed or lost. No later action changes either, so a finished task never becomes skipped, and a skipped one never becomes plain `done`.
 - None of those five changes a task that another worker is running, except that a split task follows its children.
-- Removing a worker marks every task that it held as lost. It changes no other task's status, and no task's progress.
-- The broker can rightly tell whether anyone holds part of a job, and whether another worker does. That expiry and `forget` go by those answers is only tested.
+- The broker can rightly tell whether anyone holds part of a job, and whether another worker does.
 
-Proved, of what a watcher is told about a change (src/differences.stet, src/owed.stet and src/selections.stet):
+That expiry and `forget` go by those answers is only tested. So is what the broker does at its limits, where it can refuse a command that the tree would accept. The claims are stated in src/actions.stet and src/ownership.stet.
+
+### Skipped work never passes for finished work
+It's proved that a task without children becomes plain `done` only by a report whose `DONE` equals its `TOTAL`. A task becomes skipped only by a skip that names it while it's waiting, failed or lost, and a parent is never skipped itself. No later action changes either, so a finished task never becomes skipped, and a skipped one never becomes plain `done`.
+
+That a watcher's line has the word `skipped` is only tested, and so is what a skip does to timeouts and expiry.
+
+### A watcher gets what it asked for, and no step hides a failure or a finish
+It's proved that:
 - Every task that looks different after an action or a loss is found. So is every task of a new or forgotten job.
-- A watch is owed nothing outside its branch and depth. Within them it's owed every change of status or counts, whatever the step, so no step hides a failure, a loss or a finish. It's owed a new percentage alone just when that crosses a multiple of the step.
-- A connection's share of a change has each task that its watches are owed, once, and no other. The lines of that share are counted correctly, but adding them up toward the limit of 250,000 is only tested.
+- A watch is owed nothing outside its branch and depth. Within them it's owed every change of status or counts, whatever the step. It's owed a new percentage alone just when that crosses a multiple of the step.
+- A connection's share of a change has each task that its watches are owed, once, and no other. Its lines are counted correctly, and are written one for each task, children first, at any depth and width.
+- A picture is written as one line for each task of its branch down to its depth, parents first.
+- A long message is written in pieces, with no line lost or repeated.
 
-Proved, of writing one message to a watcher (src/outbox.stet and src/unwritten.stet):
-- A connection's share of a change is written as one line for each task, children first, at any depth and width.
-- A picture is written as one line for each task of its branch down to its depth, parents first. That it's the current picture, with no gap before the changes that follow, is only tested.
-- A long message is written in pieces, with no line lost or repeated. Going on from one message to the next is only tested. So is the text of each line: that it shows the task's path, status, percentage, counts and reason, and the word `skipped`.
+It's only tested that a picture is the current one, with no gap before the changes that follow, and that the broker goes on from one message to the next. The same goes for the text of each line, and for when a watcher is cut off, whether at 250,000 lines or for memory. The claims are stated in src/differences.stet, src/owed.stet, src/selections.stet, src/outbox.stet and src/unwritten.stet.
 
-Proved, of one job's tree and what's saved of it (src/saved_task.stet and src/restoring.stet):
-- If the saved tree matches the live one, it still does after a worker's loss, or after an accepted action is replayed on it. That replay always works. That the two match to begin with, for a new job and after each rewrite of the folder, is only tested.
+### A failure is read whatever its reason, and the reason is safe to print
+It's proved that `fail` and a valid path are read as a failure of that task, whatever bytes follow. The reason that's kept is UTF-8 of at most 256 bytes, with no control character and no line or paragraph separator.
+
+Just what's kept of the reason is only tested, and a full broker drops it. The claims are in src/command.stet.
+
+### A worker that disappears loses its own tasks, and nobody else's
+It's proved that removing a worker from a tree marks every task that it held as lost. It changes no other task's status, and no task's progress. That claim is stated in src/ownership.stet.
+
+The rest is only tested:
+- The broker notices that a worker has gone or is silent, and tries its loss again if it has to.
+- A client's last lines are run however it leaves, and not once the broker has cut it off.
+- The loss is announced even in full memory, or beside thousands of other clients. The room that's kept for that is an estimate.
+- Other clients wait two seconds at most while thousands of workers leave.
+
+### With `--data`, a job comes back as it stood
+It's proved that:
+- If a job's saved tree matches the live one, it still does after a worker's loss, or after an accepted action is replayed on it. That replay always works.
 - A tree that's restored from a matching one has the same children in the same order, with the same weights, exact progress, statuses and reasons, except that whatever was held is lost. So a task that was saved as done comes back done, and it comes back skipped exactly if it was skipped.
 
-The proofs stop there, and the rest is only tested:
-- That every change reaches the disk before anyone is told of it, and is read back, and that a rewrite of the folder keeps every job. Crashes, power failures, a failing disk, starts that fail and `--keep` across restarts are simulated (src/restarts.tests), and random sessions go on across restarts beside the model (src/talk.tests).
-- Damage, a second broker, signals and a folder from before `skip` (test/bad_folder_is_refused.py, test/restart_keeps_jobs.py and test/old_folders_open.py). Kills at random moments, the largest job, skipping all of one, full memory, the folder's size and the cost of reports (test/restart_keeps_jobs.py, test/restart_when_full_at_largest_sizes.py and test/saving_costs_little.py).
-- That tasks can be taken and watched again after a restart in full memory (test/restart_when_full_at_largest_sizes.py and test/restart_when_full_of_any_shape.py). The room that's kept for that is an estimate.
-- That a report is saved within a second while other jobs keep the broker busy (test/report_is_saved_while_busy.py). Those only kill it. That other work also waits for the sync, as a loss of power needs, is tested in src/storage.tests.
-- The rest of reading a command, looking up its job and that job's watchers, remembering which jobs a worker is in, and queuing each watcher's messages. Random sessions are compared with a plain model (src/model.tests), line for line and error for error, with amounts up to 10^15. Their trees are small, so the limits have tests of their own, and src/outbox.tests draws jobs of every depth and of the greatest width.
-- Noticing that a worker has gone, trying its loss again, timeouts, expiry and what a skip does to those two, shutdown, a watcher that stalls in its picture, and clients that race. These run on a simulated network (src/main.tests).
-- That a client's last lines are run however it leaves, and not once the broker has cut it off. Random sessions on real sockets are compared with ones that read every reply (test/last_lines_are_run.py).
-- The limit of 250,000 lines, to the line (src/audience.tests).
-- The largest job and lines, very long fractions, 500 watchers, stalled watchers and short-lived workers, on the built program (test/largest_sizes.py and test/slow_watcher_is_cut_off.py).
-- That a watcher that keeps reading isn't cut off when several large jobs are lost or expire at once (test/reading_watcher_is_not_cut_off.py).
-- That other clients wait two seconds at most while thousands of workers leave, and that each loss is announced (test/no_delay_from_many_departures.py and test/no_delay_from_costly_departures.py).
-- That a departed worker is still announced as lost when tasks, watches, backlogs, expired jobs or reasons have filled memory, or many watchers want different parts of its job (test/loss_in_full_memory.py and test/loss_reaches_each_watcher.py). So it is beside thousands of clients that are idle, stalled or in the middle of a line (test/loss_beside_arriving_crowd.py and test/loss_beside_connected_crowd.py). The room that's kept for that is an estimate.
-- That a worker is refused, and not dropped, when its own work has used up memory, and that a skip is still accepted then (test/work_ends_in_full_memory.py).
+Those claims are stated in src/saved_task.stet and src/restoring.stet. The rest is only tested:
+- The two trees match to begin with, for a new job and after each rewrite of the folder, and a rewrite keeps every job.
+- A change that has to be saved reaches the disk before anyone is told of it, and is read back. Losses of power and failing disks are simulated, and the built broker is killed at random moments.
+- A report is saved within a second while other jobs keep the broker busy. That script only kills the broker. That other work also waits for the sync, as a loss of power needs, is tested in src/storage.tests.
+- `--keep` goes on counting across restarts, and a start that fails costs no job.
+- A folder that's in use or damaged is refused, with the exceptions under "Trouble" above. One from an earlier broker opens.
+- Tasks can be taken and watched again after a restart in full memory. The room that's kept for that is an estimate.
 
 ## Limits and costs
 Weights and totals go from 1 to 10^15. A task has up to 1,000 children, a job 16 levels and 100,000 tasks, and the broker 2,000,000 tasks if memory allows. A line has up to 128 KB, even a `fail`. A connection has up to 256 watches, and is cut off as `too_slow` if a change arrives while 250,000 lines are waiting for it. Only the lines that it asked for count, until they're handed to the network, and a picture doesn't. If memory runs short, the watchers whose backlogs take the most are cut off sooner, as `full`.

@@ -157,7 +157,7 @@ def paused():
 
 @contextlib.contextmanager
 def reporting(worker, reports, pause):
-    """Has the worker repeat the reports for the length of a block. Yields the time of each round."""
+    """Has the worker repeat the reports during a block. Yields the time that each round takes."""
     waits, is_over = [], threading.Event()
 
     def report():
